@@ -1,0 +1,111 @@
+// The register, and the edits that a planner makes to it. What follows from it is in carrying.stet.
+import ./carrying { Source, carries, supplies }
+import ./records {
+  Collection, CollectionId, Exception, Group, GroupId, Listing, Product, ProductId, Store, StoreId,
+}
+
+// Stores and products are closed or discontinued, and never removed, since stock may outlast them.
+pub data Register {
+  stores: Map<StoreId, Store> = Map(),
+  products: Map<ProductId, Product> = Map(),
+  groups: Map<GroupId, Group> = Map(),
+  collections: Map<CollectionId, Collection> = Map(),
+  exceptions: Map<Listing, Exception> = Map(),
+  last_id: Int = 0,
+}
+
+fn Register.new_id(edit self) -> Int {
+  @last_id += 1
+  @last_id
+}
+
+pub fn Register.add_store(edit self, take store: Store) -> ignorable StoreId {
+  id = StoreId(@new_id())
+  @stores[id] = store
+  id
+}
+
+pub fn Register.add_product(edit self, take product: Product) -> ignorable ProductId {
+  id = ProductId(@new_id())
+  @products[id] = product
+  id
+}
+
+pub fn Register.add_group(edit self, take group: Group) -> ignorable GroupId {
+  id = GroupId(@new_id())
+  @groups[id] = group
+  id
+}
+
+pub fn Register.add_collection(edit self, take collection: Collection) -> ignorable CollectionId {
+  id = CollectionId(@new_id())
+  @collections[id] = collection
+  id
+}
+
+pub fn Register.is_member(self, store: StoreId, group: GroupId) -> Bool {
+  @stores.get(store) is some(found) and found.groups.has(group)
+}
+
+pub fn Register.is_attached(self, group: GroupId, collection: CollectionId) -> Bool {
+  @groups.get(group) is some(found) and found.collections.has(collection)
+}
+
+pub fn Register.is_collected(self, collection: CollectionId, product: ProductId) -> Bool {
+  @collections.get(collection) is some(found) and found.products.has(product)
+}
+
+pub fn Register.attach(edit self, group: GroupId, collection: CollectionId) {
+  if edit @groups.get(group) is some(found) { found.collections.add(collection) }
+}
+
+pub fn Register.detach(edit self, group: GroupId, collection: CollectionId) {
+  claim not @is_attached(group, collection)
+
+  // Dropping one collection keeps the products that another still supplies.
+  claim every listing: Listing {
+    every other: Source {
+      if other != (Source { group, collection }) and supplies(old self, other, listing) {
+        supplies(self, other, listing) and carries(self, listing) == carries(old self, listing)
+      }
+    }
+  }
+
+  if edit @groups.get(group) is some(found) { found.collections.swap_remove(collection) }
+}
+
+// Ids aren't reused, so a group that still names the collection gets nothing from it.
+pub fn Register.delete_collection(edit self, collection: CollectionId) {
+  claim not @collections.has(collection)
+  claim every listing: Listing {
+    every other: Source {
+      if other.collection != collection and supplies(old self, other, listing) {
+        supplies(self, other, listing) and carries(self, listing) == carries(old self, listing)
+      }
+    }
+  }
+
+  @collections.retain((id, _) => id != collection)
+}
+
+pub fn Register.delete_group(edit self, group: GroupId) {
+  @move_stores(@stores.keys(), group, none)
+  @groups.retain((id, _) => id != group)
+}
+
+pub fn Register.set_exception(edit self, listing: Listing, exception: Exception?) {
+  match exception {
+    some(made) => @exceptions[listing] = made
+    none => @exceptions.swap_remove(listing)
+  }
+}
+
+// With no `from`, the stores just join `to`, and with no `to`, they just leave `from`. A store that
+// isn't in `from` can't move out of it, and is left alone.
+pub fn Register.move_stores(edit self, stores: [StoreId], from: GroupId?, to: GroupId?) {
+  for id in stores {
+    edit store = @stores.get(id) else continue
+    if from is some(left) and not store.groups.swap_remove(left) { continue }
+    if to is some(joined) { store.groups.add(joined) }
+  }
+}
