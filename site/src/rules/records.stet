@@ -42,6 +42,17 @@ pub data Store {
   is_closed: Bool = false,
 }
 
+const earth_radius_km = 6371.0
+
+// Returns the distance as the crow flies, by the haversine formula.
+pub fn Store.km_to(self, other: Store) -> Int {
+  north = ((other.latitude - @latitude).to_radians() / 2.0).sin()
+  east = ((other.longitude - @longitude).to_radians() / 2.0).sin()
+  narrowing = @latitude.to_radians().cos() * other.latitude.to_radians().cos()
+  half_chord = min(1.0, (north * north + narrowing * east * east).sqrt())
+  (2.0 * earth_radius_km * half_chord.asin()).round().to_int() else panic("a distance is finite")
+}
+
 pub data Product {
   name: Text,
   department: Text,
@@ -56,6 +67,8 @@ pub data Product {
 }
 
 pub fn Product.cost_of(self, units: Int) -> Money { Money.units(@unit_cost.units * units) }
+
+pub fn Product.cost_of_cases(self, cases: Int) -> Money { @cost_of(cases * @case_size) }
 
 pub data Collection { name: Text, products: Set<ProductId> = Set() }
 pub data Group { name: Text, collections: Set<CollectionId> = Set() }

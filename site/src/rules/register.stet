@@ -43,6 +43,16 @@ pub fn Register.add_collection(edit self, take collection: Collection) -> ignora
   id
 }
 
+// Returns every pairing of a store and a product, store by store.
+pub fn Register.listings(self) -> List<Listing> {
+  claim every listing: Listing {
+    if @stores.has(listing.store) and @products.has(listing.product) { result.has(listing) }
+  }
+
+  products = @products.keys()
+  @stores.keys().flat_map(store => products.map(product => Listing { store, product }))
+}
+
 pub fn Register.is_member(self, store: StoreId, group: GroupId) -> Bool {
   @stores.get(store) is some(found) and found.groups.has(group)
 }

@@ -5,6 +5,7 @@ import ./records {
   Store, StoreId,
 }
 import ./register { Register }
+import ./stock { Stock }
 
 pub const tea = ProductId(1)
 pub const gelato = ProductId(2)
@@ -69,4 +70,17 @@ pub fn small_register() -> Register {
   chain.add_store(store("Dale", 54.0, inland, 50, 2))
   chain.add_store(store("Fell", 51.0, inland, 20, 1))
   chain
+}
+
+// Every store has at least its opening stock. Bay's gelato is four cases and five loose tubs.
+pub fn small_stock() -> Stock {
+  var stock = Stock()
+  for id in [bay, cove, dale, fell] {
+    stock.recount(at(id, tea), 15)
+    stock.recount(at(id, water), 20)
+  }
+
+  stock.recount(at(bay, gelato), 29)
+  stock.recount(at(bay, kayak), 5)
+  stock
 }

@@ -56,6 +56,10 @@ pub fn Stock.is_open(self, transfer: Transfer) -> Bool {
 pub fn Stock.reserve(edit self, transfer: Transfer) -> Bool {
   claim result == (transfer.units() <= old @spare(transfer.sender()))
   claim if result { @is_open(transfer) } else { identical(self, old self) }
+  claim every other: Transfer {
+    other == transfer or @is_open(other) == (old self).is_open(other)
+  }
+
   claim identical(@counts, old @counts)
 
   if transfer.units() > @spare(transfer.sender()) { return false }
@@ -67,11 +71,29 @@ pub fn Stock.reserve(edit self, transfer: Transfer) -> Bool {
 // Returns false if the transfer isn't open.
 pub fn Stock.cancel(edit self, transfer: Transfer) -> ignorable Bool {
   claim result == old @is_open(transfer)
+  claim every other: Transfer {
+    if @is_open(other) { (old self).is_open(other) }
+  }
+
   claim identical(@counts, old @counts)
 
   edit transfers = @outgoing.get(transfer.sender()) else return false
   _ = transfers.remove(transfers.find(transfer) else return false)
   true
+}
+
+pub fn Stock.keep_transfers(edit self, should_keep: pure fn(Transfer) -> Bool) {
+  claim every transfer: Transfer {
+    if @is_open(transfer) { should_keep(transfer) }
+  }
+
+  claim identical(@counts, old @counts)
+
+  open = @transfers()
+  @outgoing.clear()
+  for transfer in open {
+    if should_keep(transfer) and not @reserve(transfer) { panic("it fitted before") }
+  }
 }
 
 // Moves the cases. Returns false if the transfer isn't open, as when it has been shipped already.

@@ -1,0 +1,44 @@
+// Compares a store's stock with what it should have.
+import ./records { Listing, Product }
+import ./register { Register }
+import ./stock { Stock }
+
+// What a store needs to reach a product's opening stock, and how much of that is on its way.
+pub data Need { listing: Listing, on_hand: Int, cases: Int, cases_coming: Int }
+
+pub fn Need.cases_to_order(self) -> Int { max(0, @cases - @cases_coming) }
+
+// What a store holds of a product that it doesn't carry, and how much of that is leaving.
+pub data Leftover { listing: Listing, on_hand: Int, leaving: Int }
+
+pub fn Leftover.stranded(self) -> Int { @on_hand - @leaving }
+
+// Returns the fewest whole cases that bring `on_hand` up to the opening stock.
+fn cases_needed(product: Product, on_hand: Int) -> Int {
+  require on_hand >= 0
+  spec opening = product.opening_cases * product.case_size
+  claim result >= 0 and on_hand + result * product.case_size >= opening
+  claim result == 0 or on_hand + (result - 1) * product.case_size < opening
+
+  max(0, product.opening_cases - on_hand / product.case_size)
+}
+
+pub fn needs(register: Register, stock: Stock, listings: [Listing]) -> List<Need> {
+  var coming = Map<Listing, Int>()
+  for transfer in stock.transfers() {
+    coming.get_or_insert(transfer.receiver(), 0) += transfer.cases
+  }
+
+  listings.map(listing => {
+    on_hand = stock.on_hand(listing)
+    cases = cases_needed(register.products[listing.product], on_hand)
+    Need { listing, on_hand, cases, cases_coming: coming.get(listing) else 0 }
+  })
+}
+
+pub fn leftovers(stock: Stock, listings: [Listing]) -> List<Leftover> {
+  listings.map(listing => {
+    on_hand = stock.on_hand(listing)
+    Leftover { listing, on_hand, leaving: on_hand - stock.spare(listing) }
+  })
+}
