@@ -53,6 +53,22 @@ pub fn Register.listings(self) -> List<Listing> {
   @stores.keys().flat_map(store => products.map(product => Listing { store, product }))
 }
 
+pub fn Register.has_listing(self, listing: Listing) -> Bool {
+  @stores.has(listing.store) and @products.has(listing.product)
+}
+
+pub fn Register.listing_name(self, listing: Listing) -> Text {
+  "{@products[listing.product].name} at {@stores[listing.store].name}"
+}
+
+pub fn Register.group_names(self, ids: Set<GroupId>) -> List<Text> {
+  @groups.filter_map((id, group) => if ids.has(id) { some(copy group.name) } else { none })
+}
+
+pub fn Register.product_names(self, ids: Set<ProductId>) -> List<Text> {
+  @products.filter_map((id, product) => if ids.has(id) { some(copy product.name) } else { none })
+}
+
 pub fn Register.is_member(self, store: StoreId, group: GroupId) -> Bool {
   @stores.get(store) is some(found) and found.groups.has(group)
 }
