@@ -1,4 +1,5 @@
 // Compares a store's stock with what it should have.
+import ./carrying { carries }
 import ./records { Listing, Product }
 import ./register { Register }
 import ./stock { Stock }
@@ -40,5 +41,19 @@ pub fn leftovers(stock: Stock, listings: [Listing]) -> List<Leftover> {
   listings.map(listing => {
     on_hand = stock.on_hand(listing)
     Leftover { listing, on_hand, leaving: on_hand - stock.spare(listing) }
+  })
+}
+
+// Finds the stock that's in a store which doesn't carry it.
+pub fn unlisted(register: Register, stock: Stock) -> List<Listing> {
+  register.listings()
+    .filter(listing => stock.on_hand(listing) > 0 and not carries(register, listing))
+}
+
+// Finds the products that a store carries with less than their opening stock.
+pub fn understocked(register: Register, stock: Stock) -> List<Listing> {
+  register.listings().filter(listing => {
+    carries(register, listing)
+      and cases_needed(register.products[listing.product], stock.on_hand(listing)) > 0
   })
 }

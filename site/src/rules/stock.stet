@@ -34,7 +34,7 @@ pub type Stock {
     }
   }
 
-pub fn Stock.new() -> Stock { Stock {} }
+pub fn Stock.new(take counts: Map<Listing, Units> = Map()) -> Stock { Stock { counts } }
 
 pub fn Stock.on_hand(self, listing: Listing) -> Int { @counts.get(listing) else 0 }
 

@@ -1,0 +1,80 @@
+// All that the page saves. A planner edits `draft`, and the stores follow `current` until the draft
+// is applied. Stock is a matter of fact, so it has no draft.
+import json { Json }
+import ./balance
+import ./carrying { has_fixture }
+import ./changes
+import ./matching { Reach }
+import ./preview { Preview, Totals, is_useful }
+import ./records { Listing }
+import ./register { Register }
+import ./stock { Count, Stock, Transfer, Units }
+
+pub data AppliedDraft { at: Moment, changes: List<Text>, totals: Totals }
+
+pub type Workspace {
+  pub readonly current: Register,
+  pub draft: Register,
+  pub readonly stock: Stock,
+  pub reach: Reach = :anywhere,
+  pub readonly applied: List<AppliedDraft> = [],
+}
+  // However the register changes, no transfer stays open that it has made pointless.
+  claim every _, transfers in @stock.outgoing {
+    every transfer in transfers { is_useful(@current, transfer) }
+  }
+
+pub Workspace is Json
+
+// Nobody is ever asked to send goods to a store that has nowhere to put them.
+pub proof fn receivers_have_the_fixture(workspace: Workspace, transfer: Transfer) {
+  claim if workspace.stock.is_open(transfer) { has_fixture(workspace.current, transfer.receiver()) }
+}
+
+pub fn Workspace.new(register: Register, counts: Map<Listing, Units> = Map()) -> Workspace {
+  Workspace { current: register, draft: register, stock: Stock(counts) }
+}
+
+pub fn Workspace.apply_draft(edit self, now: Moment) {
+  claim identical(@current, old @draft)
+  claim identical(@stock.counts, old @stock.counts)
+
+  described = changes.describe(@current, @draft)
+  outcome = Preview(@current, @draft, @stock, @reach)
+  if not described.is_empty() {
+    @applied.push(AppliedDraft { at: now, changes: described, totals: outcome.totals(@draft) })
+  }
+
+  @stock = outcome.stock
+  @current = @draft
+}
+
+pub fn Workspace.ship(edit self, transfers: [Transfer]) {
+  for transfer in transfers { @stock.ship(transfer) }
+}
+
+pub fn Workspace.cancel(edit self, transfers: [Transfer]) {
+  for transfer in transfers { @stock.cancel(transfer) }
+}
+
+// Returns how many transfers the count canceled. A store or a product that's only in the draft
+// can't hold stock yet.
+pub fn Workspace.recount(edit self, listing: Listing, units: Count) -> ignorable Int {
+  if @current.has_listing(listing) { @stock.recount(listing, units) } else { 0 }
+}
+
+// Drafts transfers from any stranded stock to any shortage, whichever change left them.
+pub fn Workspace.rehome_leftovers(edit self) -> List<Transfer> {
+  senders = balance.unlisted(@current, @stock)
+  receivers = balance.understocked(@current, @stock)
+  matching.draft_transfers(edit @stock, @current, senders, receivers, @reach)
+}
+
+// Books in the cases that each listing still has to order. Doing it twice adds nothing.
+pub fn Workspace.receive_orders(edit self, listings: Set<Listing>) {
+  short = balance.understocked(@current, @stock).filter(listing => listings.has(listing))
+  for need in balance.needs(@current, @stock, short) {
+    case_size = @current.products[need.listing.product].case_size
+    @stock.receive(need.listing, need.cases_to_order() * case_size)
+  }
+}

@@ -1,0 +1,56 @@
+import ./small_chain {
+  at, bay, coastal, dale, fell, gelato, inland, kayak, small_register, small_stock,
+}
+
+fn small() -> Workspace { Workspace(small_register(), small_stock().counts) }
+
+fn after_swap() -> Workspace {
+  var work = small()
+  work.draft.move_stores([bay], coastal, inland)
+  work.draft.move_stores([dale, fell], inland, coastal)
+  work.apply_draft(Moment.epoch())
+  work
+}
+
+test "applying twice drafts and records once" {
+  var work = after_swap()
+  work.apply_draft(Moment.epoch())
+  expect work.stock.transfers().map(transfer => transfer.number) == [1, 2, 3]
+  expect work.applied.size == 1
+}
+
+test "taking out a freezer withdraws the gelato that was on its way" {
+  var work = after_swap()
+  work.draft.stores[fell].fixtures.freezer = 0
+  work.apply_draft(Moment.epoch())
+  expect work.stock.transfers().map(transfer => transfer.to) == [dale, dale]
+
+  // Dale already has one of its three cases coming.
+  expect work.rehome_leftovers().map(it => (it.number, it.to, it.cases)) == [(4, dale, 2)]
+  expect work.rehome_leftovers().is_empty()
+}
+
+test "a new case size withdraws the transfers that were counted in the old one" {
+  var work = after_swap()
+  work.draft.products[gelato].case_size = 8
+  work.apply_draft(Moment.epoch())
+  expect work.stock.transfers().map(transfer => transfer.product) == [kayak]
+}
+
+test "an order covers what the transfers don't, and is received once" {
+  var work = after_swap()
+  for _ in 0..2 {
+    work.receive_orders(Set.of([at(dale, gelato), at(bay, gelato)]))
+  }
+
+  expect work.stock.on_hand(at(dale, gelato)) == 12
+  work.ship(work.stock.transfers())
+  expect [bay, dale, fell].map(store => work.stock.on_hand(at(store, gelato))) == [5, 18, 18]
+}
+
+test "a workspace reads back, unless its transfers break the rules" {
+  saved = json.encode(after_swap())
+  expect json.try_decode<Workspace>(saved) == after_swap()
+  expect json.try_decode<Workspace>(saved.replace(`"cases":3`, `"cases":4`)) is none
+  expect json.try_decode<Workspace>(saved.replace(`"freezer":1`, `"freezer":0`)) is none
+}
