@@ -61,7 +61,7 @@ fn supplying_collection(register: Register, group: GroupId, product: ProductId) 
 // Lists every way that the product reaches the store, in the register's order.
 pub fn sources(register: Register, listing: Listing) -> List<Source> {
   groups = register.groups.keys().filter(group => register.is_member(listing.store, group))
-  collections = register.collections.keys().filter(id => register.is_collected(id, listing.product))
+  collections = register.collections_with(listing.product)
   groups.flat_map(group => {
     collections
       .filter(id => register.is_attached(group, id))

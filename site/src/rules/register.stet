@@ -1,4 +1,5 @@
 // The register, and the edits that a planner makes to it. What follows from it is in carrying.stet.
+import unicode { name_key }
 import ./carrying { Source, carries, supplies }
 import ./records {
   Collection, CollectionId, Exception, Group, GroupId, Listing, Product, ProductId, Store, StoreId,
@@ -69,6 +70,18 @@ pub fn Register.product_names(self, ids: Set<ProductId>) -> List<Text> {
   @products.filter_map((id, product) => if ids.has(id) { some(copy product.name) } else { none })
 }
 
+pub fn Register.find_group(self, name: Str) -> GroupId? {
+  @groups.keys().first_where(id => name_key(@groups[id].name) == name_key(name))
+}
+
+pub fn Register.find_collection(self, name: Str) -> CollectionId? {
+  @collections.keys().first_where(id => name_key(@collections[id].name) == name_key(name))
+}
+
+pub fn Register.collections_with(self, product: ProductId) -> List<CollectionId> {
+  @collections.keys().filter(id => @is_collected(id, product))
+}
+
 pub fn Register.is_member(self, store: StoreId, group: GroupId) -> Bool {
   @stores.get(store) is some(found) and found.groups.has(group)
 }
@@ -117,6 +130,13 @@ pub fn Register.delete_collection(edit self, collection: CollectionId) {
 pub fn Register.delete_group(edit self, group: GroupId) {
   @move_stores(@stores.keys(), group, none)
   @groups.retain((id, _) => id != group)
+}
+
+pub fn Register.set_collections(edit self, product: ProductId, chosen: Set<CollectionId>) {
+  for id in @collections.keys() {
+    edit products = @collections[id].products
+    if chosen.has(id) { products.add(product) } else { products.retain(it => it != product) }
+  }
 }
 
 pub fn Register.set_exception(edit self, listing: Listing, exception: Exception?) {
