@@ -70,6 +70,14 @@ pub fn Register.product_names(self, ids: Set<ProductId>) -> List<Text> {
   @products.filter_map((id, product) => if ids.has(id) { some(copy product.name) } else { none })
 }
 
+pub fn Register.find_store(self, name: Str) -> StoreId? {
+  @stores.keys().first_where(id => name_key(@stores[id].name) == name_key(name))
+}
+
+pub fn Register.find_product(self, name: Str) -> ProductId? {
+  @products.keys().first_where(id => name_key(@products[id].name) == name_key(name))
+}
+
 pub fn Register.find_group(self, name: Str) -> GroupId? {
   @groups.keys().first_where(id => name_key(@groups[id].name) == name_key(name))
 }
