@@ -1,0 +1,79 @@
+// The frame around every screen.
+import icons { Icon }
+import router
+import widgets/dialog
+import widgets/toasts
+import widgets/tooltips
+import ./planner
+import ./wording { count, money }
+
+pub view Layout(children: view()) {
+  <div class="shell side">
+    <header>
+      <a class="brand" href="/"><Icon name={icons.store}/>"Assortment Register"</a>
+      <nav>
+        <NavLink section=""><Icon name={icons.grid_3x3}/>"Assortment"</NavLink>
+      </nav>
+      <div class="row tools">
+        <button
+          class="ghost icon"
+          aria-label="Undo"
+          data-tip="Undo"
+          disabled={not planner.can_undo}
+          on.click={planner.step_back()}
+        >
+          <Icon name={icons.undo_2}/>
+        </button>
+        <button
+          class="ghost icon"
+          aria-label="Redo"
+          data-tip="Redo"
+          disabled={not planner.can_redo}
+          on.click={planner.step_forward()}
+        >
+          <Icon name={icons.redo_2}/>
+        </button>
+      </div>
+    </header>
+    <main class="flow">
+      children()
+      if planner.has_draft and current_section() != "review" { <DraftBar/> }
+    </main>
+    <dialog.ConfirmDialog/>
+    <toasts.ToastList/>
+    <tooltips.Tooltips/>
+  </div>
+}
+
+fn current_section() -> Text { router.segments().first() else "" }
+
+view NavLink(section: Str, children: view()) {
+  <a href="/{section}" aria-current={if current_section() == section { "page" }}>
+    children()
+  </a>
+}
+
+view DraftBar() {
+  live totals = planner.totals
+
+  <aside class="draft-bar dark" aria-label="Draft">
+    <p><b>"Draft"</b><small>{count(planner.draft_changes.size, "change")}</small></p>
+    <p>
+      <b>
+        <span class="gain">"+{@totals.gained.with_commas()}"</span>" "
+        <span class="drop">"−{@totals.dropped.with_commas()}"</span>
+      </b>
+      <small>"listings in {count(@totals.stores, "store")}"</small>
+    </p>
+    <p class="wide-only"><b>{money(@totals.opening)}</b><small>"opening stock"</small></p>
+    <p class="wide-only"><b>{money(@totals.stranded())}</b><small>"stranded"</small></p>
+  </aside>
+}
+
+pub view NotFound(thing: Str) {
+  <title>"Not found"</title>
+  <div class="empty">
+    <h1>"There's no such {thing}"</h1>
+    <a href="/">"Back to the assortment"</a>
+  </div>
+}

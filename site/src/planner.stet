@@ -1,0 +1,46 @@
+// The workspace, which is saved in the browser, and what the screens derive from it.
+import storage
+import extra/undo
+import ./rules/changes
+import ./rules/preview { Preview }
+import ./rules/workspace { Workspace }
+import ./sample/sample
+
+// Each step is a whole workspace, so only so many are kept.
+var history = undo.History<Workspace>.new(max_steps: 40)
+
+// Undo would erase what another tab has saved, so that clears the history.
+live saved = storage.slot("assortment", sample.workspace(), on.outside_change: @history.clear())
+
+pub live work = @saved.value
+pub live current = @work.current
+pub live draft = @work.draft
+pub live stock = @work.stock
+pub live reach = @work.reach
+
+pub live draft_changes = changes.describe(@current, @draft)
+pub live has_draft = not @draft_changes.is_empty()
+pub live outcome = Preview(@current, @draft, @stock, @reach)
+pub live totals = @outcome.totals(@draft)
+
+pub live can_undo = @history.can_undo()
+pub live can_redo = @history.can_redo()
+
+// Every edit comes through here, and is one step for Undo.
+pub fn change<R: Owned, E>(make_change: pure fn(edit Workspace) -> R fails E) -> R fails E {
+  @saved.read_again()
+  before = copy @saved.value
+  answer = @saved.change(make_change)
+  if @saved.value != before { @history.record(before) }
+  answer
+}
+
+pub fn step_back() {
+  var earlier = copy @saved.value
+  if @history.undo(edit earlier) { @saved.set(earlier) }
+}
+
+pub fn step_forward() {
+  var later = copy @saved.value
+  if @history.redo(edit later) { @saved.set(later) }
+}

@@ -1,0 +1,88 @@
+// The first screen, where collections are attached to groups.
+import fields
+import icons { Icon }
+import extra/data_table
+import ../layout { Layout }
+import ../planner
+import ../rules/records { CollectionId, GroupId }
+import ../wording { count }
+
+pub view Assortment() at "/" in Layout {
+  <title>"Store Assortment Register"</title>
+  <header>
+    <hgroup>
+      <h1>"Who carries what"</h1>
+      <p>
+        "Attach a collection to a group of stores, or drop one. Nothing changes until you apply the draft."
+      </p>
+    </hgroup>
+  </header>
+  <Matrix/>
+}
+
+data CollectionRow is fields.Fields { id: CollectionId, name: Text, products: Int }
+
+// There's a row for each collection, and a column for each group, whose field is the group's id.
+view Matrix() {
+  live rows = planner.draft.collections.map((id, it) => CollectionRow {
+    id,
+    name: it.name,
+    products: it.products.size,
+  })
+
+  live columns = [data_table.column("name", "Collection", sortable: false)]
+    + planner.draft.groups.map(
+      (id, group) => data_table.column("{Int(id)}", group.name, has_data: false)
+    )
+  live table = data_table.table(@rows, row => "{Int(row.id)}", @columns, is_paged: false)
+
+  <data_table.Table
+    table={@table}
+    label="Collections by group"
+    empty="There are no collections yet."
+    cards={false}
+    class="matrix pin-first"
+  >
+    view cell(row, field) {
+      if field.to_int() is some(group) {
+        <Attachment group={GroupId(group)} collection={row.id}/>
+      } else {
+        <span class="two-lines">{row.name}<small>{count(row.products, "product")}</small></span>
+      }
+    }
+  </data_table.Table>
+}
+
+view Attachment(group: GroupId, collection: CollectionId) {
+  live is_attached = planner.draft.is_attached(group, collection)
+  live is_changed = @is_attached != planner.current.is_attached(group, collection)
+
+  group_name = planner.draft.groups.get(group)?.name else return
+  collection_name = planner.draft.collections.get(collection)?.name else return
+
+  <button
+    class="plain attachment"
+    class.changed={@is_changed}
+    aria-label="{collection_name} in {group_name}"
+    aria-pressed={@is_attached}
+    on.click={set_attached(group, collection, not @is_attached)}
+  >
+    if @is_attached {
+      <Icon name={icons.check}/>
+    } else if @is_changed {
+      <Icon name={icons.x}/>
+    } else {
+      <Icon name={icons.plus}/>
+    }
+  </button>
+}
+
+fn set_attached(group: GroupId, collection: CollectionId, is_attached: Bool) {
+  planner.change(work => {
+    if is_attached {
+      work.draft.attach(group, collection)
+    } else {
+      work.draft.detach(group, collection)
+    }
+  })
+}

@@ -1,0 +1,16 @@
+// Helpers for page tests, which mostly run on the small chain so that each figure can be checked.
+import json
+import test_tabs { BrowserTab, css, open_tab }
+import ./rules/small_chain { small_register, small_stock }
+import ./rules/workspace { Workspace }
+
+pub fn small() -> Workspace { Workspace(small_register(), small_stock().counts) }
+
+pub fn open_with(work: Workspace, address: Str) -> BrowserTab {
+  tab = open_tab("/nowhere")
+  tab.store(:local, "assortment", json.encode(work))
+  tab.visit(address)
+  tab
+}
+
+pub fn draft_bar(tab: BrowserTab) -> List<Text> { tab.texts(css(".draft-bar :is(b, small)")) }
