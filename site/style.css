@@ -4,6 +4,8 @@
 
 :root {
   --font-heading: "Iowan Old Style", Charter, Georgia, serif;
+  --sea: light-dark(#e0edec, #121d1e);
+  --land: light-dark(#fffdf7, #222c2a);
 }
 
 /* Teal always means gaining and orange dropping, on the map and in the text. */
@@ -26,3 +28,17 @@ h1 { font-size: 1.9rem; letter-spacing: -0.01em }
 .matrix th { white-space: normal; vertical-align: bottom; line-height: 1.2; padding-block: 0.6rem }
 .matrix :is(th, td):not(:first-child) { text-align: center; padding-inline: 0.3rem }
 .matrix td { padding-block: 0.3rem }
+.matrix td:not(:first-child) { padding: 0 }
+.matrix td > div { padding: 0.35rem 0.3rem }
+
+.beside-map {
+  display: grid;
+  grid-template-columns: minmax(0, 1fr);
+  gap: 1.75rem;
+  align-items: start;
+}
+
+@media (min-width: 75rem) {
+  .beside-map { grid-template-columns: minmax(0, 1fr) clamp(17rem, 24vw, 25rem) }
+  .beside-map > .store-map { position: sticky; top: 1rem }
+}

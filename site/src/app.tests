@@ -1,5 +1,5 @@
-import test_tabs { open_tab }
-import ./testing { draft_bar, open_with, small }
+import test_tabs { css, open_tab }
+import ./testing { draft_bar, map_marks, open_with, small }
 
 with test_tabs
 
@@ -41,4 +41,17 @@ test "two tabs add to one draft, and neither can undo the other's work" {
   second.click("Beach in Inland")
   expect draft_bar(first)[1] == "2 changes" and draft_bar(second) == draft_bar(first)
   expect first.is_disabled("Undo")
+}
+
+test "the map shows the group that's pointed at, and then what the draft does" {
+  tab = open_with(small(), "/")
+  tab.hover("Beach in Coastal")
+  expect map_marks(tab) == ["gain", "gain", "", ""]
+  tab.click("Beach in Coastal")
+  tab.click("Beach in Inland")
+  expect map_marks(tab) == ["drop", "", "gain", "gain"]
+
+  // The first arc leaves Bay, at the foot of the map, for Fell, a quarter of the way up.
+  expect tab.count(css(".trip")) == 2
+  expect tab.attribute(css(".land + .trip"), "d") == "M200.0 628.0Q170.2 553.5 200.0 479.0"
 }

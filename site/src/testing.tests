@@ -14,3 +14,10 @@ pub fn open_with(work: Workspace, address: Str) -> BrowserTab {
 }
 
 pub fn draft_bar(tab: BrowserTab) -> List<Text> { tab.texts(css(".draft-bar :is(b, small)")) }
+
+// Returns the mark on the map for each store of the small chain: Bay, Cove, Dale and Fell.
+pub fn map_marks(tab: BrowserTab) -> List<Text> {
+  ["Bay", "Cove", "Dale", "Fell"].map(name => {
+    tab.attribute(css("circle[data-tip={name}]"), "data-mark") else ""
+  })
+}

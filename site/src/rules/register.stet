@@ -90,6 +90,10 @@ pub fn Register.collections_with(self, product: ProductId) -> List<CollectionId>
   @collections.keys().filter(id => @is_collected(id, product))
 }
 
+pub fn Register.members(self, group: GroupId) -> List<StoreId> {
+  @stores.keys().filter(store => @is_member(store, group))
+}
+
 pub fn Register.is_member(self, store: StoreId, group: GroupId) -> Bool {
   @stores.get(store) is some(found) and found.groups.has(group)
 }

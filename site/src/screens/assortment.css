@@ -4,7 +4,7 @@
   width: 2.6rem;
   height: 2rem;
   border-radius: 0.5rem;
-  background: var(--muted);
+  background: color-mix(in srgb, var(--foreground) 5%, transparent);
   color: transparent;
   vertical-align: middle;
   transition: background 0.15s, color 0.15s;

@@ -3,11 +3,14 @@ import fields
 import icons { Icon }
 import extra/data_table
 import ../layout { Layout }
+import ../parts/store_map { ChangeKeys, Key, Mark, StoreMap }
 import ../planner
 import ../rules/records { CollectionId, GroupId }
 import ../wording { count }
 
 pub view Assortment() at "/" in Layout {
+  var pointed_at: GroupId? = none
+
   <title>"Store Assortment Register"</title>
   <header>
     <hgroup>
@@ -17,22 +20,47 @@ pub view Assortment() at "/" in Layout {
       </p>
     </hgroup>
   </header>
-  <Matrix/>
+  <div class="beside-map">
+    <Matrix on.point={@pointed_at = value}/>
+    <ChainMap pointed_at={@pointed_at}/>
+  </div>
+}
+
+// Shows the group that the pointer is on, or else what the draft does.
+view ChainMap(pointed_at: GroupId?) {
+  if pointed_at is some(id) and planner.draft.groups.get(id) is some(group) {
+    members = planner.draft.members(id)
+    <StoreMap title={group.name} marks={Map.of(members, store => (store, Mark.gain))}>
+      <Key mark={:gain}>"{count(members.size, "store")} in this group"</Key>
+    </StoreMap>
+  } else if planner.has_draft {
+    <StoreMap
+      title="What the draft changes"
+      marks={store_map.preview_marks(planner.outcome)}
+      transfers={planner.outcome.drafted}
+    >
+      <ChangeKeys/>
+    </StoreMap>
+  } else {
+    <StoreMap title={count(planner.draft.stores.size, "store")} marks={Map()}>
+      "Point at a group's column to see its stores."
+    </StoreMap>
+  }
 }
 
 data CollectionRow is fields.Fields { id: CollectionId, name: Text, products: Int }
 
 // There's a row for each collection, and a column for each group, whose field is the group's id.
-view Matrix() {
+view Matrix(on.point: GroupId?) {
   live rows = planner.draft.collections.map((id, it) => CollectionRow {
     id,
     name: it.name,
     products: it.products.size,
   })
 
-  live columns = [data_table.column("name", "Collection", sortable: false)]
+  live columns = [data_table.column("name", "Collection", sortable: false, width: 150)]
     + planner.draft.groups.map(
-      (id, group) => data_table.column("{Int(id)}", group.name, has_data: false)
+      (id, group) => data_table.column("{Int(id)}", group.name, width: 60, has_data: false)
     )
   live table = data_table.table(@rows, row => "{Int(row.id)}", @columns, is_paged: false)
 
@@ -45,7 +73,13 @@ view Matrix() {
   >
     view cell(row, field) {
       if field.to_int() is some(group) {
-        <Attachment group={GroupId(group)} collection={row.id}/>
+        <div
+          on.pointerenter={on.point(GroupId(group))}
+          on.pointerleave={on.point(none)}
+          on.click={on.point(none)}
+        >
+          <Attachment group={GroupId(group)} collection={row.id}/>
+        </div>
       } else {
         <span class="two-lines">{row.name}<small>{count(row.products, "product")}</small></span>
       }
