@@ -42,3 +42,11 @@ h1 { font-size: 1.9rem; letter-spacing: -0.01em }
   .beside-map { grid-template-columns: minmax(0, 1fr) clamp(17rem, 24vw, 25rem) }
   .beside-map > .store-map { position: sticky; top: 1rem }
 }
+
+.table-tools > :first-child { margin-inline-end: auto }
+
+.inline-field { display: flex; align-items: center; justify-content: space-between; gap: 0.75rem; width: 100% }
+.inline-field select { width: auto }
+
+.changes { max-height: 11rem; margin: 0; padding-inline-start: 1.2rem; overflow: auto; line-height: 1.7 }
+.changes li::marker { color: var(--gain) }

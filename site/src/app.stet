@@ -1,5 +1,6 @@
 // Each screen says which address it's at. The rules are in rules/, and the state in planner.stet.
 import ./layout { Layout, NotFound }
 import ./screens/assortment
+import ./screens/review
 
 view UnknownAddress() at else in Layout { <NotFound thing="page"/> }

@@ -1,5 +1,6 @@
 import test_tabs { css, open_tab }
-import ./testing { draft_bar, map_marks, open_with, small }
+import ./rules/small_chain { small }
+import ./testing { draft_bar, map_marks, open_with }
 
 with test_tabs
 

@@ -13,6 +13,7 @@ pub view Layout(children: view()) {
       <a class="brand" href="/"><Icon name={icons.store}/>"Assortment Register"</a>
       <nav>
         <NavLink section=""><Icon name={icons.grid_3x3}/>"Assortment"</NavLink>
+        <NavLink section="review"><Icon name={icons.clipboard_check}/>"Draft"</NavLink>
       </nav>
       <div class="row tools">
         <button
@@ -67,6 +68,7 @@ view DraftBar() {
     </p>
     <p class="wide-only"><b>{money(@totals.opening)}</b><small>"opening stock"</small></p>
     <p class="wide-only"><b>{money(@totals.stranded())}</b><small>"stranded"</small></p>
+    <a class="button primary end" href="/review">"Review"<Icon name={icons.arrow_right}/></a>
   </aside>
 }
 

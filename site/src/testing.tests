@@ -1,10 +1,7 @@
 // Helpers for page tests, which mostly run on the small chain so that each figure can be checked.
 import json
 import test_tabs { BrowserTab, css, open_tab }
-import ./rules/small_chain { small_register, small_stock }
 import ./rules/workspace { Workspace }
-
-pub fn small() -> Workspace { Workspace(small_register(), small_stock().counts) }
 
 pub fn open_with(work: Workspace, address: Str) -> BrowserTab {
   tab = open_tab("/nowhere")
@@ -19,5 +16,13 @@ pub fn draft_bar(tab: BrowserTab) -> List<Text> { tab.texts(css(".draft-bar :is(
 pub fn map_marks(tab: BrowserTab) -> List<Text> {
   ["Bay", "Cove", "Dale", "Fell"].map(name => {
     tab.attribute(css("circle[data-tip={name}]"), "data-mark") else ""
+  })
+}
+
+// Returns each row of the table as its cells that aren't empty, with bars between them.
+pub fn rows(tab: BrowserTab) -> List<Text> {
+  List.filled_by(tab.count(css("tbody tr")), index => {
+    cells = tab.texts(css("tbody tr:nth-child({index + 1}) > *"))
+    cells.filter(cell => not cell.is_empty()).join(" | ")
   })
 }

@@ -1,15 +1,9 @@
 import ./records { Exception }
 import ./small_chain {
-  at, bay, coastal, cove, dale, fell, gelato, inland, kayak, small_register, small_stock, tea,
+  at, bay, cove, dale, drafting_swap, fell, gelato, kayak, small_register, small_stock, tea,
 }
 
-// Bay drops gelato and kayaks. Dale gains both, and Fell only has room for gelato.
-fn swapped() -> Register {
-  var chain = small_register()
-  chain.move_stores([bay], coastal, inland)
-  chain.move_stores([dale, fell], inland, coastal)
-  chain
-}
+fn swapped() -> Register { drafting_swap().draft }
 
 test "the nearer store is served first, and loose units stay behind" {
   preview = Preview(small_register(), swapped(), small_stock(), :anywhere)

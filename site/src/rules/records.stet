@@ -76,6 +76,8 @@ pub data Group { name: Text, collections: Set<CollectionId> = Set() }
 // One product in one store, whether or not the store carries it.
 pub data Listing { store: StoreId, product: ProductId }
 
+pub fn Listing.code(self) -> Text { "{Int(@store)}-{Int(@product)}" }
+
 pub table Ruling | label: Str {
   include        | "Always carry"
   exclude        | "Never carry"

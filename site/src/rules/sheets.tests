@@ -1,8 +1,6 @@
-import ./small_chain { at, bay, cove, inland, small_register, small_stock, tea }
+import ./small_chain { at, bay, cove, inland, small, small_register, small_stock, tea }
 
 const store_header = "store,region,latitude,longitude,shelf,chiller,freezer,groups\n"
-
-fn small() -> Workspace { Workspace(small_register(), small_stock().counts) }
 
 test "importing an exported sheet changes nothing" {
   var chain = small_register()

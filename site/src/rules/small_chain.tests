@@ -6,6 +6,7 @@ import ./records {
 }
 import ./register { Register }
 import ./stock { Stock }
+import ./workspace { Workspace }
 
 pub const tea = ProductId(1)
 pub const gelato = ProductId(2)
@@ -83,4 +84,20 @@ pub fn small_stock() -> Stock {
   stock.recount(at(bay, gelato), 29)
   stock.recount(at(bay, kayak), 5)
   stock
+}
+
+pub fn small() -> Workspace { Workspace(small_register(), small_stock().counts) }
+
+// Bay drops gelato and kayaks. Dale gains both, and Fell only has room for gelato.
+pub fn drafting_swap() -> Workspace {
+  var work = small()
+  work.draft.move_stores([bay], coastal, inland)
+  work.draft.move_stores([dale, fell], inland, coastal)
+  work
+}
+
+pub fn after_swap() -> Workspace {
+  var work = drafting_swap()
+  work.apply_draft(Moment.epoch())
+  work
 }

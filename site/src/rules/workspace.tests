@@ -1,16 +1,4 @@
-import ./small_chain {
-  at, bay, coastal, dale, fell, gelato, inland, kayak, small_register, small_stock,
-}
-
-fn small() -> Workspace { Workspace(small_register(), small_stock().counts) }
-
-fn after_swap() -> Workspace {
-  var work = small()
-  work.draft.move_stores([bay], coastal, inland)
-  work.draft.move_stores([dale, fell], inland, coastal)
-  work.apply_draft(Moment.epoch())
-  work
-}
+import ./small_chain { after_swap, at, bay, dale, fell, gelato, kayak }
 
 test "applying twice drafts and records once" {
   var work = after_swap()

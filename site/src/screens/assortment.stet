@@ -74,6 +74,7 @@ view Matrix(on.point: GroupId?) {
     view cell(row, field) {
       if field.to_int() is some(group) {
         <div
+          role="presentation"
           on.pointerenter={on.point(GroupId(group))}
           on.pointerleave={on.point(none)}
           on.click={on.point(none)}

@@ -1,0 +1,8 @@
+import browser
+import icons { Icon }
+
+pub fn offer(name: Str, text: Str) { Files.download(File([text], name)) }
+
+pub view ExportButton(...button) {
+  <button type="button" class="ghost" ...><Icon name={icons.download}/>"Export"</button>
+}

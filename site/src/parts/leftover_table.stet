@@ -1,0 +1,69 @@
+import csv { Csv }
+import fields { Fields }
+import extra/data_table { column }
+import ../rules/balance { Leftover }
+import ../rules/records { Money }
+import ../rules/register { Register }
+import ../rules/sheets
+import ../wording { money }
+import ./download { ExportButton }
+
+data Row {
+  id: Text = "",
+  product: Text,
+  store: Text,
+  units: Int,
+  leaving: Int,
+  stranded: Int,
+  value: Money,
+  reason: Text,
+}
+
+Row is Fields
+Row is Csv { skip id }
+
+fn row_for(register: Register, leftover: Leftover) -> Row {
+  product = register.products[leftover.listing.product]
+  Row {
+    id: leftover.listing.code(),
+    product: product.name,
+    store: register.stores[leftover.listing.store].name,
+    units: leftover.on_hand,
+    leaving: leftover.leaving,
+    stranded: leftover.stranded(),
+    value: product.cost_of(leftover.stranded()),
+    reason: if leftover.stranded() < product.case_size { "Part case" } else { "No taker" },
+  }
+}
+
+pub view LeftoverTable(register: Register, leftovers: List<Leftover>, empty: Str, actions: view()) {
+  live columns = [
+    column("product", "Product"),
+    column("store", "Store"),
+    column("stranded", "Units left"),
+    column("reason", "Why"),
+    column("value", "Value"),
+  ]
+  live rows = leftovers.map(leftover => row_for(register, leftover))
+  live table = data_table.table(@rows, row => row.id, @columns, default_sort: "-value")
+
+  <div class="stack">
+    <div class="row table-tools">
+      <data_table.Search table={@table}/>
+      <ExportButton
+        on.click={download.offer("stranded.csv", sheets.encode(@table.matching_rows()))}
+      />
+      actions()
+    </div>
+    <data_table.Table table={@table} label="Stranded stock" empty={empty}>
+      view cell(row, field) {
+        match field {
+          "stranded" => <span>"{row.stranded} "<span class="muted">"of {row.units}"</span></span>
+          "value" => "{money(row.value)}"
+          else => "{@table.cell_text(row, field)}"
+        }
+      }
+    </data_table.Table>
+    <data_table.Footer table={@table}/>
+  </div>
+}

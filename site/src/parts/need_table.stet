@@ -1,0 +1,79 @@
+import csv { Csv }
+import fields { Fields }
+import extra/data_table { column }
+import ../rules/balance { Need }
+import ../rules/records { Listing, Money }
+import ../rules/register { Register }
+import ../rules/sheets
+import ../wording { money }
+import ./download { ExportButton }
+
+data Row {
+  id: Text = "",
+  product: Text,
+  store: Text,
+  cases_needed: Int,
+  by_transfer: Int,
+  to_order: Int,
+  order_cost: Money,
+}
+
+Row is Fields
+Row is Csv { skip id }
+
+fn row_for(register: Register, need: Need) -> Row {
+  product = register.products[need.listing.product]
+  Row {
+    id: need.listing.code(),
+    product: product.name,
+    store: register.stores[need.listing.store].name,
+    cases_needed: need.cases,
+    by_transfer: need.cases_coming,
+    to_order: need.cases_to_order(),
+    order_cost: product.cost_of_cases(need.cases_to_order()),
+  }
+}
+
+// `actions` is given the listings that are ticked.
+pub view NeedTable(
+  register: Register,
+  needs: List<Need>,
+  empty: Str,
+  selectable: Bool = false,
+  actions: view(List<Listing>),
+) {
+  live columns = [
+    column("product", "Product"),
+    column("store", "Store"),
+    column("cases_needed", "Cases"),
+    column("by_transfer", "By transfer"),
+    column("to_order", "To order"),
+    column("order_cost", "Order cost"),
+  ]
+  live rows = needs.map(need => row_for(register, need))
+  live table = data_table.table(
+    @rows,
+    row => row.id,
+    @columns,
+    default_sort: "-order_cost",
+    selectable: selectable,
+  )
+
+  <div class="stack">
+    <div class="row table-tools">
+      <data_table.Search table={@table}/>
+      <ExportButton
+        on.click={download.offer("opening-stock.csv", sheets.encode(@table.matching_rows()))}
+      />
+      actions(
+        needs.map(need => need.listing).filter(listing => @table.selected.has(listing.code()))
+      )
+    </div>
+    <data_table.Table table={@table} label="Opening stock" empty={empty}>
+      view cell(row, field) {
+        if field == "order_cost" { {money(row.order_cost)} } else { {@table.cell_text(row, field)} }
+      }
+    </data_table.Table>
+    <data_table.Footer table={@table}/>
+  </div>
+}

@@ -1,0 +1,123 @@
+// What the draft would do, and the button that applies it.
+import icons { Icon }
+import widgets/tabs
+import widgets/toasts
+import ../layout { Layout }
+import ../parts/flow_chart { FlowChart }
+import ../parts/leftover_table { LeftoverTable }
+import ../parts/need_table { NeedTable }
+import ../parts/reach_field { ReachField }
+import ../parts/store_map { ChangeKeys, StoreMap }
+import ../parts/transfer_table { TransferTable }
+import ../planner
+import ../wording { count }
+
+pub view Review() at "/review" in Layout {
+  <title>"Review the draft"</title>
+  if planner.has_draft { <Draft/> } else { <NoDraft/> }
+}
+
+view NoDraft() {
+  <h1>"Review the draft"</h1>
+  <div class="empty">
+    <Icon name={icons.clipboard_check}/>
+    <p>"The draft is empty. Whatever you change waits here until you apply it."</p>
+    <a class="button" href="/">"Attach or drop a collection"</a>
+  </div>
+}
+
+view Draft() {
+  live outcome = planner.outcome
+  live totals = planner.totals
+
+  <header>
+    <hgroup>
+      <h1>"Review the draft"</h1>
+      <p>
+        "{count(@totals.gained, "listing")} gained and {@totals.dropped.with_commas()} dropped, in {count(@totals.stores, "store")}. A listing is one product in one store."
+      </p>
+    </hgroup>
+    <div class="row">
+      <button class="ghost" on.click={discard()}>"Discard"</button>
+      <button class="primary" on.click={apply()}>"Apply the draft"</button>
+    </div>
+  </header>
+  <div class="beside-map">
+    <div class="stack">
+      <ul class="changes" aria-label="Changes">
+        for index, change in planner.draft_changes key index { <li>{change}</li> }
+      </ul>
+      if not @outcome.withdrawn.is_empty() {
+        <p class="alert warning">
+          "Applying this withdraws {count(@outcome.withdrawn.size, "open transfer")} that would no longer fit the register."
+        </p>
+      }
+      <FlowChart totals={@totals}/>
+      <Details/>
+    </div>
+    <StoreMap
+      title="Where stock moves"
+      marks={store_map.preview_marks(@outcome)}
+      transfers={@outcome.drafted}
+    >
+      <ReachField/>
+      <ChangeKeys/>
+    </StoreMap>
+  </div>
+}
+
+type Detail = transfers | opening | stranded
+
+view Details() {
+  var shown = Detail.transfers
+  live transfers = planner.outcome.drafted
+  live needs = planner.outcome.gained
+  live stranded = planner.outcome.dropped.filter(leftover => leftover.stranded() > 0)
+
+  <tabs.Tabs
+    id="details"
+    aria-label="Details"
+    items={Detail.all}
+    selected={@shown}
+    on.select={@shown = value}
+  >
+    view label(detail) {
+      match detail {
+        :transfers => "Transfers ({@transfers.size})"
+        :opening => "Opening stock ({@needs.size})"
+        :stranded => "Stranded ({@stranded.size})"
+      }
+    }
+  </tabs.Tabs>
+  <tabs.Panel id="details">
+    match @shown {
+      :transfers => <TransferTable
+        register={planner.draft}
+        transfers={@transfers}
+        empty="No store drops a whole case that another within reach needs."
+      />
+      :opening => <NeedTable
+        register={planner.draft}
+        needs={@needs}
+        empty="No store gains a product."
+      />
+      :stranded => <LeftoverTable
+        register={planner.draft}
+        leftovers={@stranded}
+        empty="This draft strands nothing."
+      />
+    }
+  </tabs.Panel>
+}
+
+fn discard() {
+  planner.change(work => work.draft = work.current)
+  toasts.show("The draft was discarded. Undo brings it back.")
+}
+
+fn apply() {
+  drafted = planner.totals.transfers
+  now = Clock.now()
+  planner.change(work => work.apply_draft(now))
+  toasts.show("Applied, with {count(drafted, "transfer")} drafted.", kind: :success)
+}
