@@ -26,3 +26,7 @@ pub fn rows(tab: BrowserTab) -> List<Text> {
     cells.filter(cell => not cell.is_empty()).join(" | ")
   })
 }
+
+pub fn figures(tab: BrowserTab) -> List<Text> { tab.texts(css(".stats dd")) }
+
+pub fn tick_all(tab: BrowserTab) { tab.click(css("thead input")) }

@@ -57,3 +57,13 @@ pub fn understocked(register: Register, stock: Stock) -> List<Listing> {
       and cases_needed(register.products[listing.product], stock.on_hand(listing)) > 0
   })
 }
+
+// Returns the leftovers that the open transfers won't clear.
+pub fn stranded(register: Register, stock: Stock) -> List<Leftover> {
+  leftovers(stock, unlisted(register, stock)).filter(leftover => leftover.stranded() > 0)
+}
+
+// Returns the needs that the open transfers won't meet.
+pub fn orders(register: Register, stock: Stock) -> List<Need> {
+  needs(register, stock, understocked(register, stock)).filter(need => need.cases_to_order() > 0)
+}

@@ -72,8 +72,7 @@ pub fn Workspace.rehome_leftovers(edit self) -> List<Transfer> {
 
 // Books in the cases that each listing still has to order. Doing it twice adds nothing.
 pub fn Workspace.receive_orders(edit self, listings: Set<Listing>) {
-  short = balance.understocked(@current, @stock).filter(listing => listings.has(listing))
-  for need in balance.needs(@current, @stock, short) {
+  for need in balance.orders(@current, @stock).filter(need => listings.has(need.listing)) {
     case_size = @current.products[need.listing.product].case_size
     @stock.receive(need.listing, need.cases_to_order() * case_size)
   }

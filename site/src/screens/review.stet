@@ -1,5 +1,6 @@
 // What the draft would do, and the button that applies it.
 import icons { Icon }
+import router
 import widgets/tabs
 import widgets/toasts
 import ../layout { Layout }
@@ -120,4 +121,5 @@ fn apply() {
   now = Clock.now()
   planner.change(work => work.apply_draft(now))
   toasts.show("Applied, with {count(drafted, "transfer")} drafted.", kind: :success)
+  router.push("/stock")
 }

@@ -1,0 +1,172 @@
+// The work that applied drafts have left: transfers to ship, cases to order and stranded stock.
+import icons { Icon }
+import widgets/tabs
+import widgets/toasts
+import ../layout { Layout }
+import ../parts/leftover_table { LeftoverTable }
+import ../parts/need_table { NeedTable }
+import ../parts/reach_field { ReachField }
+import ../parts/store_map { Key, StoreMap, marks_for }
+import ../parts/transfer_table { TransferTable }
+import ../planner
+import ../rules/balance
+import ../rules/records { Listing, Money }
+import ../rules/stock { Transfer }
+import ../wording { count, money }
+
+table Pile  | label: Str {
+  transfers | "Transfers"
+  orders    | "To order"
+  stranded  | "Stranded"
+}
+
+live transfers = planner.stock.transfers()
+live orders = balance.orders(planner.current, planner.stock)
+live stranded = balance.stranded(planner.current, planner.stock)
+
+pub view Stockroom(edit show: Pile = :transfers) at "/stock" in Layout {
+  <title>"Stock"</title>
+  <header>
+    <hgroup>
+      <h1>"Stock"</h1>
+      <p>"What's left to ship, order or clear, going by the drafts that you've applied."</p>
+    </hgroup>
+    <button disabled={@stranded.is_empty() or @orders.is_empty()} on.click={rehome()}>
+      <Icon name={icons.route}/>"Find homes for stranded stock"
+    </button>
+  </header>
+  <div class="beside-map">
+    <div class="stack">
+      <Figures/>
+      <tabs.Tabs
+        id="piles"
+        aria-label="Stock"
+        items={Pile.all}
+        selected={@show}
+        on.select={@show = value}
+      >
+        view label(pile) { {pile.label} }
+      </tabs.Tabs>
+      <tabs.Panel id="piles">
+        match @show {
+          :transfers => <Transfers/>
+          :orders => <Orders/>
+          :stranded => <LeftoverTable
+            register={planner.current}
+            leftovers={@stranded}
+            empty="No stock is stranded."
+          />
+        }
+      </tabs.Panel>
+    </div>
+    <PileMap pile={@show}/>
+  </div>
+}
+
+view Figures() {
+  live products = planner.current.products
+  live moving = @transfers.sum(it => @products[it.product].cost_of(it.units()))
+  live ordering =
+    @orders.sum(it => @products[it.listing.product].cost_of_cases(it.cases_to_order()))
+  live stuck = @stranded.sum(it => @products[it.listing.product].cost_of(it.stranded()))
+
+  <dl class="stats">
+    <Figure label="Waiting to ship" value={@moving} detail={count(@transfers.size, "transfer")}/>
+    <Figure
+      label="Still to order"
+      value={@ordering}
+      detail={count(@orders.sum(it => it.cases_to_order()), "case")}
+    />
+    <Figure
+      label="Stranded in stores"
+      value={@stuck}
+      detail={count(@stranded.sum(it => it.stranded()), "unit")}
+    />
+  </dl>
+}
+
+view Figure(label: Str, value: Money, detail: Str) {
+  <div><dt>{label}</dt><dd>{money(value)}</dd><dd>{detail}</dd></div>
+}
+
+view Transfers() {
+  <TransferTable
+    register={planner.current}
+    transfers={@transfers}
+    empty="No transfers are waiting. Applying a draft makes them."
+    selectable={true}
+  >
+    view actions(ticked) {
+      <button class="ghost" disabled={ticked.is_empty()} on.click={cancel(ticked)}>
+        "Cancel transfers"
+      </button>
+      <button class="primary" disabled={ticked.is_empty()} on.click={ship(ticked)}>
+        "Mark as shipped"
+      </button>
+    }
+  </TransferTable>
+}
+
+view Orders() {
+  <NeedTable
+    register={planner.current}
+    needs={@orders}
+    empty="Every store has its opening stock, or has it on the way."
+    selectable={true}
+  >
+    view actions(ticked) {
+      <button class="primary" disabled={ticked.is_empty()} on.click={receive(ticked)}>
+        "Mark as received"
+      </button>
+    }
+  </NeedTable>
+}
+
+view PileMap(pile: Pile) {
+  live marks = match pile {
+    :transfers => marks_for(@transfers.map(it => it.to), @transfers.map(it => it.from))
+    :orders => marks_for(@orders.map(it => it.listing.store), [])
+    :stranded => marks_for([], @stranded.map(it => it.listing.store))
+  }
+
+  <StoreMap
+    title={pile.label}
+    marks={@marks}
+    transfers={if pile == :transfers { @transfers } else { [] }}
+  >
+    <ReachField/>
+    match pile {
+      :transfers => {
+        <Key mark={:drop}>"Sends"</Key>
+        <Key mark={:gain}>"Receives"</Key>
+        <Key mark={:both}>"Both"</Key>
+      }
+      :orders => <Key mark={:gain}>"Needs an order"</Key>
+      :stranded => <Key mark={:drop}>"Holds stranded stock"</Key>
+    }
+  </StoreMap>
+}
+
+fn ship(ticked: [Transfer]) {
+  planner.change(work => work.ship(ticked))
+  toasts.show("Shipped {count(ticked.size, "transfer")}.", kind: :success)
+}
+
+fn cancel(ticked: [Transfer]) {
+  planner.change(work => work.cancel(ticked))
+  toasts.show("Canceled {count(ticked.size, "transfer")}.")
+}
+
+fn receive(ticked: [Listing]) {
+  planner.change(work => work.receive_orders(Set.of(ticked)))
+  toasts.show("Received {count(ticked.size, "order")}.", kind: :success)
+}
+
+fn rehome() {
+  drafted = planner.change(work => work.rehome_leftovers())
+  if drafted.is_empty() {
+    toasts.show("No store within reach needs a whole case of what's stranded.")
+  } else {
+    toasts.show("Drafted {count(drafted.size, "transfer")}.", kind: :success)
+  }
+}
