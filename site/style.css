@@ -21,7 +21,7 @@ h1 { font-size: 1.9rem; letter-spacing: -0.01em }
 .gain { color: var(--gain) }
 .drop { color: var(--drop) }
 
-.two-lines { display: inline-grid; line-height: 1.25; text-align: start }
+.two-lines { display: inline-grid; justify-items: start; line-height: 1.25; text-align: start }
 .two-lines small { color: var(--muted-foreground); font-weight: 400 }
 
 /* The grid of collections and groups. */
@@ -50,3 +50,7 @@ h1 { font-size: 1.9rem; letter-spacing: -0.01em }
 
 .changes { max-height: 11rem; margin: 0; padding-inline-start: 1.2rem; overflow: auto; line-height: 1.7 }
 .changes li::marker { color: var(--gain) }
+
+.row > select { width: auto }
+.tags { --gap: 0.35rem }
+a.badge { text-decoration: none }

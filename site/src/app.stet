@@ -4,5 +4,7 @@ import ./screens/assortment
 import ./screens/history
 import ./screens/review
 import ./screens/stockroom
+import ./screens/store
+import ./screens/stores
 
 view UnknownAddress() at else in Layout { <NotFound thing="page"/> }

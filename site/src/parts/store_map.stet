@@ -64,13 +64,16 @@ pub view Chart(marks: Map<StoreId, Mark>, transfers: List<Transfer> = []) {
     }
     for id, store in @stores {
       point = @projection.place(store)
-      <circle
-        cx={point.x}
-        cy={point.y}
-        r={if marks.has(id) { 5.5 } else { 3.0 }}
-        data-mark={marks.get(id)}
-        data-tip={store.name}
-      />
+      // The tables have the same links, so the keyboard skips these.
+      <a href="/stores/{Int(id)}" tabindex="-1">
+        <circle
+          cx={point.x}
+          cy={point.y}
+          r={if marks.has(id) { 5.5 } else { 3.0 }}
+          data-mark={marks.get(id)}
+          data-tip={store.name}
+        />
+      </a>
     }
   </svg>
 }

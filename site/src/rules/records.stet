@@ -42,6 +42,10 @@ pub data Store {
   is_closed: Bool = false,
 }
 
+pub fn Store.has_room_for(self, product: Product) -> Bool {
+  @fixtures.meters_of(product.fixture) >= product.meters_needed
+}
+
 const earth_radius_km = 6371.0
 
 // Returns the distance as the crow flies, by the haversine formula.

@@ -54,6 +54,10 @@ pub fn Register.listings(self) -> List<Listing> {
   @stores.keys().flat_map(store => products.map(product => Listing { store, product }))
 }
 
+pub fn Register.listings_in(self, store: StoreId) -> List<Listing> {
+  @products.keys().map(product => Listing { store, product })
+}
+
 pub fn Register.has_listing(self, listing: Listing) -> Bool {
   @stores.has(listing.store) and @products.has(listing.product)
 }
