@@ -21,7 +21,7 @@ h1 { font-size: 1.9rem; letter-spacing: -0.01em }
 .gain { color: var(--gain) }
 .drop { color: var(--drop) }
 
-.two-lines { display: inline-grid; justify-items: start; line-height: 1.25; text-align: start }
+.two-lines { display: inline-grid; justify-items: start; gap: 0; line-height: 1.25; text-align: start }
 .two-lines small { color: var(--muted-foreground); font-weight: 400 }
 
 /* The grid of collections and groups. */

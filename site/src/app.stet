@@ -1,6 +1,7 @@
 // Each screen says which address it's at. The rules are in rules/, and the state in planner.stet.
 import ./layout { Layout, NotFound }
 import ./screens/assortment
+import ./screens/exceptions
 import ./screens/history
 import ./screens/review
 import ./screens/stockroom

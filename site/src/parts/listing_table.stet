@@ -7,12 +7,14 @@ import ../rules/reasons
 import ../rules/records { Listing }
 import ../wording { count, money }
 import ./standing { Standing }
+import ./why_sheet { WhySheet }
 
 // What each row is named for.
 pub type Subject = product | store | both
 
 data Row is Fields {
   listing: Listing,
+  title: Text,
   name: Text,
   detail: Text,
   status: Text,
@@ -31,10 +33,12 @@ fn row_for(listing: Listing, subject: Subject) -> Row {
 
   status = verdict(planner.draft, listing).label
   why = reasons.summary(planner.draft, listing)
-  Row { listing, name, detail, status, why, on_hand: planner.stock.on_hand(listing) }
+  title = planner.draft.listing_name(listing)
+  Row { listing, title, name, detail, status, why, on_hand: planner.stock.on_hand(listing) }
 }
 
 pub view ListingTable(listings: List<Listing>, subject: Subject, empty: Str) {
+  var opened: Listing? = none
   live columns = [
     column("name", if subject == :store { "Store" } else { "Product" }, also_shows: ["detail"]),
     column("status", "Status", filter: true),
@@ -52,7 +56,9 @@ pub view ListingTable(listings: List<Listing>, subject: Subject, empty: Str) {
     <data_table.Table table={@table} label="What's carried, and why" empty={empty}>
       view cell(row, field) {
         match field {
-          "name" => <span class="two-lines">"{row.name} "<small>{row.detail}</small></span>
+          "name" => <button class="plain two-lines row-link" aria-label={row.title} on.click={@opened = row.listing}>
+            "{row.name} "<small>{row.detail}</small>
+          </button>
           "status" => <Standing listing={row.listing}/>
           "why" => <span class="muted">{row.why}</span>
           else => "{@table.cell_text(row, field)}"
@@ -60,6 +66,7 @@ pub view ListingTable(listings: List<Listing>, subject: Subject, empty: Str) {
       }
     </data_table.Table>
     <data_table.Footer table={@table}/>
+    if @opened is some(listing) { <WhySheet listing={listing} on.close={@opened = none}/> }
   </div>
 }
 

@@ -65,7 +65,7 @@ pub view Chart(marks: Map<StoreId, Mark>, transfers: List<Transfer> = []) {
     for id, store in @stores {
       point = @projection.place(store)
       // The tables have the same links, so the keyboard skips these.
-      <a href="/stores/{Int(id)}" tabindex="-1">
+      <a href="/stores/{Int(id)}" aria-label={store.name} tabindex="-1">
         <circle
           cx={point.x}
           cy={point.y}

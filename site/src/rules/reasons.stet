@@ -37,7 +37,7 @@ pub fn steps(register: Register, listing: Listing) -> List<Step> {
       detail: supply(register, listing),
     },
     Step {
-      question: "Does an exception decide?",
+      question: "Does an exception ask for it?",
       answer: excepted,
       detail: ruling(register, listing),
     },

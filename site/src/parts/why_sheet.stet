@@ -1,0 +1,94 @@
+// One listing in full: how it was decided, its exception, and its stock.
+import icons { Icon }
+import widgets/dialog
+import widgets/toasts
+import ../planner
+import ../rules/reasons
+import ../rules/records { Exception, Listing, Ruling }
+import ../rules/stock { Count }
+import ../wording { count }
+import ./standing { Standing }
+
+pub view WhySheet(listing: Listing, on.close) {
+  store = planner.draft.stores.get(listing.store) else return
+  product = planner.draft.products.get(listing.product) else return
+  <dialog.Sheet side={:right} class="why" aria-label="{product.name} at {store.name}" on.close={on.close()}>
+    <div class="title">
+      <h2>
+        {product.name}" at "<a href="/stores/{Int(listing.store)}">{store.name}</a>
+      </h2>
+      <button class="ghost icon" aria-label="Close" autofocus on.click={on.close()}><Icon name={icons.x}/></button>
+    </div>
+    <div><Standing listing={listing}/></div>
+    <Steps listing={listing}/>
+    // The keys start each form over when its saved value changes, as from another tab.
+    <ExceptionForm listing={listing} key={planner.draft.exceptions.get(listing)}/>
+    if planner.current.has_listing(listing) {
+      <CountForm listing={listing} key={planner.stock.on_hand(listing)}/>
+    }
+  </dialog.Sheet>
+}
+
+view Steps(listing: Listing) {
+  <ol class="steps">
+    for step in reasons.steps(planner.draft, listing) {
+      <li data-answer={step.answer}>
+        <span role="img" aria-label={step.answer.name}>
+          match step.answer {
+            :yes => <Icon name={icons.check}/>
+            :no => <Icon name={icons.x}/>
+            :neither => <Icon name={icons.minus}/>
+          }
+        </span>
+        <div><b>{step.question}</b><p>{step.detail}</p></div>
+      </li>
+    }
+  </ol>
+}
+
+view ExceptionForm(listing: Listing) {
+  live saved = planner.draft.exceptions.get(listing)
+  var ruling: Ruling? = @saved?.ruling
+  var reason: Text = @saved?.reason else ""
+  live entered = @ruling.map(it => Exception { ruling: it, reason: @reason.trim() })
+
+  <form on.submit={set_exception(listing, @entered)}>
+    <label>
+      "Exception"
+      <select value={edit @ruling}>
+        <option value="">"Follow the groups"</option>
+        for choice in Ruling.all { <option value={choice.name}>{choice.label}</option> }
+      </select>
+    </label>
+    if @ruling is not none { <label>"Reason" <input value={edit @reason}/></label> }
+    <div><button class="primary" disabled={@entered == @saved}>"Add to draft"</button></div>
+  </form>
+}
+
+fn set_exception(listing: Listing, exception: Exception?) {
+  planner.change(work => work.draft.set_exception(listing, exception))
+}
+
+view CountForm(listing: Listing) {
+  live on_hand = planner.stock.on_hand(listing)
+  live promised = @on_hand - planner.stock.spare(listing)
+  var units: Count? = Count.of(@on_hand)
+
+  <form on.submit={recount(listing, @units else return)}>
+    <label>"Units in stock" <input inputmode="numeric" required value={edit @units}/></label>
+    <small class="muted">
+      if @promised > 0 { "Open transfers will take {count(@promised, "unit")}. " }
+      "A count is saved at once, and not in the draft."
+    </small>
+    <div><button disabled={@units == @on_hand}>"Save count"</button></div>
+  </form>
+}
+
+fn recount(listing: Listing, units: Count) {
+  canceled = planner.change(work => work.recount(listing, units))
+  if canceled == 0 {
+    toasts.show("The count was saved.", kind: :success)
+  } else {
+    toasts.show("That's less than was promised, which cancels {count(canceled, "transfer")}.", kind: :warning)
+  }
+}
