@@ -3,6 +3,8 @@ import ./layout { Layout, NotFound }
 import ./screens/assortment
 import ./screens/exceptions
 import ./screens/history
+import ./screens/product
+import ./screens/products
 import ./screens/review
 import ./screens/stockroom
 import ./screens/store

@@ -14,6 +14,7 @@ pub view Layout(children: view()) {
       <nav>
         <NavLink section=""><Icon name={icons.grid_3x3}/>"Assortment"</NavLink>
         <NavLink section="stores"><Icon name={icons.map_pin}/>"Stores"</NavLink>
+        <NavLink section="products"><Icon name={icons.package}/>"Products"</NavLink>
         <NavLink section="exceptions"><Icon name={icons.flag}/>"Exceptions"</NavLink>
         <NavLink section="review"><Icon name={icons.clipboard_check}/>"Draft"</NavLink>
         <NavLink section="stock"><Icon name={icons.truck}/>"Stock"</NavLink>

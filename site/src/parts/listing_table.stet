@@ -46,7 +46,8 @@ pub view ListingTable(listings: List<Listing>, subject: Subject, empty: Str) {
     column("on_hand", "In stock"),
   ]
   live rows = listings.map(listing => row_for(listing, subject))
-  live table = data_table.table(@rows, row => row.listing.code(), @columns, default_sort: "name")
+  live table =
+    data_table.table(@rows, row => row.listing.code(), @columns, default_sort: "status,name")
 
   <div class="stack">
     <div class="row">
@@ -56,7 +57,11 @@ pub view ListingTable(listings: List<Listing>, subject: Subject, empty: Str) {
     <data_table.Table table={@table} label="What's carried, and why" empty={empty}>
       view cell(row, field) {
         match field {
-          "name" => <button class="plain two-lines row-link" aria-label={row.title} on.click={@opened = row.listing}>
+          "name" => <button
+            class="plain two-lines row-link"
+            aria-label={row.title}
+            on.click={@opened = row.listing}
+          >
             "{row.name} "<small>{row.detail}</small>
           </button>
           "status" => <Standing listing={row.listing}/>

@@ -12,12 +12,22 @@ import ./standing { Standing }
 pub view WhySheet(listing: Listing, on.close) {
   store = planner.draft.stores.get(listing.store) else return
   product = planner.draft.products.get(listing.product) else return
-  <dialog.Sheet side={:right} class="why" aria-label="{product.name} at {store.name}" on.close={on.close()}>
+
+  <dialog.Sheet
+    side={:right}
+    class="why"
+    aria-label="{product.name} at {store.name}"
+    on.close={on.close()}
+  >
     <div class="title">
       <h2>
-        {product.name}" at "<a href="/stores/{Int(listing.store)}">{store.name}</a>
+        <a href="/products/{Int(listing.product)}">{product.name}</a>
+        " at "
+        <a href="/stores/{Int(listing.store)}">{store.name}</a>
       </h2>
-      <button class="ghost icon" aria-label="Close" autofocus on.click={on.close()}><Icon name={icons.x}/></button>
+      <button class="ghost icon" aria-label="Close" autofocus on.click={on.close()}>
+        <Icon name={icons.x}/>
+      </button>
     </div>
     <div><Standing listing={listing}/></div>
     <Steps listing={listing}/>
@@ -89,6 +99,9 @@ fn recount(listing: Listing, units: Count) {
   if canceled == 0 {
     toasts.show("The count was saved.", kind: :success)
   } else {
-    toasts.show("That's less than was promised, which cancels {count(canceled, "transfer")}.", kind: :warning)
+    toasts.show(
+      "That's less than was promised, which cancels {count(canceled, "transfer")}.",
+      kind: :warning,
+    )
   }
 }

@@ -57,7 +57,7 @@ fn supply(register: Register, listing: Listing) -> Text {
   found = sources(register, listing).map(source => source_name(register, source))
   if not found.is_empty() { return "From {name_list(found)}." }
 
-  names = register.collections_with(listing.product).map(id => register.collections[id].name)
+  names = register.collection_names(listing.product)
   if names.is_empty() { return "It isn't in any collection." }
   "It's only in {name_list(names)}, which this store's groups don't have."
 }

@@ -58,6 +58,10 @@ pub fn Register.listings_in(self, store: StoreId) -> List<Listing> {
   @products.keys().map(product => Listing { store, product })
 }
 
+pub fn Register.listings_of(self, product: ProductId) -> List<Listing> {
+  @stores.keys().map(store => Listing { store, product })
+}
+
 pub fn Register.has_listing(self, listing: Listing) -> Bool {
   @stores.has(listing.store) and @products.has(listing.product)
 }
@@ -92,6 +96,10 @@ pub fn Register.find_collection(self, name: Str) -> CollectionId? {
 
 pub fn Register.collections_with(self, product: ProductId) -> List<CollectionId> {
   @collections.keys().filter(id => @is_collected(id, product))
+}
+
+pub fn Register.collection_names(self, product: ProductId) -> List<Text> {
+  @collections_with(product).map(id => @collections[id].name)
 }
 
 pub fn Register.members(self, group: GroupId) -> List<StoreId> {

@@ -172,7 +172,7 @@ fn store_row(register: Register, store: Store) -> StoreRow {
 fn product_row(register: Register, id: ProductId) -> ProductRow {
   Product { name, department, unit_cost, case_size, opening_cases, fixture, meters_needed, .. } =
     register.products[id]
-  collections = register.collections_with(id).map(it => register.collections[it].name).join("; ")
+  collections = register.collection_names(id).join("; ")
   ProductRow {
     product: name,
     department,

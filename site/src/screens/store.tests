@@ -19,17 +19,17 @@ test "a store says why it does or doesn't carry each product" {
   tab.click(css("circle[data-tip=Cove]"))
   expect figures(tab) == ["2 products", "2", "0", "£40.00"]
   expect rows(tab) == [
-    "Gelato Food | Lacks fixture | Needs 1 m of freezer, and the store has none. | 0",
-    "Kayak Leisure | Lacks fixture | Needs 50 m of shelf, and the store has 49 m. | 0",
     "Tea Food | Carried | From Basics (Coastal). | 15",
     "Water Food | Carried | From Basics (Coastal) and Beach (Coastal). | 20",
+    "Gelato Food | Lacks fixture | Needs 1 m of freezer, and the store has none. | 0",
+    "Kayak Leisure | Lacks fixture | Needs 50 m of shelf, and the store has 49 m. | 0",
   ]
 }
 
 test "what the draft changes is marked" {
   tab = open_with(drafting_swap(), "/stores")
   tab.click("Bay")
-  expect rows(tab)[0]
+  expect rows(tab)[2]
     == "Gelato Food | Not supplied Dropped in draft | It's only in Beach, which this store's groups don't have. | 29"
   tab.visit("/stores/999")
   expect tab.is_visible("There's no such store")

@@ -1,0 +1,58 @@
+import ../layout { Layout, NotFound }
+import ../parts/listing_table { ListingFigures, ListingTable }
+import ../parts/store_map { Key, Mark, StoreMap }
+import ../planner
+import ../rules/carrying { Verdict, verdict }
+import ../rules/records { Product, ProductId }
+import ../wording { count, money }
+
+pub view ProductPage(id: Int) at "/products/{id}" in Layout {
+  match planner.draft.products.get(ProductId(id)) {
+    some(product) => <Details id={ProductId(id)} product={product}/>
+    none => <NotFound thing="product"/>
+  }
+}
+
+table mark_for(shown: Verdict) -> Mark? {
+  :supplied                                 => :gain
+  :included                                 => :both
+  :blocked                                  => :blocked
+  :excluded                                 => :drop
+  :not_supplied or :closed or :discontinued => none
+}
+
+view Details(id: ProductId, product: Product) {
+  live listings = planner.draft.listings_of(id)
+  live collections = planner.draft.collection_names(id)
+  live marks = Map.of_pairs(@listings.filter_map(listing => {
+    mark_for(verdict(planner.draft, listing)).map(mark => (listing.store, mark))
+  }))
+
+  <title>{product.name}</title>
+  <header>
+    <hgroup>
+      <h1>{product.name}</h1>
+      <p>
+        "{money(product.unit_cost)} each, {product.case_size} to a case"
+        " · Opens with {count(product.opening_cases, "case")}"
+        " · Needs {product.meters_needed} m of {product.fixture.name}"
+      </p>
+    </hgroup>
+  </header>
+  <div class="beside-map">
+    <div class="stack">
+      <div class="row tags">
+        if product.is_discontinued { <span class="badge danger">"Discontinued"</span> }
+        if @collections.is_empty() { <span class="muted">"It isn't in any collection."</span> }
+        for name in @collections { <span class="badge">{name}</span> }
+      </div>
+      <ListingFigures listings={@listings} noun="store"/>
+      <ListingTable listings={@listings} subject={:store} empty="There are no stores yet."/>
+    </div>
+    <StoreMap title="Where it's carried" marks={@marks}>
+      for shown in Verdict.all {
+        if mark_for(shown) is some(mark) { <Key mark={mark}>{shown.label}</Key> }
+      }
+    </StoreMap>
+  </div>
+}
