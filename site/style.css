@@ -54,3 +54,11 @@ h1 { font-size: 1.9rem; letter-spacing: -0.01em }
 .row > select { width: auto }
 .tags { --gap: 0.35rem }
 a.badge { text-decoration: none }
+.badge.dropping { background: color-mix(in srgb, var(--drop) 12%, transparent); color: var(--drop) }
+
+/* Dialogs and their forms. */
+dialog.roomy { width: min(46rem, 100vw - 1.5rem) }
+.fields { display: grid; grid-template-columns: repeat(auto-fit, minmax(8rem, 1fr)); gap: 1rem; align-items: start }
+.picker { display: grid; gap: 0.4rem }
+.picker > span { font-weight: 500 }
+.picker .multi-select { max-height: 9rem; overflow: auto }

@@ -27,6 +27,11 @@ pub fn rows(tab: BrowserTab) -> List<Text> {
   })
 }
 
-pub fn figures(tab: BrowserTab) -> List<Text> { tab.texts(css(".stats dd")) }
+pub fn figures(tab: BrowserTab, within: Str = "main") -> List<Text> { tab.texts(css("{within} .stats dd")) }
+
+pub fn pick(tab: BrowserTab, field: Str, name: Str) {
+  tab.type(field, name)
+  tab.click(css("[role=option]", text: name))
+}
 
 pub fn tick_all(tab: BrowserTab) { tab.click(css("thead input")) }

@@ -3,6 +3,7 @@ import fields
 import icons { Icon }
 import extra/data_table
 import ../layout { Layout }
+import ../parts/move_dialog { MoveButton }
 import ../parts/store_map { ChangeKeys, Key, Mark, StoreMap }
 import ../planner
 import ../rules/records { CollectionId, GroupId }
@@ -19,6 +20,9 @@ pub view Assortment() at "/" in Layout {
         "Attach a collection to a group of stores, or drop one. Nothing changes until you apply the draft."
       </p>
     </hgroup>
+    <div class="row">
+      <MoveButton stores={[]}>"Move stores"</MoveButton>
+    </div>
   </header>
   <div class="beside-map">
     <Matrix on.point={@pointed_at = value}/>

@@ -1,5 +1,6 @@
 import ../layout { Layout, NotFound }
 import ../parts/listing_table { ListingFigures, ListingTable }
+import ../parts/move_dialog { MoveButton }
 import ../parts/store_map { Key, StoreMap, marks_for }
 import ../planner
 import ../rules/records { Fixture, Store, StoreId }
@@ -27,6 +28,9 @@ view Details(id: StoreId, store: Store) {
         }
       </p>
     </hgroup>
+    <div class="row">
+      <MoveButton stores={[id]}>"Move"</MoveButton>
+    </div>
   </header>
   <div class="beside-map">
     <div class="stack">

@@ -1,9 +1,11 @@
 import fields { Fields }
 import extra/data_table { column }
 import ../layout { Layout }
+import ../parts/move_dialog { GroupOptions, MoveButton }
 import ../planner
 import ../rules/carrying { carries }
-import ../rules/records { GroupId, Store, StoreId }
+import ../rules/records { Store, StoreId }
+import ../wording { count }
 
 data Row is Fields {
   id: StoreId,
@@ -48,21 +50,27 @@ pub view Stores(edit group: Int? = none) at "/stores" in Layout {
     column("freezer", "Freezer"),
     column("carried", "Products"),
   ]
-  live table = data_table.table(@rows, row => "{Int(row.id)}", @columns, default_sort: "name")
+  live table = data_table.table(@rows, row => "{Int(row.id)}", @columns, default_sort: "name", selectable: true)
+  live ticked = @table.selected_rows().map(row => row.id)
 
   <title>"Stores"</title>
   <header>
     <hgroup>
       <h1>"Stores"</h1>
-      <p>"Open a store to see why it carries what it does."</p>
+      <p>"Open a store to see why it carries what it does, or tick several to move them."</p>
     </hgroup>
+    <div class="row">
+      <MoveButton stores={@ticked} on.move={@table.clear_selection()}>
+        if @ticked.is_empty() { "Move stores" } else { "Move {count(@ticked.size, "store")}" }
+      </MoveButton>
+    </div>
   </header>
   <div class="stack">
     <div class="row">
       <data_table.Search table={@table}/>
       <select aria-label="Group" value={edit @group}>
         <option value="">"All groups"</option>
-        for id, it in planner.draft.groups { <option value="{Int(id)}">{it.name}</option> }
+        <GroupOptions/>
       </select>
       <data_table.Filter table={@table} field="region"/>
     </div>
