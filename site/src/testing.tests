@@ -27,7 +27,9 @@ pub fn rows(tab: BrowserTab) -> List<Text> {
   })
 }
 
-pub fn figures(tab: BrowserTab, within: Str = "main") -> List<Text> { tab.texts(css("{within} .stats dd")) }
+pub fn figures(tab: BrowserTab, within: Str = "main") -> List<Text> {
+  tab.texts(css("{within} .stats dd"))
+}
 
 pub fn pick(tab: BrowserTab, field: Str, name: Str) {
   tab.type(field, name)

@@ -6,7 +6,8 @@ const most_offered = 60
 // Picks several things by name. `names` has each one that can be picked, under its id.
 pub view Picker<Id: Key + Copy + Owned>(label: Str, names: List<(Id, Text)>, edit chosen: Set<Id>) {
   var search = ""
-  live offered = names.filter(((_, name)) => text_search.contains(name, @search)).sorted_by(it => it.1[..])
+  live offered =
+    names.filter(((_, name)) => text_search.contains(name, @search)).sorted_by(it => it.1[..])
   live picked = names.filter(((id, _)) => @chosen.has(id))
 
   // No two things of a kind share a name, so the name serves as the option's value.
@@ -21,7 +22,9 @@ pub view Picker<Id: Key + Copy + Owned>(label: Str, names: List<(Id, Text)>, edi
       aria-label={label}
       placeholder="Type to add"
       chosen={@picked.map(it => option_for(it.1))}
-      options={@offered[..min(most_offered + @picked.size, @offered.size)].map(it => option_for(it.1))}
+      options={@offered[..min(most_offered + @picked.size, @offered.size)].map(
+        it => option_for(it.1)
+      )}
       on.search={@search = value}
       on.change={choose(value)}
     />

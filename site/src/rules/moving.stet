@@ -4,10 +4,10 @@ import ./records { Listing, StoreId }
 import ./register { Register }
 
 pub table Effect | label: Str {
-  gained | "Gained"
-  dropped | "Dropped"
-  kept | "Kept by another collection"
-  blocked | "Supplied, but lacking the fixture"
+  gained         | "Gained"
+  dropped        | "Dropped"
+  kept           | "Kept by another collection"
+  blocked        | "Supplied, but lacking the fixture"
 }
 
 fn effect_on(before: Register, after: Register, listing: Listing) -> Effect? {
@@ -20,17 +20,25 @@ fn effect_on(before: Register, after: Register, listing: Listing) -> Effect? {
   }
 }
 
-fn is_blocked(register: Register, listing: Listing) -> Bool { verdict(register, listing) == :blocked }
+fn is_blocked(register: Register, listing: Listing) -> Bool {
+  verdict(register, listing) == :blocked
+}
 
 fn outlives_a_collection(before: Register, after: Register, listing: Listing) -> Bool {
   remaining = sources(after, listing).map(source => source.collection)
-  not remaining.is_empty() and sources(before, listing).any(source => not remaining.has(source.collection))
+  not remaining.is_empty()
+    and sources(before, listing).any(source => not remaining.has(source.collection))
 }
 
 pub data Affected { key product: Text, stores: Int }
 
 // Lists the products with this effect, and in how many of the stores each has it.
-pub fn affected(before: Register, after: Register, stores: [StoreId], effect: Effect) -> List<Affected> {
+pub fn affected(
+  before: Register,
+  after: Register,
+  stores: [StoreId],
+  effect: Effect,
+) -> List<Affected> {
   counted = after.products.map((product, details) => Affected {
     product: details.name,
     stores: stores.count(store => effect_on(before, after, Listing { store, product }) == effect),

@@ -6,6 +6,7 @@ pub type ProductId = distinct Int
 pub type GroupId = distinct Int
 pub type CollectionId = distinct Int
 
+pub type Name = Text where not it.is_blank(), "Enter a name."
 pub type Money = Decimal(2)
 pub type UnitCost = Money where 0 <= it <= 10_000, "must be from 0 to 10,000"
 pub type CaseSize = Int where 1 <= it <= 1000, "must be from 1 to 1,000"
@@ -33,7 +34,7 @@ pub fn Fixtures.meters_of(self, fixture: Fixture) -> Meters {
 }
 
 pub data Store {
-  name: Text,
+  name: Name,
   region: Text,
   latitude: Latitude,
   longitude: Longitude,
@@ -58,7 +59,7 @@ pub fn Store.km_to(self, other: Store) -> Int {
 }
 
 pub data Product {
-  name: Text,
+  name: Name,
   department: Text,
   unit_cost: UnitCost,
   case_size: CaseSize,

@@ -4,7 +4,7 @@ import csv { Csv }
 import unicode { name_key }
 import ./records {
   CaseSize, Collection, Fixture, Fixtures, Group, GroupId, CollectionId, Latitude, Listing,
-  Longitude, Meters, MetersNeeded, OpeningCases, Product, ProductId, Store, UnitCost,
+  Longitude, Meters, MetersNeeded, Name, OpeningCases, Product, ProductId, Store, UnitCost,
 }
 import ./register { Register }
 import ./stock { Count }
@@ -12,8 +12,6 @@ import ./workspace { Workspace }
 
 pub type Sheet = stores | products | counts
 pub data BadSheet { reason: Text }
-
-type Name = Text where not it.is_blank(), "must not be blank"
 
 data StoreRow {
   store: Name,

@@ -1,6 +1,7 @@
 import ../layout { Layout, NotFound }
 import ../parts/listing_table { ListingFigures, ListingTable }
 import ../parts/store_map { Key, Mark, StoreMap }
+import ../parts/product_editor { ProductEditor }
 import ../planner
 import ../rules/carrying { Verdict, verdict }
 import ../rules/records { Product, ProductId }
@@ -38,6 +39,7 @@ view Details(id: ProductId, product: Product) {
         " · Needs {product.meters_needed} m of {product.fixture.name}"
       </p>
     </hgroup>
+    <div class="row"><ProductEditor id={id}/></div>
   </header>
   <div class="beside-map">
     <div class="stack">

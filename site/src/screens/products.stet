@@ -1,6 +1,7 @@
 import fields { Fields }
 import extra/data_table { column }
 import ../layout { Layout }
+import ../parts/product_editor { ProductEditor }
 import ../planner
 import ../rules/carrying { verdict }
 import ../rules/records { Product, ProductId }
@@ -51,6 +52,7 @@ pub view Products() at "/products" in Layout {
       <h1>"Products"</h1>
       <p>"Open a product to see where it's carried, and what keeps it out of the rest."</p>
     </hgroup>
+    <div class="row"><ProductEditor id={none}/></div>
   </header>
   <div class="stack">
     <div class="row">

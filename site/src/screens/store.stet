@@ -1,6 +1,7 @@
 import ../layout { Layout, NotFound }
 import ../parts/listing_table { ListingFigures, ListingTable }
 import ../parts/move_dialog { MoveButton }
+import ../parts/store_editor { StoreEditor }
 import ../parts/store_map { Key, StoreMap, marks_for }
 import ../planner
 import ../rules/records { Fixture, Store, StoreId }
@@ -29,6 +30,7 @@ view Details(id: StoreId, store: Store) {
       </p>
     </hgroup>
     <div class="row">
+      <StoreEditor id={id}/>
       <MoveButton stores={[id]}>"Move"</MoveButton>
     </div>
   </header>

@@ -2,6 +2,7 @@ import fields { Fields }
 import extra/data_table { column }
 import ../layout { Layout }
 import ../parts/move_dialog { GroupOptions, MoveButton }
+import ../parts/store_editor { StoreEditor }
 import ../planner
 import ../rules/carrying { carries }
 import ../rules/records { Store, StoreId }
@@ -50,7 +51,13 @@ pub view Stores(edit group: Int? = none) at "/stores" in Layout {
     column("freezer", "Freezer"),
     column("carried", "Products"),
   ]
-  live table = data_table.table(@rows, row => "{Int(row.id)}", @columns, default_sort: "name", selectable: true)
+  live table = data_table.table(
+    @rows,
+    row => "{Int(row.id)}",
+    @columns,
+    default_sort: "name",
+    selectable: true,
+  )
   live ticked = @table.selected_rows().map(row => row.id)
 
   <title>"Stores"</title>
@@ -60,6 +67,7 @@ pub view Stores(edit group: Int? = none) at "/stores" in Layout {
       <p>"Open a store to see why it carries what it does, or tick several to move them."</p>
     </hgroup>
     <div class="row">
+      <StoreEditor id={none}/>
       <MoveButton stores={@ticked} on.move={@table.clear_selection()}>
         if @ticked.is_empty() { "Move stores" } else { "Move {count(@ticked.size, "store")}" }
       </MoveButton>

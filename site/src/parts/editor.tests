@@ -1,0 +1,73 @@
+import test_tabs { css }
+import ../rules/small_chain { bay, cove, gelato, small }
+import ../testing { draft_bar, figures, open_with, pick }
+
+with test_tabs
+
+test "fitting a freezer brings in the gelato that was waiting for one" {
+  tab = open_with(small(), "/stores/{Int(cove)}")
+  tab.click("Edit store")
+  tab.type("Freezer (m)", "1")
+  tab.click("Add to draft")
+  expect draft_bar(tab)[1..5] == ["1 change", "+1 −0", "listings in 1 store", "£54.00"]
+}
+
+test "a closing store's stock opens a new one, whose name has to be its own" {
+  tab = open_with(small(), "/stores/{Int(bay)}")
+  tab.click("Edit store")
+  tab.click("Closed, and carrying nothing")
+  tab.click("Add to draft")
+
+  tab.visit("/stores")
+  tab.click("New store")
+  tab.click("Add to draft")
+  expect tab.is_visible("Enter a name.")
+  for (field, text) in [
+    ("Name", " dale"), ("Latitude", "52"), ("Longitude", "-1.5"), ("Shelf (m)", "9"),
+  ] {
+    tab.type(field, text)
+  }
+
+  pick(tab, "In groups", "Inland")
+  tab.click("Add to draft")
+  expect tab.is_visible("That name is taken.")
+  tab.type("Name", "Tor")
+  tab.click("Add to draft")
+  expect tab.texts(css("h1")) == ["Tor"]
+
+  // Bay holds £627, and Tor takes a £20 case of tea and a £5 case of water.
+  tab.click("Review")
+  expect tab.texts(css(".flow-chart dd")) == ["£602.00", "£25.00", "£0.00"]
+}
+
+test "a new product goes only where it fits" {
+  tab = open_with(small(), "/products")
+  tab.click("New product")
+  for (field, text) in [
+    ("Name", "Peas"),
+    ("Unit cost (£)", "1.25"),
+    ("Units in a case", "0"),
+    ("Fixture", "Freezer"),
+    ("Least length of it (m)", "2"),
+  ] {
+    tab.type(field, text)
+  }
+
+  pick(tab, "In collections", "Basics")
+  tab.click("Add to draft")
+  expect tab.count(css(".field-error")) == 1 and draft_bar(tab).is_empty()
+  tab.type("Units in a case", "8")
+  tab.click("Add to draft")
+  expect figures(tab) == ["2 stores", "2", "0", "£0.00"] and draft_bar(tab)[4] == "£20.00"
+}
+
+test "saving a product unchanged drafts nothing, and discontinuing it strands its stock" {
+  tab = open_with(small(), "/products/{Int(gelato)}")
+  tab.click("Edit product")
+  tab.click("Add to draft")
+  expect draft_bar(tab).is_empty()
+  tab.click("Edit product")
+  tab.click("Discontinued in every store")
+  tab.click("Add to draft")
+  expect draft_bar(tab)[6] == "£87.00"
+}
