@@ -28,6 +28,7 @@ h1 { font-size: 1.9rem; letter-spacing: -0.01em }
 .matrix th { white-space: normal; vertical-align: bottom; line-height: 1.2; padding-block: 0.6rem }
 .matrix :is(th, td):not(:first-child) { text-align: center; padding-inline: 0.3rem }
 .matrix td { padding-block: 0.3rem }
+.matrix .two-lines:hover { color: var(--primary-text) }
 .matrix td:not(:first-child) { padding: 0 }
 .matrix td > div { padding: 0.35rem 0.3rem }
 
@@ -57,7 +58,7 @@ a.badge { text-decoration: none }
 .badge.dropping { background: color-mix(in srgb, var(--drop) 12%, transparent); color: var(--drop) }
 
 /* Dialogs and their forms. */
-dialog.roomy { width: min(46rem, 100vw - 1.5rem) }
+dialog.roomy { width: min(46rem, 100vw - 1.5rem); white-space: normal }
 .fields { display: grid; grid-template-columns: repeat(auto-fit, minmax(8rem, 1fr)); gap: 1rem; align-items: start }
 .picker { display: grid; gap: 0.4rem }
 .picker > span { font-weight: 500 }

@@ -13,6 +13,7 @@ pub view Layout(children: view()) {
       <a class="brand" href="/"><Icon name={icons.store}/>"Assortment Register"</a>
       <nav>
         <NavLink section=""><Icon name={icons.grid_3x3}/>"Assortment"</NavLink>
+        <NavLink section="groups"><Icon name={icons.layers}/>"Groups"</NavLink>
         <NavLink section="stores"><Icon name={icons.map_pin}/>"Stores"</NavLink>
         <NavLink section="products"><Icon name={icons.package}/>"Products"</NavLink>
         <NavLink section="exceptions"><Icon name={icons.flag}/>"Exceptions"</NavLink>

@@ -7,6 +7,10 @@ pub type GroupId = distinct Int
 pub type CollectionId = distinct Int
 
 pub type Name = Text where not it.is_blank(), "Enter a name."
+
+// A sheet lists groups or collections in one cell, with semicolons between their names.
+pub type Label = Name where not it.has(';'), "Leave out the semicolon."
+
 pub type Money = Decimal(2)
 pub type UnitCost = Money where 0 <= it <= 10_000, "must be from 0 to 10,000"
 pub type CaseSize = Int where 1 <= it <= 1000, "must be from 1 to 1,000"

@@ -3,6 +3,7 @@ import fields
 import icons { Icon }
 import extra/data_table
 import ../layout { Layout }
+import ../parts/collection_editor { CollectionEditor }
 import ../parts/move_dialog { MoveButton }
 import ../parts/store_map { ChangeKeys, Key, Mark, StoreMap }
 import ../planner
@@ -21,6 +22,9 @@ pub view Assortment() at "/" in Layout {
       </p>
     </hgroup>
     <div class="row">
+      <CollectionEditor id={none} title="New collection">
+        <Icon name={icons.plus}/>"New collection"
+      </CollectionEditor>
       <MoveButton stores={[]}>"Move stores"</MoveButton>
     </div>
   </header>
@@ -86,7 +90,9 @@ view Matrix(on.point: GroupId?) {
           <Attachment group={GroupId(group)} collection={row.id}/>
         </div>
       } else {
-        <span class="two-lines">{row.name}<small>{count(row.products, "product")}</small></span>
+        <CollectionEditor id={row.id} title="Edit {row.name}">
+          {row.name}<small>{count(row.products, "product")}</small>
+        </CollectionEditor>
       }
     }
   </data_table.Table>
