@@ -1,5 +1,7 @@
+import calls { Edit }
+import editing { Draft }
 import ../planner
-import ../rules/records { Collection, CollectionId, Label, ProductId }
+import ../rules/records { Collection, CollectionId }
 import ./editor { Editor, FormButtons, refuse_if_taken }
 import ./picker { Picker }
 
@@ -14,25 +16,22 @@ pub view CollectionEditor(id: CollectionId?, title: Str, children: view()) {
 }
 
 view CollectionForm(id: CollectionId?, on.close) {
-  live collection: Collection? = if id is some(known) {
-    planner.draft.collections.get(known)
-  } else {
-    none
-  }
-
-  var products: Set<ProductId> = @collection?.products else Set()
+  var entry = Draft.of(saved(id))
 
   <form
+    edits={edit @entry}
+    key={id}
     on.submit={
-      save(id, @products, form)
+      save(id, form)
       on.close()
     }
   >
-    <label>"Name" <input name="name" value={@collection?.name}/></label>
+    <label>"Name" <input value={edit @entry.name}/></label>
     <Picker
       label="Its products"
       names={planner.draft.products.map((product, it) => (product, "{it.name}"))}
-      chosen={edit @products}
+      chosen={@entry.products.value() else Set()}
+      on.change={@entry.products.set(value)}
     />
     <FormButtons on.cancel={on.close()}>
       if id is some(known) {
@@ -44,9 +43,12 @@ view CollectionForm(id: CollectionId?, on.close) {
   </form>
 }
 
-fn save(id: CollectionId?, products: Set<ProductId>, name: Label) {
-  refuse_if_taken(planner.draft.find_collection(name), id)
-  collection = Collection { name: name.trim(), products }
+fn saved(id: CollectionId?) -> Collection? { planner.draft.collections.get(try id) }
+
+fn save(id: CollectionId?, change: Edit<Collection?>) {
+  entered = change.over(saved(id)) else fail editor.left_blank()
+  refuse_if_taken(planner.draft.find_collection(entered.name), id)
+  collection = Collection { ..entered, name: entered.name.trim() }
   planner.change(work => match id {
     some(known) => work.draft.collections[known] = collection
     none => _ = work.draft.add_collection(collection)

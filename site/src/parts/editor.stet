@@ -24,7 +24,7 @@ pub view FormButtons(on.cancel, children: view()) {
 
 // Sheets and pickers find things by name, so no two of a kind may share one.
 pub fn refuse_if_taken<Id: Equal>(holder: Id?, editing: Id?) {
-  if holder is not none and holder != editing {
-    fail calls.invalid("That name is taken.", field: "name")
-  }
+  if holder is not none and holder != editing { fail calls.invalid("That name is taken.") }
 }
+
+pub fn left_blank() -> calls.CallError { calls.invalid("Enter a name.") }

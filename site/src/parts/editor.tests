@@ -1,4 +1,4 @@
-import test_tabs { css }
+import test_tabs { css, open_tab }
 import ../rules/small_chain { bay, cove, gelato, small }
 import ../testing { draft_bar, figures, open_with, pick }
 
@@ -70,4 +70,21 @@ test "saving a product unchanged drafts nothing, and discontinuing it strands it
   tab.click("Discontinued in every store")
   tab.click("Add to draft")
   expect draft_bar(tab)[6] == "£87.00"
+}
+
+test "a form that's open doesn't undo a move that's made in another tab" {
+  first = open_with(small(), "/stores/{Int(cove)}")
+  first.click("Edit store")
+  first.type("Freezer (m)", "1")
+
+  second = open_tab("/stores/{Int(cove)}")
+  second.click("Move")
+  second.type("To", "Inland")
+  second.click("Add to draft")
+
+  // The first press stops to point out the other tab's change.
+  for _ in 0..2 { first.click("Add to draft") }
+  first.click("Review")
+  expect first.texts(css(".changes li"))
+    == ["Move Cove from Coastal to Inland", "Refit Cove from 0 m to 1 m of freezer"]
 }

@@ -1,6 +1,8 @@
+import calls { Edit }
+import editing { Draft }
 import icons { Icon }
 import ../planner
-import ../rules/records { CollectionId, Group, GroupId, Label }
+import ../rules/records { Group, GroupId }
 import ./editor { Editor, FormButtons, refuse_if_taken }
 import ./picker { Picker }
 
@@ -17,20 +19,22 @@ pub view GroupEditor(id: GroupId?, title: Str) {
 }
 
 view GroupForm(id: GroupId?, on.close) {
-  live group: Group? = if id is some(known) { planner.draft.groups.get(known) } else { none }
-  var collections: Set<CollectionId> = @group?.collections else Set()
+  var entry = Draft.of(saved(id))
 
   <form
+    edits={edit @entry}
+    key={id}
     on.submit={
-      save(id, @collections, form)
+      save(id, form)
       on.close()
     }
   >
-    <label>"Name" <input name="name" value={@group?.name}/></label>
+    <label>"Name" <input value={edit @entry.name}/></label>
     <Picker
       label="Its collections"
       names={planner.draft.collections.map((collection, it) => (collection, "{it.name}"))}
-      chosen={edit @collections}
+      chosen={@entry.collections.value() else Set()}
+      on.change={@entry.collections.set(value)}
     />
     <FormButtons on.cancel={on.close()}>
       if id is some(known) {
@@ -40,9 +44,12 @@ view GroupForm(id: GroupId?, on.close) {
   </form>
 }
 
-fn save(id: GroupId?, collections: Set<CollectionId>, name: Label) {
-  refuse_if_taken(planner.draft.find_group(name), id)
-  group = Group { name: name.trim(), collections }
+fn saved(id: GroupId?) -> Group? { planner.draft.groups.get(try id) }
+
+fn save(id: GroupId?, change: Edit<Group?>) {
+  entered = change.over(saved(id)) else fail editor.left_blank()
+  refuse_if_taken(planner.draft.find_group(entered.name), id)
+  group = Group { ..entered, name: entered.name.trim() }
   planner.change(work => match id {
     some(known) => work.draft.groups[known] = group
     none => _ = work.draft.add_group(group)

@@ -80,8 +80,9 @@ view MoveDialog(stores: List<StoreId>, on.move, on.close) {
       </div>
       <Picker
         label="Stores to move"
-        names={@offered.map((id, store) => (id, copy store.name))}
-        chosen={edit @chosen}
+        names={@offered.map((id, store) => (id, "{store.name}"))}
+        chosen={@chosen}
+        on.change={@chosen = value}
       />
       if @movers.size < @chosen.size {
         <p class="alert warning">

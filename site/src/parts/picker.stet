@@ -4,23 +4,28 @@ import widgets/combobox { MultiSelect, Option }
 const most_offered = 60
 
 // Picks several things by name. `names` has each one that can be picked, under its id.
-pub view Picker<Id: Key + Copy + Owned>(label: Str, names: List<(Id, Text)>, edit chosen: Set<Id>) {
+pub view Picker<Id: Key + Copy + Owned>(
+  label: Str,
+  names: List<(Id, Text)>,
+  chosen: Set<Id>,
+  on.change: Set<Id>,
+) {
   var search = ""
   live offered =
     names.filter(((_, name)) => text_search.contains(name, @search)).sorted_by(it => it.1[..])
-  live picked = names.filter(((id, _)) => @chosen.has(id))
+  live picked = names.filter(((id, _)) => chosen.has(id))
 
   // No two things of a kind share a name, so the name serves as the option's value.
   fn choose(options: [Option]) {
     kept = names.filter(((_, name)) => options.any(option => option.value == name))
-    @chosen = Set.of(kept.map(((id, _)) => id))
+    on.change(Set.of(kept.map(((id, _)) => id)))
   }
 
   <div class="picker">
     <span>{label}</span>
     <MultiSelect
       aria-label={label}
-      placeholder="Type to add"
+      placeholder="Add…"
       chosen={@picked.map(it => option_for(it.1))}
       options={@offered[..min(most_offered + @picked.size, @offered.size)].map(
         it => option_for(it.1)

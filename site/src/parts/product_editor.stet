@@ -1,3 +1,5 @@
+import calls { Edit }
+import editing { Draft }
 import icons { Icon }
 import router
 import ../planner
@@ -22,57 +24,67 @@ pub view ProductEditor(id: ProductId?) {
 }
 
 view ProductForm(id: ProductId?, on.close) {
-  live product: Product? = if id is some(known) { planner.draft.products.get(known) } else { none }
-  var collections = Set.of(id.map(known => planner.draft.collections_with(known)) else [])
+  var entry = Draft.of(saved(id))
 
   <form
+    edits={edit @entry}
+    key={id}
     on.submit={
-      save(id, @collections, form)
+      save(id, form)
       on.close()
     }
   >
     <div class="fields">
-      <label>"Name" <input name="name" value={@product?.name}/></label>
-      <label>"Department" <input name="department" value={@product?.department}/></label>
+      <label>"Name" <input value={edit @entry.product.name}/></label>
+      <label>"Department" <input value={edit @entry.product.department}/></label>
     </div>
     <div class="fields">
       <label>
-        "Unit cost (£)" <input name="unit_cost" inputmode="decimal" value={@product?.unit_cost}/>
+        "Unit cost (£)" <input inputmode="decimal" value={edit @entry.product.unit_cost}/>
       </label>
       <label>
-        "Units in a case" <input name="case_size" inputmode="numeric" value={@product?.case_size}/>
+        "Units in a case" <input inputmode="numeric" value={edit @entry.product.case_size}/>
       </label>
       <label>
         "Cases to open with"
-        <input name="opening_cases" inputmode="numeric" value={@product?.opening_cases else 1}/>
+        <input inputmode="numeric" value={edit @entry.product.opening_cases}/>
       </label>
     </div>
     <div class="fields">
       <label>
         "Fixture"
-        <select name="fixture" value={(@product?.fixture else :shelf).name}>
+        <select value={edit @entry.product.fixture}>
           for fixture in Fixture.all { <option value={fixture.name}>{fixture.label}</option> }
         </select>
       </label>
       <label>
         "Least length of it (m)"
-        <input name="meters_needed" inputmode="numeric" value={@product?.meters_needed else 1}/>
+        <input inputmode="numeric" value={edit @entry.product.meters_needed}/>
       </label>
     </div>
     <Picker
       label="In collections"
       names={planner.draft.collections.map((collection, it) => (collection, "{it.name}"))}
-      chosen={edit @collections}
+      chosen={@entry.collections.value() else Set()}
+      on.change={@entry.collections.set(value)}
     />
     <label>
-      <input type="checkbox" name="is_discontinued" checked={@product?.is_discontinued else false}/>
+      <input type="checkbox" checked={edit @entry.product.is_discontinued}/>
       "Discontinued in every store"
     </label>
     <FormButtons on.cancel={on.close()}/>
   </form>
 }
 
-fn save(id: ProductId?, collections: Set<CollectionId>, entered: Product) {
+data Entry { product: Product, collections: Set<CollectionId> = Set() }
+
+fn saved(id: ProductId?) -> Entry? {
+  product = try planner.draft.products.get(try id)
+  Entry { product, collections: Set.of(planner.draft.collections_with(try id)) }
+}
+
+fn save(id: ProductId?, change: Edit<Entry?>) {
+  Entry { product: entered, collections } = change.over(saved(id)) else fail editor.left_blank()
   refuse_if_taken(planner.draft.find_product(entered.name), id)
   product = Product { ..entered, name: entered.name.trim(), department: entered.department.trim() }
   saved = planner.change(work => {

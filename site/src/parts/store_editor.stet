@@ -1,7 +1,9 @@
+import calls { Edit }
+import editing { Draft }
 import icons { Icon }
 import router
 import ../planner
-import ../rules/records { GroupId, Store, StoreId }
+import ../rules/records { Store, StoreId }
 import ./editor { Editor, FormButtons, refuse_if_taken }
 import ./picker { Picker }
 
@@ -22,55 +24,60 @@ pub view StoreEditor(id: StoreId?) {
 }
 
 view StoreForm(id: StoreId?, on.close) {
-  live store: Store? = if id is some(known) { planner.draft.stores.get(known) } else { none }
-  var groups: Set<GroupId> = @store?.groups else Set()
+  var entry = Draft.of(saved(id))
 
   <form
+    edits={edit @entry}
+    key={id}
     on.submit={
-      save(id, @groups, form)
+      save(id, form)
       on.close()
     }
   >
     <div class="fields">
-      <label>"Name" <input name="name" value={@store?.name}/></label>
-      <label>"Region" <input name="region" value={@store?.region}/></label>
+      <label>"Name" <input value={edit @entry.name}/></label>
+      <label>"Region" <input value={edit @entry.region}/></label>
     </div>
     <div class="fields">
-      <label>"Latitude" <input name="latitude" placeholder="51.5" value={@store?.latitude}/></label>
+      <label>"Latitude" <input placeholder="51.5" value={edit @entry.latitude}/></label>
       <label>
-        "Longitude" <input name="longitude" placeholder="-0.1" value={@store?.longitude}/>
+        "Longitude" <input placeholder="-0.1" value={edit @entry.longitude}/>
       </label>
     </div>
     <div class="fields">
       <label>
         "Shelf (m)"
-        <input name="fixtures.shelf" inputmode="numeric" value={@store?.fixtures.shelf else 0}/>
+        <input inputmode="numeric" value={edit @entry.fixtures.shelf}/>
       </label>
       <label>
         "Chiller (m)"
-        <input name="fixtures.chiller" inputmode="numeric" value={@store?.fixtures.chiller else 0}/>
+        <input inputmode="numeric" value={edit @entry.fixtures.chiller}/>
       </label>
       <label>
         "Freezer (m)"
-        <input name="fixtures.freezer" inputmode="numeric" value={@store?.fixtures.freezer else 0}/>
+        <input inputmode="numeric" value={edit @entry.fixtures.freezer}/>
       </label>
     </div>
     <Picker
       label="In groups"
       names={planner.draft.groups.map((group, it) => (group, "{it.name}"))}
-      chosen={edit @groups}
+      chosen={@entry.groups.value() else Set()}
+      on.change={@entry.groups.set(value)}
     />
     <label>
-      <input type="checkbox" name="is_closed" checked={@store?.is_closed else false}/>
+      <input type="checkbox" checked={edit @entry.is_closed}/>
       "Closed, and carrying nothing"
     </label>
     <FormButtons on.cancel={on.close()}/>
   </form>
 }
 
-fn save(id: StoreId?, groups: Set<GroupId>, entered: Store) {
+fn saved(id: StoreId?) -> Store? { planner.draft.stores.get(try id) }
+
+fn save(id: StoreId?, change: Edit<Store?>) {
+  entered = change.over(saved(id)) else fail editor.left_blank()
   refuse_if_taken(planner.draft.find_store(entered.name), id)
-  store = Store { ..entered, name: entered.name.trim(), region: entered.region.trim(), groups }
+  store = Store { ..entered, name: entered.name.trim(), region: entered.region.trim() }
   match id {
     some(known) => planner.change(work => work.draft.stores[known] = store)
     none => router.push("/stores/{Int(planner.change(work => work.draft.add_store(store)))}")

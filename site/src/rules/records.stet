@@ -68,10 +68,10 @@ pub data Product {
   unit_cost: UnitCost,
   case_size: CaseSize,
   // A store needs this many cases to start selling the product.
-  opening_cases: OpeningCases,
-  fixture: Fixture,
+  opening_cases: OpeningCases = 1,
+  fixture: Fixture = :shelf,
   // This is the least that a store must have of the fixture. Products don't use the length up.
-  meters_needed: MetersNeeded,
+  meters_needed: MetersNeeded = 1,
   is_discontinued: Bool = false,
 }
 
@@ -79,8 +79,8 @@ pub fn Product.cost_of(self, units: Int) -> Money { Money.units(@unit_cost.units
 
 pub fn Product.cost_of_cases(self, cases: Int) -> Money { @cost_of(cases * @case_size) }
 
-pub data Collection { name: Text, products: Set<ProductId> = Set() }
-pub data Group { name: Text, collections: Set<CollectionId> = Set() }
+pub data Collection { name: Label, products: Set<ProductId> = Set() }
+pub data Group { name: Label, collections: Set<CollectionId> = Set() }
 
 // One product in one store, whether or not the store carries it.
 pub data Listing { store: StoreId, product: ProductId }
