@@ -2,6 +2,7 @@
 import ./layout { Layout, NotFound }
 import ./screens/assortment
 import ./screens/exceptions
+import ./screens/files
 import ./screens/groups
 import ./screens/history
 import ./screens/product

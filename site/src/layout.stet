@@ -20,6 +20,7 @@ pub view Layout(children: view()) {
         <NavLink section="review"><Icon name={icons.clipboard_check}/>"Draft"</NavLink>
         <NavLink section="stock"><Icon name={icons.truck}/>"Stock"</NavLink>
         <NavLink section="history"><Icon name={icons.history}/>"History"</NavLink>
+        <NavLink section="data"><Icon name={icons.database}/>"Data"</NavLink>
       </nav>
       <div class="row tools">
         <button
@@ -43,6 +44,9 @@ pub view Layout(children: view()) {
       </div>
     </header>
     <main class="flow">
+      if planner.is_unreadable {
+        <p class="alert danger">"What was saved here couldn't be read, so this is the sample."</p>
+      }
       children()
       if planner.has_draft and current_section() != "review" { <DraftBar/> }
     </main>

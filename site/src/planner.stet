@@ -1,6 +1,7 @@
 // The workspace, which is saved in the browser, and what the screens derive from it.
 import storage
 import extra/undo
+import ./rules/backup
 import ./rules/changes
 import ./rules/preview { Preview }
 import ./rules/workspace { Workspace }
@@ -10,8 +11,14 @@ import ./sample/sample
 var history = undo.History<Workspace>.new(max_steps: 40)
 
 // Undo would erase what another tab has saved, so that clears the history.
-live saved = storage.slot("assortment", sample.workspace(), on.outside_change: @history.clear())
+live saved = storage.slot(
+  "assortment",
+  sample.workspace(),
+  from_text: backup.restore,
+  on.outside_change: @history.clear(),
+)
 
+pub live is_unreadable = @saved.is_unreadable
 pub live work = @saved.value
 pub live current = @work.current
 pub live draft = @work.draft

@@ -1,0 +1,129 @@
+// Brings a chain's own data in, and takes it out again.
+import browser
+import icons { Icon }
+import json
+import uploads { FileButton }
+import widgets/dialog
+import widgets/toasts
+import ../layout { Layout }
+import ../parts/download
+import ../planner
+import ../rules/backup
+import ../rules/register { Register }
+import ../rules/sheets { Sheet }
+import ../rules/workspace { Workspace }
+import ../sample/sample
+
+table about(sheet: Sheet) -> (Str, Str) {
+  :stores   => ("Stores", "Each store's place, fixtures and groups. They go into the draft.")
+  :products => ("Products", "Each product's case, cost, fixture and collections. They go into the draft.")
+  :counts   => ("Stock counts", "The units of each product in each store. They're saved at once.")
+}
+
+pub view DataFiles() at "/data" in Layout {
+  var problem: Text? = none
+
+  action import_sheet(sheet: Sheet, file: File) {
+    queue if running
+
+    @problem = match await Files.read_text(file) {
+      some(text) => load(sheet, text)
+      none => "Nothing was imported. Save the sheet as CSV in UTF-8."
+    }
+  }
+
+  action restore(file: File) {
+    queue if running
+
+    found = backup.restore((await Files.read_text(file)) else "")
+    @problem = if found is none { "That isn't a backup from this page." } else { none }
+    await replace_with(found else return, "this backup")
+  }
+
+  <title>"Data"</title>
+  <hgroup>
+    <h1>"Data"</h1>
+    <p>"Everything is kept in this browser, and nothing is sent anywhere."</p>
+  </hgroup>
+  if @problem is some(message) { <p class="alert danger" role="alert">{message}</p> }
+  <section class="stack">
+    <h2>"Spreadsheets"</h2>
+    <p class="muted">
+      "Export a CSV sheet to see its columns. An import updates rows by their names, adds the new ones and keeps the rest."
+    </p>
+    <div class="columns">
+      for sheet in Sheet.all {
+        <SheetCard sheet={sheet} on.file={import_sheet(sheet, value)}/>
+      }
+    </div>
+  </section>
+  <section class="stack">
+    <h2>"The whole register"</h2>
+    <p class="muted">
+      "A backup also has the exceptions, the draft, the transfers and the history."
+    </p>
+    <div class="row">
+      <button on.click={download.offer("assortment.json", json.encode(planner.work))}>
+        "Download a backup"
+      </button>
+      <FileButton accept=".json" multiple={false} on.files={for file in value { restore(file) }}>
+        "Restore a backup"
+      </FileButton>
+      <button class="ghost danger" on.click={await replace_with(sample.workspace(), "the sample")}>
+        "Reset to the sample"
+      </button>
+      <button
+        class="ghost danger"
+        on.click={await replace_with(Workspace(Register {}), "an empty register")}
+      >
+        "Start empty"
+      </button>
+    </div>
+  </section>
+}
+
+view SheetCard(sheet: Sheet, on.file: File) {
+  (title, detail) = about(sheet)
+
+  <div class="card stack" data-sheet={sheet}>
+    <h3>{title}</h3>
+    <p class="muted">{detail}</p>
+    <div class="row">
+      <FileButton
+        aria-label="Import {sheet.name}"
+        accept=".csv"
+        multiple={false}
+        on.files={for file in value { on.file(file) }}
+      >
+        <Icon name={icons.upload}/>"Import"
+      </FileButton>
+      <download.ExportButton
+        aria-label="Export {sheet.name}"
+        on.click={download.offer("{sheet.name}.csv", sheets.write(planner.work, sheet))}
+      />
+    </div>
+  </div>
+}
+
+// Returns what was wrong with the sheet, if anything.
+fn load(sheet: Sheet, text: Str) -> Text? {
+  planner.change(work => work = sheets.load(work, sheet, text)) catch bad {
+    return "Nothing was imported. {bad.reason}"
+  }
+
+  toasts.show("The {sheet.name} were imported.", kind: :success)
+  none
+}
+
+fn replace_with(replacement: Workspace, name: Str) {
+  detail = "Undo can bring back what's here now, until you reload the page."
+  if await dialog.confirm(
+    "Replace everything with {name}?",
+    detail: detail,
+    accept: "Replace",
+    is_destructive: true,
+  ) {
+    planner.change(work => work = replacement)
+    toasts.show("Everything was replaced with {name}.")
+  }
+}
