@@ -56,3 +56,14 @@ test "the map shows the group that's pointed at, and then what the draft does" {
   expect tab.count(css(".trip")) == 2
   expect tab.attribute(css(".land + .trip"), "d") == "M200.0 628.0Q170.2 553.5 200.0 479.0"
 }
+
+test "the keyboard undoes a change and finds a product" {
+  tab = open_with(small(), "/")
+  tab.click("Beach in Inland")
+  tab.press("ctrl+z")
+  expect draft_bar(tab).is_empty()
+  tab.press("ctrl+k")
+  tab.type(css("dialog input"), "kay")
+  tab.press("enter")
+  expect tab.texts(css("h1")) == ["Kayak"]
+}

@@ -2,13 +2,22 @@
 import icons { Icon }
 import router
 import widgets/dialog
+import widgets/shortcuts
 import widgets/toasts
 import widgets/tooltips
+import ./commands
 import ./planner
 import ./wording { count, money }
 
 pub view Layout(children: view()) {
-  <div class="shell side">
+  var listener = shortcuts.Listener()
+
+  <div
+    class="shell side"
+    on.keydown={
+      if @listener.press(event, commands.with_keys) is some(chosen) { commands.run(chosen) }
+    }
+  >
     <header>
       <a class="brand" href="/"><Icon name={icons.store}/>"Assortment Register"</a>
       <nav>
@@ -23,24 +32,13 @@ pub view Layout(children: view()) {
         <NavLink section="data"><Icon name={icons.database}/>"Data"</NavLink>
       </nav>
       <div class="row tools">
-        <button
-          class="ghost icon"
-          aria-label="Undo"
-          data-tip="Undo"
-          disabled={not planner.can_undo}
-          on.click={planner.step_back()}
-        >
+        <Tool label="Find a store or product" runs={:find}><Icon name={icons.search}/></Tool>
+        <Tool label="Undo" runs={:undo} disabled={not planner.can_undo}>
           <Icon name={icons.undo_2}/>
-        </button>
-        <button
-          class="ghost icon"
-          aria-label="Redo"
-          data-tip="Redo"
-          disabled={not planner.can_redo}
-          on.click={planner.step_forward()}
-        >
+        </Tool>
+        <Tool label="Redo" runs={:redo} disabled={not planner.can_redo}>
           <Icon name={icons.redo_2}/>
-        </button>
+        </Tool>
       </div>
     </header>
     <main class="flow">
@@ -50,6 +48,13 @@ pub view Layout(children: view()) {
       children()
       if planner.has_draft and current_section() != "review" { <DraftBar/> }
     </main>
+    if commands.is_finding {
+      <shortcuts.Palette
+        commands={commands.destinations()}
+        on.run={commands.run(value)}
+        on.close={commands.stop_finding()}
+      />
+    }
     <dialog.ConfirmDialog/>
     <toasts.ToastList/>
     <tooltips.Tooltips/>
@@ -62,6 +67,12 @@ view NavLink(section: Str, children: view()) {
   <a href="/{section}" aria-current={if current_section() == section { "page" }}>
     children()
   </a>
+}
+
+view Tool(label: Str, runs: commands.Action, children: view(), ...button) {
+  <button class="ghost icon" aria-label={label} data-tip={label} on.click={commands.run(runs)} ...>
+    children()
+  </button>
 }
 
 view DraftBar() {

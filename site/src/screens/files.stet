@@ -107,7 +107,7 @@ view SheetCard(sheet: Sheet, on.file: File) {
 
 // Returns what was wrong with the sheet, if anything.
 fn load(sheet: Sheet, text: Str) -> Text? {
-  planner.change(work => work = sheets.load(work, sheet, text)) catch bad {
+  planner.change(work => work = sheets.load(copy work, sheet, text)) catch bad {
     return "Nothing was imported. {bad.reason}"
   }
 
