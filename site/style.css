@@ -4,6 +4,7 @@
 
 :root {
   --font-heading: "Iowan Old Style", Charter, Georgia, serif;
+  --above-nav: 1rem;
   --sea: light-dark(#e0edec, #121d1e);
   --land: light-dark(#fffdf7, #222c2a);
 }
@@ -25,6 +26,7 @@ h1 { font-size: 1.9rem; letter-spacing: -0.01em }
 .two-lines small { color: var(--muted-foreground); font-weight: 400 }
 
 /* The grid of collections and groups. */
+.matrix col:not(:first-child) { width: auto !important }
 .matrix th { white-space: normal; vertical-align: bottom; line-height: 1.2; padding-block: 0.6rem }
 .matrix :is(th, td):not(:first-child) { text-align: center; padding-inline: 0.3rem }
 .matrix td { padding-block: 0.3rem }

@@ -67,3 +67,12 @@ test "the keyboard undoes a change and finds a product" {
   tab.press("enter")
   expect tab.texts(css("h1")) == ["Kayak"]
 }
+
+test "a first visit offers an example move, once" {
+  tab = open_tab("/")
+  tab.click("Try that move")
+  expect tab.count(css("circle[data-mark=gain]")) == 9
+    and tab.count(css("circle[data-mark=drop]")) == 8
+  tab.back()
+  expect not tab.is_visible("Try that move")
+}

@@ -2,7 +2,7 @@
 
 .draft-bar {
   position: sticky;
-  bottom: calc(var(--look-bottom-bar, 0px) + 1rem);
+  bottom: var(--above-nav);
   z-index: 5;
   display: flex;
   align-items: center;

@@ -4,6 +4,7 @@ import icons { Icon }
 import extra/data_table
 import ../layout { Layout }
 import ../parts/collection_editor { CollectionEditor }
+import ../parts/example { ExampleOffer }
 import ../parts/move_dialog { MoveButton }
 import ../parts/store_map { ChangeKeys, Key, Mark, StoreMap }
 import ../planner
@@ -32,6 +33,7 @@ pub view Assortment() at "/" in Layout {
     <Matrix on.point={@pointed_at = value}/>
     <ChainMap pointed_at={@pointed_at}/>
   </div>
+  <ExampleOffer/>
 }
 
 // Shows the group that the pointer is on, or else what the draft does.
