@@ -48,7 +48,8 @@ h1 { font-size: 1.9rem; letter-spacing: -0.01em }
 
 .table-tools > :first-child { margin-inline-end: auto }
 
-.inline-field { display: flex; align-items: center; justify-content: space-between; gap: 0.75rem; width: 100% }
+.inline-field { display: flex; align-items: center; justify-content: space-between; gap: 0.75rem }
+figcaption .inline-field { width: 100% }
 .inline-field select { width: auto }
 
 .changes { max-height: 11rem; margin: 0; padding-inline-start: 1.2rem; overflow: auto; line-height: 1.7 }

@@ -35,5 +35,3 @@ pub fn pick(tab: BrowserTab, field: Str, name: Str) {
   tab.type(field, name)
   tab.click(css("[role=option]", text: name))
 }
-
-pub fn tick_all(tab: BrowserTab) { tab.click(css("thead input")) }

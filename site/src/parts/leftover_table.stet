@@ -36,7 +36,7 @@ fn row_for(register: Register, leftover: Leftover) -> Row {
   }
 }
 
-pub view LeftoverTable(register: Register, leftovers: List<Leftover>, empty: Str, actions: view()) {
+pub view LeftoverTable(register: Register, leftovers: List<Leftover>, empty: Str) {
   live columns = [
     column("product", "Product"),
     column("store", "Store"),
@@ -53,7 +53,6 @@ pub view LeftoverTable(register: Register, leftovers: List<Leftover>, empty: Str
       <ExportButton
         on.click={download.offer("stranded.csv", sheets.encode(@table.matching_rows()))}
       />
-      actions()
     </div>
     <data_table.Table table={@table} label="Stranded stock" empty={empty}>
       view cell(row, field) {

@@ -7,6 +7,7 @@ import ../rules/register { Register }
 import ../rules/sheets
 import ../wording { money }
 import ./download { ExportButton }
+import ./tick_all { TickAll }
 
 data Row {
   id: Text = "",
@@ -69,6 +70,13 @@ pub view NeedTable(
         needs.map(need => need.listing).filter(listing => @table.selected.has(listing.code()))
       )
     </div>
+    if selectable {
+      <TickAll
+        ticked={@table.selected.size}
+        total={@table.total else 0}
+        on.click={@table.select_all()}
+      />
+    }
     <data_table.Table table={@table} label="Opening stock" empty={empty}>
       view cell(row, field) {
         if field == "order_cost" { {money(row.order_cost)} } else { {@table.cell_text(row, field)} }

@@ -7,6 +7,7 @@ import ../rules/sheets
 import ../rules/stock { Transfer }
 import ../wording { money }
 import ./download { ExportButton }
+import ./tick_all { TickAll }
 
 data Row {
   number: Int,
@@ -70,6 +71,13 @@ pub view TransferTable(
       />
       actions(transfers.filter(transfer => @table.selected.has("{transfer.number}")))
     </div>
+    if selectable {
+      <TickAll
+        ticked={@table.selected.size}
+        total={@table.total else 0}
+        on.click={@table.select_all()}
+      />
+    }
     <data_table.Table table={@table} label="Transfers" empty={empty}>
       view cell(row, field) {
         match field {

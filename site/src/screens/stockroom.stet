@@ -31,9 +31,12 @@ pub view Stockroom(edit show: Pile = :transfers) at "/stock" in Layout {
       <h1>"Stock"</h1>
       <p>"What's left to ship, order or clear, going by the drafts that you've applied."</p>
     </hgroup>
-    <button disabled={@stranded.is_empty() or @orders.is_empty()} on.click={rehome()}>
-      <Icon name={icons.route}/>"Find homes for stranded stock"
-    </button>
+    <div class="row">
+      <ReachField/>
+      <button disabled={@stranded.is_empty() or @orders.is_empty()} on.click={rehome()}>
+        <Icon name={icons.route}/>"Find homes for stranded stock"
+      </button>
+    </div>
   </header>
   <div class="beside-map">
     <div class="stack">
@@ -134,7 +137,6 @@ view PileMap(pile: Pile) {
     marks={@marks}
     transfers={if pile == :transfers { @transfers } else { [] }}
   >
-    <ReachField/>
     match pile {
       :transfers => {
         <Key mark={:drop}>"Sends"</Key>

@@ -1,6 +1,6 @@
 import test_tabs { css, in_row, open_tab, role }
 import ../rules/small_chain { after_swap, drafting_swap }
-import ../testing { figures, map_marks, open_with, rows, tick_all }
+import ../testing { figures, map_marks, open_with, rows }
 
 with test_tabs
 
@@ -13,12 +13,12 @@ test "an applied draft is shipped and ordered, until only the stranded stock is 
   tab.click(in_row("Kayak", role(:checkbox)))
   tab.click("Mark as shipped")
   expect figures(tab)[..2] == ["£72.00", "2 transfers"] and tab.is_disabled("Mark as shipped")
-  tick_all(tab)
+  tab.click("Tick all")
   tab.click("Mark as shipped")
 
   tab.click(role(:tab, "To order"))
   expect rows(tab) == ["Gelato | Dale | 2 | 0 | 2 | £36.00"]
-  tick_all(tab)
+  tab.click("Tick all")
   tab.click("Mark as received")
   expect figures(tab) == ["£0.00", "0 transfers", "£0.00", "0 cases", "£315.00", "8 units"]
 
@@ -29,7 +29,7 @@ test "an applied draft is shipped and ordered, until only the stranded stock is 
 
 test "canceled transfers strand their stock, until it's found a home" {
   tab = open_with(after_swap(), "/stock")
-  tick_all(tab)
+  tab.click("Tick all")
   tab.click("Cancel transfers")
   expect figures(tab) == ["£0.00", "0 transfers", "£308.00", "7 cases", "£587.00", "34 units"]
   tab.click("Find homes for stranded stock")
@@ -39,8 +39,8 @@ test "canceled transfers strand their stock, until it's found a home" {
 test "a transfer that's ticked in two tabs ships once" {
   first = open_with(after_swap(), "/stock")
   second = open_tab("/stock")
-  tick_all(first)
-  tick_all(second)
+  first.click("Tick all")
+  second.click("Tick all")
   first.click("Mark as shipped")
   expect second.is_disabled("Mark as shipped")
   expect figures(second) == ["£0.00", "0 transfers", "£36.00", "2 cases", "£315.00", "8 units"]
