@@ -4,7 +4,6 @@
 
 :root {
   --font-heading: "Iowan Old Style", Charter, Georgia, serif;
-  --above-nav: 1rem;
   --sea: light-dark(#e0edec, #121d1e);
   --land: light-dark(#fffdf7, #222c2a);
 }
@@ -16,6 +15,11 @@
   --both: light-dark(#7446b8, #b99af0);
 }
 
+/* On a phone, the nav along the bottom is about half of the look's bars. */
+.shell { --above-nav: calc(1rem + var(--look-bars, 0px) / 2) }
+.toasts { --toasts-inset: auto 1rem calc(var(--above-nav) + 4.5rem) auto }
+html { scroll-padding-bottom: 9rem }
+
 main.flow { max-width: 92rem }
 h1 { font-size: 1.9rem; letter-spacing: -0.01em }
 
@@ -26,7 +30,7 @@ h1 { font-size: 1.9rem; letter-spacing: -0.01em }
 .two-lines small { color: var(--muted-foreground); font-weight: 400 }
 
 /* The grid of collections and groups. */
-.matrix col:not(:first-child) { width: auto !important }
+.matrix :is(col, th):not(:first-child) { width: auto !important }
 .matrix th { white-space: normal; vertical-align: bottom; line-height: 1.2; padding-block: 0.6rem }
 .matrix :is(th, td):not(:first-child) { text-align: center; padding-inline: 0.3rem }
 .matrix td { padding-block: 0.3rem }

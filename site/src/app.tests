@@ -1,5 +1,7 @@
 import test_tabs { css, open_tab }
-import ./rules/small_chain { small }
+import ./rules/register { Register }
+import ./rules/small_chain { after_swap, drafting_swap, small }
+import ./rules/workspace { Workspace }
 import ./testing { draft_bar, map_marks, open_with }
 
 with test_tabs
@@ -71,8 +73,48 @@ test "the keyboard undoes a change and finds a product" {
 test "a first visit offers an example move, once" {
   tab = open_tab("/")
   tab.click("Try that move")
-  expect tab.count(css("circle[data-mark=gain]")) == 9
-    and tab.count(css("circle[data-mark=drop]")) == 8
+  expect tab.count(css("circle[data-mark=gain]")) == 12
+    and tab.count(css("circle[data-mark=drop]")) == 5
   tab.back()
   expect not tab.is_visible("Try that move")
+}
+
+test "the nav leads back to the first screen" {
+  tab = open_with(small(), "/data")
+  tab.click("Assortment")
+  expect tab.texts(css("h1")) == ["Who carries what"]
+}
+
+const addresses = [
+  "/", "/groups", "/stores", "/stores/9", "/products", "/products/2", "/exceptions", "/review",
+  "/stock", "/history", "/data",
+]
+
+test "every screen fits a phone" {
+  set_time_limit(120s)
+  tab = open_with(drafting_swap(), "/")
+  tab.resize(390, 800)
+  tab.click("Review")
+  for address in addresses {
+    tab.visit(address)
+    expect not tab.overflows_horizontally(css("html"))
+  }
+}
+
+test "every screen draws with an empty register" {
+  set_time_limit(120s)
+  tab = open_with(Workspace(Register {}), "/")
+  for address in addresses {
+    tab.visit(address)
+    expect tab.count(css("h1")) == 1
+  }
+}
+
+test "clicking at random breaks nothing" {
+  set_time_limit(240s)
+  tab = open_with(after_swap(), "/")
+  for address in addresses {
+    tab.visit(address)
+    tab.run_random_steps(10)
+  }
 }

@@ -1,5 +1,10 @@
 .tools { --gap: 0.15rem; flex-wrap: nowrap }
 
+nav { overflow-x: auto }
+
+/* On a phone, this leaves a link half in view, to show that the rest scroll. */
+nav a { min-width: 3.7rem }
+
 .draft-bar {
   position: sticky;
   bottom: var(--above-nav);
@@ -15,5 +20,5 @@
   box-shadow: 0 0.5rem 2rem #0004;
 }
 
-.draft-bar p { display: grid; margin: 0; line-height: 1.3; font-variant-numeric: tabular-nums }
-.draft-bar small { color: #b5c9c5 }
+.draft-bar p { margin: 0; line-height: 1.3; font-variant-numeric: tabular-nums }
+.draft-bar small { display: block; color: #b5c9c5 }

@@ -64,7 +64,9 @@ pub view Layout(children: view()) {
 fn current_section() -> Text { router.segments().first() else "" }
 
 view NavLink(section: Str, children: view()) {
-  <a href="/{section}" aria-current={if current_section() == section { "page" }}>
+  address: Href = if section.is_empty() { "/" } else { "/{section}" }
+
+  <a href={address} aria-current={if current_section() == section { "page" }}>
     children()
   </a>
 }

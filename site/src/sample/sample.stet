@@ -84,12 +84,10 @@ pub fn workspace() -> Workspace {
 // Moves stores both ways, so that some drop the very products that others gain.
 pub fn regrade_coast(edit chain: Register) {
   (large, small) = (group(chain, "Large coastal"), group(chain, "Small coastal"))
-  shrinking = [
-    "Peterhead", "Greenock", "Hartlepool", "Southport", "Skegness", "Dover", "Swansea", "Torquay",
-  ]
+  shrinking = ["Peterhead", "Greenock", "Southport", "Skegness", "Torquay"]
   growing = [
-    "St Andrews", "Stranraer", "Bridlington", "Pwllheli", "Cromer", "Bognor Regis", "Tenby", "Bude",
-    "Penzance",
+    "Wick", "St Andrews", "Blyth", "Hastings", "Stranraer", "Bridlington", "Pwllheli", "Cromer",
+    "Bognor Regis", "Tenby", "Bude", "Penzance",
   ]
   chain.move_stores(shrinking.map(name => store(chain, name)), large, small)
   chain.move_stores(growing.map(name => store(chain, name)), small, large)
