@@ -2,7 +2,7 @@
 // is applied. Stock is a matter of fact, so it has no draft.
 import json { Json }
 import ./balance
-import ./carrying { has_fixture }
+import ./carrying { carries, has_fixture }
 import ./changes
 import ./matching { Reach }
 import ./preview { Preview, Totals, is_useful }
@@ -26,9 +26,21 @@ pub type Workspace {
 
 pub Workspace is Json
 
-// Nobody is ever asked to send goods to a store that has nowhere to put them.
-pub proof fn receivers_have_the_fixture(workspace: Workspace, transfer: Transfer) {
-  claim if workspace.stock.is_open(transfer) { has_fixture(workspace.current, transfer.receiver()) }
+// These are what a store's staff rely on, and don't go by `is_useful`, so they'd catch a slip in
+// it.
+pub proof fn open_transfers_do_no_harm(work: Workspace, transfer: Transfer) {
+  require work.stock.is_open(transfer)
+
+  spec sender = Listing { store: transfer.from, product: transfer.product }
+  spec receiver = Listing { store: transfer.to, product: transfer.product }
+
+  // Goods never go where there's nowhere to put them, or leave a store that still sells them.
+  claim has_fixture(work.current, receiver) and carries(work.current, receiver)
+  claim not carries(work.current, sender)
+
+  // Nobody has to break open a case, or send what isn't there.
+  claim transfer.case_size == work.current.products[transfer.product].case_size
+  claim transfer.cases * transfer.case_size <= (work.stock.counts.get(sender) else 0)
 }
 
 pub fn Workspace.new(register: Register, counts: Map<Listing, Units> = Map()) -> Workspace {
