@@ -1,5 +1,5 @@
 import test_tabs { css, in_row, open_tab, role }
-import ../rules/small_chain { after_swap, drafting_swap }
+import ../rules/small_chain { after_swap, at, bay, drafting_swap, kayak }
 import ../testing { figures, map_marks, open_with, rows }
 
 with test_tabs
@@ -44,4 +44,23 @@ test "a transfer that's ticked in two tabs ships once" {
   first.click("Mark as shipped")
   expect second.is_disabled("Mark as shipped")
   expect figures(second) == ["£0.00", "0 transfers", "£36.00", "2 cases", "£315.00", "8 units"]
+}
+
+test "the map follows the tab, and exactly one case isn't a part case" {
+  var work = after_swap()
+  work.recount(at(bay, kayak), 4)
+  tab = open_with(work, "/stock?show=stranded")
+  expect rows(tab)[0] == "Kayak | Bay | 2 of 4 | No taker | £200.00"
+  expect map_marks(tab) == ["drop", "", "", ""]
+  tab.click(role(:tab, "To order"))
+  expect map_marks(tab) == ["", "", "gain", ""]
+}
+
+test "the history has the latest draft first" {
+  var work = after_swap()
+  work.draft.stores[bay].is_closed = true
+  work.apply_draft(Moment.epoch() + 24h)
+  tab = open_with(work, "/history")
+  expect tab.texts(css(".changes li:first-child"))
+    == ["Close Bay", "Move Bay from Coastal to Inland"]
 }

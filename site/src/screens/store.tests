@@ -1,5 +1,5 @@
 import test_tabs { css }
-import ../rules/small_chain { drafting_swap, small }
+import ../rules/small_chain { bay, cove, drafting_swap, fell, small }
 import ../testing { figures, open_with, rows }
 
 with test_tabs
@@ -33,4 +33,12 @@ test "what the draft changes is marked" {
     == "Gelato Food | Not supplied Dropped in draft | It's only in Beach, which this store's groups don't have. | 29"
   tab.visit("/stores/999")
   expect tab.is_visible("There's no such store")
+}
+
+test "a store's map has just the trips that it's part of" {
+  tab = open_with(drafting_swap(), "/")
+  for (store, trips) in [(bay, 2), (fell, 1), (cove, 0)] {
+    tab.visit("/stores/{Int(store)}")
+    expect tab.count(css(".trip")) == trips
+  }
 }
