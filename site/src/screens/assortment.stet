@@ -53,7 +53,7 @@ view ChainMap(pointed_at: GroupId?) {
     </StoreMap>
   } else {
     <StoreMap title={count(planner.draft.stores.size, "store")} marks={Map()}>
-      "Point at a group's column to see its stores."
+      "Point at the grid to see a group. Click a dot to open its store."
     </StoreMap>
   }
 }
@@ -77,7 +77,7 @@ view Matrix(on.point: GroupId?) {
   <data_table.Table
     table={@table}
     label="Collections by group"
-    empty="There are no collections yet."
+    empty="There are no collections yet. Add one, or import your own sheets under Data."
     cards={false}
     class="matrix pin-first"
   >

@@ -51,6 +51,7 @@ view Draft() {
       if not @outcome.withdrawn.is_empty() {
         <p class="alert warning">
           "Applying this withdraws {count(@outcome.withdrawn.size, "open transfer")} that would no longer fit the register."
+          " The Stock screen can then look for new homes for that stock."
         </p>
       }
       <FlowChart totals={@totals}/>
