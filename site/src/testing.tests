@@ -35,3 +35,18 @@ pub fn pick(tab: BrowserTab, field: Str, name: Str) {
   tab.type(field, name)
   tab.click(css("[role=option]", text: name))
 }
+
+// Opens the sample and applies its example move, which ends on the Stock screen.
+pub fn open_after_example() -> BrowserTab {
+  tab = open_tab("/")
+  tab.click("Try that move")
+  tab.click("Apply the draft")
+  tab
+}
+
+// Exports the table, and returns its rows without the header. Unlike `rows`, it has every page.
+pub fn exported(tab: BrowserTab) -> List<Text> {
+  tab.click("Export")
+  sheet = tab.downloads().last() else panic("nothing was downloaded")
+  sheet.text().lines()[1..].map(line => "{line.trim()}")
+}

@@ -1,6 +1,8 @@
-import test_tabs { css }
+import test_tabs { BrowserTab, css }
+import ../rules/records { Money }
 import ../rules/small_chain { after_swap, drafting_swap, small }
-import ../testing { open_with, rows }
+import ../sample/sample
+import ../testing { draft_bar, exported, figures, open_after_example, open_with, rows }
 
 with test_tabs
 
@@ -59,4 +61,105 @@ test "a draft that makes open transfers pointless says so" {
   work.draft = small().current
   tab = open_with(work, "/review")
   expect tab.has_text(css(".alert"), "withdraws 3 open transfers")
+}
+
+// Moves one of the sample's stores, and returns what the dialog said that the whole draft strands.
+fn move_store(tab: BrowserTab, name: Str, to: Str) -> Text {
+  store = sample.register().find_store(name) else panic("no such store")
+  tab.visit("/stores/{Int(store)}")
+  tab.click("Move")
+  tab.type("To", to)
+  shown = figures(tab, within: "dialog")
+  tab.click("Add to draft")
+  shown[4]
+}
+
+fn column_total(lines: [Text], column: Int) -> Money {
+  lines.sum(line => Money.read(line.split(',').list()[column]) else panic("not a number"))
+}
+
+test "the review adds up the sample's example move" {
+  tab = test_tabs.open_tab("/")
+  tab.click("Try that move")
+  expect tab.texts(css(".flow-chart dd")) == ["£5,760.95", "£5,669.80", "£1,563.80"]
+  expect tab.is_visible("Transfers (77)")
+}
+
+test "withdrawing a transfer strands its sender's stock" {
+  set_time_limit(120s)
+  tab = open_after_example()
+  expect move_store(tab, "Cromer", "Small coastal") == "£931.40"
+  expect draft_bar(tab)[4..] == ["£0.00", "opening stock", "£931.40", "stranded"]
+  tab.click("Review")
+  expect tab.texts(css(".flow-chart dd")) == ["£931.40", "£0.00", "£0.00"]
+
+  // Two of the bodyboards were stranded already.
+  tab.click("Stranded (10)")
+  expect rows(tab).has("Bodyboard | Skegness | 12 of 14 | No taker | £132.00")
+  lines = exported(tab)
+  expect lines.size == 10 and lines.all(line => line.contains(",Skegness,"))
+  expect column_total(lines, 4) == 234 and column_total(lines, 5) == 931.40
+
+  tab.click("Apply the draft")
+  expect figures(tab)[1] == "67 transfers" and figures(tab)[4] == "£6,692.35"
+  tab.click("History")
+  expect tab.texts(css("article .badge"))[2..4] == ["£0.00 to order", "£931.40 stranded"]
+}
+
+test "withdrawing a transfer leaves its receiver to order" {
+  set_time_limit(120s)
+  tab = open_after_example()
+  expect move_store(tab, "Torquay", "Large coastal") == "£0.00"
+  expect draft_bar(tab)[4..] == ["£1,589.40", "opening stock", "£0.00", "stranded"]
+  tab.click("Review")
+  expect tab.texts(css(".flow-chart dd")) == ["£0.00", "£0.00", "£1,589.40"]
+
+  tab.click("Opening stock (15)")
+  expect rows(tab).has("Paddleboard | Bognor Regis | 2 | 0 | 2 | £472.00")
+  lines = exported(tab)
+  expect lines.size == 15 and column_total(lines, 4) == 34 and column_total(lines, 5) == 1589.40
+
+  tab.click("Apply the draft")
+  expect figures(tab)[2] == "£3,153.20"
+  tab.click("History")
+  expect tab.texts(css("article .badge"))[2..4] == ["£1,589.40 to order", "£0.00 stranded"]
+}
+
+test "a fall in one store doesn't offset a rise in another" {
+  set_time_limit(120s)
+  tab = open_after_example()
+  expect move_store(tab, "Cromer", "Small coastal") == "£931.40"
+  expect move_store(tab, "Torquay", "Large coastal") == "£931.40"
+  tab.click("Review")
+  expect tab.texts(css(".flow-chart :is(b, dd)"))
+    == ["£931.40", "£1,589.40", "£931.40", "£0.00", "£1,589.40"]
+
+  // The whole bar is £2,520.80.
+  for (part, width) in [
+    ("i.stranded", "36.9%"), (".above", "36.9%"), ("i.ordered", "63.1%"), (".below", "63.1%"),
+  ] {
+    expect tab.attribute(css(part), "style") == "width: {width};"
+  }
+
+  tab.click("Apply the draft")
+  expect figures(tab)[4] == "£5,562.05"
+}
+
+test "a larger opening stock has to be ordered by stores that already carry the product" {
+  set_time_limit(120s)
+  tab = open_after_example()
+  product = sample.register().find_product("Paddleboard") else panic("no such product")
+  tab.visit("/products/{Int(product)}")
+  tab.click("Edit product")
+  tab.type("Cases to open with", "3")
+  tab.click("Add to draft")
+  tab.click("Review")
+  expect tab.texts(css(".flow-chart dd")) == ["£0.00", "£0.00", "£4,012.00"]
+
+  tab.click("Opening stock (17)")
+  lines = exported(tab)
+  expect lines.size == 17 and lines.all(line => line.ends_with(",1,236.00"))
+
+  tab.click("Apply the draft")
+  expect figures(tab)[2] == "£5,575.80"
 }
