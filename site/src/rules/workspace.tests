@@ -1,3 +1,5 @@
+import ./plain_model { Step, after_steps, cases_to_order, stranded_units }
+import ./records { Money }
 import ./small_chain { after_swap, at, bay, dale, fell, gelato, kayak }
 
 test "applying twice drafts and records once" {
@@ -41,4 +43,24 @@ test "a workspace reads back, unless its transfers break the rules" {
   expect json.try_decode<Workspace>(saved) == after_swap()
   expect json.try_decode<Workspace>(saved.replace(`"cases":3`, `"cases":4`)) is none
   expect json.try_decode<Workspace>(saved.replace(`"freezer":1`, `"freezer":0`)) is none
+}
+
+test "a review shows each rise that applying its draft brings" (steps: List<Step>) {
+  before = after_steps(steps)
+  review = Preview(before.current, before.draft, before.stock, before.reach)
+  var after = copy before
+  after.apply_draft(Moment.epoch())
+
+  var stranded: Money = 0, to_order: Money = 0
+  for listing in before.draft.listings() {
+    units = max(0, stranded_units(after, listing) - stranded_units(before, listing))
+    cases = max(0, cases_to_order(after, listing) - cases_to_order(before, listing))
+    product = before.draft.products[listing.product]
+    stranded += product.cost_of(units)
+    to_order += product.cost_of(cases * product.case_size)
+  }
+
+  totals = review.totals(before.draft)
+  expect (totals.stranded(), totals.to_order()) == (stranded, to_order)
+  expect after.applied[before.applied.size..].all(entry => entry.totals == totals)
 }

@@ -1,0 +1,81 @@
+// Draws a planner's work on the small chain, and works out slowly what the Stock screen should then
+// show. It shares no code with balance.stet.
+import ./carrying { carries }
+import ./matching { Reach }
+import ./records { Exception, Listing, Money }
+import ./small_chain { after_swap, at, bay, coastal, cove, dale, fell, gelato, inland, kayak, tea }
+import ./workspace { Workspace }
+
+const stores = [bay, cove, dale, fell]
+const products = [gelato, kayak, tea]
+
+pub type Place = Int where 0 <= it <= 3
+pub type Item = Int where 0 <= it <= 2
+pub type Few = Int where 1 <= it <= 8
+
+pub type Step =
+  | swap_group(Place)
+  | flip_exception(Place, Item)
+  | close_or_reopen(Place)
+  | open_another(Place)
+  | discontinue_or_bring_back(Item)
+  | set_case_size(Item, Few)
+  | set_opening_cases(Item, Few)
+  | set_cost(Item, u8)
+  | set_reach(Reach)
+  | count(Place, Item, u8)
+  | ship_to(Place)
+  | cancel_to(Place)
+  | apply
+
+// It starts with transfers open, and may end with a draft that hasn't been applied.
+pub fn after_steps(steps: [Step]) -> Workspace {
+  var work = after_swap()
+  for step in steps { take_step(edit work, step) }
+  work
+}
+
+fn take_step(edit work: Workspace, step: Step) {
+  match step {
+    :swap_group(place) => {
+      edit groups = work.draft.stores[stores[place]].groups
+      groups = Set.of([if groups.has(coastal) { inland } else { coastal }])
+    }
+    :flip_exception(place, item) => {
+      listing = at(stores[place], products[item])
+      flipped = Exception { ruling: if carries(work.draft, listing) { :exclude } else { :include } }
+      work.draft.set_exception(listing, flipped)
+    }
+    :close_or_reopen(place) => {
+      edit store = work.draft.stores[stores[place]]
+      store.is_closed = not store.is_closed
+    }
+    :open_another(place) => work.draft.add_store(copy work.draft.stores[stores[place]])
+    :discontinue_or_bring_back(item) => {
+      edit product = work.draft.products[products[item]]
+      product.is_discontinued = not product.is_discontinued
+    }
+    :set_case_size(item, size) => work.draft.products[products[item]].case_size = size
+    :set_opening_cases(item, cases) => work.draft.products[products[item]].opening_cases = cases
+    :set_cost(item, pence) => work.draft.products[products[item]].unit_cost = Money.units(pence)
+    :set_reach(reach) => work.reach = reach
+    :count(place, item, units) => work.recount(at(stores[place], products[item]), units % 40)
+    :ship_to(place) => work.ship(work.stock.transfers().filter(it => it.to == stores[place]))
+    :cancel_to(place) => work.cancel(work.stock.transfers().filter(it => it.to == stores[place]))
+    :apply => work.apply_draft(Moment.epoch())
+  }
+}
+
+pub fn stranded_units(work: Workspace, listing: Listing) -> Int {
+  if carries(work.current, listing) { return 0 }
+  leaving = work.stock.transfers().filter(it => at(it.from, it.product) == listing)
+  work.stock.on_hand(listing) - leaving.sum(it => it.cases * it.case_size)
+}
+
+pub fn cases_to_order(work: Workspace, listing: Listing) -> Int {
+  if not carries(work.current, listing) { return 0 }
+  product = work.current.products[listing.product]
+  coming = work.stock.transfers().filter(it => at(it.to, it.product) == listing)
+  expected = work.stock.on_hand(listing) + coming.sum(it => it.cases * it.case_size)
+  max(0, product.opening_cases * product.case_size - expected).ceil_div(product.case_size)
+}
