@@ -8,7 +8,7 @@ pub view FlowChart(totals: Totals) {
   live whole = totals.leftover + totals.to_order()
 
   <div class="flow-chart">
-    <p><span>"Leftovers in stores that drop "<b>{money(totals.leftover)}</b></span></p>
+    <p><span>"Leftovers that this draft adds "<b>{money(totals.leftover)}</b></span></p>
     <div class="bars" aria-hidden="true">
       <div class="bracket above" style.width="{percent(totals.leftover, @whole)}%"></div>
       <div class="bar">
@@ -19,7 +19,7 @@ pub view FlowChart(totals: Totals) {
       <div class="bracket below" style.width="{percent(totals.opening, @whole)}%"></div>
     </div>
     <p class="opening">
-      <span>"Opening stock for stores that gain "<b>{money(totals.opening)}</b></span>
+      <span>"Opening stock that this draft adds "<b>{money(totals.opening)}</b></span>
     </p>
     <dl>
       <div class="stranded"><dt>"Stranded"</dt><dd>{money(totals.stranded())}</dd></div>

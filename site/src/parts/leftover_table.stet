@@ -30,8 +30,8 @@ fn row_for(register: Register, leftover: Leftover) -> Row {
     store: register.stores[leftover.listing.store].name,
     units: leftover.on_hand,
     leaving: leftover.leaving,
-    stranded: leftover.stranded(),
-    value: product.cost_of(leftover.stranded()),
+    stranded: leftover.newly_stranded(),
+    value: product.cost_of(leftover.newly_stranded()),
     reason: if leftover.stranded() < product.case_size { "Part case" } else { "No taker" },
   }
 }

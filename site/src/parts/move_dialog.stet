@@ -117,7 +117,7 @@ fn add_to_draft(stores: [StoreId], from: GroupId?, to: GroupId?) {
 
 // The transfers are for the whole draft, since one move's leftovers may be another's opening stock.
 view MovePreview(movers: List<StoreId>, after: Register) {
-  live alone = Preview(planner.draft, after, planner.stock, planner.reach).totals(after)
+  live alone = moving.figures(planner.draft, after, planner.stock)
   live whole = Preview(planner.current, after, planner.stock, planner.reach).totals(after)
 
   <dl class="stats">

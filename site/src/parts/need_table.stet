@@ -30,8 +30,8 @@ fn row_for(register: Register, need: Need) -> Row {
     store: register.stores[need.listing.store].name,
     cases_needed: need.cases,
     by_transfer: need.cases_coming,
-    to_order: need.cases_to_order(),
-    order_cost: product.cost_of_cases(need.cases_to_order()),
+    to_order: need.new_cases_to_order(),
+    order_cost: product.cost_of_cases(need.new_cases_to_order()),
   }
 }
 

@@ -20,7 +20,7 @@ pub fn marks_for(gaining: [StoreId], dropping: [StoreId]) -> Map<StoreId, Mark> 
 }
 
 pub fn preview_marks(outcome: Preview) -> Map<StoreId, Mark> {
-  marks_for(outcome.gained.map(it => it.listing.store), outcome.dropped.map(it => it.listing.store))
+  marks_for(outcome.gained.map(it => it.store), outcome.dropped.map(it => it.store))
 }
 
 // The children are the legend.

@@ -5,14 +5,29 @@ import ./register { Register }
 import ./stock { Stock }
 
 // What a store needs to reach a product's opening stock, and how much of that is on its way.
-pub data Need { listing: Listing, on_hand: Int, cases: Int, cases_coming: Int }
+pub data Need {
+  listing: Listing,
+  on_hand: Int,
+  cases: Int,
+  cases_coming: Int,
+  // A review leaves out the cases that were on the order list before its draft.
+  already_listed: Int = 0,
+}
 
 pub fn Need.cases_to_order(self) -> Int { max(0, @cases - @cases_coming) }
+pub fn Need.new_cases_to_order(self) -> Int { max(0, @cases_to_order() - @already_listed) }
 
 // What a store holds of a product that it doesn't carry, and how much of that is leaving.
-pub data Leftover { listing: Listing, on_hand: Int, leaving: Int }
+pub data Leftover {
+  listing: Listing,
+  on_hand: Int,
+  leaving: Int,
+  // A review leaves out the units that were stranded before its draft.
+  already_stranded: Int = 0,
+}
 
 pub fn Leftover.stranded(self) -> Int { @on_hand - @leaving }
+pub fn Leftover.newly_stranded(self) -> Int { max(0, @stranded() - @already_stranded) }
 
 // Returns the fewest whole cases that bring `on_hand` up to the opening stock.
 fn cases_needed(product: Product, on_hand: Int) -> Int {

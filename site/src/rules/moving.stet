@@ -1,7 +1,10 @@
 // Says what a move between groups does to each product.
+import ./balance
 import ./carrying { carries, sources, verdict }
-import ./records { Listing, StoreId }
+import ./preview { carried_only_by }
+import ./records { Listing, Money, StoreId }
 import ./register { Register }
+import ./stock { Stock }
 
 pub table Effect | label: Str {
   gained         | "Gained"
@@ -45,4 +48,18 @@ pub fn affected(
   })
 
   counted.filter(it => it.stores > 0)
+}
+
+// What the stores that move need of the products they gain, and hold of those they drop.
+pub data Figures { gained: Int, dropped: Int, opening: Money, leftover: Money }
+
+pub fn figures(before: Register, after: Register, stock: Stock) -> Figures {
+  gained = balance.needs(after, stock, carried_only_by(after, before))
+  dropped = carried_only_by(before, after)
+  Figures {
+    gained: gained.size,
+    dropped: dropped.size,
+    opening: gained.sum(need => after.products[need.listing.product].cost_of_cases(need.cases)),
+    leftover: dropped.sum(it => after.products[it.product].cost_of(stock.on_hand(it))),
+  }
 }

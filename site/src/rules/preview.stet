@@ -7,8 +7,12 @@ import ./register { Register }
 import ./stock { Stock, Transfer }
 
 pub data Preview {
-  gained: List<Need>,
-  dropped: List<Leftover>,
+  gained: List<Listing>,
+  dropped: List<Listing>,
+  // Each rise in cases to order, and each need that the drafted transfers meet in full.
+  opening: List<Need>,
+  // Each rise in stranded units.
+  stranded: List<Leftover>,
   drafted: List<Transfer>,
   // These were open before, and the change leaves no reason to make them.
   withdrawn: List<Transfer>,
@@ -37,18 +41,58 @@ pub fn Preview.new(before: Register, after: Register, take stock: Stock, reach: 
 
   claim identical(result.stock.counts, (old stock).counts)
 
+  stock_before = copy stock
   withdrawn = stock.transfers().filter(transfer => not is_useful(after, transfer))
   stock.keep_transfers(transfer => is_useful(after, transfer))
 
-  gains = carried_only_by(after, before)
-  drops = carried_only_by(before, after)
-  drafted = matching.draft_transfers(edit stock, after, drops, gains, reach)
-  gained = balance.needs(after, stock, gains)
-  dropped = balance.leftovers(stock, drops)
-  Preview { gained, dropped, drafted, withdrawn, stock }
+  gained = carried_only_by(after, before)
+  dropped = carried_only_by(before, after)
+  drafted = matching.draft_transfers(edit stock, after, dropped, gained, reach)
+
+  opening = balance.needs(after, stock, gained).filter(need => need.cases > 0)
+    + grown_orders(before, stock_before, after, stock)
+  stranded = balance.leftovers(stock, dropped).filter(leftover => leftover.stranded() > 0)
+    + grown_leftovers(before, stock_before, after, stock)
+  Preview { gained, dropped, opening, stranded, drafted, withdrawn, stock }
 }
 
-fn carried_only_by(register: Register, other: Register) -> List<Listing> {
+// Finds the rises in stranded units where a product is carried neither before nor after. There can
+// only be one if some of the stock was leaving.
+fn grown_leftovers(
+  before: Register,
+  stock_before: Stock,
+  after: Register,
+  stock: Stock,
+) -> List<Leftover> {
+  listings =
+    stock_before.outgoing.keys().filter(it => not carries(before, it) and not carries(after, it))
+  balance.leftovers(stock, listings)
+    .map(it => Leftover { ..it, already_stranded: stock_before.spare(it.listing) })
+    .filter(it => it.newly_stranded() > 0)
+}
+
+// Finds the rises in cases to order where a product is carried both before and after. There can
+// only be one if some cases were coming, or the product has been edited.
+fn grown_orders(
+  before: Register,
+  stock_before: Stock,
+  after: Register,
+  stock: Stock,
+) -> List<Need> {
+  receivers = stock_before.transfers().map(transfer => transfer.receiver())
+  edited = after.products.keys().filter(id => before.products.get(id) != after.products.get(id))
+  listings = Set.of(receivers + edited.flat_map(id => after.listings_of(id)))
+    .keys()
+    .filter(it => carries(before, it) and carries(after, it))
+
+  earlier =
+    Map.of(balance.needs(before, stock_before, listings), it => (it.listing, it.cases_to_order()))
+  balance.needs(after, stock, listings)
+    .map(it => Need { ..it, already_listed: earlier[it.listing] })
+    .filter(it => it.new_cases_to_order() > 0)
+}
+
+pub fn carried_only_by(register: Register, other: Register) -> List<Listing> {
   claim every listing: Listing {
     result.has(listing) == (carries(register, listing) and not carries(other, listing))
   }
@@ -62,6 +106,7 @@ pub data Totals {
   gained: Int,
   dropped: Int,
   transfers: Int,
+  // These are what the change adds to the orders and to the stranded stock, before its transfers.
   opening: Money,
   leftover: Money,
   transferred: Money,
@@ -72,14 +117,16 @@ pub fn Totals.to_order(self) -> Money { @opening - @transferred }
 
 pub fn Preview.totals(self, register: Register) -> Totals {
   products = register.products
-  listings = @gained.map(need => need.listing) + @dropped.map(leftover => leftover.listing)
+  to_order = @opening.sum(it => products[it.listing.product].cost_of_cases(it.new_cases_to_order()))
+  stranded = @stranded.sum(it => products[it.listing.product].cost_of(it.newly_stranded()))
+  transferred = @drafted.sum(it => products[it.product].cost_of(it.units()))
   Totals {
-    stores: Set.of(listings.map(listing => listing.store)).size,
+    stores: Set.of((@gained + @dropped).map(listing => listing.store)).size,
     gained: @gained.size,
     dropped: @dropped.size,
     transfers: @drafted.size,
-    opening: @gained.sum(need => products[need.listing.product].cost_of_cases(need.cases)),
-    leftover: @dropped.sum(left => products[left.listing.product].cost_of(left.on_hand)),
-    transferred: @drafted.sum(transfer => products[transfer.product].cost_of(transfer.units())),
+    opening: to_order + transferred,
+    leftover: stranded + transferred,
+    transferred,
   }
 }

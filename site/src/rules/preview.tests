@@ -9,9 +9,9 @@ test "the nearer store is served first, and loose units stay behind" {
   preview = Preview(small_register(), swapped(), small_stock(), :anywhere)
   expect preview.drafted.map(it => (it.product, it.from, it.to, it.cases))
     == [(gelato, bay, fell, 3), (gelato, bay, dale, 1), (kayak, bay, dale, 1)]
-  expect preview.dropped.map(it => (it.listing, it.stranded()))
+  expect preview.stranded.map(it => (it.listing, it.stranded()))
     == [(at(bay, gelato), 5), (at(bay, kayak), 3)]
-  expect preview.gained.map(it => (it.listing, it.cases_to_order()))
+  expect preview.opening.map(it => (it.listing, it.cases_to_order()))
     == [(at(dale, gelato), 2), (at(dale, kayak), 0), (at(fell, gelato), 0)]
   expect preview.totals(swapped()) == Totals {
     stores: 3,
@@ -78,6 +78,7 @@ test "as many cases move as can be spared and are needed" (parts: [Part; 4], ope
 
   preview = Preview(before, after, stock, :anywhere)
   expect preview.drafted.sum(transfer => transfer.cases) == min(spare, needed)
-  expect preview.gained.sum(need => need.cases) == needed
-  expect preview.gained.all(need => need.cases_coming <= need.cases)
+  gained = preview.opening.filter(need => preview.gained.has(need.listing))
+  expect gained.sum(need => need.cases) == needed
+  expect preview.opening.all(need => need.cases_coming <= need.cases)
 }

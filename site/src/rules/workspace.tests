@@ -1,6 +1,6 @@
 import ./plain_model { Step, after_steps, cases_to_order, stranded_units }
 import ./records { Money }
-import ./small_chain { after_swap, at, bay, dale, fell, gelato, kayak }
+import ./small_chain { after_swap, at, bay, dale, fell, gelato, kayak, small }
 
 test "applying twice drafts and records once" {
   var work = after_swap()
@@ -55,6 +55,12 @@ test "a review shows each rise that applying its draft brings" (steps: List<Step
   for listing in before.draft.listings() {
     units = max(0, stranded_units(after, listing) - stranded_units(before, listing))
     cases = max(0, cases_to_order(after, listing) - cases_to_order(before, listing))
+    expect review.stranded.filter(it => it.listing == listing).map(it => it.newly_stranded())
+      == [units].filter(it => it > 0)
+    is_sent_some = review.drafted.any(it => at(it.to, it.product) == listing)
+    expect review.opening.filter(it => it.listing == listing).map(it => it.new_cases_to_order())
+      == [cases].filter(it => it > 0 or is_sent_some)
+
     product = before.draft.products[listing.product]
     stranded += product.cost_of(units)
     to_order += product.cost_of(cases * product.case_size)
@@ -63,4 +69,12 @@ test "a review shows each rise that applying its draft brings" (steps: List<Step
   totals = review.totals(before.draft)
   expect (totals.stranded(), totals.to_order()) == (stranded, to_order)
   expect after.applied[before.applied.size..].all(entry => entry.totals == totals)
+}
+
+test "a saved History entry keeps its figures" {
+  history = `"applied":[{"at":"2027-01-04T09:00:00Z","changes":["Close Bay"],"totals":`
+    + `{"stores":3,"gained":3,"dropped":2,"transfers":3,`
+    + `"opening":308.00,"leftover":587.00,"transferred":272.00}}]`
+  work = json.decode<Workspace>(json.encode(small()).replace(`"applied":[]`, history))
+  expect work.applied[0].totals.stranded() == 315.00 and work.applied[0].totals.to_order() == 36.00
 }

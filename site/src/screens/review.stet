@@ -55,6 +55,7 @@ view Draft() {
         </p>
       }
       <FlowChart totals={@totals}/>
+      <p class="muted">"What's already stranded or on the order list isn't counted again."</p>
       <Details/>
     </div>
     <StoreMap
@@ -73,8 +74,8 @@ type Detail = transfers | opening | stranded
 view Details() {
   var shown = Detail.transfers
   live transfers = planner.outcome.drafted
-  live needs = planner.outcome.gained
-  live stranded = planner.outcome.dropped.filter(leftover => leftover.stranded() > 0)
+  live needs = planner.outcome.opening
+  live stranded = planner.outcome.stranded
 
   <tabs.Tabs
     id="details"
@@ -101,7 +102,7 @@ view Details() {
       :opening => <NeedTable
         register={planner.draft}
         needs={@needs}
-        empty="No store gains a product."
+        empty="This draft needs no more opening stock."
       />
       :stranded => <LeftoverTable
         register={planner.draft}

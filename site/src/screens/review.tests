@@ -93,9 +93,9 @@ test "withdrawing a transfer strands its sender's stock" {
   tab.click("Review")
   expect tab.texts(css(".flow-chart dd")) == ["£931.40", "£0.00", "£0.00"]
 
-  // Two of the bodyboards were stranded already.
+  // Two of the bodyboards were stranded already, and four are going to another store.
   tab.click("Stranded (10)")
-  expect rows(tab).has("Bodyboard | Skegness | 12 of 14 | No taker | £132.00")
+  expect rows(tab).has("Bodyboard | Skegness | 12 of 18 | No taker | £132.00")
   lines = exported(tab)
   expect lines.size == 10 and lines.all(line => line.contains(",Skegness,"))
   expect column_total(lines, 4) == 234 and column_total(lines, 5) == 931.40
