@@ -1,6 +1,6 @@
 import test_tabs { BrowserTab, css }
 import ../rules/records { Money }
-import ../rules/small_chain { after_swap, drafting_swap, small }
+import ../rules/small_chain { after_swap, drafting_swap, fell, small }
 import ../sample/sample
 import ../testing { draft_bar, exported, figures, open_after_example, open_with, rows }
 
@@ -162,4 +162,17 @@ test "a larger opening stock has to be ordered by stores that already carry the 
 
   tab.click("Apply the draft")
   expect figures(tab)[2] == "£5,575.80"
+}
+
+test "the review looks for takers as things will stand, old orders included" {
+  var work = after_swap()
+  work.draft.stores[fell].fixtures.freezer = 0
+  tab = open_with(work, "/review")
+  tab.click("Stranded (1)")
+
+  // Dale, 445 km away, had two cases to order before this draft.
+  expect rows(tab) == ["Gelato | Bay | 18 of 29 | Can be sent | £54.00"]
+  tab.type("Longest transfer", "400 km")
+  expect rows(tab) == ["Gelato | Bay | 18 of 29 | Too far | £54.00"]
+  expect exported(tab) == ["Gelato,Bay,29,6,18,54.00,Too far"]
 }

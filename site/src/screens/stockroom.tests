@@ -1,6 +1,6 @@
-import test_tabs { css, in_row, open_tab, role }
+import test_tabs { BrowserTab, css, in_row, open_tab, role, wait }
 import ../rules/small_chain { after_swap, at, bay, drafting_swap, kayak }
-import ../testing { figures, map_marks, open_with, rows }
+import ../testing { exported, figures, map_marks, open_after_example, open_with, rows }
 
 with test_tabs
 
@@ -63,4 +63,35 @@ test "the history has the latest draft first" {
   tab = open_with(work, "/history")
   expect tab.texts(css(".changes li:first-child"))
     == ["Close Bay", "Move Bay from Coastal to Inland"]
+}
+
+fn expect_paddleboards(tab: BrowserTab, reason: Str) {
+  for store in ["Torquay", "Skegness", "Southport"] {
+    expect rows(tab).any(row => row.starts_with("Paddleboard | {store}") and row.contains(reason))
+  }
+
+  expect exported(tab).count(line => line.ends_with(",{reason}")) == 3
+}
+
+test "stranded stock says whether a store would take it" {
+  set_time_limit(120s)
+  tab = open_after_example()
+  tab.click(role(:tab, "Stranded"))
+  tab.type(css(".table-tools input"), "Paddleboard")
+  wait(1s)
+  expect_paddleboards(tab, "No taker")
+
+  tab.click(role(:tab, "Transfers"))
+  tab.click("Tick all")
+  tab.click("Cancel transfers")
+  tab.click(role(:tab, "Stranded"))
+  tab.type(css(".table-tools input"), "Paddleboard")
+  wait(1s)
+  expect_paddleboards(tab, "Can be sent")
+
+  // The nearest of them is 204 km from Bognor Regis.
+  tab.type("Longest transfer", "200 km")
+  expect_paddleboards(tab, "Too far")
+  tab.type("Longest transfer", "400 km")
+  expect_paddleboards(tab, "Can be sent")
 }
