@@ -1,0 +1,23 @@
+import ../rules/plain_model { Step, after_steps, cases_to_order, stranded_units }
+import ../rules/records { Listing }
+import ../rules/workspace { Workspace }
+
+fn plain_reason(work: Workspace, listing: Listing) -> Str {
+  chain = work.current
+  if stranded_units(work, listing) < chain.products[listing.product].case_size {
+    return "Part case"
+  }
+
+  takers = chain.listings_of(listing.product).filter(it => cases_to_order(work, it) > 0)
+  trips = takers.map(it => chain.stores[listing.store].km_to(chain.stores[it.store]))
+  shortest = trips.min() else return "No taker"
+  if work.reach.km is some(longest) and shortest > longest { "Too far" } else { "Can be sent" }
+}
+
+test "each row gives the first reason that fits" (steps: List<Step>) {
+  var work = after_steps(steps)
+  work.apply_draft(Moment.epoch())
+  leftovers = balance.stranded(work.current, work.stock)
+  rows = leftovers.map(leftover => row_for(work.current, leftover))
+  expect rows.map(row => row.reason) == leftovers.map(it => "{plain_reason(work, it.listing)}")
+}
