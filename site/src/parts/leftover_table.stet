@@ -2,9 +2,12 @@ import csv { Csv }
 import fields { Fields }
 import extra/data_table { column }
 import ../rules/balance { Leftover }
+import ../rules/matching { Reach }
 import ../rules/records { Money }
 import ../rules/register { Register }
 import ../rules/sheets
+import ../rules/stock { Stock }
+import ../rules/takers { Why }
 import ../wording { money }
 import ./download { ExportButton }
 
@@ -22,7 +25,7 @@ data Row {
 Row is Fields
 Row is Csv { skip id }
 
-fn row_for(register: Register, leftover: Leftover) -> Row {
+fn row_for(register: Register, leftover: Leftover, why: Why) -> Row {
   product = register.products[leftover.listing.product]
   Row {
     id: leftover.listing.code(),
@@ -32,11 +35,22 @@ fn row_for(register: Register, leftover: Leftover) -> Row {
     leaving: leftover.leaving,
     stranded: leftover.newly_stranded(),
     value: product.cost_of(leftover.newly_stranded()),
-    reason: if leftover.stranded() < product.case_size { "Part case" } else { "No taker" },
+    reason: why.label,
   }
 }
 
-pub view LeftoverTable(register: Register, leftovers: List<Leftover>, empty: Str) {
+fn rows_for(register: Register, stock: Stock, reach: Reach, leftovers: [Leftover]) -> List<Row> {
+  reasons = takers.judge(register, stock, reach, leftovers)
+  List.filled_by(leftovers.size, index => row_for(register, leftovers[index], reasons[index]))
+}
+
+pub view LeftoverTable(
+  register: Register,
+  stock: Stock,
+  reach: Reach,
+  leftovers: List<Leftover>,
+  empty: Str,
+) {
   live columns = [
     column("product", "Product"),
     column("store", "Store"),
@@ -44,7 +58,7 @@ pub view LeftoverTable(register: Register, leftovers: List<Leftover>, empty: Str
     column("reason", "Why"),
     column("value", "Value"),
   ]
-  live rows = leftovers.map(leftover => row_for(register, leftover))
+  live rows = rows_for(register, stock, reach, leftovers)
   live table = data_table.table(@rows, row => row.id, @columns, default_sort: "-value")
 
   <div class="stack">

@@ -18,6 +18,6 @@ test "each row gives the first reason that fits" (steps: List<Step>) {
   var work = after_steps(steps)
   work.apply_draft(Moment.epoch())
   leftovers = balance.stranded(work.current, work.stock)
-  rows = leftovers.map(leftover => row_for(work.current, leftover))
+  rows = rows_for(work.current, work.stock, work.reach, leftovers)
   expect rows.map(row => row.reason) == leftovers.map(it => "{plain_reason(work, it.listing)}")
 }

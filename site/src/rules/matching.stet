@@ -13,6 +13,8 @@ pub table Reach | km: Int? | label: Str {
   anywhere      | none     | "Any distance"
 }
 
+pub fn Reach.allows(self, km: Int) -> Bool { km <= (@km else km) }
+
 data Route { from: StoreId, to: StoreId, km: Int }
 
 // Takes the shortest routes first, and sends as many whole cases along each as the sender can spare
@@ -86,7 +88,7 @@ fn routes(
   for from in senders {
     for to in receivers {
       km = register.stores[from].km_to(register.stores[to])
-      if km <= (reach.km else km) { found.push(Route { from, to, km }) }
+      if reach.allows(km) { found.push(Route { from, to, km }) }
     }
   }
 

@@ -106,6 +106,8 @@ view Details() {
       />
       :stranded => <LeftoverTable
         register={planner.draft}
+        stock={planner.outcome.stock}
+        reach={planner.reach}
         leftovers={@stranded}
         empty="This draft strands nothing."
       />

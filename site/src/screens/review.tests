@@ -1,6 +1,6 @@
 import test_tabs { BrowserTab, css }
 import ../rules/records { Money }
-import ../rules/small_chain { after_swap, drafting_swap, fell, small }
+import ../rules/small_chain { after_swap, drafting_swap, fell, gelato, kayak, small }
 import ../sample/sample
 import ../testing { draft_bar, exported, figures, open_after_example, open_with, rows }
 
@@ -175,4 +175,16 @@ test "the review looks for takers as things will stand, old orders included" {
   tab.type("Longest transfer", "400 km")
   expect rows(tab) == ["Gelato | Bay | 18 of 29 | Too far | £54.00"]
   expect exported(tab) == ["Gelato,Bay,29,6,18,54.00,Too far"]
+}
+
+test "a part case is judged by all that's stranded, at the draft's case size" {
+  var work = after_swap()
+  work.draft.products[kayak].case_size = 4
+  work.draft.products[gelato].case_size = 30
+  tab = open_with(work, "/review")
+  tab.click("Stranded (2)")
+  expect rows(tab) == [
+    "Kayak | Bay | 2 of 5 | Can be sent | £200.00",
+    "Gelato | Bay | 24 of 29 | Part case | £72.00",
+  ]
 }

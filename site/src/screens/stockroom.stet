@@ -56,6 +56,8 @@ pub view Stockroom(edit show: Pile = :transfers) at "/stock" in Layout {
           :orders => <Orders/>
           :stranded => <LeftoverTable
             register={planner.current}
+            stock={planner.stock}
+            reach={planner.reach}
             leftovers={@stranded}
             empty="No stock is stranded."
           />

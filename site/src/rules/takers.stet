@@ -1,0 +1,37 @@
+// Says why stock is stranded, going by the stores that would take it.
+import ./balance { Leftover }
+import ./matching { Reach }
+import ./records { ProductId, StoreId }
+import ./register { Register }
+import ./stock { Stock }
+
+pub table Why | label: Str {
+  part_case   | "Part case"
+  can_be_sent | "Can be sent"
+  too_far     | "Too far"
+  no_taker    | "No taker"
+}
+
+// Gives a reason for each leftover. Each is judged alone, so several may count on the same taker.
+pub fn judge(register: Register, stock: Stock, reach: Reach, leftovers: [Leftover]) -> List<Why> {
+  takers = takers_by_product(register, stock)
+  leftovers.map(leftover => {
+    product = leftover.listing.product
+    if leftover.stranded() < register.products[product].case_size { return Why.part_case }
+
+    stores = takers.get(product) else return Why.no_taker
+    sender = register.stores[leftover.listing.store]
+    is_near = stores.any(store => reach.allows(sender.km_to(register.stores[store])))
+    if is_near { Why.can_be_sent } else { Why.too_far }
+  })
+}
+
+// Finds the stores that still have cases to order. A product that has none is left out.
+fn takers_by_product(register: Register, stock: Stock) -> Map<ProductId, List<StoreId>> {
+  var takers = Map<ProductId, List<StoreId>>()
+  for need in balance.orders(register, stock) {
+    takers.get_or_insert(need.listing.product, []).push(need.listing.store)
+  }
+
+  takers
+}
