@@ -1,6 +1,6 @@
-import test_tabs { BrowserTab, css }
+import test_tabs { BrowserTab, css, wait }
 import ../rules/small_chain { after_swap, bay, small }
-import ../testing { draft_bar, figures, open_with }
+import ../testing { draft_bar, figures, open_after_example, open_with }
 
 with test_tabs
 
@@ -49,4 +49,32 @@ test "saved data that can't be read is reported" {
   tab = open_with(small(), "/data")
   tab.store(:local, "assortment", "nonsense")
   expect tab.has_text(css(".alert"), "couldn't be read")
+}
+
+fn import_counts(tab: BrowserTab, lines: Str) {
+  upload(tab, "[data-sheet=counts] input", "counts.csv", "store,product,units\n{lines}\n")
+}
+
+fn warning(tab: BrowserTab) -> List<Text> { tab.texts(css(".alert.warning :is(p, li)")) }
+
+test "an import names the transfer that it cancels, until the screen is left" {
+  set_time_limit(120s)
+  tab = open_after_example()
+  tab.click("Data")
+  import_counts(tab, "Torquay,Paddleboard,4")
+  expect tab.is_visible("The counts were imported.") and warning(tab).is_empty()
+  tab.click("Stock")
+  expect figures(tab)[1] == "77 transfers"
+
+  tab.click("Data")
+  import_counts(tab, "Torquay,Paddleboard,3")
+  wait(1m)
+  expect warning(tab) == [
+    "The import canceled 1 transfer, since less was counted than was promised. Tell these stores:",
+    "Paddleboard, Torquay to Bognor Regis, 2 cases",
+  ]
+  tab.click("Stock")
+  expect figures(tab)[1] == "76 transfers"
+  tab.click("Data")
+  expect warning(tab).is_empty()
 }
