@@ -59,7 +59,7 @@ fn take_step(edit work: Workspace, step: Step) {
     :set_opening_cases(item, cases) => work.draft.products[products[item]].opening_cases = cases
     :set_cost(item, pence) => work.draft.products[products[item]].unit_cost = Money.units(pence)
     :set_reach(reach) => work.reach = reach
-    :count(place, item, units) => work.recount(at(stores[place], products[item]), units % 40)
+    :count(place, item, units) => _ = work.recount(at(stores[place], products[item]), units % 40)
     :ship_to(place) => work.ship(work.stock.transfers().filter(it => it.to == stores[place]))
     :cancel_to(place) => work.cancel(work.stock.transfers().filter(it => it.to == stores[place]))
     :apply => work.apply_draft(Moment.epoch())

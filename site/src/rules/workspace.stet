@@ -71,7 +71,7 @@ pub fn Workspace.cancel(edit self, transfers: [Transfer]) {
 
 // Returns how many transfers the count canceled. A store or a product that's only in the draft
 // can't hold stock yet.
-pub fn Workspace.recount(edit self, listing: Listing, units: Count) -> ignorable Int {
+pub fn Workspace.recount(edit self, listing: Listing, units: Count) -> Int {
   if @current.has_listing(listing) { @stock.recount(listing, units) } else { 0 }
 }
 

@@ -78,3 +78,17 @@ test "an import names the transfer that it cancels, until the screen is left" {
   tab.click("Data")
   expect warning(tab).is_empty()
 }
+
+test "any import of counts names just the transfers that have gone" (tubs: u8, kayaks: u8) {
+  before = after_swap()
+  tab = open_with(before, "/data")
+  import_counts(tab, "Bay,Gelato,{tubs % 30}\nDale,Gelato,0\nBay,Kayak,{kayaks % 4}")
+  after = backup.restore(tab.stored(:local, "assortment") else "") else panic("it wasn't saved")
+
+  Register { stores, products, .. } = before.current
+  gone = before.stock.transfers().filter(transfer => not after.stock.is_open(transfer))
+  expect tab.texts(css(".alert li")) == gone.map(it => {
+    trip = "{stores[it.from].name} to {stores[it.to].name}"
+    "{products[it.product].name}, {trip}, {it.cases.with_noun("case", "cases")}"
+  })
+}

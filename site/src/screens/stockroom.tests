@@ -48,7 +48,7 @@ test "a transfer that's ticked in two tabs ships once" {
 
 test "the map follows the tab, and exactly one case isn't a part case" {
   var work = after_swap()
-  work.recount(at(bay, kayak), 4)
+  _ = work.recount(at(bay, kayak), 4)
   tab = open_with(work, "/stock?show=stranded")
   expect rows(tab)[0] == "Kayak | Bay | 2 of 4 | No taker | £200.00"
   expect map_marks(tab) == ["drop", "", "", ""]
