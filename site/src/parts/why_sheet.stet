@@ -96,11 +96,11 @@ view CountForm(listing: Listing) {
 
 fn recount(listing: Listing, units: Count) {
   canceled = planner.change(work => work.recount(listing, units))
-  if canceled == 0 {
+  if canceled.is_empty() {
     toasts.show("The count was saved.", kind: :success)
   } else {
     toasts.show(
-      "That's less than was promised, which cancels {count(canceled, "transfer")}.",
+      "That's less than was promised, which cancels {count(canceled.size, "transfer")}.",
       kind: :warning,
     )
   }

@@ -7,11 +7,12 @@ import ./records {
   Longitude, Meters, MetersNeeded, Name, OpeningCases, Product, ProductId, Store, UnitCost,
 }
 import ./register { Register }
-import ./stock { Count }
+import ./stock { Count, Transfer }
 import ./workspace { Workspace }
 
 pub type Sheet = stores | products | counts
 pub data BadSheet { reason: Text }
+pub data Loaded { work: Workspace, canceled: List<Transfer> }
 
 data StoreRow {
   store: Name,
@@ -42,14 +43,15 @@ ProductRow is Csv
 CountRow is Csv
 
 // Stores and products go into the draft, and counts into the stock. One bad row refuses them all.
-pub fn load(take work: Workspace, sheet: Sheet, text: Str) -> Workspace {
+pub fn load(take work: Workspace, sheet: Sheet, text: Str) -> Loaded {
+  var canceled = List<Transfer>()
   match sheet {
     :stores => load_stores(edit work.draft, text)
     :products => load_products(edit work.draft, text)
-    :counts => load_counts(edit work, text)
+    :counts => canceled = load_counts(edit work, text)
   }
 
-  work
+  Loaded { work, canceled }
 }
 
 pub fn load_stores(edit register: Register, text: Str) {
@@ -110,18 +112,21 @@ pub fn load_products(edit register: Register, text: Str) {
   }
 }
 
-fn load_counts(edit work: Workspace, text: Str) {
+// Returns the transfers that the counts canceled.
+fn load_counts(edit work: Workspace, text: Str) -> List<Transfer> {
   stores = Map.of_pairs(work.current.stores.map((id, it) => (name_key(it.name), id)))
   products = Map.of_pairs(work.current.products.map((id, it) => (name_key(it.name), id)))
-  var seen = Set<Listing>()
+  var seen = Set<Listing>(), canceled = List<Transfer>()
   for row in decode<CountRow>(text) {
     store = stores.get(name_key(row.store)) else fail unknown(row.store)
     product = products.get(name_key(row.product)) else fail unknown(row.product)
     listing = Listing { store, product }
     if not seen.add(listing) { fail listed_twice("{row.product} at {row.store}") }
     units = Count.of(row.units) else fail BadSheet { reason: "{row.units} isn't a likely count." }
-    work.recount(listing, units)
+    canceled += work.recount(listing, units)
   }
+
+  canceled
 }
 
 fn listed_twice(name: Str) -> BadSheet { BadSheet { reason: "{name} is listed twice." } }

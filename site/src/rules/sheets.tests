@@ -9,7 +9,7 @@ test "importing an exported sheet changes nothing" {
   chain.stores[cove].is_closed = true
   chain.products[tea].is_discontinued = true
   work = Workspace(chain, small_stock().counts)
-  for sheet in Sheet.all { expect load(work, sheet, write(work, sheet)) == work }
+  for sheet in Sheet.all { expect load(work, sheet, write(work, sheet)).work == work }
 }
 
 test "a row updates the store of that name, or opens a new one, in the draft" {
@@ -17,7 +17,7 @@ test "a row updates the store of that name, or opens a new one, in the draft" {
     small(),
     :stores,
     store_header + "BAY,West,50,0,9,0,0,inland\nTor,West,51,1,9,0,0,Inland; Moor\n",
-  )
+  ).work
   expect work.current == small_register()
   expect work.draft.stores[bay].groups == Set.of([inland])
   expect work.draft.stores.size == 5
@@ -26,7 +26,7 @@ test "a row updates the store of that name, or opens a new one, in the draft" {
 
 test "a sheet with a bad row is refused" {
   header = "store,product,units\nBay,Tea,7\n"
-  expect load(small(), :counts, header).stock.on_hand(at(bay, tea)) == 7
+  expect load(small(), :counts, header).work.stock.on_hand(at(bay, tea)) == 7
   expect load(small(), :counts, header + "bay,Tea,8\n") fails BadSheet {
     reason: "Tea at bay is listed twice.",
   }

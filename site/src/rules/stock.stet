@@ -123,8 +123,8 @@ pub fn Stock.receive(edit self, listing: Listing, units: Units) {
 }
 
 // Records a stock count. If the store has less than it promised, its newest transfers are canceled
-// until the rest fit. Returns how many that took.
-pub fn Stock.recount(edit self, listing: Listing, units: Count) -> ignorable Int {
+// until the rest fit. Returns those that were canceled.
+pub fn Stock.recount(edit self, listing: Listing, units: Count) -> ignorable List<Transfer> {
   claim @on_hand(listing) == units
 
   promised = @outgoing.swap_remove(listing) else []
@@ -132,10 +132,10 @@ pub fn Stock.recount(edit self, listing: Listing, units: Count) -> ignorable Int
   for kept, transfer in promised {
     invariant @on_hand(listing) == units
 
-    if not @reserve(transfer) { return promised.size - kept }
+    if not @reserve(transfer) { return promised[kept..] }
   }
 
-  0
+  []
 }
 
 pub data SavedStock {

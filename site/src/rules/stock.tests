@@ -30,8 +30,8 @@ test "a low count cancels the newest transfers" {
   var stock = bay_holding(18)
   expect stock.reserve(cases_of_six(1, bay, dale, 2))
     and stock.reserve(cases_of_six(2, bay, fell, 1))
-  expect stock.recount(at(bay, gelato), 18) == 0
-  expect stock.recount(at(bay, gelato), 17) == 1
+  expect stock.recount(at(bay, gelato), 18).is_empty()
+  expect stock.recount(at(bay, gelato), 17) == [cases_of_six(2, bay, fell, 1)]
   expect stock.transfers() == [cases_of_six(1, bay, dale, 2)]
 }
 

@@ -69,10 +69,10 @@ pub fn Workspace.cancel(edit self, transfers: [Transfer]) {
   for transfer in transfers { @stock.cancel(transfer) }
 }
 
-// Returns how many transfers the count canceled. A store or a product that's only in the draft
+// Returns the transfers that the count canceled. A store or a product that's only in the draft
 // can't hold stock yet.
-pub fn Workspace.recount(edit self, listing: Listing, units: Count) -> Int {
-  if @current.has_listing(listing) { @stock.recount(listing, units) } else { 0 }
+pub fn Workspace.recount(edit self, listing: Listing, units: Count) -> List<Transfer> {
+  if @current.has_listing(listing) { @stock.recount(listing, units) } else { [] }
 }
 
 // Drafts transfers from any stranded stock to any shortage, whichever change left them.

@@ -11,8 +11,10 @@ import ../planner
 import ../rules/backup
 import ../rules/register { Register }
 import ../rules/sheets { Sheet }
+import ../rules/stock { Transfer }
 import ../rules/workspace { Workspace }
 import ../sample/sample
+import ../wording { count }
 
 table about(sheet: Sheet) -> (Str, Str) {
   :stores   => ("Stores", "Each store's place, fixtures and groups. They go into the draft.")
@@ -23,13 +25,29 @@ table about(sheet: Sheet) -> (Str, Str) {
 pub view DataFiles() at "/data" in Layout {
   var problem: Text? = none
 
+  // These are in words, since the register that names them may be replaced while they're shown.
+  var canceled: List<Text> = []
+
   action import_sheet(sheet: Sheet, file: File) {
     queue if running
 
-    @problem = match await Files.read_text(file) {
+    contents = await Files.read_text(file)
+    @canceled = []
+    @problem = match contents {
       some(text) => load(sheet, text)
       none => "Nothing was imported. Save the sheet as CSV in UTF-8."
     }
+  }
+
+  // Returns what was wrong with the sheet, if anything.
+  fn load(sheet: Sheet, text: Str) -> Text? {
+    @canceled = planner.change(work => load_into(edit work, sheet, text)) catch bad {
+      return "Nothing was imported. {bad.reason}"
+    }
+
+    toasts.show("The {sheet.name} were imported.", kind: :success)
+    if not @canceled.is_empty() { Window.scroll_into_view("canceled") }
+    none
   }
 
   action restore(file: File) {
@@ -46,6 +64,7 @@ pub view DataFiles() at "/data" in Layout {
     <p>"Everything is kept in this browser, and nothing is sent anywhere."</p>
   </hgroup>
   if @problem is some(message) { <p class="alert danger" role="alert">{message}</p> }
+  if not @canceled.is_empty() { <CanceledTransfers lines={@canceled}/> }
   <section class="stack">
     <h2>"Spreadsheets"</h2>
     <p class="muted">
@@ -105,14 +124,29 @@ view SheetCard(sheet: Sheet, on.file: File) {
   </div>
 }
 
-// Returns what was wrong with the sheet, if anything.
-fn load(sheet: Sheet, text: Str) -> Text? {
-  planner.change(work => work = sheets.load(copy work, sheet, text)) catch bad {
-    return "Nothing was imported. {bad.reason}"
-  }
+view CanceledTransfers(lines: List<Text>) {
+  <div class="alert warning" role="alert">
+    <div>
+      <p id="canceled">
+        "The import canceled {count(lines.size, "transfer")}, since less was counted than was promised. Tell these stores:"
+      </p>
+      <ul>
+        for index, line in lines key index { <li>{line}</li> }
+      </ul>
+    </div>
+  </div>
+}
 
-  toasts.show("The {sheet.name} were imported.", kind: :success)
-  none
+// Returns a line for each transfer that the sheet canceled.
+fn load_into(edit work: Workspace, sheet: Sheet, text: Str) -> List<Text> {
+  loaded = sheets.load(copy work, sheet, text)
+  work = loaded.work
+  loaded.canceled.map(transfer => describe(work.current, transfer))
+}
+
+fn describe(register: Register, transfer: Transfer) -> Text {
+  trip = "{register.stores[transfer.from].name} to {register.stores[transfer.to].name}"
+  "{register.products[transfer.product].name}, {trip}, {count(transfer.cases, "case")}"
 }
 
 fn replace_with(replacement: Workspace, name: Str) {

@@ -92,3 +92,22 @@ test "any import of counts names just the transfers that have gone" (tubs: u8, k
     "{products[it.product].name}, {trip}, {it.cases.with_noun("case", "cases")}"
   })
 }
+
+test "canceled transfers stay in sight until the next import" {
+  tab = open_with(after_swap(), "/data")
+  import_counts(tab, "Bay,Kayak,1")
+  expect warning(tab)[1..] == ["Kayak, Bay to Dale, 1 case"]
+  import_counts(tab, "Bay,Tea,1")
+  expect warning(tab).is_empty()
+
+  // A sheet that's refused cancels nothing, whatever its first rows say.
+  import_counts(tab, "Bay,Gelato,0\nTor,Tea,1")
+  expect warning(tab).is_empty()
+  import_counts(tab, "Bay,Gelato,0")
+  tab.click("Start empty")
+  tab.click("Replace")
+  expect warning(tab)[0].starts_with("The import canceled 2 transfers,")
+  expect warning(tab)[1..] == ["Gelato, Bay to Fell, 3 cases", "Gelato, Bay to Dale, 1 case"]
+  import_counts(tab, "Tor,Tea,1")
+  expect warning(tab).is_empty()
+}
