@@ -2,7 +2,7 @@
 import ./carrying { carries }
 import ./records { Listing, Product }
 import ./register { Register }
-import ./stock { Stock }
+import ./stock { Stock, Transfer }
 
 // What a store needs to reach a product's opening stock, and how much of that is on its way.
 pub data Need {
@@ -39,9 +39,39 @@ fn cases_needed(product: Product, on_hand: Int) -> Int {
   max(0, product.opening_cases - on_hand / product.case_size)
 }
 
+// These two are what the Stock screen shows for one listing.
+pub spec fn stranded_at(register: Register, stock: Stock, listing: Listing) -> Int {
+  if carries(register, listing) { 0 } else { stock.spare(listing) }
+}
+
+pub spec fn to_order_at(register: Register, stock: Stock, listing: Listing) -> Int {
+  if not carries(register, listing) { return 0 }
+  cases = cases_needed(register.products[listing.product], stock.on_hand(listing))
+  max(0, cases - cases_bound_for(listing, stock.transfers()))
+}
+
+spec fn cases_bound_for(listing: Listing, transfers: [Transfer]) -> Int {
+  transfers.sum(it => if it.receiver() == listing { it.cases } else { 0 })
+}
+
 pub fn needs(register: Register, stock: Stock, listings: [Listing]) -> List<Need> {
+  claim result.size == listings.size
+  claim every index, need in result {
+    need.listing == listings[index]
+      and need.already_listed == 0
+      and need.cases_coming >= 0
+      and if carries(register, need.listing) {
+        need.cases_to_order() == to_order_at(register, stock, need.listing)
+      }
+  }
+
   var coming = Map<Listing, Int>()
-  for transfer in stock.transfers() {
+  transfers = stock.transfers()
+  for done, transfer in transfers {
+    invariant every listing: Listing {
+      (coming.get(listing) else 0) == cases_bound_for(listing, transfers[..done])
+    }
+
     coming.get_or_insert(transfer.receiver(), 0) += transfer.cases
   }
 
@@ -75,10 +105,27 @@ pub fn understocked(register: Register, stock: Stock) -> List<Listing> {
 
 // Returns the leftovers that the open transfers won't clear.
 pub fn stranded(register: Register, stock: Stock) -> List<Leftover> {
+  claim every it in result { it.stranded() == stranded_at(register, stock, it.listing) }
+  claim every listing: Listing {
+    if register.has_listing(listing) and stranded_at(register, stock, listing) > 0 {
+      any it in result { it.listing == listing }
+    }
+  }
+
   leftovers(stock, unlisted(register, stock)).filter(leftover => leftover.stranded() > 0)
 }
 
 // Returns the needs that the open transfers won't meet.
 pub fn orders(register: Register, stock: Stock) -> List<Need> {
+  claim every it in result {
+    it.cases_to_order() == to_order_at(register, stock, it.listing)
+  }
+
+  claim every listing: Listing {
+    if to_order_at(register, stock, listing) > 0 {
+      any it in result { it.listing == listing }
+    }
+  }
+
   needs(register, stock, understocked(register, stock)).filter(need => need.cases_to_order() > 0)
 }

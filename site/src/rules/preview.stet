@@ -1,5 +1,5 @@
 // Works out what would happen to the stock if one register took the place of another.
-import ./balance { Leftover, Need }
+import ./balance { Leftover, Need, stranded_at, to_order_at }
 import ./carrying { carries }
 import ./matching { Reach }
 import ./records { Listing, Money }
@@ -28,6 +28,14 @@ pub fn is_useful(register: Register, transfer: Transfer) -> Bool {
     and matching.has_current_case(register, transfer)
 }
 
+spec fn shows_units(rows: [Leftover], listing: Listing, units: Int) -> Bool {
+  any row in rows { row.listing == listing and row.newly_stranded() == units }
+}
+
+spec fn shows_cases(rows: [Need], listing: Listing, cases: Int) -> Bool {
+  any row in rows { row.listing == listing and row.new_cases_to_order() == cases }
+}
+
 pub fn Preview.new(before: Register, after: Register, take stock: Stock, reach: Reach) -> Preview {
   claim every transfer in result.drafted {
     carries(before, transfer.sender())
@@ -40,6 +48,17 @@ pub fn Preview.new(before: Register, after: Register, take stock: Stock, reach: 
   }
 
   claim identical(result.stock.counts, (old stock).counts)
+
+  // No unit is stranded, and no case is added to the orders, without a row that shows it.
+  claim every listing: Listing {
+    rise = stranded_at(after, result.stock, listing) - stranded_at(before, old stock, listing)
+    if rise > 0 { shows_units(result.stranded, listing, rise) }
+  }
+
+  claim every listing: Listing {
+    rise = to_order_at(after, result.stock, listing) - to_order_at(before, old stock, listing)
+    if rise > 0 { shows_cases(result.opening, listing, rise) }
+  }
 
   stock_before = copy stock
   withdrawn = stock.transfers().filter(transfer => not is_useful(after, transfer))
@@ -64,11 +83,23 @@ fn grown_leftovers(
   after: Register,
   stock: Stock,
 ) -> List<Leftover> {
+  proved require identical(stock.counts, stock_before.counts)
+  claim every listing: Listing {
+    rise = stranded_at(after, stock, listing) - stranded_at(before, stock_before, listing)
+    if rise > 0 and not carries(before, listing) { shows_units(result, listing, rise) }
+  }
+
   listings =
     stock_before.outgoing.keys().filter(it => not carries(before, it) and not carries(after, it))
-  balance.leftovers(stock, listings)
+  prove every listing: Listing {
+    has_risen = stranded_at(after, stock, listing) > stranded_at(before, stock_before, listing)
+    if has_risen and not carries(before, listing) { listings.has(listing) }
+  }
+
+  rows = balance.leftovers(stock, listings)
     .map(it => Leftover { ..it, already_stranded: stock_before.spare(it.listing) })
-    .filter(it => it.newly_stranded() > 0)
+  prove every index, listing in listings { rows[index].listing == listing }
+  rows.filter(it => it.newly_stranded() > 0)
 }
 
 // Finds the rises in cases to order where a product is carried both before and after. There can
@@ -79,17 +110,44 @@ fn grown_orders(
   after: Register,
   stock: Stock,
 ) -> List<Need> {
+  proved require identical(stock.counts, stock_before.counts)
+  claim every listing: Listing {
+    rise = to_order_at(after, stock, listing) - to_order_at(before, stock_before, listing)
+    if rise > 0 and carries(before, listing) { shows_cases(result, listing, rise) }
+  }
+
   receivers = stock_before.transfers().map(transfer => transfer.receiver())
   edited = after.products.keys().filter(id => before.products.get(id) != after.products.get(id))
-  listings = Set.of(receivers + edited.flat_map(id => after.listings_of(id)))
+  prove every listing: Listing {
+    has_risen = to_order_at(after, stock, listing) > to_order_at(before, stock_before, listing)
+    if has_risen and carries(before, listing) {
+      receivers.has(listing) or edited.has(listing.product)
+    }
+  }
+
+  edited_listings = edited.flat_map(id => after.listings_of(id))
+  prove every listing: Listing {
+    if carries(after, listing) and edited.has(listing.product) { edited_listings.has(listing) }
+  }
+
+  listings = Set.of(receivers + edited_listings)
     .keys()
     .filter(it => carries(before, it) and carries(after, it))
+  prove every listing: Listing {
+    has_risen = to_order_at(after, stock, listing) > to_order_at(before, stock_before, listing)
+    if has_risen and carries(before, listing) { listings.has(listing) }
+  }
 
   earlier =
     Map.of(balance.needs(before, stock_before, listings), it => (it.listing, it.cases_to_order()))
-  balance.needs(after, stock, listings)
+  prove every listing in listings {
+    earlier.get(listing) == to_order_at(before, stock_before, listing)
+  }
+
+  rows = balance.needs(after, stock, listings)
     .map(it => Need { ..it, already_listed: earlier[it.listing] })
-    .filter(it => it.new_cases_to_order() > 0)
+  prove every index, listing in listings { rows[index].listing == listing }
+  rows.filter(it => it.new_cases_to_order() > 0)
 }
 
 pub fn carried_only_by(register: Register, other: Register) -> List<Listing> {

@@ -1,7 +1,7 @@
 // Says why stock is stranded, going by the stores that would take it.
-import ./balance { Leftover }
+import ./balance { Leftover, to_order_at }
 import ./matching { Reach }
-import ./records { ProductId, StoreId }
+import ./records { Listing, ProductId, StoreId }
 import ./register { Register }
 import ./stock { Stock }
 
@@ -14,6 +14,15 @@ pub table Why | label: Str {
 
 // Gives a reason for each leftover. Each is judged alone, so several may count on the same taker.
 pub fn judge(register: Register, stock: Stock, reach: Reach, leftovers: [Leftover]) -> List<Why> {
+  // Stock is never called "No taker" while a store still has cases of it to order.
+  claim result.size == leftovers.size
+  claim every index, leftover in leftovers {
+    every store: StoreId {
+      listing = Listing { store, product: leftover.listing.product }
+      if to_order_at(register, stock, listing) > 0 { result[index] != :no_taker }
+    }
+  }
+
   takers = takers_by_product(register, stock)
   leftovers.map(leftover => {
     product = leftover.listing.product
@@ -28,6 +37,10 @@ pub fn judge(register: Register, stock: Stock, reach: Reach, leftovers: [Leftove
 
 // Finds the stores that still have cases to order. A product that has none is left out.
 fn takers_by_product(register: Register, stock: Stock) -> Map<ProductId, List<StoreId>> {
+  claim every listing: Listing {
+    if to_order_at(register, stock, listing) > 0 { result.has(listing.product) }
+  }
+
   var takers = Map<ProductId, List<StoreId>>()
   for need in balance.orders(register, stock) {
     takers.get_or_insert(need.listing.product, []).push(need.listing.store)

@@ -51,6 +51,9 @@ pub fn Workspace.apply_draft(edit self, now: Moment) {
   claim identical(@current, old @draft)
   claim identical(@stock.counts, old @stock.counts)
 
+  // The stock ends up just as the review said that it would.
+  claim identical(@stock, Preview(old @current, old @draft, old @stock, old @reach).stock)
+
   described = changes.describe(@current, @draft)
   outcome = Preview(@current, @draft, @stock, @reach)
   if not described.is_empty() {
