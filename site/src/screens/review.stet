@@ -97,7 +97,7 @@ view Details() {
       :transfers => <TransferTable
         register={planner.draft}
         transfers={@transfers}
-        empty="No store drops a whole case that another within reach needs."
+        empty="This draft makes no transfers. It only sends whole cases from a store that drops a product in this draft to one within reach that gains it in this draft and needs them."
       />
       :opening => <NeedTable
         register={planner.draft}

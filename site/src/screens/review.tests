@@ -188,3 +188,31 @@ test "a part case is judged by all that's stranded, at the draft's case size" {
     "Gelato | Bay | 24 of 29 | Part case | £72.00",
   ]
 }
+
+test "a draft that makes no transfer doesn't deny that its leftovers can be sent" {
+  set_time_limit(120s)
+  tab = test_tabs.open_tab("/")
+  _ = move_store(tab, "Cromer", "Large coastal")
+  tab.click("Review")
+  tab.click("Apply the draft")
+  _ = move_store(tab, "Torquay", "Small coastal")
+  tab.click("Review")
+
+  // Cromer needs what Torquay drops, but it gained those products in the earlier draft.
+  expect tab.is_visible("Transfers (0)")
+  expect tab.is_visible(
+    "This draft makes no transfers. It only sends whole cases from a store that drops a product in this draft to one within reach that gains it in this draft and needs them."
+  )
+  tab.click("Stranded (15)")
+  expect exported(tab).count(line => line.ends_with(",Can be sent")) == 10
+  tab.click("Opening stock (0)")
+  expect tab.is_visible("This draft needs no more opening stock.")
+}
+
+test "a draft that strands nothing says so, though older stock is still stranded" {
+  var work = after_swap()
+  work.draft.products[gelato].opening_cases = 4
+  tab = open_with(work, "/review")
+  tab.click("Stranded (0)")
+  expect tab.is_visible("This draft strands nothing.")
+}
