@@ -60,13 +60,31 @@ fn supplying_collection(register: Register, group: GroupId, product: ProductId) 
 
 // Lists every way that the product reaches the store, in the register's order.
 pub fn sources(register: Register, listing: Listing) -> List<Source> {
+  claim every source in result { supplies(register, source, listing) }
+  claim every source: Source {
+    if supplies(register, source, listing) { result.has(source) }
+  }
+
   groups = register.groups.keys().filter(group => register.is_member(listing.store, group))
   collections = register.collections_with(listing.product)
-  groups.flat_map(group => {
-    collections
-      .filter(id => register.is_attached(group, id))
-      .map(collection => Source { group, collection })
-  })
+  prove every group: GroupId {
+    groups.has(group) == (register.groups.has(group) and register.is_member(listing.store, group))
+  }
+
+  groups.flat_map(group => attached_to(register, group, collections))
+}
+
+fn attached_to(register: Register, group: GroupId, collections: [CollectionId]) -> List<Source> {
+  claim every source: Source {
+    result.has(source)
+      == (source.group == group
+        and collections.has(source.collection)
+        and register.is_attached(group, source.collection))
+  }
+
+  collections
+    .filter(id => register.is_attached(group, id))
+    .map(collection => Source { group, collection })
 }
 
 pub fn verdict(register: Register, listing: Listing) -> Verdict {

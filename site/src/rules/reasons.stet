@@ -1,27 +1,74 @@
 // Puts a verdict into words. The listing's store and product have to be in the register.
-import ./carrying { Source, sources, verdict }
+import ./carrying { Source, carries, has_fixture, sources, supplies, verdict }
 import ./changes { name_list }
 import ./records { Listing }
 import ./register { Register }
 
+const closed = "The store is closed."
+const discontinued = "The product is discontinued."
+
 // Gives the one fact that settles it.
 pub fn summary(register: Register, listing: Listing) -> Text {
+  spec ruled = register.exceptions.get(listing)?.ruling
+  spec is_supplied = any source: Source { supplies(register, source, listing) }
+  claim if register.has_listing(listing) {
+    if register.stores[listing.store].is_closed {
+      result == closed
+    } else if register.products[listing.product].is_discontinued {
+      result == discontinued
+    } else if ruled == some(:exclude) {
+      result == ruling(register, listing)
+    } else if (is_supplied or ruled == some(:include)) and not has_fixture(register, listing) {
+      result.starts_with(fit(register, listing))
+    } else if is_supplied or ruled is none {
+      result == supply(register, listing)
+    } else {
+      result == ruling(register, listing)
+    }
+  }
+
+  // Nobody reads a reason to carry a product that isn't carried, or the other way round.
+  claim carries(register, listing)
+    == (result.starts_with("From ") or result.starts_with("Always carry"))
+
   exception = register.exceptions.get(listing)
   match verdict(register, listing) {
     :supplied | :not_supplied => supply(register, listing)
     :included | :excluded => ruling(register, listing)
     :blocked if exception is not none => "{fit(register, listing)} Its exception can't change that."
     :blocked => fit(register, listing)
-    :closed => "The store is closed."
-    :discontinued => "The product is discontinued."
+    :closed => closed
+    :discontinued => discontinued
   }
 }
 
 pub type Answer = yes | no | neither
 pub data Step { key question: Text, answer: Answer, detail: Text }
 
-// Gives all the facts, in the order in which each overrides the one before.
+// What a reader concludes: the exception overrides the collections, and any later no overrides
+// both.
+spec fn reads_as_carried(shown: [Step]) -> Bool {
+  if shown.size < 2 { return false }
+  wanted = if shown[1].answer == :neither { shown[0].answer } else { shown[1].answer }
+  wanted == :yes and every index in 2..shown.size { shown[index].answer == :yes }
+}
+
+// Gives all the facts, in the order in which each overrides the one before. That the product is
+// still sold and the store is open go without saying.
 pub fn steps(register: Register, listing: Listing) -> List<Step> {
+  claim reads_as_carried(result) == carries(register, listing)
+
+  // Each answer is true.
+  spec ruled = register.exceptions.get(listing)?.ruling
+  claim result.size >= 3
+  claim (result[0].answer == :yes) == any source: Source { supplies(register, source, listing) }
+  claim (result[1].answer == :yes) == (ruled == some(:include))
+  claim (result[1].answer == :no) == (ruled == some(:exclude))
+  claim (result[2].answer == :yes) == has_fixture(register, listing)
+  claim result[3..].any(it => it.detail == closed) == register.stores[listing.store].is_closed
+  claim result[3..].any(it => it.detail == discontinued)
+    == register.products[listing.product].is_discontinued
+
   is_supplied = not sources(register, listing).is_empty()
   fits = register.stores[listing.store].has_room_for(register.products[listing.product])
   excepted: Answer = match register.exceptions.get(listing)?.ruling {
@@ -30,7 +77,7 @@ pub fn steps(register: Register, listing: Listing) -> List<Step> {
     none => :neither
   }
 
-  [
+  var found: List<Step> = [
     Step {
       question: "Does a collection supply it?",
       answer: yes_if(is_supplied),
@@ -47,6 +94,15 @@ pub fn steps(register: Register, listing: Listing) -> List<Step> {
       detail: fit(register, listing),
     },
   ]
+  if register.products[listing.product].is_discontinued {
+    found.push(Step { question: "Is the product still sold?", answer: :no, detail: discontinued })
+  }
+
+  if register.stores[listing.store].is_closed {
+    found.push(Step { question: "Is the store open?", answer: :no, detail: closed })
+  }
+
+  found
 }
 
 fn yes_if(condition: Bool) -> Answer {
@@ -54,6 +110,12 @@ fn yes_if(condition: Bool) -> Answer {
 }
 
 fn supply(register: Register, listing: Listing) -> Text {
+  claim if any source: Source { supplies(register, source, listing) } {
+    result.starts_with("From ")
+  } else {
+    result.starts_with("It")
+  }
+
   found = sources(register, listing).map(source => source_name(register, source))
   if not found.is_empty() { return "From {name_list(found)}." }
 

@@ -95,6 +95,8 @@ pub fn Register.find_collection(self, name: Str) -> CollectionId? {
 }
 
 pub fn Register.collections_with(self, product: ProductId) -> List<CollectionId> {
+  claim every id: CollectionId { result.has(id) == @is_collected(id, product) }
+
   @collections.keys().filter(id => @is_collected(id, product))
 }
 
