@@ -64,3 +64,12 @@ test "a move leaves alone the stores that aren't in the group being left" {
   expect chain.stores[cove].groups == Set.of([inland])
   expect chain.stores[dale].groups == Set.of([inland, coastal])
 }
+
+test "a move ignores a repeated or unknown store, and one to the same group changes nothing" {
+  var chain = small_register()
+  chain.move_stores([bay, dale], coastal, coastal)
+  expect chain == small_register()
+  chain.move_stores([bay, records.StoreId(99), bay], coastal, inland)
+  expect chain.members(inland).has(bay) and chain.members(coastal) == [cove]
+  expect chain.stores.size == 4
+}

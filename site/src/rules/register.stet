@@ -154,8 +154,40 @@ pub fn Register.delete_collection(edit self, collection: CollectionId) {
 }
 
 pub fn Register.delete_group(edit self, group: GroupId) {
+  claim not @groups.has(group)
+  claim every other: GroupId {
+    other == group or identical(@groups.get(other), (old @groups).get(other))
+  }
+
+  claim every store: StoreId {
+    every other: GroupId {
+      @is_member(store, other) == (other != group and (old self).is_member(store, other))
+    }
+  }
+
+  claim differ_only_in_groups(@stores, old @stores)
+  claim identical(self, Register { ..old self, stores: @stores, groups: @groups })
+
+  // Its stores keep the products that another group still supplies, and no store gains any.
+  claim every listing: Listing {
+    every other: Source {
+      if other.group != group and supplies(old self, other, listing) {
+        supplies(self, other, listing) and carries(self, listing) == carries(old self, listing)
+      }
+    }
+  }
+
+  claim every listing: Listing {
+    if carries(self, listing) { carries(old self, listing) }
+  }
+
   @move_stores(@stores.keys(), group, none)
   @groups.retain((id, _) => id != group)
+  prove every listing: Listing {
+    every source: Source {
+      if supplies(self, source, listing) { supplies(old self, source, listing) }
+    }
+  }
 }
 
 pub fn Register.set_collections(edit self, product: ProductId, chosen: Set<CollectionId>) {
@@ -172,9 +204,65 @@ pub fn Register.set_exception(edit self, listing: Listing, exception: Exception?
   }
 }
 
+spec fn differ_only_in_groups(now: Map<StoreId, Store>, before: Map<StoreId, Store>) -> Bool {
+  every id: StoreId {
+    match (now.get(id), before.get(id)) {
+      (some(store), some(was)) => identical(store, Store { ..was, groups: store.groups })
+      (none, none) => true
+      else => false
+    }
+  }
+}
+
+spec fn is_member_once_moved(
+  register: Register,
+  store: StoreId,
+  from: GroupId?,
+  to: GroupId?,
+  group: GroupId,
+) -> Bool {
+  can_move = if from is some(left) {
+    register.is_member(store, left)
+  } else {
+    register.stores.has(store)
+  }
+
+  if can_move and to == group { return true }
+  if can_move and from == group { return false }
+  register.is_member(store, group)
+}
+
 // With no `from`, the stores just join `to`, and with no `to`, they just leave `from`. A store that
 // isn't in `from` can't move out of it, and is left alone.
 pub fn Register.move_stores(edit self, stores: [StoreId], from: GroupId?, to: GroupId?) {
+  claim every store: StoreId {
+    every group: GroupId {
+      @is_member(store, group)
+        == if stores.has(store) {
+          is_member_once_moved(old self, store, from, to, group)
+        } else {
+          (old self).is_member(store, group)
+        }
+    }
+  }
+
+  claim differ_only_in_groups(@stores, old @stores)
+  claim identical(self, Register { ..old self, stores: @stores })
+
+  // A store that wasn't picked carries just what it did.
+  claim every listing: Listing {
+    stores.has(listing.store) or carries(self, listing) == carries(old self, listing)
+  }
+
+  // A store that moves keeps the products that its other groups supply.
+  claim every listing: Listing {
+    every other: Source {
+      if from != other.group and supplies(old self, other, listing) {
+        supplies(self, other, listing) and carries(self, listing) == carries(old self, listing)
+      }
+    }
+  }
+
   for id in stores {
     edit store = @stores.get(id) else continue
     if from is some(left) and not store.groups.swap_remove(left) { continue }
