@@ -49,6 +49,17 @@ pub fn Preview.new(before: Register, after: Register, take stock: Stock, reach: 
 
   claim identical(result.stock.counts, (old stock).counts)
 
+  // It withdraws just the transfers that it makes pointless, and opens just those that it lists.
+  claim every transfer: Transfer {
+    result.withdrawn.has(transfer)
+      == ((old stock).is_open(transfer) and not is_useful(after, transfer))
+  }
+
+  claim every transfer: Transfer {
+    stays = (old stock).is_open(transfer) and is_useful(after, transfer)
+    result.stock.is_open(transfer) == (stays or result.drafted.has(transfer))
+  }
+
   // No unit is stranded, and no case is added to the orders, without a row that shows it.
   claim every listing: Listing {
     rise = stranded_at(after, result.stock, listing) - stranded_at(before, old stock, listing)

@@ -44,8 +44,41 @@ pub fn Stock.spare(self, listing: Listing) -> Int {
   @on_hand(listing) - transfers.sum(transfer => transfer.units())
 }
 
+// A store's open transfers of one product, in the order in which they were opened.
+pub spec fn Stock.sent_by(self, sender: Listing) -> [Transfer] {
+  transfers = @outgoing.get(sender) else return []
+  transfers
+}
+
+pub spec fn Stock.times_open(self, transfer: Transfer) -> Int {
+  @sent_by(transfer.sender()).count_of(transfer)
+}
+
 pub fn Stock.transfers(self) -> List<Transfer> {
+  // It leaves none out, makes none up and repeats none.
+  claim every transfer: Transfer { result.has(transfer) == @is_open(transfer) }
+  claim every transfer: Transfer { result.count_of(transfer) == @times_open(transfer) }
+  claim every index in 1..result.size { result[index - 1].number <= result[index].number }
+
+  spec open = @outgoing.values().flat_map(transfers => transfers)
+  prove every transfer: Transfer { open.count_of(transfer) == @times_open(transfer) } by {
+    counted_in_one_list(
+      @outgoing.values(),
+      @outgoing.keys().find(transfer.sender()) else -1,
+      transfer,
+    )
+  }
+
   @outgoing.values().flat_map(transfers => transfers).sorted_by(transfer => transfer.number)
+}
+
+// A transfer that can only be in the list at `at` is there as often as it is in all of them.
+proof fn counted_in_one_list(lists: [List<Transfer>], at: Int, transfer: Transfer) {
+  require every index, list in lists { index == at or not list.has(transfer) }
+  claim lists.flat_map(list => list).count_of(transfer)
+    == if 0 <= at < lists.size { lists[at].count_of(transfer) } else { 0 }
+
+  if lists.size > 0 { counted_in_one_list(lists[..lists.size - 1], at, transfer) }
 }
 
 pub fn Stock.is_open(self, transfer: Transfer) -> Bool {
@@ -75,6 +108,14 @@ pub fn Stock.cancel(edit self, transfer: Transfer) -> ignorable Bool {
     if @is_open(other) { (old self).is_open(other) }
   }
 
+  claim every other: Transfer {
+    other == transfer or @is_open(other) == (old self).is_open(other)
+  }
+
+  claim every other: Transfer {
+    @times_open(other) == (old self).times_open(other) - Int(result and other == transfer)
+  }
+
   claim identical(@counts, old @counts)
 
   edit transfers = @outgoing.get(transfer.sender()) else return false
@@ -84,20 +125,43 @@ pub fn Stock.cancel(edit self, transfer: Transfer) -> ignorable Bool {
 
 pub fn Stock.keep_transfers(edit self, should_keep: pure fn(Transfer) -> Bool) {
   claim every transfer: Transfer {
-    if @is_open(transfer) { should_keep(transfer) }
+    @is_open(transfer) == ((old self).is_open(transfer) and should_keep(transfer))
+  }
+
+  claim every sender: Listing {
+    @sent_by(sender) == (old self).sent_by(sender).filter(should_keep)
   }
 
   claim identical(@counts, old @counts)
 
-  open = @transfers()
-  @outgoing.clear()
-  for transfer in open {
-    if should_keep(transfer) and not @reserve(transfer) { panic("it fitted before") }
+  var kept = Map<Listing, List<Transfer>>()
+  for sender, transfers in @outgoing {
+    invariant every listing, left in kept {
+      @outgoing.get(listing) is some(all) and left == all.filter(should_keep)
+    }
+
+    invariant every listing, all in @outgoing {
+      _rest.has(listing) or kept.has(listing) or all.filter(should_keep).is_empty()
+    }
+
+    left = transfers.filter(should_keep)
+    if not left.is_empty() { kept[sender] = left }
   }
+
+  @outgoing = kept
 }
 
 // Moves the cases. Returns false if the transfer isn't open, as when it has been shipped already.
 pub fn Stock.ship(edit self, transfer: Transfer) -> ignorable Bool {
+  claim result == old @is_open(transfer)
+  claim every other: Transfer {
+    other == transfer or @is_open(other) == (old self).is_open(other)
+  }
+
+  claim every other: Transfer {
+    @times_open(other) == (old self).times_open(other) - Int(result and other == transfer)
+  }
+
   spec moved = if old @is_open(transfer) { transfer.cases * transfer.case_size } else { 0 }
   claim every listing: Listing {
     @on_hand(listing) - (old self).on_hand(listing)
@@ -126,16 +190,41 @@ pub fn Stock.receive(edit self, listing: Listing, units: Units) {
 // until the rest fit. Returns those that were canceled.
 pub fn Stock.recount(edit self, listing: Listing, units: Count) -> ignorable List<Transfer> {
   claim @on_hand(listing) == units
-
-  promised = @outgoing.swap_remove(listing) else []
-  @counts[listing] = units
-  for kept, transfer in promised {
-    invariant @on_hand(listing) == units
-
-    if not @reserve(transfer) { return promised[kept..] }
+  claim every other: Listing {
+    other == listing
+      or (@counts.get(other) == (old @counts).get(other)
+        and @sent_by(other) == (old self).sent_by(other))
   }
 
-  []
+  // It returns just those that it canceled. They're the newest, and the oldest of them wouldn't fit
+  // beside those that stay.
+  claim @sent_by(listing) + result == (old self).sent_by(listing)
+  claim if result.first() is some(oldest) { oldest.cases * oldest.case_size > @spare(listing) }
+
+  @counts[listing] = units
+  edit promised = @outgoing.get(listing) else return []
+  fitting = count_fitting(promised, units)
+  canceled: List<Transfer> = promised[fitting..]
+  promised.truncate(fitting)
+  canceled
+}
+
+// Returns how many of the first transfers can be made from `units`.
+fn count_fitting(transfers: [Transfer], units: Units) -> Size {
+  claim result <= transfers.size
+  spec taken = transfers[..result].sum(it => it.cases * it.case_size)
+  claim taken <= units
+  claim if transfers.get(result) is some(next) { taken + next.cases * next.case_size > units }
+
+  var left: Int = units
+  for done, transfer in transfers {
+    invariant left >= 0 and left == units - transfers[..done].sum(it => it.cases * it.case_size)
+
+    if transfer.units() > left { return done }
+    left -= transfer.units()
+  }
+
+  transfers.size
 }
 
 pub data SavedStock {

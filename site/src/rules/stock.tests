@@ -42,7 +42,13 @@ test "saved stock that promises too much isn't loaded" {
 
 type Place = Int where 0 <= it <= 2
 type Few = Int where 1 <= it <= 5
-type Step = count(Place, u8) | reserve(Place, Place, Few) | ship(Place) | cancel(Place)
+
+type Step =
+  | count(Place, u8)
+  | reserve(Place, Place, Few)
+  | ship(Place)
+  | cancel(Place)
+  | withdraw_to(Place)
 
 test "any run of steps matches a plain model" (steps: List<Step>) {
   stores = [bay, cove, dale]
@@ -50,11 +56,14 @@ test "any run of steps matches a plain model" (steps: List<Step>) {
   for number, step in steps {
     match step {
       :count(place, units) => {
-        stock.recount(at(stores[place], gelato), units)
+        before = copy open
+        canceled = stock.recount(at(stores[place], gelato), units)
         held[stores[place]] = units
         while promised_by(open, stores[place]) > units {
           _ = open.remove(open.find_last_where(it => it.from == stores[place]) else break)
         }
+
+        expect canceled == before.filter(transfer => not open.has(transfer))
       }
       :reserve(from, to, cases) => if from != to {
         transfer = cases_of_six(number, stores[from], stores[to], cases)
@@ -69,6 +78,10 @@ test "any run of steps matches a plain model" (steps: List<Step>) {
         held[transfer.to] += transfer.cases * 6
       }
       :cancel(index) => if index < open.size { expect stock.cancel(open.remove(index)) }
+      :withdraw_to(place) => {
+        stock.keep_transfers(transfer => transfer.to != stores[place])
+        open.retain(transfer => transfer.to != stores[place])
+      }
     }
 
     expect stock.transfers() == open

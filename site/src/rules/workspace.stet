@@ -64,17 +64,55 @@ pub fn Workspace.apply_draft(edit self, now: Moment) {
   @current = @draft
 }
 
+// Each of `transfers` has been closed if it was open, and all the others are as they were.
+spec fn closes_just(transfers: [Transfer], before: Stock, after: Stock) -> Bool {
+  every transfer: Transfer {
+    after.times_open(transfer) == max(0, before.times_open(transfer) - transfers.count_of(transfer))
+  }
+}
+
 pub fn Workspace.ship(edit self, transfers: [Transfer]) {
-  for transfer in transfers { @stock.ship(transfer) }
+  claim closes_just(transfers, old @stock, @stock)
+
+  for done, transfer in transfers {
+    invariant closes_just(transfers[..done], old @stock, @stock)
+
+    @stock.ship(transfer)
+  }
 }
 
 pub fn Workspace.cancel(edit self, transfers: [Transfer]) {
-  for transfer in transfers { @stock.cancel(transfer) }
+  claim closes_just(transfers, old @stock, @stock)
+  claim identical(@stock.counts, old @stock.counts)
+
+  for done, transfer in transfers {
+    invariant closes_just(transfers[..done], old @stock, @stock)
+
+    @stock.cancel(transfer)
+  }
 }
 
 // Returns the transfers that the count canceled. A store or a product that's only in the draft
 // can't hold stock yet.
 pub fn Workspace.recount(edit self, listing: Listing, units: Count) -> List<Transfer> {
+  claim if @current.has_listing(listing) {
+    @stock.on_hand(listing) == units
+  } else {
+    identical(self, old self)
+  }
+
+  claim every other: Listing {
+    other == listing or @stock.on_hand(other) == (old @stock).on_hand(other)
+  }
+
+  // No transfer goes without being reported, and only the counted store's can go.
+  claim every transfer: Transfer {
+    (old @stock).is_open(transfer) == (@stock.is_open(transfer) or result.has(transfer))
+  }
+
+  claim every canceled in result { canceled.sender() == listing }
+  claim @stock.sent_by(listing) + result == (old @stock).sent_by(listing)
+
   if @current.has_listing(listing) { @stock.recount(listing, units) } else { [] }
 }
 
