@@ -1,11 +1,27 @@
 // Reads a saved workspace. Its types check the rules, and this checks that its ids lead somewhere.
 import json
 import ./register { Register }
+import ./stock { Stock, Transfer }
 import ./workspace { Workspace }
 
 pub fn restore(text: Str) -> Workspace? {
   work = try json.try_decode<Workspace>(text)
   if is_consistent(work) { work } else { none }
+}
+
+// A file may have been edited, so its transfers' numbers are checked too. One that was there twice
+// would ship twice, and a low count relies on each store's being oldest first.
+pub fn restore_file(text: Str) -> Workspace? {
+  work = try restore(text)
+  if has_sound_numbers(work.stock) { work } else { none }
+}
+
+fn has_sound_numbers(stock: Stock) -> Bool {
+  numbers_rise(stock.transfers()) and stock.outgoing.all((_, transfers) => numbers_rise(transfers))
+}
+
+fn numbers_rise(transfers: [Transfer]) -> Bool {
+  every index in 1..transfers.size { transfers[index - 1].number < transfers[index].number }
 }
 
 fn is_consistent(work: Workspace) -> Bool {

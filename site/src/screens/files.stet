@@ -53,7 +53,7 @@ pub view DataFiles() at "/data" in Layout {
   action restore(file: File) {
     queue if running
 
-    found = backup.restore((await Files.read_text(file)) else "")
+    found = backup.restore_file((await Files.read_text(file)) else "")
     @problem = if found is none { "That isn't a backup from this page." } else { none }
     await replace_with(found else return, "this backup")
   }

@@ -111,3 +111,19 @@ test "canceled transfers stay in sight until the next import" {
   import_counts(tab, "Tor,Tea,1")
   expect warning(tab).is_empty()
 }
+
+test "a backup is refused if its transfers repeat a number, or a store's are out of order" {
+  saved = json.encode(after_swap())
+  kayaks = `{"number":3,"product":3,"from":9,"to":11,"cases":1,"case_size":2}`
+  for damaged in [
+    // Bay has enough kayaks for that transfer to ship twice.
+    saved.replace(kayaks, "{kayaks},{kayaks}"),
+    saved.replace(`"number":3`, `"number":1`),
+    saved.replace(`"number":1`, `"number":4`),
+  ] {
+    tab = open_with(small(), "/data")
+    upload(tab, "input[accept='.json']", "bad.json", damaged)
+    expect tab.is_visible("That isn't a backup from this page.")
+    tab.close()
+  }
+}
