@@ -53,7 +53,10 @@ test "reversing a change withdraws its transfers" {
 // One store's part in a change to where tea is carried.
 data Part { before: Bool, after: Bool, units: u8 }
 
-test "as many cases move as can be spared and are needed" (parts: [Part; 4], opening: u8) {
+test "at any distance, as many cases move as can be spared and are needed" (
+  parts: [Part; 4],
+  opening: u8,
+) {
   var before = small_register(), after = small_register(), stock = Stock()
   opening_cases = Int(opening) % 20 + 1
   after.products[tea].opening_cases = opening_cases

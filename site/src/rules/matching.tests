@@ -1,0 +1,104 @@
+import ./preview { Preview }
+import ./records { Exception, Latitude, Store }
+import ./small_chain { at, bay, small_register, tea }
+import ./stock { Units }
+import ./workspace { Workspace }
+
+// A store on the meridian that drops tea or gains it. Tea opens with four cases of ten.
+data Shop { latitude: Latitude, is_sender: Bool, units: Units }
+
+// The stores are named by their places in the list of shops.
+data Trip { from: Int, to: Int, cases: Int }
+
+fn sender(latitude: Latitude, cases: Int) -> Shop {
+  Shop { latitude, is_sender: true, units: cases * 10 }
+}
+
+fn receiver(latitude: Latitude, cases: Int) -> Shop {
+  Shop { latitude, is_sender: false, units: 40 - cases * 10 }
+}
+
+// Returns a draft's transfers, and expects the Stock screen to find the same ones.
+fn trips(shops: [Shop], reach: Reach) -> List<Trip> {
+  var before = Register { ..small_register(), stores: Map() }, counts = Map<Listing, Units>()
+  before.products[tea].opening_cases = 4
+  like_bay = small_register().stores[bay]
+  ids = shops.map(shop => before.add_store(Store { ..like_bay, latitude: shop.latitude }))
+
+  var after = copy before
+  for index, shop in shops {
+    listing = at(ids[index], tea)
+    counts[listing] = shop.units
+    edit without = if shop.is_sender { after } else { before }
+    without.set_exception(listing, Exception { ruling: :exclude })
+  }
+
+  drafted = Preview(before, after, Stock(counts), reach).drafted
+  var work = Workspace(after, counts)
+  work.reach = reach
+  expect work.rehome_leftovers() == drafted
+  drafted.map(it => Trip {
+    from: Int(it.from) - Int(ids[0]),
+    to: Int(it.to) - Int(ids[0]),
+    cases: it.cases,
+  })
+}
+
+test "under a limit, nearest first can move fewer cases than another plan would" {
+  // The first sender is 33 km and 44 km from the receivers, and the second 44 km and 122 km.
+  shops = [sender(50.0, 1), sender(50.7, 1), receiver(50.3, 1), receiver(49.6, 1)]
+  nearest = Trip { from: 0, to: 2, cases: 1 }
+  expect trips(shops, :km_50) == [nearest]
+  expect trips(shops, :anywhere) == [nearest, Trip { from: 1, to: 3, cases: 1 }]
+}
+
+test "a tie goes to the sender that was added first, and then to the receiver that was" {
+  expect trips([sender(50.2, 1), sender(49.8, 1), receiver(50.0, 1)], :km_50)
+    == [Trip { from: 0, to: 2, cases: 1 }]
+
+  // These are 22.46 km and 21.57 km away, which both count as 22 km.
+  expect trips([receiver(50.202, 1), receiver(49.806, 1), sender(50.0, 1)], :km_50)
+    == [Trip { from: 2, to: 0, cases: 1 }]
+}
+
+test "each limit allows a trip of just that length, and none longer" {
+  for (reach, km) in [(Reach.km_50, 50.0), (:km_100, 100.0), (:km_200, 200.0), (:km_400, 400.0)] {
+    expect trips([sender(0.0, 1), receiver((km + 0.4) / 111.195, 1)], reach).size == 1
+    expect trips([sender(0.0, 1), receiver((km + 0.6) / 111.195, 1)], reach).is_empty()
+  }
+}
+
+// Moves one case at a time, along the shortest trip that's still of use.
+fn plain_trips(shops: [Shop], longest: Int) -> List<Trip> {
+  var held = shops.map(shop => Int(shop.units)), found = List<Trip>()
+  loop {
+    var useful = List<(Int, Int, Int)>()
+    for from, giver in shops {
+      for to, taker in shops {
+        km = ((giver.latitude - taker.latitude).abs() * 111.195).round().to_int()
+          else panic("it's finite")
+        is_wanted = giver.is_sender and held[from] >= 10 and not taker.is_sender and held[to] < 40
+        if is_wanted and km <= longest { useful.push((km, from, to)) }
+      }
+    }
+
+    (_, from, to) = useful.min() else return found
+    held[from] -= 10
+    held[to] += 10
+    match found.find_where(it => it.from == from and it.to == to) {
+      some(index) => found[index].cases += 1
+      none => found.push(Trip { from, to, cases: 1 })
+    }
+  }
+}
+
+// The stores stand at steps of 25 km, so that trips often tie, or are just as long as a limit.
+test "at every limit, the transfers are those of a plain model" (drawn: [(u8, Bool, u8); 7]) {
+  shops = drawn.map(((step, is_sender, units)) => {
+    Shop { latitude: 50.0 + F64(step % 20) * 0.2248, is_sender, units: units % 60 }
+  })
+
+  for reach in Reach.all {
+    expect trips(shops, reach) == plain_trips(shops, reach.km else 1000)
+  }
+}
