@@ -2,7 +2,7 @@
 import ./carrying { carries }
 import ./records { Listing, Product }
 import ./register { Register }
-import ./stock { Stock, Transfer }
+import ./stock { Stock, cases_bound_for }
 
 // What a store needs to reach a product's opening stock, and how much of that is on its way.
 pub data Need {
@@ -47,11 +47,7 @@ pub spec fn stranded_at(register: Register, stock: Stock, listing: Listing) -> I
 pub spec fn to_order_at(register: Register, stock: Stock, listing: Listing) -> Int {
   if not carries(register, listing) { return 0 }
   cases = cases_needed(register.products[listing.product], stock.on_hand(listing))
-  max(0, cases - cases_bound_for(listing, stock.transfers()))
-}
-
-spec fn cases_bound_for(listing: Listing, transfers: [Transfer]) -> Int {
-  transfers.sum(it => if it.receiver() == listing { it.cases } else { 0 })
+  max(0, cases - stock.cases_coming(listing))
 }
 
 pub fn needs(register: Register, stock: Stock, listings: [Listing]) -> List<Need> {

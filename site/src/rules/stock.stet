@@ -54,11 +54,21 @@ pub spec fn Stock.times_open(self, transfer: Transfer) -> Int {
   @sent_by(transfer.sender()).count_of(transfer)
 }
 
+pub spec fn cases_bound_for(listing: Listing, transfers: [Transfer]) -> Int {
+  transfers.sum(it => if it.receiver() == listing { it.cases } else { 0 })
+}
+
+// This goes by each sender's own transfers, so that it shares no code with `transfers`.
+pub spec fn Stock.cases_coming(self, listing: Listing) -> Int {
+  @outgoing.values().sum(transfers => cases_bound_for(listing, transfers))
+}
+
 pub fn Stock.transfers(self) -> List<Transfer> {
   // It leaves none out, makes none up and repeats none.
   claim every transfer: Transfer { result.has(transfer) == @is_open(transfer) }
   claim every transfer: Transfer { result.count_of(transfer) == @times_open(transfer) }
   claim every index in 1..result.size { result[index - 1].number <= result[index].number }
+  claim every listing: Listing { cases_bound_for(listing, result) == @cases_coming(listing) }
 
   spec open = @outgoing.values().flat_map(transfers => transfers)
   prove every transfer: Transfer { open.count_of(transfer) == @times_open(transfer) } by {
@@ -67,6 +77,14 @@ pub fn Stock.transfers(self) -> List<Transfer> {
       @outgoing.keys().find(transfer.sender()) else -1,
       transfer,
     )
+  }
+
+  prove every listing: Listing { cases_bound_for(listing, open) == @cases_coming(listing) } by {
+    sum_by_pieces(open, @outgoing.values(), it => if it.receiver() == listing {
+      it.cases
+    } else {
+      0
+    })
   }
 
   @outgoing.values().flat_map(transfers => transfers).sorted_by(transfer => transfer.number)
@@ -91,6 +109,21 @@ pub fn Stock.reserve(edit self, transfer: Transfer) -> Bool {
   claim if result { @is_open(transfer) } else { identical(self, old self) }
   claim every other: Transfer {
     other == transfer or @is_open(other) == (old self).is_open(other)
+  }
+
+  claim every listing: Listing {
+    promised = if result and listing == transfer.sender() {
+      transfer.cases * transfer.case_size
+    } else {
+      0
+    }
+
+    @spare(listing) == (old self).spare(listing) - promised
+  }
+
+  claim every listing: Listing {
+    coming = if result and listing == transfer.receiver() { transfer.cases } else { 0 }
+    @cases_coming(listing) == (old self).cases_coming(listing) + coming
   }
 
   claim identical(@counts, old @counts)
