@@ -1,8 +1,12 @@
 // Drafts transfers from the stores that have leftovers to the stores that need them.
-import ./balance
-import ./records { Listing, ProductId, StoreId }
+import ./balance { to_order_at }
+import ./carrying { carries }
+import ./records { CaseSize, Listing, ProductId, StoreId }
 import ./register { Register }
-import ./stock { Stock, Transfer }
+import ./routes { Route, are_shortest_first, could_trade, has_route, is_within, trip_km }
+import ./stock { Stock, Transfer, cases_bound_for }
+
+part proofs/matching
 
 // The longest trip that's worth making.
 pub table Reach | km: Int? | label: Str {
@@ -15,10 +19,60 @@ pub table Reach | km: Int? | label: Str {
 
 pub fn Reach.allows(self, km: Int) -> Bool { km <= (@km else km) }
 
-data Route { from: StoreId, to: StoreId, km: Int }
+spec fn has_spare_case(register: Register, stock: Stock, sender: Listing) -> Bool {
+  product = register.products.get(sender.product) else return false
+  stock.unpromised(sender) >= product.case_size
+}
+
+pub spec fn can_send(register: Register, stock: Stock, sender: Listing, receiver: Listing) -> Bool {
+  has_spare_case(register, stock, sender) and to_order_at(register, stock, receiver) > 0
+}
+
+// Nothing more could go from this sender to this receiver, and no longer trip is to blame. Either
+// the sender's whole cases have all gone no farther, or the receiver's have all come from no
+// farther.
+pub spec fn had_its_turn(
+  register: Register,
+  stock: Stock,
+  drafted: [Transfer],
+  product: ProductId,
+  from: StoreId,
+  to: StoreId,
+) -> Bool {
+  opaque
+
+  (sender, receiver) = (Listing { store: from, product }, Listing { store: to, product })
+  km = trip_km(register, from, to)
+  is_used_up = not has_spare_case(register, stock, sender) and every it in drafted {
+    it.sender() != sender or trip_km(register, it.from, it.to) <= km
+  }
+
+  is_served = to_order_at(register, stock, receiver) == 0 and every it in drafted {
+    it.receiver() != receiver or trip_km(register, it.from, it.to) <= km
+  }
+
+  is_used_up or is_served
+}
+
+// The stock has gained just these transfers. Each of their cases is one fewer to order, so nobody
+// gets more than they need.
+spec fn opens_just(drafted: [Transfer], register: Register, before: Stock, after: Stock) -> Bool {
+  are_open = every transfer: Transfer {
+    after.is_open(transfer) == (before.is_open(transfer) or drafted.has(transfer))
+  }
+
+  are_needed = every listing: Listing {
+    to_order_at(register, after, listing)
+      == to_order_at(register, before, listing) - cases_bound_for(listing, drafted)
+  }
+
+  frees_nothing = every listing: Listing { after.unpromised(listing) <= before.unpromised(listing) }
+  identical(after.counts, before.counts) and are_open and are_needed and frees_nothing
+}
 
 // Takes the shortest routes first, and sends as many whole cases along each as the sender can spare
-// and the receiver still needs. That's easy to explain, though it may not give the least mileage.
+// and the receiver still needs. That's easy to explain, though it may not give the least mileage,
+// or move the most cases under a limit. Ties go by the order of `senders`, and then of `receivers`.
 pub fn draft_transfers(
   edit stock: Stock,
   register: Register,
@@ -26,71 +80,161 @@ pub fn draft_transfers(
   receivers: [Listing],
   reach: Reach,
 ) -> List<Transfer> {
+  proved require every receiver in receivers { carries(register, receiver) }
+  claim opens_just(result, register, old stock, stock)
   claim every transfer in result {
     senders.has(transfer.sender())
       and receivers.has(transfer.receiver())
       and has_current_case(register, transfer)
+      and is_within(reach, register, transfer.from, transfer.to)
   }
 
-  claim every transfer: Transfer {
-    stock.is_open(transfer) == ((old stock).is_open(transfer) or result.has(transfer))
+  claim every sender in senders {
+    every receiver in receivers {
+      if could_trade(reach, register, sender, receiver) {
+        had_its_turn(register, stock, result, sender.product, sender.store, receiver.store)
+      }
+    }
   }
-
-  claim identical(stock.counts, (old stock).counts)
 
   needs = balance.needs(register, stock, receivers)
   var wanted = Map.of(needs, need => (need.listing, need.cases_to_order()))
   var drafted = List<Transfer>()
-  for product, details in register.products {
-    case_size = details.case_size
-    for route in routes(
-      register,
-      stores_with(senders, product),
-      stores_with(receivers, product),
-      reach,
-    ) {
-      sender = Listing { store: route.from, product }
-      receiver = Listing { store: route.to, product }
-      cases = min(stock.spare(sender) / case_size, wanted[receiver])
-      if cases < 1 { continue }
-
-      number = stock.last_number + 1
-      transfer = Transfer { number, product, from: route.from, to: route.to, cases, case_size }
-      if not stock.reserve(transfer) { panic("the cases were spare") }
-      wanted[receiver] -= cases
-      drafted.push(transfer)
+  for product, _ in register.products {
+    invariant opens_just(drafted, register, old stock, stock)
+    invariant is_in_step(wanted, register, stock)
+    invariant every transfer in drafted {
+      not _rest.has(transfer.product)
+        and senders.has(transfer.sender())
+        and receivers.has(transfer.receiver())
+        and has_current_case(register, transfer)
+        and is_within(reach, register, transfer.from, transfer.to)
     }
+
+    invariant every sender in senders {
+      every receiver in receivers {
+        if not _rest.has(sender.product) and could_trade(reach, register, sender, receiver) {
+          had_its_turn(register, stock, drafted, sender.product, sender.store, receiver.store)
+        }
+      }
+    }
+
+    found = routes.for_product(register, product, senders, receivers, reach)
+    spec earlier = stock
+    more = send_along(edit stock, edit wanted, register, product, found)
+    prove every sender in senders {
+      every receiver in receivers {
+        if sender.product == product and could_trade(reach, register, sender, receiver) {
+          has_route(found, sender.store, receiver.store)
+            and had_its_turn(register, stock, more, sender.product, sender.store, receiver.store)
+        }
+      }
+    }
+
+    proof turns_are_kept(register, earlier, stock, drafted, more, product)
+    drafted += more
   }
 
   drafted
 }
 
-pub fn has_current_case(register: Register, transfer: Transfer) -> Bool {
-  register.products.get(transfer.product)?.case_size == transfer.case_size
-}
-
-fn stores_with(listings: [Listing], product: ProductId) -> List<StoreId> {
-  claim every store in result { listings.has(Listing { store, product }) }
-
-  listings.filter(listing => listing.product == product).map(listing => listing.store)
-}
-
-// Returns each route that's within reach, shortest first.
-fn routes(
+// `wanted` has the cases that each receiver still has to order.
+fn send_along(
+  edit stock: Stock,
+  edit wanted: Map<Listing, Int>,
   register: Register,
-  senders: [StoreId],
-  receivers: [StoreId],
-  reach: Reach,
-) -> List<Route> {
-  claim every route in result { senders.has(route.from) and receivers.has(route.to) }
-
-  var found = List<Route>()
-  for from in senders {
-    for to in receivers {
-      km = register.stores[from].km_to(register.stores[to])
-      if reach.allows(km) { found.push(Route { from, to, km }) }
-    }
+  product: ProductId,
+  found: [Route],
+) -> List<Transfer> {
+  proved require are_shortest_first(register, found)
+  proved require is_in_step(wanted, register, stock)
+  claim is_in_step(wanted, register, stock)
+  claim opens_just(result, register, old stock, stock)
+  claim every transfer in result {
+    transfer.product == product
+      and has_current_case(register, transfer)
+      and has_route(found, transfer.from, transfer.to)
   }
 
-  found.sorted_by(route => route.km)
+  claim every route in found {
+    had_its_turn(register, stock, result, product, route.from, route.to)
+  }
+
+  var drafted = List<Transfer>()
+  for done, route in found {
+    invariant is_in_step(wanted, register, stock)
+    invariant opens_just(drafted, register, old stock, stock)
+    invariant every transfer in drafted {
+      transfer.product == product
+        and has_current_case(register, transfer)
+        and has_route(found[..done], transfer.from, transfer.to)
+    }
+
+    invariant every taken in found[..done] {
+      had_its_turn(register, stock, drafted, product, taken.from, taken.to)
+    }
+
+    prove every it in drafted { trip_km(register, it.from, it.to) <= route.km }
+    spec earlier = stock
+    if send_most(edit stock, edit wanted, register, product, route) is some(transfer) {
+      proof turns_outlast_a_transfer(register, earlier, stock, drafted, transfer)
+      drafted.push(transfer)
+    }
+
+    prove had_its_turn(register, stock, drafted, product, route.from, route.to)
+  }
+
+  drafted
+}
+
+// Opens the largest transfer that's of use along the route, if there's any.
+fn send_most(
+  edit stock: Stock,
+  edit wanted: Map<Listing, Int>,
+  register: Register,
+  product: ProductId,
+  route: Route,
+) -> Transfer? {
+  proved require is_in_step(wanted, register, stock)
+  claim is_in_step(wanted, register, stock)
+  claim not can_send(
+    register,
+    stock,
+    Listing { store: route.from, product },
+    Listing { store: route.to, product },
+  )
+  claim if result is some(sent) {
+    (sent.product, sent.from, sent.to) == (product, route.from, route.to)
+      and has_current_case(register, sent)
+      and can_send(register, old stock, sent.sender(), sent.receiver())
+      and opens_just([sent], register, old stock, stock)
+  } else {
+    identical(stock, old stock)
+  }
+
+  sender = Listing { store: route.from, product }
+  receiver = Listing { store: route.to, product }
+  case_size = register.products[product].case_size
+  cases = min(stock.spare(sender) / case_size, wanted[receiver])
+  if cases < 1 { return none }
+
+  prove cases == wanted[receiver] or stock.spare(sender) - cases * case_size < case_size
+  number = stock.last_number + 1
+  transfer = Transfer { number, product, from: route.from, to: route.to, cases, case_size }
+  if not stock.reserve(transfer) { panic("the cases were spare") }
+  prove every listing: Listing {
+    to_order_at(register, stock, listing)
+      == to_order_at(register, old stock, listing) - if listing == receiver { cases } else { 0 }
+  }
+
+  wanted[receiver] -= cases
+  transfer
+}
+
+spec fn is_in_step(wanted: Map<Listing, Int>, register: Register, stock: Stock) -> Bool {
+  every listing, cases in wanted { cases == to_order_at(register, stock, listing) }
+}
+
+pub fn has_current_case(register: Register, transfer: Transfer) -> Bool {
+  register.products.get(transfer.product)?.case_size == transfer.case_size
 }

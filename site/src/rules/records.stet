@@ -55,11 +55,16 @@ const earth_radius_km = 6371.0
 
 // Returns the distance as the crow flies, by the haversine formula.
 pub fn Store.km_to(self, other: Store) -> Int {
+  @checked_km_to(other) else panic("a distance is finite")
+}
+
+// This can't panic, so claims can use it.
+pub fn Store.checked_km_to(self, other: Store) -> Int? {
   north = ((other.latitude - @latitude).to_radians() / 2.0).sin()
   east = ((other.longitude - @longitude).to_radians() / 2.0).sin()
   narrowing = @latitude.to_radians().cos() * other.latitude.to_radians().cos()
   half_chord = min(1.0, (north * north + narrowing * east * east).sqrt())
-  (2.0 * earth_radius_km * half_chord.asin()).round().to_int() else panic("a distance is finite")
+  (2.0 * earth_radius_km * half_chord.asin()).round().to_int()
 }
 
 pub data Product {

@@ -38,8 +38,14 @@ pub fn Stock.new(take counts: Map<Listing, Units> = Map()) -> Stock { Stock { co
 
 pub fn Stock.on_hand(self, listing: Listing) -> Int { @counts.get(listing) else 0 }
 
+pub spec fn Stock.unpromised(self, listing: Listing) -> Int {
+  @on_hand(listing) - @sent_by(listing).sum(transfer => transfer.cases * transfer.case_size)
+}
+
 // Returns the units that no transfer has spoken for.
 pub fn Stock.spare(self, listing: Listing) -> Int {
+  claim result == @unpromised(listing)
+
   transfers = @outgoing.get(listing) else return @on_hand(listing)
   @on_hand(listing) - transfers.sum(transfer => transfer.units())
 }
@@ -118,7 +124,7 @@ pub fn Stock.reserve(edit self, transfer: Transfer) -> Bool {
       0
     }
 
-    @spare(listing) == (old self).spare(listing) - promised
+    @unpromised(listing) == (old self).unpromised(listing) - promised
   }
 
   claim every listing: Listing {

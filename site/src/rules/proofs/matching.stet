@@ -1,0 +1,51 @@
+// Shows that later transfers don't take away a turn that two stores have had.
+part of matching
+
+// One product's transfers have no bearing on another's.
+proof fn turns_are_kept(
+  register: Register,
+  before: Stock,
+  after: Stock,
+  drafted: [Transfer],
+  more: [Transfer],
+  product: ProductId,
+) {
+  require opens_just(more, register, before, after)
+  require drafted.all(it => it.product != product) and more.all(it => it.product == product)
+  claim every other: ProductId {
+    every from: StoreId {
+      every to: StoreId {
+        if other != product and had_its_turn(register, before, drafted, other, from, to) {
+          had_its_turn(register, after, drafted + more, other, from, to)
+        }
+      }
+    }
+  }
+
+  claim every from: StoreId {
+    every to: StoreId {
+      if had_its_turn(register, after, more, product, from, to) {
+        had_its_turn(register, after, drafted + more, product, from, to)
+      }
+    }
+  }
+}
+
+// A sender that's used up sends no more, and a receiver that's served gets no more.
+proof fn turns_outlast_a_transfer(
+  register: Register,
+  before: Stock,
+  after: Stock,
+  drafted: [Transfer],
+  sent: Transfer,
+) {
+  require opens_just([sent], register, before, after)
+  require can_send(register, before, sent.sender(), sent.receiver())
+  claim every from: StoreId {
+    every to: StoreId {
+      if had_its_turn(register, before, drafted, sent.product, from, to) {
+        had_its_turn(register, after, drafted + [sent], sent.product, from, to)
+      }
+    }
+  }
+}
