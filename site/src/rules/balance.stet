@@ -50,6 +50,13 @@ pub spec fn to_order_at(register: Register, stock: Stock, listing: Listing) -> I
   max(0, cases - stock.cases_coming(listing))
 }
 
+// With one case fewer on its way, the store would fall short of its opening stock.
+pub spec fn needs_all_coming(register: Register, stock: Stock, listing: Listing) -> Bool {
+  product = register.products.get(listing.product) else return false
+  stock.on_hand(listing) + (stock.cases_coming(listing) - 1) * product.case_size
+    < product.opening_cases * product.case_size
+}
+
 pub fn needs(register: Register, stock: Stock, listings: [Listing]) -> List<Need> {
   claim result.size == listings.size
   claim every index, need in result {
@@ -87,12 +94,24 @@ pub fn leftovers(stock: Stock, listings: [Listing]) -> List<Leftover> {
 
 // Finds the stock that's in a store which doesn't carry it.
 pub fn unlisted(register: Register, stock: Stock) -> List<Listing> {
+  claim every listing: Listing {
+    result.has(listing)
+      == (register.has_listing(listing)
+        and stock.on_hand(listing) > 0
+        and not carries(register, listing))
+  }
+
   register.listings()
     .filter(listing => stock.on_hand(listing) > 0 and not carries(register, listing))
 }
 
 // Finds the products that a store carries with less than their opening stock.
 pub fn understocked(register: Register, stock: Stock) -> List<Listing> {
+  claim every listing in result { carries(register, listing) }
+  claim every listing: Listing {
+    if to_order_at(register, stock, listing) > 0 { result.has(listing) }
+  }
+
   register.listings().filter(listing => {
     carries(register, listing)
       and cases_needed(register.products[listing.product], stock.on_hand(listing)) > 0

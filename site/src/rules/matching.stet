@@ -1,5 +1,5 @@
 // Drafts transfers from the stores that have leftovers to the stores that need them.
-import ./balance { to_order_at }
+import ./balance { needs_all_coming, to_order_at }
 import ./carrying { carries }
 import ./records { CaseSize, Listing, ProductId, StoreId }
 import ./register { Register }
@@ -66,8 +66,16 @@ spec fn opens_just(drafted: [Transfer], register: Register, before: Stock, after
       == to_order_at(register, before, listing) - cases_bound_for(listing, drafted)
   }
 
+  are_coming = every listing: Listing {
+    after.cases_coming(listing) == before.cases_coming(listing) + cases_bound_for(listing, drafted)
+  }
+
   frees_nothing = every listing: Listing { after.unpromised(listing) <= before.unpromised(listing) }
-  identical(after.counts, before.counts) and are_open and are_needed and frees_nothing
+  identical(after.counts, before.counts)
+    and are_open
+    and are_coming
+    and are_needed
+    and frees_nothing
 }
 
 // Takes the shortest routes first, and sends as many whole cases along each as the sender can spare
@@ -89,10 +97,12 @@ pub fn draft_transfers(
       and is_within(reach, register, transfer.from, transfer.to)
   }
 
+  claim every transfer in result { needs_all_coming(register, stock, transfer.receiver()) }
   claim every sender in senders {
     every receiver in receivers {
       if could_trade(reach, register, sender, receiver) {
         had_its_turn(register, stock, result, sender.product, sender.store, receiver.store)
+          and not can_send(register, stock, sender, receiver)
       }
     }
   }
@@ -133,6 +143,11 @@ pub fn draft_transfers(
 
     proof turns_are_kept(register, earlier, stock, drafted, more, product)
     drafted += more
+  }
+
+  prove every it in drafted { needs_all_coming(register, stock, it.receiver()) } by {
+    prove cases_bound_for(it.receiver(), drafted) > 0
+    is_not_overfilled(register, old stock, stock, drafted, it.receiver())
   }
 
   drafted

@@ -1,9 +1,10 @@
 // Works out what would happen to the stock if one register took the place of another.
-import ./balance { Leftover, Need, stranded_at, to_order_at }
+import ./balance { Leftover, Need, needs_all_coming, stranded_at, to_order_at }
 import ./carrying { carries }
-import ./matching { Reach }
+import ./matching { Reach, can_send, had_its_turn }
 import ./records { Listing, Money }
 import ./register { Register }
+import ./routes { could_trade, is_within }
 import ./stock { Stock, Transfer }
 
 pub data Preview {
@@ -58,6 +59,37 @@ pub fn Preview.new(before: Register, after: Register, take stock: Stock, reach: 
   claim every transfer: Transfer {
     stays = (old stock).is_open(transfer) and is_useful(after, transfer)
     result.stock.is_open(transfer) == (stays or result.drafted.has(transfer))
+  }
+
+  claim every transfer in result.drafted {
+    is_within(reach, after, transfer.from, transfer.to)
+      and needs_all_coming(after, result.stock, transfer.receiver())
+  }
+
+  claim every listing: Listing {
+    (was, now) = (carries(before, listing), carries(after, listing))
+    result.gained.has(listing) == (now and not was)
+      and result.dropped.has(listing) == (was and not now)
+  }
+
+  claim every sender in result.dropped {
+    every receiver in result.gained {
+      if could_trade(reach, after, sender, receiver) {
+        had_its_turn(
+          after, result.stock, result.drafted, sender.product, sender.store, receiver.store,
+        )
+      }
+    }
+  }
+
+  // No whole case that's dropped stays behind while a store within reach that gains it has to order
+  // one.
+  claim every sender in result.dropped {
+    every receiver in result.gained {
+      if could_trade(reach, after, sender, receiver) {
+        not can_send(after, result.stock, sender, receiver)
+      }
+    }
   }
 
   // No unit is stranded, and no case is added to the orders, without a row that shows it.

@@ -1,13 +1,14 @@
 // All that the page saves. A planner edits `draft`, and the stores follow `current` until the draft
 // is applied. Stock is a matter of fact, so it has no draft.
 import json { Json }
-import ./balance
+import ./balance { needs_all_coming }
 import ./carrying { carries, has_fixture }
 import ./changes
-import ./matching { Reach }
+import ./matching { Reach, can_send }
 import ./preview { Preview, Totals, is_useful }
 import ./records { Listing }
 import ./register { Register }
+import ./routes { could_trade, is_within }
 import ./stock { Count, Stock, Transfer, Units }
 
 pub data AppliedDraft { at: Moment, changes: List<Text>, totals: Totals }
@@ -118,9 +119,38 @@ pub fn Workspace.recount(edit self, listing: Listing, units: Count) -> List<Tran
 
 // Drafts transfers from any stranded stock to any shortage, whichever change left them.
 pub fn Workspace.rehome_leftovers(edit self) -> List<Transfer> {
+  claim identical(@stock.counts, old @stock.counts)
+  claim every transfer: Transfer {
+    @stock.is_open(transfer) == ((old @stock).is_open(transfer) or result.has(transfer))
+  }
+
+  claim every transfer in result {
+    is_within(@reach, @current, transfer.from, transfer.to)
+      and needs_all_coming(@current, @stock, transfer.receiver())
+  }
+
+  // No whole case stays stranded while a store within reach has one to order.
+  claim every sender: Listing {
+    every receiver: Listing {
+      is_unlisted = @current.has_listing(sender) and not carries(@current, sender)
+      if is_unlisted and could_trade(@reach, @current, sender, receiver) {
+        not can_send(@current, @stock, sender, receiver)
+      }
+    }
+  }
+
   senders = balance.unlisted(@current, @stock)
   receivers = balance.understocked(@current, @stock)
-  matching.draft_transfers(edit @stock, @current, senders, receivers, @reach)
+  drafted = matching.draft_transfers(edit @stock, @current, senders, receivers, @reach)
+  prove every sender: Listing {
+    every receiver: Listing {
+      if can_send(@current, @stock, sender, receiver) {
+        @stock.on_hand(sender) > 0 and receivers.has(receiver)
+      }
+    }
+  }
+
+  drafted
 }
 
 // Books in the cases that each listing still has to order. Doing it twice adds nothing.

@@ -1,4 +1,4 @@
-// Shows that later transfers don't take away a turn that two stores have had.
+// The lemmas behind the claims on drafting transfers.
 part of matching
 
 // One product's transfers have no bearing on another's.
@@ -48,4 +48,16 @@ proof fn turns_outlast_a_transfer(
       }
     }
   }
+}
+
+proof fn is_not_overfilled(
+  register: Register,
+  before: Stock,
+  after: Stock,
+  drafted: [Transfer],
+  receiver: Listing,
+) {
+  require opens_just(drafted, register, before, after)
+  require cases_bound_for(receiver, drafted) > 0
+  claim needs_all_coming(register, after, receiver)
 }
