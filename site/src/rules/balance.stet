@@ -41,7 +41,7 @@ fn cases_needed(product: Product, on_hand: Int) -> Int {
 
 // These two are what the Stock screen shows for one listing.
 pub spec fn stranded_at(register: Register, stock: Stock, listing: Listing) -> Int {
-  if carries(register, listing) { 0 } else { stock.spare(listing) }
+  if carries(register, listing) { 0 } else { stock.unpromised(listing) }
 }
 
 pub spec fn to_order_at(register: Register, stock: Stock, listing: Listing) -> Int {
@@ -86,6 +86,14 @@ pub fn needs(register: Register, stock: Stock, listings: [Listing]) -> List<Need
 }
 
 pub fn leftovers(stock: Stock, listings: [Listing]) -> List<Leftover> {
+  claim result.size == listings.size
+  claim every index, leftover in result {
+    leftover.listing == listings[index]
+      and leftover.already_stranded == 0
+      and leftover.on_hand == stock.on_hand(leftover.listing)
+      and leftover.on_hand - leftover.leaving == stock.unpromised(leftover.listing)
+  }
+
   listings.map(listing => {
     on_hand = stock.on_hand(listing)
     Leftover { listing, on_hand, leaving: on_hand - stock.spare(listing) }

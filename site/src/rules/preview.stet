@@ -37,6 +37,32 @@ spec fn shows_cases(rows: [Need], listing: Listing, cases: Int) -> Bool {
   any row in rows { row.listing == listing and row.new_cases_to_order() == cases }
 }
 
+spec fn shows_only_leftovers(
+  rows: [Leftover],
+  before: Register,
+  stock_before: Stock,
+  after: Register,
+  stock: Stock,
+) -> Bool {
+  rows.all_distinct(row => row.listing) and every row in rows {
+    rise = stranded_at(after, stock, row.listing) - stranded_at(before, stock_before, row.listing)
+    rise > 0 and row.on_hand - row.leaving - row.already_stranded == rise
+  }
+}
+
+spec fn shows_only_orders(
+  rows: [Need],
+  before: Register,
+  stock_before: Stock,
+  after: Register,
+  stock: Stock,
+) -> Bool {
+  rows.all_distinct(row => row.listing) and every row in rows {
+    rise = to_order_at(after, stock, row.listing) - to_order_at(before, stock_before, row.listing)
+    rise >= 0 and max(0, row.cases - row.cases_coming) - row.already_listed == rise
+  }
+}
+
 pub fn Preview.new(before: Register, after: Register, take stock: Stock, reach: Reach) -> Preview {
   claim every transfer in result.drafted {
     carries(before, transfer.sender())
@@ -103,6 +129,10 @@ pub fn Preview.new(before: Register, after: Register, take stock: Stock, reach: 
     if rise > 0 { shows_cases(result.opening, listing, rise) }
   }
 
+  // No row shows a rise that won't happen, and none shows one again.
+  claim shows_only_leftovers(result.stranded, before, old stock, after, result.stock)
+  claim shows_only_orders(result.opening, before, old stock, after, result.stock)
+
   stock_before = copy stock
   withdrawn = stock.transfers().filter(transfer => not is_useful(after, transfer))
   stock.keep_transfers(transfer => is_useful(after, transfer))
@@ -132,6 +162,9 @@ fn grown_leftovers(
     if rise > 0 and not carries(before, listing) { shows_units(result, listing, rise) }
   }
 
+  claim shows_only_leftovers(result, before, stock_before, after, stock)
+  claim every row in result { not carries(before, row.listing) }
+
   listings =
     stock_before.outgoing.keys().filter(it => not carries(before, it) and not carries(after, it))
   prove every listing: Listing {
@@ -159,6 +192,9 @@ fn grown_orders(
     if rise > 0 and carries(before, listing) { shows_cases(result, listing, rise) }
   }
 
+  claim shows_only_orders(result, before, stock_before, after, stock)
+  claim every row in result { carries(before, row.listing) }
+
   receivers = stock_before.transfers().map(transfer => transfer.receiver())
   edited = after.products.keys().filter(id => before.products.get(id) != after.products.get(id))
   prove every listing: Listing {
@@ -181,6 +217,7 @@ fn grown_orders(
     if has_risen and carries(before, listing) { listings.has(listing) }
   }
 
+  prove listings.all_distinct(listing => listing)
   earlier =
     Map.of(balance.needs(before, stock_before, listings), it => (it.listing, it.cases_to_order()))
   prove every listing in listings {
@@ -190,6 +227,12 @@ fn grown_orders(
   rows = balance.needs(after, stock, listings)
     .map(it => Need { ..it, already_listed: earlier[it.listing] })
   prove every index, listing in listings { rows[index].listing == listing }
+  prove rows.all_distinct(row => row.listing)
+  prove every row in rows {
+    row.already_listed == to_order_at(before, stock_before, row.listing)
+      and max(0, row.cases - row.cases_coming) == to_order_at(after, stock, row.listing)
+  }
+
   rows.filter(it => it.new_cases_to_order() > 0)
 }
 
@@ -197,6 +240,8 @@ pub fn carried_only_by(register: Register, other: Register) -> List<Listing> {
   claim every listing: Listing {
     result.has(listing) == (carries(register, listing) and not carries(other, listing))
   }
+
+  claim result.all_distinct(listing => listing)
 
   register.listings().filter(listing => carries(register, listing) and not carries(other, listing))
 }

@@ -50,8 +50,22 @@ pub fn Register.listings(self) -> List<Listing> {
     if @stores.has(listing.store) and @products.has(listing.product) { result.has(listing) }
   }
 
+  claim every listing in result { @has_listing(listing) }
+  claim result.all_distinct(listing => listing)
+
   products = @products.keys()
+  proof pairings_differ(@stores.keys(), products)
   @stores.keys().flat_map(store => products.map(product => Listing { store, product }))
+}
+
+proof fn pairings_differ(stores: [StoreId], products: [ProductId]) {
+  require stores.all_distinct(store => store) and products.all_distinct(product => product)
+
+  spec pairings = stores.flat_map(store => products.map(product => Listing { store, product }))
+  claim every listing in pairings { stores.has(listing.store) }
+  claim pairings.all_distinct(listing => listing)
+
+  if stores.size > 0 { pairings_differ(stores[..stores.size - 1], products) }
 }
 
 pub fn Register.listings_in(self, store: StoreId) -> List<Listing> {
