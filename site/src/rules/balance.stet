@@ -15,7 +15,16 @@ pub data Need {
 }
 
 pub fn Need.cases_to_order(self) -> Int { max(0, @cases - @cases_coming) }
-pub fn Need.new_cases_to_order(self) -> Int { max(0, @cases_to_order() - @already_listed) }
+
+pub fn Need.new_cases_to_order(self) -> Int {
+  claim result == cases_shown(self)
+
+  max(0, @cases_to_order() - @already_listed)
+}
+
+pub spec fn cases_shown(row: Need) -> Int {
+  max(0, max(0, row.cases - row.cases_coming) - row.already_listed)
+}
 
 // What a store holds of a product that it doesn't carry, and how much of that is leaving.
 pub data Leftover {
@@ -27,7 +36,16 @@ pub data Leftover {
 }
 
 pub fn Leftover.stranded(self) -> Int { @on_hand - @leaving }
-pub fn Leftover.newly_stranded(self) -> Int { max(0, @stranded() - @already_stranded) }
+
+pub fn Leftover.newly_stranded(self) -> Int {
+  claim result == units_shown(self)
+
+  max(0, @stranded() - @already_stranded)
+}
+
+pub spec fn units_shown(row: Leftover) -> Int {
+  max(0, row.on_hand - row.leaving - row.already_stranded)
+}
 
 // Returns the fewest whole cases that bring `on_hand` up to the opening stock.
 fn cases_needed(product: Product, on_hand: Int) -> Int {

@@ -1,11 +1,15 @@
 // Works out what would happen to the stock if one register took the place of another.
-import ./balance { Leftover, Need, needs_all_coming, stranded_at, to_order_at }
+import ./balance {
+  Leftover, Need, cases_shown, needs_all_coming, stranded_at, to_order_at, units_shown,
+}
 import ./carrying { carries }
 import ./matching { Reach, can_send, had_its_turn }
-import ./records { Listing, Money }
+import ./records { Listing, Money, ProductId }
 import ./register { Register }
 import ./routes { could_trade, is_within }
 import ./stock { Stock, Transfer }
+
+part proofs/preview
 
 pub data Preview {
   gained: List<Listing>,
@@ -30,11 +34,11 @@ pub fn is_useful(register: Register, transfer: Transfer) -> Bool {
 }
 
 spec fn shows_units(rows: [Leftover], listing: Listing, units: Int) -> Bool {
-  any row in rows { row.listing == listing and row.newly_stranded() == units }
+  any row in rows { row.listing == listing and units_shown(row) == units }
 }
 
 spec fn shows_cases(rows: [Need], listing: Listing, cases: Int) -> Bool {
-  any row in rows { row.listing == listing and row.new_cases_to_order() == cases }
+  any row in rows { row.listing == listing and cases_shown(row) == cases }
 }
 
 spec fn shows_only_leftovers(
@@ -46,7 +50,7 @@ spec fn shows_only_leftovers(
 ) -> Bool {
   rows.all_distinct(row => row.listing) and every row in rows {
     rise = stranded_at(after, stock, row.listing) - stranded_at(before, stock_before, row.listing)
-    rise > 0 and row.on_hand - row.leaving - row.already_stranded == rise
+    rise > 0 and units_shown(row) == rise
   }
 }
 
@@ -59,7 +63,7 @@ spec fn shows_only_orders(
 ) -> Bool {
   rows.all_distinct(row => row.listing) and every row in rows {
     rise = to_order_at(after, stock, row.listing) - to_order_at(before, stock_before, row.listing)
-    rise >= 0 and max(0, row.cases - row.cases_coming) - row.already_listed == rise
+    rise >= 0 and cases_shown(row) == rise
   }
 }
 
@@ -143,8 +147,18 @@ pub fn Preview.new(before: Register, after: Register, take stock: Stock, reach: 
 
   opening = balance.needs(after, stock, gained).filter(need => need.cases > 0)
     + grown_orders(before, stock_before, after, stock)
-  stranded = balance.leftovers(stock, dropped).filter(leftover => leftover.stranded() > 0)
-    + grown_leftovers(before, stock_before, after, stock)
+  leftovers = balance.leftovers(stock, dropped)
+  left_behind = leftovers.filter(leftover => leftover.stranded() > 0)
+
+  // These two steps keep the proof quick.
+  prove every index, listing in dropped { leftovers[index].listing == listing }
+  prove every listing in dropped {
+    if stock.unpromised(listing) > 0 {
+      shows_units(left_behind, listing, stock.unpromised(listing))
+    }
+  }
+
+  stranded = left_behind + grown_leftovers(before, stock_before, after, stock)
   Preview { gained, dropped, opening, stranded, drafted, withdrawn, stock }
 }
 
@@ -258,10 +272,40 @@ pub data Totals {
   transferred: Money,
 }
 
-pub fn Totals.stranded(self) -> Money { @leftover - @transferred }
-pub fn Totals.to_order(self) -> Money { @opening - @transferred }
+pub fn Totals.stranded(self) -> Money {
+  claim result.units + @transferred.units == @leftover.units
+
+  @leftover - @transferred
+}
+
+pub fn Totals.to_order(self) -> Money {
+  claim @transferred.units + result.units == @opening.units
+
+  @opening - @transferred
+}
+
+// These two are spelled out, so that they share no code with `cost_of`.
+spec fn pence_for_units(register: Register, id: ProductId, units: Int) -> Int {
+  product = register.products.get(id) else return 0
+  product.unit_cost.units * units
+}
+
+spec fn pence_for_cases(register: Register, id: ProductId, cases: Int) -> Int {
+  product = register.products.get(id) else return 0
+  product.unit_cost.units * (cases * product.case_size)
+}
 
 pub fn Preview.totals(self, register: Register) -> Totals {
+  // Each list's rows add up to its figure.
+  claim result.transferred.units
+    == @drafted.sum(it => pence_for_units(register, it.product, it.cases * it.case_size))
+  claim result.stranded().units
+    == @stranded.sum(it => pence_for_units(register, it.listing.product, units_shown(it)))
+  claim result.to_order().units
+    == @opening.sum(it => pence_for_cases(register, it.listing.product, cases_shown(it)))
+  claim (result.gained, result.dropped, result.transfers)
+    == (@gained.size, @dropped.size, @drafted.size)
+
   products = register.products
   to_order = @opening.sum(it => products[it.listing.product].cost_of_cases(it.new_cases_to_order()))
   stranded = @stranded.sum(it => products[it.listing.product].cost_of(it.newly_stranded()))
@@ -274,5 +318,56 @@ pub fn Preview.totals(self, register: Register) -> Totals {
     opening: to_order + transferred,
     leftover: stranded + transferred,
     transferred,
+  }
+}
+
+spec fn stranding_cost(
+  before: Register,
+  stock_before: Stock,
+  after: Register,
+  stock: Stock,
+  listing: Listing,
+) -> Int {
+  rise = stranded_at(after, stock, listing) - stranded_at(before, stock_before, listing)
+  pence_for_units(after, listing.product, max(0, rise))
+}
+
+spec fn ordering_cost(
+  before: Register,
+  stock_before: Stock,
+  after: Register,
+  stock: Stock,
+  listing: Listing,
+) -> Int {
+  rise = to_order_at(after, stock, listing) - to_order_at(before, stock_before, listing)
+  pence_for_cases(after, listing.product, max(0, rise))
+}
+
+// A planner approves a draft on these two figures, so this states them without the review's rows.
+// Each is the cost of the rises in every store and product, and no fall offsets any of those.
+pub proof fn totals_value_every_rise(
+  before: Register,
+  after: Register,
+  stock: Stock,
+  reach: Reach,
+) {
+  require every listing, _ in stock.counts { after.has_listing(listing) }
+
+  claim if Preview(before, after, stock, reach) returns review {
+    if review.totals(after) returns totals {
+      if after.listings() returns listings {
+        totals.stranded().units
+            == listings.sum(it => stranding_cost(before, stock, after, review.stock, it))
+          and totals.to_order().units
+            == listings.sum(it => ordering_cost(before, stock, after, review.stock, it))
+      }
+    }
+  }
+
+  if Preview(before, after, stock, reach) returns review {
+    if after.listings() returns listings {
+      leftovers_add_up(review.stranded, before, stock, after, review.stock, listings)
+      orders_add_up(review.opening, before, stock, after, review.stock, listings)
+    }
   }
 }

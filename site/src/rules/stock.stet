@@ -238,7 +238,7 @@ pub fn Stock.recount(edit self, listing: Listing, units: Count) -> ignorable Lis
   // It returns just those that it canceled. They're the newest, and the oldest of them wouldn't fit
   // beside those that stay.
   claim @sent_by(listing) + result == (old self).sent_by(listing)
-  claim if result.first() is some(oldest) { oldest.cases * oldest.case_size > @spare(listing) }
+  claim if result.first() is some(oldest) { oldest.cases * oldest.case_size > @unpromised(listing) }
 
   @counts[listing] = units
   edit promised = @outgoing.get(listing) else return []

@@ -55,6 +55,12 @@ pub fn Workspace.apply_draft(edit self, now: Moment) {
   // The stock ends up just as the review said that it would.
   claim identical(@stock, Preview(old @current, old @draft, old @stock, old @reach).stock)
 
+  // History gains at most one entry, which has the review's figures, and the others never change.
+  claim (old @applied).is_prefix_of(@applied) and @applied.size <= old @applied.size + 1
+  claim if @applied.get(old @applied.size) is some(entry) {
+    entry.totals == Preview(old @current, old @draft, old @stock, old @reach).totals(old @draft)
+  }
+
   described = changes.describe(@current, @draft)
   outcome = Preview(@current, @draft, @stock, @reach)
   if not described.is_empty() {

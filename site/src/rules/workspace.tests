@@ -68,6 +68,16 @@ test "a review shows each rise that applying its draft brings" (steps: List<Step
 
   totals = review.totals(before.draft)
   expect (totals.stranded(), totals.to_order()) == (stranded, to_order)
+  opened = after.stock.transfers().filter(it => it.number > before.stock.last_number)
+  expect totals.transferred.units
+    == opened.sum(it => before.draft.products[it.product].unit_cost.units * it.cases * it.case_size)
+
+  changed =
+    before.draft.listings().filter(it => carries(before.current, it) != carries(before.draft, it))
+  expect totals.stores == before.draft.stores.count((id, _) => changed.any(it => it.store == id))
+
+  // The review says "The draft is empty" by the same test that keeps a draft out of History.
+  expect after.applied.size - before.applied.size == Int(before.draft != before.current)
   expect after.applied[before.applied.size..].all(entry => entry.totals == totals)
 }
 
