@@ -120,6 +120,7 @@ pub fn leftovers(stock: Stock, listings: [Listing]) -> List<Leftover> {
 
 // Finds the stock that's in a store which doesn't carry it.
 pub fn unlisted(register: Register, stock: Stock) -> List<Listing> {
+  claim result.all_distinct(listing => listing)
   claim every listing: Listing {
     result.has(listing)
       == (register.has_listing(listing)
@@ -133,6 +134,7 @@ pub fn unlisted(register: Register, stock: Stock) -> List<Listing> {
 
 // Finds the products that a store carries with less than their opening stock.
 pub fn understocked(register: Register, stock: Stock) -> List<Listing> {
+  claim result.all_distinct(listing => listing)
   claim every listing in result { carries(register, listing) }
   claim every listing: Listing {
     if to_order_at(register, stock, listing) > 0 { result.has(listing) }
@@ -146,6 +148,7 @@ pub fn understocked(register: Register, stock: Stock) -> List<Listing> {
 
 // Returns the leftovers that the open transfers won't clear.
 pub fn stranded(register: Register, stock: Stock) -> List<Leftover> {
+  claim result.all_distinct(it => it.listing)
   claim every it in result { it.stranded() == stranded_at(register, stock, it.listing) }
   claim every listing: Listing {
     if register.has_listing(listing) and stranded_at(register, stock, listing) > 0 {
@@ -158,6 +161,7 @@ pub fn stranded(register: Register, stock: Stock) -> List<Leftover> {
 
 // Returns the needs that the open transfers won't meet.
 pub fn orders(register: Register, stock: Stock) -> List<Need> {
+  claim result.all_distinct(it => it.listing)
   claim every it in result {
     it.cases_to_order() == to_order_at(register, stock, it.listing)
   }

@@ -3,7 +3,9 @@
 import ./carrying { carries }
 import ./matching { Reach }
 import ./records { Exception, Listing, Money }
-import ./small_chain { after_swap, at, bay, coastal, cove, dale, fell, gelato, inland, kayak, tea }
+import ./small_chain {
+  after_swap, at, bay, beach, coastal, cove, dale, fell, gelato, inland, kayak, tea,
+}
 import ./workspace { Workspace }
 
 const stores = [bay, cove, dale, fell]
@@ -26,6 +28,10 @@ pub type Step =
   | count(Place, Item, u8)
   | ship_to(Place)
   | cancel_to(Place)
+  | flip_beach(is_coastal: Bool)
+  | set_freezer(Place, Bool)
+  | find_homes
+  | receive(Place, Item)
   | apply
 
 // It starts with transfers open, and may end with a draft that hasn't been applied.
@@ -62,6 +68,17 @@ fn take_step(edit work: Workspace, step: Step) {
     :count(place, item, units) => _ = work.recount(at(stores[place], products[item]), units % 40)
     :ship_to(place) => work.ship(work.stock.transfers().filter(it => it.to == stores[place]))
     :cancel_to(place) => work.cancel(work.stock.transfers().filter(it => it.to == stores[place]))
+    :flip_beach(is_coastal) => {
+      group = if is_coastal { coastal } else { inland }
+      if work.draft.is_attached(group, beach) {
+        work.draft.detach(group, beach)
+      } else {
+        work.draft.attach(group, beach)
+      }
+    }
+    :set_freezer(place, has_one) => work.draft.stores[stores[place]].fixtures.freezer = Int(has_one)
+    :find_homes => _ = work.rehome_leftovers()
+    :receive(place, item) => work.receive_orders(Set.of([at(stores[place], products[item])]))
     :apply => work.apply_draft(Moment.epoch())
   }
 }

@@ -81,6 +81,19 @@ test "a review shows each rise that applying its draft brings" (steps: List<Step
   expect after.applied[before.applied.size..].all(entry => entry.totals == totals)
 }
 
+test "receiving orders books in just the ticked ones, in full" (steps: List<Step>) {
+  before = after_steps(steps)
+  ticked = Set.of(before.current.listings_in(dale) + before.current.listings_of(kayak))
+  var after = copy before
+  after.receive_orders(ticked)
+  expect after.stock.transfers() == before.stock.transfers()
+  for listing in before.current.listings() {
+    cases = if ticked.has(listing) { cases_to_order(before, listing) } else { 0 }
+    units = cases * before.current.products[listing.product].case_size
+    expect after.stock.on_hand(listing) == before.stock.on_hand(listing) + units
+  }
+}
+
 test "a saved History entry keeps its figures" {
   history = `"applied":[{"at":"2027-01-04T09:00:00Z","changes":["Close Bay"],"totals":`
     + `{"stores":3,"gained":3,"dropped":2,"transfers":3,`
