@@ -145,12 +145,18 @@ pub fn Preview.new(before: Register, after: Register, take stock: Stock, reach: 
   dropped = carried_only_by(before, after)
   drafted = matching.draft_transfers(edit stock, after, dropped, gained, reach)
 
-  opening = balance.needs(after, stock, gained).filter(need => need.cases > 0)
-    + grown_orders(before, stock_before, after, stock)
+  needs = balance.needs(after, stock, gained)
+  to_open = needs.filter(need => need.cases > 0)
   leftovers = balance.leftovers(stock, dropped)
   left_behind = leftovers.filter(leftover => leftover.stranded() > 0)
 
-  // These two steps keep the proof quick.
+  // These steps keep the proof quick.
+  prove every index, listing in gained { needs[index].listing == listing }
+  prove every listing in gained {
+    cases = to_order_at(after, stock, listing)
+    if cases > 0 { shows_cases(to_open, listing, cases) }
+  }
+
   prove every index, listing in dropped { leftovers[index].listing == listing }
   prove every listing in dropped {
     if stock.unpromised(listing) > 0 {
@@ -158,6 +164,7 @@ pub fn Preview.new(before: Register, after: Register, take stock: Stock, reach: 
     }
   }
 
+  opening = to_open + grown_orders(before, stock_before, after, stock)
   stranded = left_behind + grown_leftovers(before, stock_before, after, stock)
   Preview { gained, dropped, opening, stranded, drafted, withdrawn, stock }
 }

@@ -257,8 +257,6 @@ fn count_fitting(transfers: [Transfer], units: Units) -> Size {
 
   var left: Int = units
   for done, transfer in transfers {
-    invariant left >= 0 and left == units - transfers[..done].sum(it => it.cases * it.case_size)
-
     if transfer.units() > left { return done }
     left -= transfer.units()
   }

@@ -83,8 +83,6 @@ proof fn orders_add_up(
   claim rows.sum(it => pence_for_cases(after, it.listing.product, cases_shown(it)))
     == listings.sum(it => ordering_cost(before, stock_before, after, stock, it))
 
-  prove every row in rows { cases_shown(row) == 0 or listings.has(row.listing) }
-
   rows_add_up(
     rows,
     row => row.listing,
