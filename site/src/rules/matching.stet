@@ -175,6 +175,7 @@ fn send_along(
     had_its_turn(register, stock, result, product, route.from, route.to)
   }
 
+  case_size = register.products[product].case_size
   var drafted = List<Transfer>()
   for done, route in found {
     invariant is_in_step(wanted, register, stock)
@@ -191,7 +192,7 @@ fn send_along(
 
     prove every it in drafted { trip_km(register, it.from, it.to) <= route.km }
     spec earlier = stock
-    if send_most(edit stock, edit wanted, register, product, route) is some(transfer) {
+    if send_most(edit stock, edit wanted, register, product, case_size, route) is some(transfer) {
       proof turns_outlast_a_transfer(register, earlier, stock, drafted, transfer)
       drafted.push(transfer)
     }
@@ -208,8 +209,10 @@ fn send_most(
   edit wanted: Map<Listing, Int>,
   register: Register,
   product: ProductId,
+  case_size: CaseSize,
   route: Route,
 ) -> Transfer? {
+  proved require register.products.get(product)?.case_size == case_size
   proved require is_in_step(wanted, register, stock)
   claim is_in_step(wanted, register, stock)
   claim not can_send(
@@ -229,7 +232,6 @@ fn send_most(
 
   sender = Listing { store: route.from, product }
   receiver = Listing { store: route.to, product }
-  case_size = register.products[product].case_size
   cases = min(stock.spare(sender) / case_size, wanted[receiver])
   if cases < 1 { return none }
 

@@ -5,15 +5,12 @@ import ./register { Register }
 
 pub data Route { from: StoreId, to: StoreId, km: Int }
 
-// This is none if either store isn't in the register.
-fn km_between(register: Register, from: StoreId, to: StoreId) -> Int? {
-  (try register.stores.get(from)).checked_km_to(try register.stores.get(to))
-}
-
 pub spec fn trip_km(register: Register, from: StoreId, to: StoreId) -> Int {
   opaque
 
-  km_between(register, from, to) else 0
+  sender = register.stores.get(from) else return 0
+  receiver = register.stores.get(to) else return 0
+  sender.checked_km_to(receiver) else 0
 }
 
 // This is spelled out, so that it shares no code with `allows`.
@@ -107,7 +104,7 @@ fn between(
         if is_within(reach, register, from, receiver) { has_route(found, from, receiver) }
       }
 
-      km = km_between(register, from, to) else panic("they're in the register")
+      km = register.stores[from].km_to(register.stores[to])
       if reach.allows(km) { found.push(Route { from, to, km }) }
     }
   }
