@@ -65,6 +65,7 @@ pub fn steps(register: Register, listing: Listing) -> List<Step> {
   claim (result[1].answer == :yes) == (ruled == some(:include))
   claim (result[1].answer == :no) == (ruled == some(:exclude))
   claim (result[2].answer == :yes) == has_fixture(register, listing)
+  claim result[3..].all(it => it.answer == :no)
   claim result[3..].any(it => it.detail == closed) == register.stores[listing.store].is_closed
   claim result[3..].any(it => it.detail == discontinued)
     == register.products[listing.product].is_discontinued

@@ -219,7 +219,7 @@ pub fn Register.set_exception(edit self, listing: Listing, exception: Exception?
 }
 
 spec fn differ_only_in_groups(now: Map<StoreId, Store>, before: Map<StoreId, Store>) -> Bool {
-  every id: StoreId {
+  now.keys() == before.keys() and every id: StoreId {
     match (now.get(id), before.get(id)) {
       (some(store), some(was)) => identical(store, Store { ..was, groups: store.groups })
       (none, none) => true

@@ -119,6 +119,9 @@ pub fn Workspace.recount(edit self, listing: Listing, units: Count) -> List<Tran
 
   claim every canceled in result { canceled.sender() == listing }
   claim @stock.sent_by(listing) + result == (old @stock).sent_by(listing)
+  claim if result.first() is some(oldest) {
+    oldest.cases * oldest.case_size > @stock.unpromised(listing)
+  }
 
   if @current.has_listing(listing) { @stock.recount(listing, units) } else { [] }
 }
