@@ -1,8 +1,37 @@
+import json
 import test_tabs { BrowserTab, css }
-import ./rules/small_chain { small }
+import ./rules/small_chain { after_swap, bay, cove, small }
 import ./testing { open_with }
 
 with test_tabs
+
+// Something that a planner does on one screen. Only the last press has to change the workspace.
+data Errand { address: Text, presses: List<Text> }
+
+const errands = [
+  Errand { address: "/", presses: ["Beach in Inland"] },
+  Errand { address: "/", presses: ["Beach in Inland", "Basics in Inland", "Undo"] },
+  Errand { address: "/", presses: ["Beach in Inland", "Undo", "Redo"] },
+  Errand { address: "/groups", presses: ["Edit Inland", "Delete group"] },
+  Errand {
+    address: "/stores/{Int(bay)}",
+    presses: ["Edit store", "Closed, and carrying nothing", "Add to draft"],
+  },
+  Errand { address: "/review", presses: ["Discard"] },
+  Errand { address: "/review", presses: ["Apply the draft"] },
+  Errand { address: "/stock", presses: ["Tick all", "Mark as shipped"] },
+  Errand { address: "/stock?show=orders", presses: ["Tick all", "Mark as received"] },
+  Errand { address: "/data", presses: ["Start empty", "Replace"] },
+]
+
+// It has a draft, open transfers and cases to order, so that each errand has something to do.
+fn busy() -> Workspace {
+  var chain = after_swap()
+  chain.draft.stores[cove].is_closed = true
+  chain
+}
+
+fn stored(tab: BrowserTab) -> Text? { tab.stored(:local, "assortment") }
 
 fn warns_of_unsaved_work(tab: BrowserTab) -> Bool { tab.has_text(css("body"), "couldn't be saved") }
 
@@ -14,4 +43,27 @@ test "a second change that can't be saved is reported, though the first notice w
   tab.click("Dismiss")
   tab.click("Beach in Inland")
   expect warns_of_unsaved_work(tab)
+}
+
+test "whatever can't be saved, the page says so until a save works" {
+  set_time_limit(120s)
+  Errand { address, presses } = errands[each(0..errands.size)]
+  tab = open_with(busy(), address)
+  tab.set_storage_full(true)
+  expect not warns_of_unsaved_work(tab)
+  for press in presses { tab.click(press) }
+  tab.click(css("[role=alert] button", text: "Dismiss"))
+  tab.click("History")
+  expect warns_of_unsaved_work(tab)
+
+  // The backup is the only way to keep the work, so it has to have what wasn't saved.
+  tab.click("Data")
+  tab.click("Download a backup")
+  expect tab.downloads()[0].text() != json.encode(busy()) and stored(tab) == json.encode(busy())
+
+  tab.set_storage_full(false)
+  tab.click("Stock")
+  tab.type("Longest transfer", "50 km")
+  expect not warns_of_unsaved_work(tab)
+  expect stored(tab) == tab.downloads()[0].text().replace("anywhere", "km_50")
 }
