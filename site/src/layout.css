@@ -5,6 +5,9 @@ nav { overflow-x: auto }
 /* On a phone, this leaves a link half in view, to show that the rest scroll. */
 nav a { min-width: 3.7rem }
 
+.unsaved { position: sticky; top: 0; z-index: 5; background: var(--background) }
+.unsaved .alert { max-width: none }
+
 .draft-bar {
   position: sticky;
   bottom: var(--above-nav);

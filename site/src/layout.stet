@@ -45,6 +45,8 @@ pub view Layout(children: view()) {
       if planner.is_unreadable {
         <p class="alert danger">"What was saved here couldn't be read, so this is the sample."</p>
       }
+      // The slot's own notice only comes once, however many saves fail.
+      if planner.is_unsaved { <UnsavedWarning/> }
       children()
       if planner.has_draft and current_section() != "review" { <DraftBar/> }
     </main>
@@ -75,6 +77,17 @@ view Tool(label: Str, runs: commands.Action, children: view(), ...button) {
   <button class="ghost icon" aria-label={label} data-tip={label} on.click={commands.run(runs)} ...>
     children()
   </button>
+}
+
+view UnsavedWarning() {
+  <div class="unsaved">
+    <p class="alert danger">
+      <span>
+        "Your latest changes couldn't be saved, and will be lost if you reload or close this tab. "
+        <a href="/data">"Take a backup"</a>" to keep them."
+      </span>
+    </p>
+  </div>
 }
 
 view DraftBar() {

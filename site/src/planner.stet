@@ -19,6 +19,7 @@ live saved = storage.slot(
 )
 
 pub live is_unreadable = @saved.is_unreadable
+pub live is_unsaved = @saved.has_failed
 pub live work = @saved.value
 pub live current = @work.current
 pub live draft = @work.draft
