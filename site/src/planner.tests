@@ -67,3 +67,10 @@ test "whatever can't be saved, the page says so until a save works" {
   expect not warns_of_unsaved_work(tab)
   expect stored(tab) == tab.downloads()[0].text().replace("anywhere", "km_50")
 }
+
+// A test can't kill its browser, so this checks the area, which Stet copies to disk at each write.
+test "an applied draft is saved where it outlasts a crash" {
+  tab = open_with(busy(), "/review")
+  tab.click("Apply the draft")
+  expect backup.restore(tab.stored(:unsent, "assortment") else "")?.applied.size == 2
+}
