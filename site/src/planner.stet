@@ -1,4 +1,5 @@
 // The workspace, which is saved in the browser, and what the screens derive from it.
+import page { Storage, StorageArea }
 import storage
 import extra/undo
 import ./rules/backup
@@ -10,13 +11,28 @@ import ./sample/sample
 // Each step is a whole workspace, so only so many are kept.
 var history = undo.History<Workspace>.new(max_steps: 40)
 
+const slot_name = "assortment"
+
+var area = move_earlier_save()
+
 // Undo would erase what another tab has saved, so that clears the history.
 live saved = storage.slot(
-  "assortment",
+  slot_name,
   sample.workspace(),
   from_text: backup.restore,
+  area: @area,
   on.outside_change: @history.clear(),
 )
+
+// Only :unsent outlasts a crash, but earlier versions of the page saved in :local. Returns the area
+// that has the workspace, which is still :local if there's no room for a copy.
+fn move_earlier_save() -> StorageArea {
+  if Storage.get(:unsent, slot_name) is not none { return :unsent }
+  text = Storage.get(:local, slot_name) else return :unsent
+  if not Storage.set(:unsent, slot_name, text) { return :local }
+  _ = Storage.set(:local, slot_name, none)
+  :unsent
+}
 
 pub live is_unreadable = @saved.is_unreadable
 pub live is_unsaved = @saved.has_failed

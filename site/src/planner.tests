@@ -1,7 +1,7 @@
 import json
-import test_tabs { BrowserTab, css }
+import test_tabs { BrowserTab, css, open_blank_tab }
 import ./rules/small_chain { after_swap, bay, cove, small }
-import ./testing { open_with }
+import ./testing { draft_bar, open_with }
 
 with test_tabs
 
@@ -31,7 +31,7 @@ fn busy() -> Workspace {
   chain
 }
 
-fn stored(tab: BrowserTab) -> Text? { tab.stored(:local, "assortment") }
+fn stored(tab: BrowserTab) -> Text? { tab.stored(:unsent, "assortment") }
 
 fn warns_of_unsaved_work(tab: BrowserTab) -> Bool { tab.has_text(css("body"), "couldn't be saved") }
 
@@ -73,4 +73,30 @@ test "an applied draft is saved where it outlasts a crash" {
   tab = open_with(busy(), "/review")
   tab.click("Apply the draft")
   expect backup.restore(tab.stored(:unsent, "assortment") else "")?.applied.size == 2
+}
+
+fn tab_with_earlier_save() -> BrowserTab {
+  tab = open_blank_tab()
+  tab.store(:local, "assortment", json.encode(busy()))
+  tab
+}
+
+test "what an earlier version saved is moved, and never replaces later work" {
+  tab = tab_with_earlier_save()
+  tab.visit("/history")
+  expect draft_bar(tab)[1] == "1 change" and tab.count(css("article")) == 1
+  expect stored(tab) == json.encode(busy()) and tab.stored(:local, "assortment") is none
+
+  tab.store(:local, "assortment", json.encode(small()))
+  tab.reload()
+  expect draft_bar(tab)[1] == "1 change" and stored(tab) == json.encode(busy())
+}
+
+test "an earlier save that there's no room to move is used where it is" {
+  tab = tab_with_earlier_save()
+  tab.set_storage_full(true)
+  tab.visit("/review")
+  tab.set_storage_full(false)
+  tab.click("Discard")
+  expect tab.stored(:local, "assortment") == json.encode(after_swap()) and stored(tab) is none
 }

@@ -5,7 +5,7 @@ import ./rules/workspace { Workspace }
 
 pub fn open_with(work: Workspace, address: Str) -> BrowserTab {
   tab = open_tab("/nowhere")
-  tab.store(:local, "assortment", json.encode(work))
+  tab.store(:unsent, "assortment", json.encode(work))
   tab.visit(address)
   tab
 }

@@ -36,18 +36,18 @@ test "a backup brings everything back, and a damaged one is refused" {
   saved = tab.downloads()[0].text()
   tab.click("Start empty")
   tab.click("Replace")
-  expect backup.restore(tab.stored(:local, "assortment") else "") == Workspace(Register {})
+  expect backup.restore(tab.stored(:unsent, "assortment") else "") == Workspace(Register {})
 
   upload(tab, "input[accept='.json']", "bad.json", saved.replace("[9,1,15]", "[99,1,15]"))
   expect tab.is_visible("That isn't a backup from this page.")
   upload(tab, "input[accept='.json']", "good.json", saved)
   tab.click("Replace")
-  expect backup.restore(tab.stored(:local, "assortment") else "") == after_swap()
+  expect backup.restore(tab.stored(:unsent, "assortment") else "") == after_swap()
 }
 
 test "saved data that can't be read is reported" {
   tab = open_with(small(), "/data")
-  tab.store(:local, "assortment", "nonsense")
+  tab.store(:unsent, "assortment", "nonsense")
   expect tab.has_text(css(".alert"), "couldn't be read")
 }
 
@@ -83,7 +83,7 @@ test "any import of counts names just the transfers that have gone" (tubs: u8, k
   before = after_swap()
   tab = open_with(before, "/data")
   import_counts(tab, "Bay,Gelato,{tubs % 30}\nDale,Gelato,0\nBay,Kayak,{kayaks % 4}")
-  after = backup.restore(tab.stored(:local, "assortment") else "") else panic("it wasn't saved")
+  after = backup.restore(tab.stored(:unsent, "assortment") else "") else panic("it wasn't saved")
 
   Register { stores, products, .. } = before.current
   gone = before.stock.transfers().filter(transfer => not after.stock.is_open(transfer))
