@@ -1,6 +1,6 @@
 import json
 import test_tabs { BrowserTab, css, open_blank_tab }
-import ./rules/small_chain { after_swap, bay, cove, small }
+import ./rules/small_chain { after_swap, bay, cove, drafting_swap, small }
 import ./testing { draft_bar, open_with }
 
 with test_tabs
@@ -99,4 +99,22 @@ test "an earlier save that there's no room to move is used where it is" {
   tab.set_storage_full(false)
   tab.click("Discard")
   expect tab.stored(:local, "assortment") == json.encode(after_swap()) and stored(tab) is none
+}
+
+test "Undo doesn't erase a save that this tab hasn't heard of yet" {
+  tab = open_with(small(), "/")
+  tab.click("Beach in Inland")
+  tab.store(:unsent, "assortment", json.encode(after_swap()), is_heard: false)
+  tab.click("Undo")
+  expect stored(tab) == json.encode(after_swap())
+}
+
+test "a draft isn't applied with a change that its review didn't show" {
+  tab = open_with(drafting_swap(), "/review")
+  var other = drafting_swap()
+  other.draft.stores[cove].is_closed = true
+  tab.store(:unsent, "assortment", json.encode(other), is_heard: false)
+  tab.click("Apply the draft")
+  expect stored(tab) == json.encode(other)
+  expect tab.texts(css(".changes li")).has("Close Cove")
 }
