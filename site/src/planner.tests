@@ -1,6 +1,6 @@
 import json
 import test_tabs { BrowserTab, css, open_blank_tab }
-import ./rules/small_chain { after_swap, bay, cove, drafting_swap, small }
+import ./rules/small_chain { after_swap, at, bay, cove, drafting_swap, small, tea }
 import ./testing { draft_bar, open_with }
 
 with test_tabs
@@ -117,4 +117,18 @@ test "a draft isn't applied with a change that its review didn't show" {
   tab.click("Apply the draft")
   expect stored(tab) == json.encode(other)
   expect tab.texts(css(".changes li")).has("Close Cove")
+}
+
+test "no change is made from a screen that's out of date, and the page says why" {
+  set_time_limit(120s)
+  Errand { address, presses } = errands[each(0..errands.size)]
+  tab = open_with(busy(), address)
+  for press in presses[..presses.size - 1] { tab.click(press) }
+
+  var other = busy()
+  _ = other.recount(at(bay, tea), 99)
+  tab.store(:unsent, "assortment", json.encode(other), is_heard: false)
+  tab.click(presses[presses.size - 1])
+  expect stored(tab) == json.encode(other)
+  expect tab.has_text(css("body"), "Another tab has just made a change")
 }
