@@ -1,4 +1,5 @@
 // The workspace, which is saved in the browser, and what the screens derive from it.
+import calls { CallError }
 import page { Storage, StorageArea }
 import storage
 import extra/undo
@@ -50,21 +51,33 @@ pub live totals = @outcome.totals(@draft)
 pub live can_undo = @history.can_undo()
 pub live can_redo = @history.can_redo()
 
-// Every edit comes through here, and is one step for Undo.
-pub fn change<R: Owned, E>(make_change: pure fn(edit Workspace) -> R fails E) -> R fails E {
+// Returns the workspace that's on screen, and fails if another tab has saved since that was read. A
+// planner decides by what they see, so their edit may be wrong for a newer one.
+fn shown_and_latest() -> Workspace {
+  shown = copy @saved.value
   @saved.read_again()
-  before = copy @saved.value
+  if @saved.value != shown {
+    fail calls.invalid("Another tab has just made a change, so this wasn't done. Check it again.")
+  }
+
+  shown
+}
+
+// Every edit comes through here, and is one step for Undo.
+pub fn change<R: Owned, E>(make_change: pure fn(edit Workspace) -> R fails E) -> R
+    fails E | CallError {
+  before = shown_and_latest()
   answer = @saved.change(make_change)
   if @saved.value != before { @history.record(before) }
   answer
 }
 
 pub fn step_back() {
-  var earlier = copy @saved.value
+  var earlier = shown_and_latest()
   if @history.undo(edit earlier) { @saved.set(earlier) }
 }
 
 pub fn step_forward() {
-  var later = copy @saved.value
+  var later = shown_and_latest()
   if @history.redo(edit later) { @saved.set(later) }
 }

@@ -10,7 +10,7 @@ import ../parts/download
 import ../planner
 import ../rules/backup
 import ../rules/register { Register }
-import ../rules/sheets { Sheet }
+import ../rules/sheets { BadSheet, Sheet }
 import ../rules/stock { Transfer }
 import ../rules/workspace { Workspace }
 import ../sample/sample
@@ -41,7 +41,7 @@ pub view DataFiles() at "/data" in Layout {
 
   // Returns what was wrong with the sheet, if anything.
   fn load(sheet: Sheet, text: Str) -> Text? {
-    @canceled = planner.change(work => load_into(edit work, sheet, text)) catch bad {
+    @canceled = planner.change(work => load_into(edit work, sheet, text)) catch BadSheet(bad) {
       return "Nothing was imported. {bad.reason}"
     }
 
