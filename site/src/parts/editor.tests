@@ -1,4 +1,5 @@
 import test_tabs { css, open_tab }
+import ../rules/records { Group }
 import ../rules/small_chain { bay, cove, gelato, small }
 import ../testing { draft_bar, figures, open_with, pick }
 
@@ -87,4 +88,22 @@ test "a form that's open doesn't undo a move that's made in another tab" {
   first.click("Review")
   expect first.texts(css(".changes li"))
     == ["Move Cove from Coastal to Inland", "Refit Cove from 0 m to 1 m of freezer"]
+}
+
+test "a store doesn't join a new group because its form had one that was discarded" {
+  var work = small()
+  work.draft.add_group(Group { name: "Lakes" })
+  first = open_with(work, "/stores/{Int(bay)}")
+  first.click("Edit store")
+  pick(first, "In groups", "Lakes")
+
+  second = open_tab("/review")
+  second.click("Discard")
+  first.click("Add to draft")
+  second.click("Groups")
+  second.click("New group")
+  second.type("Name", "Cities")
+  second.click("Add to draft")
+  second.click("Review")
+  expect second.texts(css(".changes li")) == ["Create the group Cities"]
 }
