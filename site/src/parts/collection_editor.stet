@@ -49,10 +49,7 @@ fn save(id: CollectionId?, change: Edit<Collection?>) {
   entered = change.over(saved(id)) else fail editor.left_blank()
   refuse_if_taken(planner.draft.find_collection(entered.name), id)
   collection = Collection { ..entered, name: entered.name.trim() }
-  planner.change(work => match id {
-    some(known) => work.draft.collections[known] = collection
-    none => _ = work.draft.add_collection(collection)
-  })
+  _ = planner.change(work => work.draft.save_collection(id, collection))
 }
 
 fn delete(id: CollectionId) { planner.change(work => work.draft.delete_collection(id)) }

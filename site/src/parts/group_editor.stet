@@ -50,10 +50,7 @@ fn save(id: GroupId?, change: Edit<Group?>) {
   entered = change.over(saved(id)) else fail editor.left_blank()
   refuse_if_taken(planner.draft.find_group(entered.name), id)
   group = Group { ..entered, name: entered.name.trim() }
-  planner.change(work => match id {
-    some(known) => work.draft.groups[known] = group
-    none => _ = work.draft.add_group(group)
-  })
+  _ = planner.change(work => work.draft.save_group(id, group))
 }
 
 fn delete(id: GroupId) { planner.change(work => work.draft.delete_group(id)) }

@@ -78,8 +78,6 @@ fn save(id: StoreId?, change: Edit<Store?>) {
   entered = change.over(saved(id)) else fail editor.left_blank()
   refuse_if_taken(planner.draft.find_store(entered.name), id)
   store = Store { ..entered, name: entered.name.trim(), region: entered.region.trim() }
-  match id {
-    some(known) => planner.change(work => work.draft.stores[known] = store)
-    none => router.push("/stores/{Int(planner.change(work => work.draft.add_store(store)))}")
-  }
+  saved = planner.change(work => work.draft.save_store(id, store))
+  if id is none { router.push("/stores/{Int(saved)}") }
 }

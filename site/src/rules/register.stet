@@ -44,6 +44,46 @@ pub fn Register.add_collection(edit self, take collection: Collection) -> ignora
   id
 }
 
+// These three save a form, and add a record if there's no id. What the form picked may have gone
+// since, and a discarded draft's ids are used again, so a link to it could pass to something else.
+pub fn Register.save_store(edit self, id: StoreId?, take store: Store) -> ignorable StoreId {
+  claim id is none or id == result
+  claim identical(@stores[result], Store { ..old store, groups: @stores[result].groups })
+  claim every group: GroupId {
+    @is_member(result, group) == ((old store).groups.has(group) and @groups.has(group))
+  }
+
+  saved = id else StoreId(@new_id())
+  @stores[saved] = store
+  saved
+}
+
+pub fn Register.save_group(edit self, id: GroupId?, take group: Group) -> ignorable GroupId {
+  claim (id is none or id == result) and @groups[result].name == (old group).name
+  claim every it: CollectionId {
+    @is_attached(result, it) == ((old group).collections.has(it) and @collections.has(it))
+  }
+
+  saved = id else GroupId(@new_id())
+  @groups[saved] = group
+  saved
+}
+
+pub fn Register.save_collection(
+  edit self,
+  id: CollectionId?,
+  take collection: Collection,
+) -> ignorable CollectionId {
+  claim (id is none or id == result) and @collections[result].name == (old collection).name
+  claim every it: ProductId {
+    @is_collected(result, it) == ((old collection).products.has(it) and @products.has(it))
+  }
+
+  saved = id else CollectionId(@new_id())
+  @collections[saved] = collection
+  saved
+}
+
 // Returns every pairing of a store and a product, store by store.
 pub fn Register.listings(self) -> List<Listing> {
   claim every listing: Listing {
