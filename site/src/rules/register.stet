@@ -53,6 +53,7 @@ pub fn Register.save_store(edit self, id: StoreId?, take store: Store) -> ignora
     @is_member(result, group) == ((old store).groups.has(group) and @groups.has(group))
   }
 
+  store.groups.retain(group => @groups.has(group))
   saved = id else StoreId(@new_id())
   @stores[saved] = store
   saved
@@ -64,6 +65,7 @@ pub fn Register.save_group(edit self, id: GroupId?, take group: Group) -> ignora
     @is_attached(result, it) == ((old group).collections.has(it) and @collections.has(it))
   }
 
+  group.collections.retain(collection => @collections.has(collection))
   saved = id else GroupId(@new_id())
   @groups[saved] = group
   saved
@@ -79,6 +81,7 @@ pub fn Register.save_collection(
     @is_collected(result, it) == ((old collection).products.has(it) and @products.has(it))
   }
 
+  collection.products.retain(product => @products.has(product))
   saved = id else CollectionId(@new_id())
   @collections[saved] = collection
   saved
