@@ -1,4 +1,4 @@
-import test_tabs { css, in_row, role }
+import test_tabs { css, in_row, open_tab, role }
 import ../rules/small_chain { bay, small }
 import ../testing { draft_bar, figures, open_with, pick }
 
@@ -41,4 +41,14 @@ test "a move that goes nowhere can't be added, and a canceled one leaves no draf
   expect tab.has_text(css(".alert"), "skips 1 store") and tab.is_disabled("Add to draft")
   tab.click("Cancel")
   expect draft_bar(tab).is_empty()
+}
+
+test "a move to a group that another tab deletes doesn't become a move to no group" {
+  first = open_with(small(), "/stores/{Int(bay)}")
+  first.click("Move")
+  first.type("To", "Inland")
+  second = open_tab("/groups")
+  second.click("Edit Inland")
+  second.click("Delete group")
+  expect first.is_disabled("Add to draft")
 }
