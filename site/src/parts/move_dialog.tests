@@ -1,5 +1,6 @@
+import json
 import test_tabs { css, in_row, open_tab, role }
-import ../rules/small_chain { bay, small }
+import ../rules/small_chain { bay, inland, small }
 import ../testing { draft_bar, figures, open_with, pick }
 
 with test_tabs
@@ -51,4 +52,26 @@ test "a move to a group that another tab deletes doesn't become a move to no gro
   second.click("Edit Inland")
   second.click("Delete group")
   expect first.is_disabled("Add to draft")
+}
+
+test "a move can be added just while each group that it names is there" {
+  (from, to, is_still_possible) = each(
+    ("Coastal", "Inland", false),
+    ("Inland", "Coastal", false),
+    ("Inland", "No group (only leave)", false),
+    ("No group (only join)", "Inland", false),
+    ("Coastal", "No group (only leave)", true),
+    ("No group (only join)", "Coastal", true),
+  )
+
+  var work = small()
+  work.draft.move_stores([bay], none, inland)
+  tab = open_with(work, "/stores/{Int(bay)}")
+  tab.click("Move")
+  tab.type("From", from)
+  tab.type("To", to)
+  expect tab.is_enabled("Add to draft")
+  work.draft.delete_group(inland)
+  tab.store(:unsent, "assortment", json.encode(work))
+  expect tab.is_enabled("Add to draft") == is_still_possible
 }
