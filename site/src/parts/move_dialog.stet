@@ -16,6 +16,9 @@ fn group_for(choice: Int?) -> GroupId? {
   planner.draft.groups.keys().first_where(id => choice == Int(id))
 }
 
+// Another tab may delete a group after it has been chosen.
+fn is_on_offer(choice: Int?) -> Bool { choice == no_group or group_for(choice) is not none }
+
 // Suggests leaving the first group that all the stores are in.
 fn shared_group(stores: [StoreId]) -> Int {
   groups = planner.draft.groups.keys()
@@ -49,7 +52,10 @@ view MoveDialog(stores: List<StoreId>, on.move, on.close) {
 
   live movers = @eligible.filter(store => @chosen.has(store))
   live offered = planner.draft.stores.filter((id, _) => @chosen.has(id) or @eligible.has(id))
-  live is_ready = not @movers.is_empty() and @to_choice is not none and @from != @to
+  live is_ready = not @movers.is_empty()
+    and is_on_offer(@from_choice)
+    and is_on_offer(@to_choice)
+    and @from != @to
 
   fn submit() {
     if not @is_ready { return }
