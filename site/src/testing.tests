@@ -36,6 +36,12 @@ pub fn pick(tab: BrowserTab, field: Str, name: Str) {
   tab.click(css("[role=option]", text: name))
 }
 
+pub fn click_outside_dialog(tab: BrowserTab) {
+  tab.point_at(css("dialog"), -30.0, 30.0)
+  tab.pointer_down()
+  tab.pointer_up()
+}
+
 // Opens the sample and applies its example move, which ends on the Stock screen.
 pub fn open_after_example() -> BrowserTab {
   tab = open_tab("/")

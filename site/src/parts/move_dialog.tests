@@ -1,7 +1,7 @@
 import json
 import test_tabs { css, in_row, open_tab, role }
 import ../rules/small_chain { bay, inland, small }
-import ../testing { draft_bar, figures, open_with, pick }
+import ../testing { click_outside_dialog, draft_bar, figures, open_with, pick }
 
 with test_tabs
 
@@ -74,4 +74,14 @@ test "a move can be added just while each group that it names is there" {
   work.draft.delete_group(inland)
   tab.store(:unsent, "assortment", json.encode(work))
   expect tab.is_enabled("Add to draft") == is_still_possible
+}
+
+test "a click outside the dialog doesn't lose the stores that were picked" {
+  tab = open_with(small(), "/")
+  tab.click("Move stores")
+  for name in ["Bay", "Cove"] { pick(tab, "Stores to move", name) }
+  click_outside_dialog(tab)
+  tab.type("To", "Inland")
+  tab.click("Add to draft")
+  expect draft_bar(tab)[1..3] == ["1 change", "+0 −2"]
 }
