@@ -2,7 +2,7 @@ import test_tabs { css, open_tab }
 import ./rules/register { Register }
 import ./rules/small_chain { after_swap, drafting_swap, small }
 import ./rules/workspace { Workspace }
-import ./testing { draft_bar, map_marks, open_with }
+import ./testing { click_outside_dialog, draft_bar, map_marks, open_with }
 
 with test_tabs
 
@@ -83,6 +83,27 @@ test "the nav leads back to the first screen" {
   tab = open_with(small(), "/data")
   tab.click("Assortment")
   expect tab.texts(css("h1")) == ["Who carries what"]
+}
+
+test "every dialog keeps an entry through a click outside it, and closes at Escape" {
+  (address, opener, field, entry) = each(
+    ("/", "New collection", "Name", "Boats"),
+    ("/groups", "New group", "Name", "Lakes"),
+    ("/products", "New product", "Name", "Peas"),
+    ("/stores/9", "Edit store", "Region", "West"),
+    ("/stores/9", "Move", "To", "Inland"),
+    ("/stores/9", "Tea at Bay", "Exception", "Never carry"),
+    ("/stores/9", "Tea at Bay", "Units in stock", "7"),
+  )
+
+  tab = open_with(small(), address)
+  tab.click(opener)
+  tab.type(field, entry)
+  entered = tab.value(field)
+  click_outside_dialog(tab)
+  expect tab.count(css("dialog")) == 1 and tab.value(field) == entered
+  tab.press("escape")
+  expect tab.count(css("dialog")) == 0 and draft_bar(tab).is_empty()
 }
 
 const addresses = [
