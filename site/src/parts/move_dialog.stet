@@ -64,7 +64,8 @@ view MoveDialog(stores: List<StoreId>, on.move, on.close) {
     on.close()
   }
 
-  <dialog.Dialog class="roomy" aria-label="Move stores" on.close={on.close()}>
+  // A click outside doesn't close this, since that would lose what was picked.
+  <dialog.AlertDialog class="roomy" aria-label="Move stores" on.close={on.close()}>
     <form on.submit={submit()}>
       <h2>"Move stores"</h2>
       <div class="fields">
@@ -105,7 +106,7 @@ view MoveDialog(stores: List<StoreId>, on.move, on.close) {
         <button class="primary" disabled={not @is_ready}>"Add to draft"</button>
       </footer>
     </form>
-  </dialog.Dialog>
+  </dialog.AlertDialog>
 }
 
 pub view GroupOptions() {

@@ -10,6 +10,10 @@ import ../wording { count }
 import ./standing { Standing }
 
 pub view WhySheet(listing: Listing, on.close) {
+  // While either is true, a click outside leaves the sheet open. Escape and Close still shut it.
+  var has_unsaved_exception = false
+  var has_unsaved_count = false
+
   store = planner.draft.stores.get(listing.store) else return
   product = planner.draft.products.get(listing.product) else return
 
@@ -17,7 +21,8 @@ pub view WhySheet(listing: Listing, on.close) {
     side={:right}
     class="why"
     aria-label="{product.name} at {store.name}"
-    on.close={on.close()}
+    on.close={if not @has_unsaved_exception and not @has_unsaved_count { on.close() }}
+    on.cancel={on.close()}
   >
     <div class="title">
       <h2>
@@ -32,9 +37,9 @@ pub view WhySheet(listing: Listing, on.close) {
     <div><Standing listing={listing}/></div>
     <Steps listing={listing}/>
     // The keys start each form over when its saved value changes, as from another tab.
-    <ExceptionForm listing={listing} key={planner.draft.exceptions.get(listing)}/>
+    <ExceptionForm listing={listing} is_unsaved={edit @has_unsaved_exception} key={planner.draft.exceptions.get(listing)}/>
     if planner.current.has_listing(listing) {
-      <CountForm listing={listing} key={planner.stock.on_hand(listing)}/>
+      <CountForm listing={listing} is_unsaved={edit @has_unsaved_count} key={planner.stock.on_hand(listing)}/>
     }
   </dialog.Sheet>
 }
@@ -56,11 +61,17 @@ view Steps(listing: Listing) {
   </ol>
 }
 
-view ExceptionForm(listing: Listing) {
+view ExceptionForm(listing: Listing, edit is_unsaved: Bool) {
   live saved = planner.draft.exceptions.get(listing)
   var ruling: Ruling? = @saved?.ruling
   var reason: Text = @saved?.reason else ""
   live entered = @ruling.map(it => Exception { ruling: it, reason: @reason.trim() })
+
+  task tell_sheet {
+    restart on @entered
+
+    @is_unsaved = @entered != @saved
+  }
 
   <form on.submit={set_exception(listing, @entered)}>
     <label>
@@ -79,10 +90,16 @@ fn set_exception(listing: Listing, exception: Exception?) {
   planner.change(work => work.draft.set_exception(listing, exception))
 }
 
-view CountForm(listing: Listing) {
+view CountForm(listing: Listing, edit is_unsaved: Bool) {
   live on_hand = planner.stock.on_hand(listing)
   live promised = @on_hand - planner.stock.spare(listing)
   var units: Count? = Count.of(@on_hand)
+
+  task tell_sheet {
+    restart on @units
+
+    @is_unsaved = @units != Count.of(@on_hand)
+  }
 
   <form on.submit={recount(listing, @units else return)}>
     <label>"Units in stock" <input inputmode="numeric" required value={edit @units}/></label>

@@ -1,6 +1,6 @@
 import test_tabs { css }
 import ../rules/small_chain { bay, small, tea }
-import ../testing { open_with, rows }
+import ../testing { click_outside_dialog, open_with, rows }
 
 with test_tabs
 
@@ -23,4 +23,16 @@ test "a discontinued product's explanation says that it's discontinued" {
   tab.click("Tea at Bay")
   expect tab.texts(css("[data-answer=no] :is(b, p)"))
     == ["Is the product still sold?", "The product is discontinued."]
+}
+
+test "a click outside closes the sheet once its entries are saved" {
+  tab = open_with(small(), "/stores/{Int(bay)}")
+  tab.click("Tea at Bay")
+  tab.type("Exception", "Never carry")
+  tab.click("Add to draft")
+  tab.type("Units in stock", "7")
+  tab.click("Save count")
+  expect tab.count(css("dialog")) == 1
+  click_outside_dialog(tab)
+  expect tab.count(css("dialog")) == 0
 }
