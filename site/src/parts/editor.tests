@@ -1,6 +1,6 @@
 import test_tabs { css, open_tab }
-import ../rules/records { Group }
-import ../rules/small_chain { bay, cove, gelato, small }
+import ../rules/records { Group, Product }
+import ../rules/small_chain { bay, cove, gelato, small, tea }
 import ../testing { draft_bar, figures, open_with, pick }
 
 with test_tabs
@@ -106,4 +106,17 @@ test "a store doesn't join a new group because its form had one that was discard
   second.click("Add to draft")
   second.click("Review")
   expect second.texts(css(".changes li")) == ["Create the group Cities"]
+}
+
+test "a product can be picked though many others have its name in theirs" {
+  var work = small()
+  for blend in 0..70 {
+    work.draft.add_product(Product { ..work.draft.products[tea], name: "Green tea {blend}" })
+  }
+
+  tab = open_with(work, "/")
+  tab.click("Edit Beach")
+  pick(tab, "Its products", "Tea")
+  tab.click("Add to draft")
+  expect tab.texts(css("tbody small")) == ["2 products", "4 products"]
 }
