@@ -3,6 +3,13 @@ import widgets/combobox { MultiSelect, Option }
 
 const most_offered = 60
 
+// Returns at most `limit` of the names that match the search.
+fn shortlist(names: [Text], search: Str, limit: Size) -> List<Text> {
+  var found = names.filter(name => text_search.contains(name, search)).sorted()
+  found.truncate(limit)
+  found
+}
+
 // Picks several things by name. `names` has each one that can be picked, under its id.
 pub view Picker<Id: Key + Copy + Owned>(
   label: Str,
@@ -11,9 +18,8 @@ pub view Picker<Id: Key + Copy + Owned>(
   on.change: Set<Id>,
 ) {
   var search = ""
-  live offered =
-    names.filter(((_, name)) => text_search.contains(name, @search)).sorted_by(it => it.1[..])
   live picked = names.filter(((id, _)) => chosen.has(id))
+  live offered = shortlist(names.map(it => it.1), @search, most_offered + @picked.size)
 
   // No two things of a kind share a name, so the name serves as the option's value.
   fn choose(options: [Option]) {
@@ -27,9 +33,7 @@ pub view Picker<Id: Key + Copy + Owned>(
       aria-label={label}
       placeholder="Add…"
       chosen={@picked.map(it => option_for(it.1))}
-      options={@offered[..min(most_offered + @picked.size, @offered.size)].map(
-        it => option_for(it.1)
-      )}
+      options={@offered.map(name => option_for(name))}
       on.search={@search = value}
       on.change={choose(value)}
     />
