@@ -1,11 +1,15 @@
 import text_search
+import unicode { name_key }
 import widgets/combobox { MultiSelect, Option }
 
 const most_offered = 60
 
-// Returns at most `limit` of the names that match the search.
+// Returns at most `limit` of the names that match the search. An exact match comes first, since no
+// more typing could bring it into view.
 fn shortlist(names: [Text], search: Str, limit: Size) -> List<Text> {
-  var found = names.filter(name => text_search.contains(name, search)).sorted()
+  typed = name_key(search)
+  var found = names.filter(name => text_search.contains(name, search))
+  found.sort_by(name => (name_key(name) != typed, name[..]))
   found.truncate(limit)
   found
 }
