@@ -127,3 +127,9 @@ test "a backup is refused if its transfers repeat a number, or a store's are out
     tab.close()
   }
 }
+
+test "a backup is refused if two of its stores share a name" {
+  tab = open_with(small(), "/data")
+  upload(tab, "input[accept='.json']", "bad.json", json.encode(small()).replace("Cove", "Bay"))
+  expect tab.is_visible("That isn't a backup from this page.")
+}
