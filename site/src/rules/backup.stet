@@ -1,5 +1,6 @@
 // Reads a saved workspace. Its types check the rules, and this checks that its ids lead somewhere.
 import json
+import unicode { name_key }
 import ./register { Register }
 import ./stock { Stock, Transfer }
 import ./workspace { Workspace }
@@ -9,13 +10,25 @@ pub fn restore(text: Str) -> Workspace? {
   if is_consistent(work) { work } else { none }
 }
 
-// A file may have been edited, so its transfers' numbers are checked too. One that was there twice
-// would ship twice, and a low count relies on each store's being oldest first.
+// A file may have been edited, so its transfers' numbers and its names are checked too.
 pub fn restore_file(text: Str) -> Workspace? {
   work = try restore(text)
-  if has_sound_numbers(work.stock) { work } else { none }
+  has_sound_names = has_distinct_names(work.current) and has_distinct_names(work.draft)
+  if has_sound_names and has_sound_numbers(work.stock) { work } else { none }
 }
 
+// Sheets and pickers find things by name.
+fn has_distinct_names(register: Register) -> Bool {
+  [
+    register.stores.map((_, it) => name_key(it.name)),
+    register.products.map((_, it) => name_key(it.name)),
+    register.groups.map((_, it) => name_key(it.name)),
+    register.collections.map((_, it) => name_key(it.name)),
+  ].all(names => Set.of(names).size == names.size)
+}
+
+// A transfer that was there twice would ship twice, and a low count relies on each store's being
+// oldest first.
 fn has_sound_numbers(stock: Stock) -> Bool {
   numbers_rise(stock.transfers()) and stock.outgoing.all((_, transfers) => numbers_rise(transfers))
 }

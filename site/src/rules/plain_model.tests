@@ -2,7 +2,7 @@
 // show. It shares no code with balance.stet.
 import ./carrying { carries }
 import ./matching { Reach }
-import ./records { Exception, Listing, Money }
+import ./records { Exception, Listing, Money, Store }
 import ./small_chain {
   after_swap, at, bay, beach, coastal, cove, dale, fell, gelato, inland, kayak, tea,
 }
@@ -56,7 +56,10 @@ fn take_step(edit work: Workspace, step: Step) {
       edit store = work.draft.stores[stores[place]]
       store.is_closed = not store.is_closed
     }
-    :open_another(place) => work.draft.add_store(copy work.draft.stores[stores[place]])
+    :open_another(place) => {
+      name = "Store {work.draft.stores.size}"
+      work.draft.add_store(Store { ..work.draft.stores[stores[place]], name })
+    }
     :discontinue_or_bring_back(item) => {
       edit product = work.draft.products[products[item]]
       product.is_discontinued = not product.is_discontinued
