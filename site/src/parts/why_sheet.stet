@@ -37,9 +37,17 @@ pub view WhySheet(listing: Listing, on.close) {
     <div><Standing listing={listing}/></div>
     <Steps listing={listing}/>
     // The keys start each form over when its saved value changes, as from another tab.
-    <ExceptionForm listing={listing} is_unsaved={edit @has_unsaved_exception} key={planner.draft.exceptions.get(listing)}/>
+    <ExceptionForm
+      listing={listing}
+      is_unsaved={edit @has_unsaved_exception}
+      key={planner.draft.exceptions.get(listing)}
+    />
     if planner.current.has_listing(listing) {
-      <CountForm listing={listing} is_unsaved={edit @has_unsaved_count} key={planner.stock.on_hand(listing)}/>
+      <CountForm
+        listing={listing}
+        is_unsaved={edit @has_unsaved_count}
+        key={planner.stock.on_hand(listing)}
+      />
     }
   </dialog.Sheet>
 }

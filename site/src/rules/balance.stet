@@ -163,7 +163,7 @@ pub fn stranded(register: Register, stock: Stock) -> List<Leftover> {
 pub fn orders(register: Register, stock: Stock) -> List<Need> {
   claim result.all_distinct(it => it.listing)
   claim every it in result {
-    it.cases_to_order() == to_order_at(register, stock, it.listing)
+    it.cases_to_order() == to_order_at(register, stock, it.listing) and it.cases_to_order() > 0
   }
 
   claim every listing: Listing {

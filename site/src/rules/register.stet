@@ -177,12 +177,29 @@ pub fn Register.is_collected(self, collection: CollectionId, product: ProductId)
   @collections.get(collection) is some(found) and found.products.has(product)
 }
 
+// The registers are the same, but for whether this group has this collection.
+spec fn differ_only_in_attachment(now: Register, before: Register, source: Source) -> Bool {
+  identical(now, Register { ..before, groups: now.groups })
+    and (every group: GroupId {
+      now.groups.get(group)?.name == before.groups.get(group)?.name
+    })
+    and every other: Source {
+      other == source
+        or now.is_attached(other.group, other.collection)
+          == before.is_attached(other.group, other.collection)
+    }
+}
+
 pub fn Register.attach(edit self, group: GroupId, collection: CollectionId) {
+  claim @is_attached(group, collection) == @groups.has(group)
+  claim differ_only_in_attachment(self, old self, Source { group, collection })
+
   if edit @groups.get(group) is some(found) { found.collections.add(collection) }
 }
 
 pub fn Register.detach(edit self, group: GroupId, collection: CollectionId) {
   claim not @is_attached(group, collection)
+  claim differ_only_in_attachment(self, old self, Source { group, collection })
 
   // Dropping one collection keeps the products that another still supplies.
   claim every listing: Listing {
@@ -199,6 +216,11 @@ pub fn Register.detach(edit self, group: GroupId, collection: CollectionId) {
 // Ids aren't reused, so a group that still names the collection gets nothing from it.
 pub fn Register.delete_collection(edit self, collection: CollectionId) {
   claim not @collections.has(collection)
+  claim identical(self, Register { ..old self, collections: @collections })
+  claim every other: CollectionId {
+    other == collection or identical(@collections.get(other), (old @collections).get(other))
+  }
+
   claim every listing: Listing {
     every other: Source {
       if other.collection != collection and supplies(old self, other, listing) {
@@ -248,13 +270,40 @@ pub fn Register.delete_group(edit self, group: GroupId) {
 }
 
 pub fn Register.set_collections(edit self, product: ProductId, chosen: Set<CollectionId>) {
-  for id in @collections.keys() {
+  claim identical(self, Register { ..old self, collections: @collections })
+  claim every id: CollectionId {
+    every it: ProductId {
+      @is_collected(id, it)
+        == if it == product {
+          chosen.has(id) and (old @collections).has(id)
+        } else {
+          (old self).is_collected(id, it)
+        }
+    }
+  }
+
+  ids = @collections.keys()
+  for done, id in ids {
+    invariant identical(self, Register { ..old self, collections: @collections })
+    invariant every other: CollectionId {
+      every it: ProductId {
+        is_set = it == product and ids[..done].has(other)
+        @is_collected(other, it)
+          == if is_set { chosen.has(other) } else { (old self).is_collected(other, it) }
+      }
+    }
+
     edit products = @collections[id].products
     if chosen.has(id) { products.add(product) } else { products.retain(it => it != product) }
   }
 }
 
 pub fn Register.set_exception(edit self, listing: Listing, exception: Exception?) {
+  claim identical(self, Register { ..old self, exceptions: @exceptions })
+  claim every it: Listing {
+    @exceptions.get(it) == if it == listing { exception } else { (old @exceptions).get(it) }
+  }
+
   match exception {
     some(made) => @exceptions[listing] = made
     none => @exceptions.swap_remove(listing)

@@ -1,7 +1,7 @@
 // All that the page saves. A planner edits `draft`, and the stores follow `current` until the draft
 // is applied. Stock is a matter of fact, so it has no draft.
 import json { Json }
-import ./balance { needs_all_coming }
+import ./balance { needs_all_coming, to_order_at }
 import ./carrying { carries, has_fixture }
 import ./changes
 import ./matching { Reach, can_send }
@@ -78,11 +78,29 @@ spec fn closes_just(transfers: [Transfer], before: Stock, after: Stock) -> Bool 
   }
 }
 
+spec fn units_brought(stock: Stock, transfer: Transfer, listing: Listing) -> Int {
+  if not stock.is_open(transfer) { return 0 }
+  if listing == transfer.receiver() { return transfer.cases * transfer.case_size }
+  if listing == transfer.sender() { -(transfer.cases * transfer.case_size) } else { 0 }
+}
+
+// Each of `transfers` that was open has taken its units from its sender to its receiver, and no
+// count has changed in any other way.
+spec fn moves_just(transfers: [Transfer], before: Stock, after: Stock) -> Bool {
+  every listing: Listing {
+    after.on_hand(listing)
+      == before.on_hand(listing) + transfers.sum(it => units_brought(before, it, listing))
+  }
+}
+
 pub fn Workspace.ship(edit self, transfers: [Transfer]) {
   claim closes_just(transfers, old @stock, @stock)
+  spec is_each_once = transfers.all_distinct(it => it)
+  claim if is_each_once { moves_just(transfers, old @stock, @stock) }
 
   for done, transfer in transfers {
     invariant closes_just(transfers[..done], old @stock, @stock)
+    invariant if is_each_once { moves_just(transfers[..done], old @stock, @stock) }
 
     @stock.ship(transfer)
   }
@@ -162,9 +180,28 @@ pub fn Workspace.rehome_leftovers(edit self) -> List<Transfer> {
   drafted
 }
 
+spec fn units_to_order(register: Register, stock: Stock, listing: Listing) -> Int {
+  product = register.products.get(listing.product) else return 0
+  to_order_at(register, stock, listing) * product.case_size
+}
+
 // Books in the cases that each listing still has to order. Doing it twice adds nothing.
 pub fn Workspace.receive_orders(edit self, listings: Set<Listing>) {
-  for need in balance.orders(@current, @stock).filter(need => listings.has(need.listing)) {
+  claim identical(@stock.outgoing, old @stock.outgoing)
+  claim every listing: Listing {
+    @stock.on_hand(listing) - (old @stock).on_hand(listing)
+      == if listings.has(listing) { units_to_order(@current, old @stock, listing) } else { 0 }
+  }
+
+  orders = balance.orders(@current, @stock).filter(need => listings.has(need.listing))
+  for done, need in orders {
+    invariant identical(@stock.outgoing, old @stock.outgoing)
+    invariant every listing: Listing {
+      is_booked = orders[..done].any(it => it.listing == listing)
+      @stock.on_hand(listing) - (old @stock).on_hand(listing)
+        == if is_booked { units_to_order(@current, old @stock, listing) } else { 0 }
+    }
+
     case_size = @current.products[need.listing.product].case_size
     @stock.receive(need.listing, need.cases_to_order() * case_size)
   }
