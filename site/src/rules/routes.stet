@@ -87,6 +87,7 @@ fn between(
     }
   }
 
+  // The invariants say that each pair which has been looked at has its route, if it's within reach.
   var found = List<Route>()
   for senders_done, from in senders {
     invariant every route in found { route.km == trip_km(register, route.from, route.to) }
