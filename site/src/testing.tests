@@ -1,7 +1,8 @@
 // Helpers for page tests, which mostly run on the small chain so that each figure can be checked.
 import json
-import test_tabs { BrowserTab, css, open_tab }
+import test_tabs { BrowserTab, css, open_tab, wait }
 import ./rules/workspace { Workspace }
+import ./sample/sample
 
 pub fn open_with(work: Workspace, address: Str) -> BrowserTab {
   tab = open_tab("/nowhere")
@@ -49,6 +50,31 @@ pub fn open_after_example() -> BrowserTab {
   tab.click("Apply the draft")
   tab
 }
+
+pub fn visit_sample_product(tab: BrowserTab, name: Str) {
+  product = sample.register().find_product(name) else panic("no such product")
+  tab.visit("/products/{Int(product)}")
+}
+
+pub fn visit_sample_store(tab: BrowserTab, name: Str) {
+  store = sample.register().find_store(name) else panic("no such store")
+  tab.visit("/stores/{Int(store)}")
+}
+
+// Opens a product's panel on a store's page of the sample.
+pub fn open_sample_panel(tab: BrowserTab, product: Str, store: Str) {
+  visit_sample_store(tab, store)
+  tab.type(css("main input[type=search]"), product)
+  wait(1s)
+  tab.click("{product} at {store}")
+}
+
+pub fn save_count(tab: BrowserTab, units: Int) {
+  tab.type("Units in stock", "{units}")
+  tab.click("Save count")
+}
+
+pub fn warning(tab: BrowserTab) -> List<Text> { tab.texts(css(".alert.warning :is(p, li)")) }
 
 // Exports the table, and returns its rows without the header. Unlike `rows`, it has every page.
 pub fn exported(tab: BrowserTab) -> List<Text> {

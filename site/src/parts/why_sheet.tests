@@ -1,6 +1,9 @@
-import test_tabs { css }
+import test_tabs { css, wait }
 import ../rules/small_chain { bay, small, tea }
-import ../testing { click_outside_dialog, open_with, rows }
+import ../testing {
+  click_outside_dialog, figures, open_after_example, open_sample_panel, open_with, rows, save_count,
+  warning,
+}
 
 with test_tabs
 
@@ -35,4 +38,24 @@ test "a click outside closes the sheet once its entries are saved" {
   expect tab.count(css("dialog")) == 1
   click_outside_dialog(tab)
   expect tab.count(css("dialog")) == 0
+}
+
+test "a typed count names the transfer that it cancels, and still does a minute later" {
+  set_time_limit(120s)
+  tab = open_after_example()
+  open_sample_panel(tab, "Paddleboard", "Torquay")
+  save_count(tab, 4)
+  expect tab.is_visible("The count was saved.") and warning(tab).is_empty()
+  tab.visit("/stock")
+  expect figures(tab)[1] == "77 transfers"
+
+  open_sample_panel(tab, "Paddleboard", "Torquay")
+  save_count(tab, 3)
+  wait(1m)
+  expect warning(tab) == [
+    "The count canceled 1 transfer, since less was counted than was promised. Tell these stores:",
+    "Paddleboard, Torquay to Bognor Regis, 2 cases",
+  ]
+  tab.visit("/stock")
+  expect figures(tab)[1] == "76 transfers"
 }

@@ -1,6 +1,6 @@
 import test_tabs { BrowserTab, css, wait }
 import ../rules/small_chain { after_swap, bay, small }
-import ../testing { draft_bar, figures, open_after_example, open_with }
+import ../testing { draft_bar, figures, open_after_example, open_with, warning }
 
 with test_tabs
 
@@ -54,8 +54,6 @@ test "saved data that can't be read is reported" {
 fn import_counts(tab: BrowserTab, lines: Str) {
   upload(tab, "[data-sheet=counts] input", "counts.csv", "store,product,units\n{lines}\n")
 }
-
-fn warning(tab: BrowserTab) -> List<Text> { tab.texts(css(".alert.warning :is(p, li)")) }
 
 test "an import names the transfer that it cancels, until the screen is left" {
   set_time_limit(120s)

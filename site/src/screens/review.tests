@@ -1,8 +1,10 @@
 import test_tabs { BrowserTab, css }
 import ../rules/records { Money }
 import ../rules/small_chain { after_swap, drafting_swap, fell, gelato, kayak, small }
-import ../sample/sample
-import ../testing { draft_bar, exported, figures, open_after_example, open_with, rows }
+import ../testing {
+  draft_bar, exported, figures, open_after_example, open_with, rows, visit_sample_product,
+  visit_sample_store,
+}
 
 with test_tabs
 
@@ -65,8 +67,7 @@ test "a draft that makes open transfers pointless says so" {
 
 // Moves one of the sample's stores, and returns what the dialog said that the whole draft strands.
 fn move_store(tab: BrowserTab, name: Str, to: Str) -> Text {
-  store = sample.register().find_store(name) else panic("no such store")
-  tab.visit("/stores/{Int(store)}")
+  visit_sample_store(tab, name)
   tab.click("Move")
   tab.type("To", to)
   shown = figures(tab, within: "dialog")
@@ -148,8 +149,7 @@ test "a fall in one store doesn't offset a rise in another" {
 test "a larger opening stock has to be ordered by stores that already carry the product" {
   set_time_limit(120s)
   tab = open_after_example()
-  product = sample.register().find_product("Paddleboard") else panic("no such product")
-  tab.visit("/products/{Int(product)}")
+  visit_sample_product(tab, "Paddleboard")
   tab.click("Edit product")
   tab.type("Cases to open with", "3")
   tab.click("Add to draft")
@@ -215,4 +215,34 @@ test "a draft that strands nothing says so, though older stock is still stranded
   tab = open_with(work, "/review")
   tab.click("Stranded (0)")
   expect tab.is_visible("This draft strands nothing.")
+}
+
+test "the review names the transfers that moving Cromer back withdraws" {
+  set_time_limit(120s)
+  tab = open_after_example()
+  _ = move_store(tab, "Cromer", "Small coastal")
+  tab.click("Review")
+  tab.click("Withdrawn (10)")
+  expect rows(tab).size == 10 and rows(tab).all(row => row.contains(" | Skegness | Cromer | "))
+  expect rows(tab).has("Bodyboard | Skegness | Cromer | 3 × 4 | 68 km | £132.00")
+  lines = exported(tab)
+  expect lines.size == 10 and lines.all(line => line.contains(",Skegness,Cromer,"))
+  expect column_total(lines, 4) == 28 and column_total(lines, 7) == 931.40
+  expect lines.has("1,Bodyboard,Skegness,Cromer,3,4,68,132.00")
+
+  tab.click("Apply the draft")
+  left = exported(tab).map(line => "{line.cut(',').0}")
+  expect left.size == 67 and not lines.any(line => left.has("{line.cut(',').0}"))
+}
+
+test "a withdrawn transfer keeps the case size that the stores were told" {
+  set_time_limit(120s)
+  tab = open_after_example()
+  visit_sample_product(tab, "Paddleboard")
+  tab.click("Edit product")
+  tab.type("Units in a case", "3")
+  tab.click("Add to draft")
+  tab.click("Review")
+  tab.click("Withdrawn (1)")
+  expect rows(tab) == ["Paddleboard | Torquay | Bognor Regis | 2 × 2 | 204 km | £472.00"]
 }
