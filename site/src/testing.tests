@@ -1,6 +1,8 @@
 // Helpers for page tests, which mostly run on the small chain so that each figure can be checked.
 import json
 import test_tabs { BrowserTab, css, open_tab, wait }
+import ./rules/backup
+import ./rules/stock { Transfer }
 import ./rules/workspace { Workspace }
 import ./sample/sample
 
@@ -9,6 +11,25 @@ pub fn open_with(work: Workspace, address: Str) -> BrowserTab {
   tab.store(:unsent, "assortment", json.encode(work))
   tab.visit(address)
   tab
+}
+
+pub fn saved_work(tab: BrowserTab) -> Workspace {
+  backup.restore(tab.stored(:unsent, "assortment") else "") else panic("nothing readable is saved")
+}
+
+// Returns the transfers that were open in `before`, and aren't in what the page has saved since.
+pub fn taken_back(tab: BrowserTab, before: Workspace) -> List<Transfer> {
+  after = saved_work(tab)
+  before.stock.transfers().filter(transfer => not after.stock.is_open(transfer))
+}
+
+// Returns what the warning about a count should say of each of those.
+pub fn names_taken_back(tab: BrowserTab, before: Workspace) -> List<Text> {
+  (stores, products) = (before.current.stores, before.current.products)
+  taken_back(tab, before).map(it => {
+    trip = "{stores[it.from].name} to {stores[it.to].name}"
+    "{products[it.product].name}, {trip}, {it.cases.with_noun("case", "cases")}"
+  })
 }
 
 pub fn draft_bar(tab: BrowserTab) -> List<Text> { tab.texts(css(".draft-bar :is(b, small)")) }

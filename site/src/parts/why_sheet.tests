@@ -1,8 +1,8 @@
 import test_tabs { css, wait }
-import ../rules/small_chain { bay, small, tea }
+import ../rules/small_chain { after_swap, bay, small, tea }
 import ../testing {
-  click_outside_dialog, figures, open_after_example, open_sample_panel, open_with, rows, save_count,
-  warning,
+  click_outside_dialog, figures, names_taken_back, open_after_example, open_sample_panel, open_with,
+  rows, save_count, saved_work, warning,
 }
 
 with test_tabs
@@ -58,4 +58,17 @@ test "a typed count names the transfer that it cancels, and still does a minute 
   ]
   tab.visit("/stock")
   expect figures(tab)[1] == "76 transfers"
+}
+
+test "each typed count names just the transfers that it takes back" (first: u8, second: u8) {
+  set_time_limit(120s)
+  tab = open_with(after_swap(), "/stores/{Int(bay)}")
+  tab.click("Gelato at Bay")
+
+  // Bay holds 29 tubs, and has promised 18 and then 6. A count has to differ from the last.
+  for units in [first % 29, (first % 29 + 1 + second % 28) % 29] {
+    before = saved_work(tab)
+    save_count(tab, units)
+    expect tab.texts(css("dialog .alert li")) == names_taken_back(tab, before)
+  }
 }

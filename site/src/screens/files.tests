@@ -1,6 +1,6 @@
 import test_tabs { BrowserTab, css, wait }
 import ../rules/small_chain { after_swap, bay, small }
-import ../testing { draft_bar, figures, open_after_example, open_with, warning }
+import ../testing { draft_bar, figures, names_taken_back, open_after_example, open_with, warning }
 
 with test_tabs
 
@@ -81,14 +81,7 @@ test "any import of counts names just the transfers that have gone" (tubs: u8, k
   before = after_swap()
   tab = open_with(before, "/data")
   import_counts(tab, "Bay,Gelato,{tubs % 30}\nDale,Gelato,0\nBay,Kayak,{kayaks % 4}")
-  after = backup.restore(tab.stored(:unsent, "assortment") else "") else panic("it wasn't saved")
-
-  Register { stores, products, .. } = before.current
-  gone = before.stock.transfers().filter(transfer => not after.stock.is_open(transfer))
-  expect tab.texts(css(".alert li")) == gone.map(it => {
-    trip = "{stores[it.from].name} to {stores[it.to].name}"
-    "{products[it.product].name}, {trip}, {it.cases.with_noun("case", "cases")}"
-  })
+  expect tab.texts(css(".alert li")) == names_taken_back(tab, before)
 }
 
 test "canceled transfers stay in sight until the next import" {

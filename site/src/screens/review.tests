@@ -1,9 +1,10 @@
-import test_tabs { BrowserTab, css }
+import test_tabs { BrowserTab, css, role }
+import ../rules/plain_model { Few, Step, after_steps }
 import ../rules/records { Money }
 import ../rules/small_chain { after_swap, drafting_swap, fell, gelato, kayak, small }
 import ../testing {
-  draft_bar, exported, figures, open_after_example, open_with, rows, visit_sample_product,
-  visit_sample_store,
+  draft_bar, exported, figures, open_after_example, open_with, rows, taken_back,
+  visit_sample_product, visit_sample_store,
 }
 
 with test_tabs
@@ -245,4 +246,31 @@ test "a withdrawn transfer keeps the case size that the stores were told" {
   tab.click("Review")
   tab.click("Withdrawn (1)")
   expect rows(tab) == ["Paddleboard | Torquay | Bognor Regis | 2 × 2 | 204 km | £472.00"]
+}
+
+test "any draft's review names just the transfers that applying it takes back" (
+  steps: List<Step>,
+  case_size: Few,
+) {
+  set_time_limit(120s)
+  var before = after_steps(steps)
+  before.draft.products[gelato].case_size = case_size
+  before.draft.stores[fell].region = "West"
+  tab = open_with(before, "/review")
+
+  var named = List<Text>()
+  if tab.texts(role(:tab)).first_where(it => it.starts_with("Withdrawn")) is some(label) {
+    tab.click(label)
+    named = exported(tab).map(line => line.split(',').list()[..6].join(","))
+    expect not named.is_empty() and label == "Withdrawn ({named.size})"
+  }
+
+  tab.click("Apply the draft")
+  (stores, products) = (before.draft.stores, before.draft.products)
+  gone = taken_back(tab, before).map(it => {
+    trip = "{stores[it.from].name},{stores[it.to].name}"
+    "{it.number},{products[it.product].name},{trip},{it.cases},{it.case_size}"
+  })
+
+  expect named.sorted() == gone.sorted()
 }
