@@ -42,7 +42,8 @@ fn row_for(register: Register, transfer: Transfer) -> Row {
 pub view TransferTable(
   register: Register,
   transfers: List<Transfer>,
-  empty: Str,
+  empty: Str = "",
+  title: Str = "Transfers",
   selectable: Bool = false,
   actions: view(List<Transfer>),
 ) {
@@ -67,7 +68,10 @@ pub view TransferTable(
     <div class="row table-tools">
       <data_table.Search table={@table}/>
       <ExportButton
-        on.click={download.offer("transfers.csv", sheets.encode(@table.matching_rows()))}
+        on.click={download.offer(
+          "{title.lower_ascii()}.csv",
+          sheets.encode(@table.matching_rows()),
+        )}
       />
       actions(transfers.filter(transfer => @table.selected.has("{transfer.number}")))
     </div>
@@ -78,7 +82,7 @@ pub view TransferTable(
         on.click={@table.select_all()}
       />
     }
-    <data_table.Table table={@table} label="Transfers" empty={empty}>
+    <data_table.Table table={@table} label={title} empty={empty}>
       view cell(row, field) {
         match field {
           "cases" => <span>"{row.cases} "<span class="muted">"× {row.case_size}"</span></span>

@@ -7,12 +7,28 @@ import ../rules/reasons
 import ../rules/records { Exception, Listing, Ruling }
 import ../rules/stock { Count }
 import ../wording { count }
+import ./canceled_transfers { CanceledTransfers }
 import ./standing { Standing }
 
 pub view WhySheet(listing: Listing, on.close) {
   // While either is true, a click outside leaves the sheet open. Escape and Close still shut it.
   var has_unsaved_exception = false
   var has_unsaved_count = false
+  var canceled: List<Text> = []
+
+  fn recount(units: Count) {
+    counted = listing
+    @canceled = planner.change(work => {
+      transfers = work.recount(counted, units)
+      canceled_transfers.describe(work.current, transfers)
+    })
+
+    if @canceled.is_empty() {
+      toasts.show("The count was saved.", kind: :success)
+    } else {
+      canceled_transfers.bring_into_view()
+    }
+  }
 
   store = planner.draft.stores.get(listing.store) else return
   product = planner.draft.products.get(listing.product) else return
@@ -47,8 +63,10 @@ pub view WhySheet(listing: Listing, on.close) {
         listing={listing}
         is_unsaved={edit @has_unsaved_count}
         key={planner.stock.on_hand(listing)}
+        on.save={recount(value)}
       />
     }
+    if not @canceled.is_empty() { <CanceledTransfers cause="count" lines={@canceled}/> }
   </dialog.Sheet>
 }
 
@@ -98,7 +116,7 @@ fn set_exception(listing: Listing, exception: Exception?) {
   planner.change(work => work.draft.set_exception(listing, exception))
 }
 
-view CountForm(listing: Listing, edit is_unsaved: Bool) {
+view CountForm(listing: Listing, edit is_unsaved: Bool, on.save: Count) {
   live on_hand = planner.stock.on_hand(listing)
   live promised = @on_hand - planner.stock.spare(listing)
   var units: Count? = Count.of(@on_hand)
@@ -109,7 +127,7 @@ view CountForm(listing: Listing, edit is_unsaved: Bool) {
     @is_unsaved = @units != Count.of(@on_hand)
   }
 
-  <form on.submit={recount(listing, @units else return)}>
+  <form on.submit={on.save(@units else return)}>
     <label>"Units in stock" <input inputmode="numeric" required value={edit @units}/></label>
     <small class="muted">
       if @promised > 0 { "Open transfers will take {count(@promised, "unit")}. " }
@@ -117,16 +135,4 @@ view CountForm(listing: Listing, edit is_unsaved: Bool) {
     </small>
     <div><button disabled={@units == @on_hand}>"Save count"</button></div>
   </form>
-}
-
-fn recount(listing: Listing, units: Count) {
-  canceled = planner.change(work => work.recount(listing, units))
-  if canceled.is_empty() {
-    toasts.show("The count was saved.", kind: :success)
-  } else {
-    toasts.show(
-      "That's less than was promised, which cancels {count(canceled.size, "transfer")}.",
-      kind: :warning,
-    )
-  }
 }

@@ -60,15 +60,38 @@ test "a typed count names the transfer that it cancels, and still does a minute 
   expect figures(tab)[1] == "76 transfers"
 }
 
-test "each typed count names just the transfers that it takes back" (first: u8, second: u8) {
+test "each typed count names just the transfers that it takes back" {
   set_time_limit(120s)
   tab = open_with(after_swap(), "/stores/{Int(bay)}")
   tab.click("Gelato at Bay")
 
-  // Bay holds 29 tubs, and has promised 18 and then 6. A count has to differ from the last.
-  for units in [first % 29, (first % 29 + 1 + second % 28) % 29] {
+  // Bay has promised 18 tubs and then 6, so these lie on each side of both limits.
+  for units in [each(0, 17, 18, 23, 24), each(1, 19)] {
     before = saved_work(tab)
     save_count(tab, units)
     expect tab.texts(css("dialog .alert li")) == names_taken_back(tab, before)
   }
+}
+
+test "what a count canceled stays in sight until the panel closes or another count is saved" {
+  tab = open_with(after_swap(), "/stores/{Int(bay)}")
+  tab.resize(390, 600)
+  tab.click("Gelato at Bay")
+  save_count(tab, 18)
+  wait(1s)
+  line = tab.bounding_box(css(".alert li"))
+  expect line.y >= 0.0 and line.y + line.height <= 601.0
+
+  tab.type("Exception", "Never carry")
+  tab.click("Add to draft")
+  tab.type("Units in stock", "20")
+  expect warning(tab)[1..] == ["Gelato, Bay to Dale, 1 case"]
+  tab.click("Save count")
+  expect warning(tab).is_empty()
+
+  save_count(tab, 0)
+  expect warning(tab)[1..] == ["Gelato, Bay to Fell, 3 cases"]
+  tab.click("Close")
+  tab.click("Gelato at Bay")
+  expect warning(tab).is_empty()
 }

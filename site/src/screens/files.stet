@@ -6,15 +6,14 @@ import uploads { FileButton }
 import widgets/dialog
 import widgets/toasts
 import ../layout { Layout }
+import ../parts/canceled_transfers { CanceledTransfers }
 import ../parts/download
 import ../planner
 import ../rules/backup
 import ../rules/register { Register }
 import ../rules/sheets { BadSheet, Sheet }
-import ../rules/stock { Transfer }
 import ../rules/workspace { Workspace }
 import ../sample/sample
-import ../wording { count }
 
 table about(sheet: Sheet) -> (Str, Str) {
   :stores   => ("Stores", "Each store's place, fixtures and groups. They go into the draft.")
@@ -24,8 +23,6 @@ table about(sheet: Sheet) -> (Str, Str) {
 
 pub view DataFiles() at "/data" in Layout {
   var problem: Text? = none
-
-  // These are in words, since the register that names them may be replaced while they're shown.
   var canceled: List<Text> = []
 
   action import_sheet(sheet: Sheet, file: File) {
@@ -46,7 +43,7 @@ pub view DataFiles() at "/data" in Layout {
     }
 
     toasts.show("The {sheet.name} were imported.", kind: :success)
-    if not @canceled.is_empty() { Window.scroll_into_view("canceled") }
+    if not @canceled.is_empty() { canceled_transfers.bring_into_view() }
     none
   }
 
@@ -64,7 +61,7 @@ pub view DataFiles() at "/data" in Layout {
     <p>"Everything is kept in this browser, and nothing is sent anywhere."</p>
   </hgroup>
   if @problem is some(message) { <p class="alert danger" role="alert">{message}</p> }
-  if not @canceled.is_empty() { <CanceledTransfers lines={@canceled}/> }
+  if not @canceled.is_empty() { <CanceledTransfers cause="import" lines={@canceled}/> }
   <section class="stack">
     <h2>"Spreadsheets"</h2>
     <p class="muted">
@@ -124,29 +121,11 @@ view SheetCard(sheet: Sheet, on.file: File) {
   </div>
 }
 
-view CanceledTransfers(lines: List<Text>) {
-  <div class="alert warning" role="alert">
-    <div>
-      <p id="canceled">
-        "The import canceled {count(lines.size, "transfer")}, since less was counted than was promised. Tell these stores:"
-      </p>
-      <ul>
-        for index, line in lines key index { <li>{line}</li> }
-      </ul>
-    </div>
-  </div>
-}
-
 // Returns a line for each transfer that the sheet canceled.
 fn load_into(edit work: Workspace, sheet: Sheet, text: Str) -> List<Text> {
   loaded = sheets.load(copy work, sheet, text)
   work = loaded.work
-  loaded.canceled.map(transfer => describe(work.current, transfer))
-}
-
-fn describe(register: Register, transfer: Transfer) -> Text {
-  trip = "{register.stores[transfer.from].name} to {register.stores[transfer.to].name}"
-  "{register.products[transfer.product].name}, {trip}, {count(transfer.cases, "case")}"
+  canceled_transfers.describe(work.current, loaded.canceled)
 }
 
 fn replace_with(replacement: Workspace, name: Str) {

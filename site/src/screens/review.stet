@@ -51,7 +51,7 @@ view Draft() {
       if not @outcome.withdrawn.is_empty() {
         <p class="alert warning">
           "Applying this withdraws {count(@outcome.withdrawn.size, "open transfer")} that would no longer fit the register."
-          " The Stock screen can then look for new homes for that stock."
+          " Tell the stores that are listed under Withdrawn. The Stock screen can then look for new homes for that stock."
         </p>
       }
       <FlowChart totals={@totals}/>
@@ -69,24 +69,28 @@ view Draft() {
   </div>
 }
 
-type Detail = transfers | opening | stranded
+type Detail = transfers | withdrawn | opening | stranded
 
 view Details() {
-  var shown = Detail.transfers
+  var chosen = Detail.transfers
   live transfers = planner.outcome.drafted
+  live withdrawn = planner.outcome.withdrawn
   live needs = planner.outcome.opening
   live stranded = planner.outcome.stranded
+  live offered = Detail.all.filter(it => it != :withdrawn or not @withdrawn.is_empty())
+  live shown = if @offered.has(@chosen) { @chosen } else { Detail.transfers }
 
   <tabs.Tabs
     id="details"
     aria-label="Details"
-    items={Detail.all}
+    items={@offered}
     selected={@shown}
-    on.select={@shown = value}
+    on.select={@chosen = value}
   >
     view label(detail) {
       match detail {
         :transfers => "Transfers ({@transfers.size})"
+        :withdrawn => "Withdrawn ({@withdrawn.size})"
         :opening => "Opening stock ({@needs.size})"
         :stranded => "Stranded ({@stranded.size})"
       }
@@ -98,6 +102,11 @@ view Details() {
         register={planner.draft}
         transfers={@transfers}
         empty="This draft makes no transfers. It only sends whole cases from a store that drops a product in this draft to one within reach that gains it in this draft and needs them."
+      />
+      :withdrawn => <TransferTable
+        register={planner.draft}
+        transfers={@withdrawn}
+        title="Withdrawn"
       />
       :opening => <NeedTable
         register={planner.draft}

@@ -1,5 +1,5 @@
 import test_tabs { BrowserTab, css, role }
-import ../rules/plain_model { Few, Step, after_steps }
+import ../rules/plain_model { Step, after_steps }
 import ../rules/records { Money }
 import ../rules/small_chain { after_swap, drafting_swap, fell, gelato, kayak, small }
 import ../testing {
@@ -248,14 +248,24 @@ test "a withdrawn transfer keeps the case size that the stores were told" {
   expect rows(tab) == ["Paddleboard | Torquay | Bognor Regis | 2 × 2 | 204 km | £472.00"]
 }
 
-test "any draft's review names just the transfers that applying it takes back" (
-  steps: List<Step>,
-  case_size: Few,
-) {
+// Each way to make a transfer pointless, two of them together, and a draft that withdraws nothing.
+const drafts: List<List<Step>> = [
+  [:swap_group(0)],
+  [:swap_group(2)],
+  [:flip_exception(0, 1)],
+  [:flip_exception(3, 0)],
+  [:close_or_reopen(2)],
+  [:discontinue_or_bring_back(0)],
+  [:set_case_size(0, 1)],
+  [:flip_beach(true)],
+  [:set_freezer(3, false)],
+  [:set_freezer(3, false), :apply, :find_homes, :set_case_size(0, 2), :flip_exception(2, 1)],
+  [:set_opening_cases(0, 1)],
+]
+
+test "any draft's review names just the transfers that applying it takes back" {
   set_time_limit(120s)
-  var before = after_steps(steps)
-  before.draft.products[gelato].case_size = case_size
-  before.draft.stores[fell].region = "West"
+  before = after_steps(drafts[each(0..drafts.size)])
   tab = open_with(before, "/review")
 
   var named = List<Text>()
@@ -273,4 +283,20 @@ test "any draft's review names just the transfers that applying it takes back" (
   })
 
   expect named.sorted() == gone.sorted()
+}
+
+test "Withdrawn is valued as the draft is, and goes once the draft withdraws nothing" {
+  var work = after_swap()
+  work.draft.products[kayak].unit_cost = 150.00
+  tab = open_with(work, "/")
+  tab.click("Beach in Coastal")
+  tab.click("Review")
+  tab.click("Withdrawn (3)")
+  expect rows(tab)[0] == "Kayak | Bay | Dale | 1 × 2 | 445 km | £300.00"
+  tab.click("Export")
+  expect tab.downloads()[0].text().contains("number,product,from,to,cases,case_size,km,value\r\n")
+
+  tab.click("Undo")
+  expect tab.texts(role(:tab)) == ["Transfers (0)", "Opening stock (0)", "Stranded (0)"]
+  expect tab.texts(css("[role=tab][aria-selected=true]")) == ["Transfers (0)"]
 }

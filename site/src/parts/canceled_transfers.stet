@@ -1,0 +1,31 @@
+// Names the transfers that a count canceled. They're kept in words, since the register that names
+// them may be replaced while they're shown.
+import ../rules/register { Register }
+import ../rules/stock { Transfer }
+import ../wording { count }
+
+pub fn describe(register: Register, transfers: [Transfer]) -> List<Text> {
+  transfers.map(it => {
+    trip = "{register.stores[it.from].name} to {register.stores[it.to].name}"
+    "{register.products[it.product].name}, {trip}, {count(it.cases, "case")}"
+  })
+}
+
+pub view CanceledTransfers(cause: Str, lines: List<Text>) {
+  <div class="alert warning" role="alert">
+    <div>
+      <p id="canceled">
+        "The {cause} canceled {count(lines.size, "transfer")}, since less was counted than was promised. Tell these stores:"
+      </p>
+      <ul id="canceled-lines">
+        for index, line in lines key index { <li>{line}</li> }
+      </ul>
+    </div>
+  </div>
+}
+
+// Shows as much of the list as fits below its first line.
+pub fn bring_into_view() {
+  Window.scroll_into_view("canceled-lines")
+  Window.scroll_into_view("canceled")
+}
