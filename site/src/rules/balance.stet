@@ -48,7 +48,7 @@ pub spec fn units_shown(row: Leftover) -> Int {
 }
 
 // Returns the fewest whole cases that bring `on_hand` up to the opening stock.
-fn cases_needed(product: Product, on_hand: Int) -> Int {
+pub fn cases_needed(product: Product, on_hand: Int) -> Int {
   require on_hand >= 0
   spec opening = product.opening_cases * product.case_size
   claim result >= 0 and on_hand + result * product.case_size >= opening

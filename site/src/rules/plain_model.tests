@@ -6,6 +6,7 @@ import ./records { Exception, Listing, Money, Store }
 import ./small_chain {
   after_swap, at, bay, beach, coastal, cove, dale, fell, gelato, inland, kayak, tea,
 }
+import ./stock { Transfer }
 import ./workspace { Workspace }
 
 const stores = [bay, cove, dale, fell]
@@ -98,4 +99,22 @@ pub fn cases_to_order(work: Workspace, listing: Listing) -> Int {
   coming = work.stock.transfers().filter(it => at(it.to, it.product) == listing)
   expected = work.stock.on_hand(listing) + coming.sum(it => it.cases * it.case_size)
   max(0, product.opening_cases * product.case_size - expected).ceil_div(product.case_size)
+}
+
+// The receiver unpacks its transfers in order, and turns away any case that finds it full.
+pub fn cases_not_needed(work: Workspace, transfer: Transfer) -> Int {
+  product = work.current.products[transfer.product]
+  var held = work.stock.on_hand(at(transfer.to, transfer.product)), turned_away = 0
+  for it in work.stock.transfers().sorted_by(it => it.number) {
+    if (it.to, it.product) != (transfer.to, transfer.product) { continue }
+    for _ in 0..it.cases {
+      if held < product.opening_cases * product.case_size {
+        held += it.case_size
+      } else if it == transfer {
+        turned_away += 1
+      }
+    }
+  }
+
+  turned_away
 }

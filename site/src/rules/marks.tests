@@ -1,0 +1,37 @@
+import ./plain_model { Step, after_steps, cases_not_needed }
+import ./small_chain { after_swap, at, dale, fell, gelato }
+import ./workspace { Workspace }
+
+fn marks_of(work: Workspace) -> List<(Int, Int, Bool)> {
+  judge(work.current, work.stock, work.reach)
+    .map(it => (it.transfer.number, it.cases_not_needed, it.is_too_far))
+}
+
+test "a store's transfers meet its need lowest number first, even one that's too far" {
+  // Dale needs three cases of gelato, and gets one by number 2 and two by number 4.
+  var work = after_swap()
+  work.draft.stores[fell].fixtures.freezer = 0
+  work.apply_draft(Moment.epoch())
+  _ = work.rehome_leftovers()
+  work.reach = :km_400
+
+  (tubs, first, second) = each((5, 0, 0), (6, 0, 1), (17, 0, 2), (18, 1, 2), (99, 1, 2))
+  _ = work.recount(at(dale, gelato), tubs)
+  expect marks_of(work) == [(2, first, true), (3, 0, true), (4, second, true)]
+}
+
+test "a trip of just the longest transfer isn't too far" {
+  // These are 200 km and 201 km from Bay.
+  (latitude, is_too_far) = each((51.8, false), (51.81, true))
+  var work = after_swap()
+  work.draft.stores[fell].latitude = latitude
+  work.apply_draft(Moment.epoch())
+  work.reach = :km_200
+  expect marks_of(work)[0] == (1, 0, is_too_far)
+}
+
+test "the marks agree with unpacking the transfers a case at a time" (steps: List<Step>) {
+  work = after_steps(steps)
+  expect judge(work.current, work.stock, work.reach).map(it => it.cases_not_needed)
+    == work.stock.transfers().map(transfer => cases_not_needed(work, transfer))
+}
