@@ -1,11 +1,13 @@
 import csv { Csv }
 import fields { Fields }
+import format { Flat }
 import extra/data_table { column }
+import ../rules/marks { Marks }
 import ../rules/records { Money }
 import ../rules/register { Register }
 import ../rules/sheets
 import ../rules/stock { Transfer }
-import ../wording { money }
+import ../wording { count, money }
 import ./download { ExportButton }
 import ./tick_all { TickAll }
 
@@ -18,11 +20,25 @@ data Row {
   case_size: Int,
   km: Int,
   value: Money,
+  marks: Text = "",
 }
 
-Row is Fields, Csv
+Row is Fields
+Row is Csv { skip marks }
 
-fn row_for(register: Register, transfer: Transfer) -> Row {
+data MarkedRow is Csv { row: Flat<Row>, marks: Text }
+
+fn wording_of(marks: Marks) -> Text {
+  var words = List<Text>()
+  if marks.cases_not_needed > 0 {
+    words.push("{count(marks.cases_not_needed, "case")} not needed")
+  }
+
+  if marks.is_too_far { words.push("Too far") }
+  words.join(" / ")
+}
+
+fn row_for(register: Register, transfer: Transfer, marks: Str) -> Row {
   product = register.products[transfer.product]
   from = register.stores[transfer.from]
   to = register.stores[transfer.to]
@@ -35,27 +51,31 @@ fn row_for(register: Register, transfer: Transfer) -> Row {
     case_size: transfer.case_size,
     km: from.km_to(to),
     value: product.cost_of(transfer.units()),
+    marks,
   }
 }
 
-// `actions` is given the transfers that are ticked.
+// Given `marked`, the rows show their marks, and the export has a column for them. `actions` is
+// given the transfers that are ticked.
 pub view TransferTable(
   register: Register,
   transfers: List<Transfer>,
   empty: Str = "",
   title: Str = "Transfers",
+  marked: List<Marks>? = none,
   selectable: Bool = false,
   actions: view(List<Transfer>),
 ) {
   live columns = [
-    column("product", "Product"),
+    column("product", "Product", also_shows: ["marks"]),
     column("from", "From"),
     column("to", "To"),
     column("cases", "Cases"),
     column("km", "Distance"),
     column("value", "Value"),
   ]
-  live rows = transfers.map(transfer => row_for(register, transfer))
+  live words = Map.of(marked else [], it => (it.transfer, wording_of(it)))
+  live rows = transfers.map(transfer => row_for(register, transfer, @words.get(transfer) else ""))
   live table = data_table.table(
     @rows,
     row => "{row.number}",
@@ -64,15 +84,16 @@ pub view TransferTable(
     selectable: selectable,
   )
 
+  fn sheet() -> Text {
+    found = @table.matching_rows()
+    if marked is none { return sheets.encode(found) }
+    sheets.encode(found.map(row => MarkedRow { row: Flat(row), marks: row.marks }))
+  }
+
   <div class="stack">
     <div class="row table-tools">
       <data_table.Search table={@table}/>
-      <ExportButton
-        on.click={download.offer(
-          "{title.lower_ascii()}.csv",
-          sheets.encode(@table.matching_rows()),
-        )}
-      />
+      <ExportButton on.click={download.offer("{title.lower_ascii()}.csv", sheet())}/>
       actions(transfers.filter(transfer => @table.selected.has("{transfer.number}")))
     </div>
     if selectable {
@@ -85,6 +106,12 @@ pub view TransferTable(
     <data_table.Table table={@table} label={title} empty={empty}>
       view cell(row, field) {
         match field {
+          "product" => <span class="two-lines">
+            "{row.product} "
+            for mark in row.marks.split_text(" / ") if not mark.is_empty() {
+              <span class="badge warning">"{mark} "</span>
+            }
+          </span>
           "cases" => <span>"{row.cases} "<span class="muted">"× {row.case_size}"</span></span>
           "km" => "{row.km.with_commas()} km"
           "value" => "{money(row.value)}"

@@ -10,6 +10,7 @@ import ../parts/store_map { Key, StoreMap, marks_for }
 import ../parts/transfer_table { TransferTable }
 import ../planner
 import ../rules/balance
+import ../rules/marks
 import ../rules/records { Listing, Money }
 import ../rules/stock { Transfer }
 import ../wording { count, money }
@@ -21,6 +22,7 @@ table Pile  | label: Str {
 }
 
 live transfers = planner.stock.transfers()
+live marked = marks.judge(planner.current, planner.stock, planner.reach).filter(it => it.has_any())
 live orders = balance.orders(planner.current, planner.stock)
 live stranded = balance.stranded(planner.current, planner.stock)
 
@@ -41,6 +43,12 @@ pub view Stockroom(edit show: Pile = :transfers) at "/stock" in Layout {
   <div class="beside-map">
     <div class="stack">
       <Figures/>
+      if not @marked.is_empty() {
+        <p class="alert warning">
+          "{count(@marked.size, "transfer")} {if @marked.size == 1 { "is" } else { "are" }} marked."
+          " Search Transfers for “not needed” or “too far”."
+        </p>
+      }
       <tabs.Tabs
         id="piles"
         aria-label="Stock"
@@ -99,6 +107,7 @@ view Transfers() {
     register={planner.current}
     transfers={@transfers}
     empty="No transfers are waiting. Applying a draft makes them."
+    marked={@marked}
     selectable={true}
   >
     view actions(ticked) {

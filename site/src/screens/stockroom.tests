@@ -1,6 +1,9 @@
 import test_tabs { BrowserTab, css, in_row, open_tab, role, wait }
-import ../rules/small_chain { after_swap, at, bay, drafting_swap, kayak }
-import ../testing { exported, figures, map_marks, open_after_example, open_with, rows }
+import ../rules/small_chain { after_swap, at, bay, dale, drafting_swap, kayak }
+import ../testing {
+  exported, figures, map_marks, open_after_example, open_sample_panel, open_with, rows, save_count,
+  saved_work, visit_sample_product,
+}
 
 with test_tabs
 
@@ -94,4 +97,101 @@ test "stranded stock says whether a store would take it" {
   expect_paddleboards(tab, "Too far")
   tab.type("Longest transfer", "400 km")
   expect_paddleboards(tab, "Can be sent")
+}
+
+fn marks_notice(tab: BrowserTab) -> List<Text> {
+  tab.texts(css("p.alert.warning")).map(text => "{text.cut('.').0}")
+}
+
+// Returns the number and the marks of each transfer that has any in the export, in order.
+fn exported_marks(tab: BrowserTab) -> List<Text> {
+  lines = exported(tab).filter(line => not line.ends_with(","))
+  lines.map(line => "{line.cut(',').0}: {line.cut_last(',').1 else ""}").sorted()
+}
+
+fn count_in_sample(tab: BrowserTab, product: Str, store: Str, units: Int) {
+  open_sample_panel(tab, product, store)
+  save_count(tab, units)
+  tab.click("Close")
+  tab.click("Stock")
+}
+
+const paddleboard_trip = "Torquay | Bognor Regis | 2 × 2 | 204 km | £472.00"
+
+test "a transfer is marked as its receiver fills up, and no figure changes" {
+  set_time_limit(240s)
+  tab = open_after_example()
+  expect marks_notice(tab).is_empty() and exported_marks(tab).is_empty()
+  for (units, mark) in [
+    (1, ""),
+    (2, " 1 case not needed"),
+    (3, " 1 case not needed"),
+    (4, " 2 cases not needed"),
+    (0, ""),
+  ] {
+    count_in_sample(tab, "Paddleboard", "Bognor Regis", units)
+    expect rows(tab).has("Paddleboard{mark} | {paddleboard_trip}")
+    expect marks_notice(tab) == if mark.is_empty() { [] } else { ["1 transfer is marked"] }
+    expect figures(tab)[..3] == ["£5,669.80", "77 transfers", "£1,563.80"]
+  }
+}
+
+test "a lower opening stock marks a transfer only once it's applied" {
+  set_time_limit(120s)
+  tab = open_after_example()
+  visit_sample_product(tab, "Paddleboard")
+  tab.click("Edit product")
+  tab.type("Cases to open with", "1")
+  tab.click("Add to draft")
+  tab.click("Stock")
+  expect rows(tab).has("Paddleboard | {paddleboard_trip}") and marks_notice(tab).is_empty()
+  tab.click("Review")
+  expect tab.texts(role(:tab)) == ["Transfers (0)", "Opening stock (0)", "Stranded (0)"]
+  tab.click("Apply the draft")
+  expect rows(tab).has("Paddleboard 1 case not needed | {paddleboard_trip}")
+}
+
+test "marks follow the need in order of number, and the longest transfer" {
+  set_time_limit(120s)
+  tab = open_after_example()
+  count_in_sample(tab, "Stonebaked pizza", "Hastings", 24)
+  expect exported_marks(tab)
+    == ["58: 1 case not needed", "60: 1 case not needed", "61: 1 case not needed"]
+
+  tab.type("Longest transfer", "400 km")
+  expect marks_notice(tab) == ["6 transfers are marked"]
+  expect exported_marks(tab) == [
+    "32: Too far", "33: Too far", "58: 1 case not needed", "60: 1 case not needed / Too far",
+    "61: 1 case not needed / Too far", "70: Too far",
+  ]
+
+  tab.type(css(".table-tools input"), "pizza Hastings")
+  wait(1s)
+  tab.click(in_row("Torquay", role(:checkbox)))
+  tab.click("Cancel transfers")
+  expect marks_notice(tab) == ["5 transfers are marked"]
+  expect rows(tab) == [
+    "Stonebaked pizza Too far | Greenock | Hastings | 1 × 8 | 668 km | £15.20",
+    "Stonebaked pizza 1 case not needed Too far | Peterhead | Hastings | 1 × 8 | 756 km | £15.20",
+  ]
+  expect exported_marks(tab) == ["60: Too far", "61: 1 case not needed / Too far"]
+
+  tab.type(css(".table-tools input"), "too far")
+  wait(1s)
+  expect rows(tab).size == 5
+}
+
+test "a marked transfer is exported with its marks, and can still be shipped in full" {
+  var work = after_swap()
+  _ = work.recount(at(dale, kayak), 2)
+  work.reach = :km_400
+  tab = open_with(work, "/stock")
+  expect exported(tab)[0] == "3,Kayak,Bay,Dale,1,2,445,200.00,1 case not needed / Too far"
+  expect tab.downloads()[0]
+    .text()
+    .contains("number,product,from,to,cases,case_size,km,value,marks\r\n")
+
+  tab.click("Tick all")
+  tab.click("Mark as shipped")
+  expect marks_notice(tab).is_empty() and saved_work(tab).stock.on_hand(at(dale, kayak)) == 4
 }
