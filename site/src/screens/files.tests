@@ -124,3 +124,42 @@ test "a backup is refused if two of its stores share a name" {
   upload(tab, "input[accept='.json']", "bad.json", json.encode(small()).replace("Cove", "Bay"))
   expect tab.is_visible("That isn't a backup from this page.")
 }
+
+fn download_backup(tab: BrowserTab) -> Text {
+  tab.click("Data")
+  tab.click("Download a backup")
+  tab.downloads().last()?.text() else panic("nothing was downloaded")
+}
+
+fn upload_backup(tab: BrowserTab, text: Str) {
+  upload(tab, "input[accept='.json']", "backup.json", text)
+}
+
+// A screen that panics fails the test.
+fn open_every_screen(tab: BrowserTab, store: Int, product: Int) {
+  for address in [
+    "/", "/groups", "/stores", "/stores/{store}", "/products", "/products/{product}", "/exceptions",
+    "/review", "/stock", "/stock?show=orders", "/stock?show=stranded", "/history", "/data",
+  ] {
+    tab.visit(address)
+    expect tab.count(css("h1")) == 1 and tab.count(css(".alert.danger")) == 0
+  }
+}
+
+test "a backup with an absurd count is refused, and one with a million is restored" {
+  set_time_limit(240s)
+  tab = open_after_example()
+  saved = download_backup(tab)
+  upload_backup(tab, saved.replace("[270,35,7]", "[270,35,5000000000000000]"))
+  expect tab.is_visible("That isn't a backup from this page.") and not tab.is_visible("Replace")
+  expect tab.stored(:unsent, "assortment") == saved
+  tab.click("Stock")
+  expect figures(tab)[1] == "77 transfers"
+
+  tab.click("Data")
+  edited = saved.replace("[270,35,7]", "[270,35,1000000]")
+  upload_backup(tab, edited)
+  tab.click("Replace")
+  expect tab.stored(:unsent, "assortment") == edited
+  open_every_screen(tab, 270, 35)
+}
