@@ -1,6 +1,8 @@
 // Reads a saved workspace. Its types check the rules, and this checks that its ids lead somewhere.
 import json
 import unicode { name_key }
+import ./preview { Totals }
+import ./records { Listing }
 import ./register { Register }
 import ./stock { Stock, Transfer }
 import ./workspace { Workspace }
@@ -10,11 +12,53 @@ pub fn restore(text: Str) -> Workspace? {
   if is_consistent(work) { work } else { none }
 }
 
-// A file may have been edited, so its transfers' numbers and its names are checked too.
+// A file may have been edited, so its numbers and its names are checked too.
 pub fn restore_file(text: Str) -> Workspace? {
   work = try restore(text)
   has_sound_names = has_distinct_names(work.current) and has_distinct_names(work.draft)
-  if has_sound_names and has_sound_numbers(work.stock) { work } else { none }
+  is_sound = has_sound_names and has_sound_numbers(work.stock) and is_within_limits(work)
+  if is_sound { work } else { none }
+}
+
+// The page can reach these two and no more: the largest opening stock may be on its way to a store
+// that's then given the largest count.
+const most_coming = 1_000_000
+const most_units = 2_000_000
+
+// The pence that one of every product costs, in every store. With `most_units` of each, the chain's
+// stock still has a value that fits in an Int.
+const most_basket_pence = 4_000_000_000_000
+
+// No planner could use up the ids or the transfer numbers that lie beyond this.
+const most_serial = 1_000_000_000_000_000
+
+// Covers the numbers that have no upper limit in their types.
+fn is_within_limits(work: Workspace) -> Bool {
+  [work.current.last_id, work.draft.last_id, work.stock.last_number].all(
+    it => 0 <= it <= most_serial
+  )
+    and has_modest_stock(work.stock)
+    and has_modest_costs(work.current)
+    and has_modest_costs(work.draft)
+    and work.applied.all(entry => has_no_negative_money(entry.totals))
+}
+
+// What's coming is included, so that shipping it can't make a backup that would be refused.
+fn has_modest_stock(stock: Stock) -> Bool {
+  if stock.counts.any((_, units) => units > most_units) { return false }
+  var coming = Map<Listing, Int>()
+  for it in stock.transfers() { coming.get_or_insert(it.receiver(), 0) += it.units() }
+  coming.all((to, units) => units <= most_coming and stock.on_hand(to) + units <= most_units)
+}
+
+fn has_modest_costs(register: Register) -> Bool {
+  basket = register.products.values().sum(product => product.unit_cost.units)
+  basket <= most_basket_pence / max(1, register.stores.size)
+}
+
+// History only takes one of these from another, which can't overflow unless one is negative.
+fn has_no_negative_money(totals: Totals) -> Bool {
+  totals.opening >= 0 and totals.leftover >= 0 and totals.transferred >= 0
 }
 
 // Sheets and pickers find things by name.

@@ -1,9 +1,12 @@
 import ./balance
 import ./marks
-import ./plain_model { Step, after_steps }
-import ./records { Group }
+import ./plain_model { Place, Step, after_steps, take_step }
+import ./records { Group, Product, Store }
 import ./takers
-import ./small_chain { after_swap, basics, bay, coastal, small_register, tea }
+import ./small_chain {
+  after_swap, at, basics, bay, coastal, cove, dale, drafting_swap, fell, gelato, small_register,
+  tea,
+}
 
 test "a backup of any planner's work is restored" (steps: List<Step>) {
   saved = json.encode(after_steps(steps))
@@ -32,6 +35,8 @@ test "a backup is restored just if no two things of a kind share a name, in eith
   work.draft = draft
   expect (restore_file(json.encode(work)) is none) == (kind == kind_with_it)
 }
+
+fn is_restored(work: Workspace) -> Bool { restore_file(json.encode(work)) is not none }
 
 const extremes = [
   "9223372036854775807", "-9223372036854775808", "92233720368547758.07", "-92233720368547758.07",
@@ -80,7 +85,7 @@ fn expect_usable(take work: Workspace) {
       else => work.receive_orders(Set.of(listings))
     }
 
-    expect restore_file(json.encode(work)) is not none
+    expect is_restored(work)
   }
 }
 
@@ -101,4 +106,66 @@ test "whichever number is made extreme, a backup is refused or can be worked on"
       }
     }
   }
+}
+
+// Bay is sending Fell a million tubs, the largest opening stock that there can be.
+fn sending_most() -> Workspace {
+  var work = drafting_swap()
+  edit product = work.draft.products[gelato]
+  (product.case_size, product.opening_cases, product.unit_cost) = (1000, 1000, 10_000)
+  _ = work.recount(at(bay, gelato), 1_000_000)
+  work.apply_draft(Moment.epoch())
+  work
+}
+
+test "the largest count that the page can reach is restored, and no larger" {
+  var work = sending_most()
+  _ = work.recount(at(fell, gelato), 1_000_000)
+  saved = json.encode(work)
+  expect is_restored(work)
+    and restore_file(saved.replace("[12,2,1000000]", "[12,2,1000001]")) is none
+
+  // Fell could be counted as a million after this was restored, and then be sent it all.
+  overfull = json.encode(sending_most()).replace("[9,2,1000000]", "[9,2,2000000]")
+  expect restore_file(overfull) is not none
+  expect restore_file(overfull.replace(`"cases":1000`, `"cases":1001`)) is none
+
+  work.ship(work.stock.transfers())
+  expect work.stock.on_hand(at(fell, gelato)) == 2_000_000 and is_restored(work)
+  expect restore_file(json.encode(work).replace("2000000", "2000001")) is none
+}
+
+type LargeStep = usual(Step) | fill(Place)
+
+test "a backup is restored, however the page piles up stock" (steps: List<LargeStep>) {
+  var work = sending_most()
+  for step in steps {
+    match step {
+      :usual(it) => take_step(edit work, it)
+      :fill(place) => _ = work.recount(at([bay, cove, dale, fell][place], gelato), 1_000_000)
+    }
+  }
+
+  expect is_restored(work)
+}
+
+test "ids and transfer numbers are restored up to their limit" {
+  field = each(`"last_id":12`, `"last_number":3`)
+  (number, is_allowed) = each((1_000_000_000_000_000, true), (1_000_000_000_000_001, false))
+  edited = backup_to_edit().replace(field, "{field.cut(':').0}:{number}")
+  expect (restore_file(edited) is not none) == is_allowed
+}
+
+test "a chain is refused if the value of its stock could pass the largest number" {
+  (store, product) = (small_register().stores[bay], small_register().products[tea])
+  var chain = Register {}
+  for index in 0..2000 {
+    chain.add_store(Store { ..store, name: "{index}", groups: Set() })
+    chain.add_product(Product { ..product, name: "{index}", unit_cost: 10_000 })
+  }
+
+  var work = Workspace(chain)
+  expect is_restored(work)
+  work.draft.add_store(Store { ..store, groups: Set() })
+  expect not is_restored(work)
 }

@@ -42,7 +42,7 @@ pub fn after_steps(steps: [Step]) -> Workspace {
   work
 }
 
-fn take_step(edit work: Workspace, step: Step) {
+pub fn take_step(edit work: Workspace, step: Step) {
   match step {
     :swap_group(place) => {
       edit groups = work.draft.stores[stores[place]].groups

@@ -283,7 +283,8 @@ pub Stock is StandIn {
 
     var stock = Stock { counts, last_number: saved.last_number }
     for transfer in saved.transfers {
-      if not stock.reserve(transfer) { return none }
+      has_too_many = transfer.cases.checked_mul(transfer.case_size) is none
+      if has_too_many or not stock.reserve(transfer) { return none }
     }
 
     stock

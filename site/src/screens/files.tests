@@ -163,3 +163,34 @@ test "a backup with an absurd count is refused, and one with a million is restor
   expect tab.stored(:unsent, "assortment") == edited
   open_every_screen(tab, 270, 35)
 }
+
+test "every screen opens on a backup that's at all the limits" {
+  set_time_limit(240s)
+  edited = json.encode(after_swap())
+    .replace("[9,3,5]", "[9,3,2000000]")
+    .replace(`"unit_cost":100.00`, `"unit_cost":10000.00`)
+    .replace(`"last_id":12`, `"last_id":1000000000000000`)
+    .replace(`"last_number":3`, `"last_number":1000000000000000`)
+    .replace(`"opening":308.00`, `"opening":92233720368547758.07`)
+    .replace(`"stores":3`, `"stores":9223372036854775807`)
+    .replace("1970-01-01", "+017000-01-01")
+  tab = open_with(small(), "/data")
+  tab.click("Download a backup")
+  upload_backup(tab, edited)
+  tab.click("Replace")
+  expect tab.stored(:unsent, "assortment") == edited
+
+  tab.click("Assortment")
+  tab.click("Beach in Coastal")
+  open_every_screen(tab, 9, 3)
+}
+
+test "a transfer of too many cases to multiply is refused in a backup, and in saved data" {
+  edited = json.encode(after_swap()).replace(`"cases":3`, `"cases":9223372036854775807`)
+  tab = open_with(small(), "/data")
+  upload_backup(tab, edited)
+  expect tab.is_visible("That isn't a backup from this page.")
+  tab.store(:unsent, "assortment", edited)
+  tab.reload()
+  expect tab.has_text(css("main"), "couldn't be read")
+}
