@@ -194,3 +194,21 @@ test "a transfer of too many cases to multiply is refused in a backup, and in sa
   tab.reload()
   expect tab.has_text(css("main"), "couldn't be read")
 }
+
+test "a backup's link to a group that it doesn't have isn't passed to the next new group" {
+  set_time_limit(120s)
+  tab = open_after_example()
+  saved = download_backup(tab)
+  torquay = saved.cut_text(`"name":"Torquay"`).1?.cut_text(`"is_closed"`).0 else panic("no Torquay")
+  expect torquay.ends_with(`"groups":[2],`) and saved.split_text(torquay).size == 3
+  upload_backup(tab, saved.replace(torquay, torquay.replace("[2]", "[2,277]")))
+  tab.click("Replace")
+
+  tab.click("Groups")
+  tab.click("New group")
+  tab.type("Name", "Flagship")
+  tab.click("Add to draft")
+  expect tab.texts(css("a[href='/stores?group=277']")) == ["0 stores"]
+  tab.visit("/stores/270")
+  expect tab.texts(css(".tags a")) == ["Small coastal"]
+}
