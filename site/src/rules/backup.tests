@@ -1,7 +1,7 @@
 import ./balance
 import ./marks
 import ./plain_model { Place, Step, after_steps, take_step }
-import ./records { Group, Product, Store }
+import ./records { CollectionId, Group, GroupId, Product, ProductId, Store }
 import ./takers
 import ./small_chain {
   after_swap, at, basics, bay, coastal, cove, dale, drafting_swap, fell, gelato, small_register,
@@ -168,4 +168,36 @@ test "a chain is refused if the value of its stock could pass the largest number
   expect is_restored(work)
   work.draft.add_store(Store { ..store, groups: Set() })
   expect not is_restored(work)
+}
+
+// The small chain's ids end at 12, so these name things of the right kind, the wrong kind or none.
+type SmallId = Int where -1 <= it <= 14
+type Link = group(SmallId) | collection(SmallId) | product(SmallId)
+
+fn leads_somewhere(link: Link) -> Bool {
+  link is :group(7 | 8) | :collection(5 | 6) | :product(1..=4)
+}
+
+fn linked_by(links: [Link]) -> Register {
+  var chain = small_register()
+  for link in links {
+    match link {
+      :group(id) => chain.stores[bay].groups.add(GroupId(id))
+      :collection(id) => chain.groups[coastal].collections.add(CollectionId(id))
+      :product(id) => chain.collections[basics].products.add(ProductId(id))
+    }
+  }
+
+  chain
+}
+
+test "a restore keeps just the links that lead somewhere, in both registers" (
+  current: List<Link>,
+  draft: List<Link>,
+) {
+  var edited = Workspace(linked_by(current))
+  var wanted = Workspace(linked_by(current.filter(leads_somewhere)))
+  edited.draft = linked_by(draft)
+  wanted.draft = linked_by(draft.filter(leads_somewhere))
+  expect restore_file(json.encode(edited)) == wanted
 }
