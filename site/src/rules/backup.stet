@@ -12,9 +12,15 @@ pub fn restore(text: Str) -> Workspace? {
   if is_consistent(work) { work } else { none }
 }
 
-// A file may have been edited, so its numbers and its names are checked too.
+// A file may have been edited, so its numbers and its names are checked too, and its links are
+// mended.
 pub fn restore_file(text: Str) -> Workspace? {
-  work = try restore(text)
+  claim if result is some(it) {
+    it.current.has_no_dead_links() and it.draft.has_no_dead_links()
+  }
+
+  var work = try restore(text)
+  work.drop_dead_links()
   has_sound_names = has_distinct_names(work.current) and has_distinct_names(work.draft)
   is_sound = has_sound_names and has_sound_numbers(work.stock) and is_within_limits(work)
   if is_sound { work } else { none }

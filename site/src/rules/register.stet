@@ -87,6 +87,54 @@ pub fn Register.save_collection(
   saved
 }
 
+pub spec fn Register.has_no_dead_links(self) -> Bool {
+  (every _, store in @stores {
+    every it in store.groups { @groups.has(it) }
+  })
+    and (every _, group in @groups {
+      every it in group.collections { @collections.has(it) }
+    })
+    and every _, collection in @collections {
+      every it in collection.products { @products.has(it) }
+    }
+}
+
+// Leaves out each link to something that isn't here, which would pass to whatever next got its id.
+pub fn Register.drop_dead_links(edit self) {
+  claim @has_no_dead_links()
+  claim every store: StoreId {
+    every it: GroupId {
+      @is_member(store, it) == ((old self).is_member(store, it) and @groups.has(it))
+    }
+  }
+
+  claim every group: GroupId {
+    every it: CollectionId {
+      @is_attached(group, it) == ((old self).is_attached(group, it) and @collections.has(it))
+    }
+  }
+
+  claim every collection: CollectionId {
+    every it: ProductId {
+      @is_collected(collection, it)
+        == ((old self).is_collected(collection, it) and @products.has(it))
+    }
+  }
+
+  claim identical(@products, old @products)
+  claim every listing: Listing { carries(self, listing) == carries(old self, listing) }
+
+  for _, edit store in @stores { store.groups.retain(it => @groups.has(it)) }
+  for _, edit group in @groups { group.collections.retain(it => @collections.has(it)) }
+  for _, edit collection in @collections { collection.products.retain(it => @products.has(it)) }
+  prove every listing: Listing {
+    every source: Source {
+      supplies(self, source, listing)
+        == (supplies(old self, source, listing) and @products.has(listing.product))
+    }
+  }
+}
+
 // Returns every pairing of a store and a product, store by store.
 pub fn Register.listings(self) -> List<Listing> {
   claim every listing: Listing {

@@ -48,6 +48,14 @@ pub fn Workspace.new(register: Register, counts: Map<Listing, Units> = Map()) ->
   Workspace { current: register, draft: register, stock: Stock(counts) }
 }
 
+pub fn Workspace.drop_dead_links(edit self) {
+  claim @current.has_no_dead_links() and @draft.has_no_dead_links()
+  claim identical(@stock, old @stock)
+
+  @current.drop_dead_links()
+  @draft.drop_dead_links()
+}
+
 pub fn Workspace.apply_draft(edit self, now: Moment) {
   claim identical(@current, old @draft)
   claim identical(@stock.counts, old @stock.counts)
