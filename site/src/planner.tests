@@ -1,7 +1,7 @@
 import json
 import test_tabs { BrowserTab, css, open_blank_tab }
 import ./rules/small_chain { after_swap, at, bay, cove, drafting_swap, small, tea }
-import ./testing { draft_bar, open_with }
+import ./testing { draft_bar, open_after_example, open_with }
 
 with test_tabs
 
@@ -131,4 +131,25 @@ test "no change is made from a screen that's out of date, and the page says why"
   tab.click(presses[presses.size - 1])
   expect stored(tab) == json.encode(other)
   expect tab.has_text(css("body"), "Another tab has just made a change")
+}
+
+fn download(tab: BrowserTab, button: Str) -> Text {
+  tab.click(button)
+  tab.downloads().last()?.text() else panic("nothing was downloaded")
+}
+
+test "saved text that was cut short can be downloaded, even after a change and a reload" {
+  set_time_limit(120s)
+  tab = open_after_example()
+  damaged: Text = stored(tab)?.first_bytes(1000) else panic("nothing was saved")
+  tab.store(:unsent, "assortment", damaged)
+  tab.visit("/")
+  expect tab.has_text(css(".alert"), "couldn't be read")
+  expect download(tab, "Download what was saved") == damaged
+
+  tab.click("Try that move")
+  tab.reload()
+  expect tab.is_visible("Apply the draft") and not tab.is_visible("Download what was saved")
+  tab.click("Data")
+  expect download(tab, "Download unreadable work") == damaged
 }
