@@ -1,5 +1,5 @@
 import json
-import test_tabs { BrowserTab, css, open_blank_tab }
+import test_tabs { BrowserTab, css, open_blank_tab, open_tab }
 import ./rules/small_chain { after_swap, at, bay, cove, drafting_swap, small, tea }
 import ./testing { draft_bar, open_after_example, open_with }
 
@@ -152,4 +152,61 @@ test "saved text that was cut short can be downloaded, even after a change and a
   expect tab.is_visible("Apply the draft") and not tab.is_visible("Download what was saved")
   tab.click("Data")
   expect download(tab, "Download unreadable work") == damaged
+}
+
+// Downloads each text that Data offers.
+fn rescued(tab: BrowserTab) -> List<Text> {
+  tab.click("Data")
+  tab.texts(css("button", text: "Download unreadable work")).map(label => download(tab, label))
+}
+
+fn start_empty(tab: BrowserTab) {
+  tab.click("Start empty")
+  tab.click("Replace")
+}
+
+test "unreadable text stays on offer exactly as it was saved, wherever it's kept" {
+  set_time_limit(120s)
+  damaged: Text = each(
+    "",
+    "\u{feff} \{\"café\":\r\n\u{0}🛶 ",
+    json.encode(busy()).replace(`"cases":3`, `"cases":9`),
+  )
+
+  // An earlier version saved in :local, where a text stays if there's no room to move it.
+  (is_earlier, is_full) = (each(false, true), each(false, true))
+  tab = open_tab("/nowhere")
+  tab.store(if is_earlier { :local } else { :unsent }, "assortment", damaged)
+  tab.set_storage_full(is_full)
+  tab.visit("/history")
+  expect download(tab, "Download what was saved") == damaged and rescued(tab) == [damaged]
+
+  start_empty(tab)
+  expect rescued(tab) == [damaged]
+  tab.set_storage_full(false)
+  tab.click("Undo")
+  tab.click("Redo")
+  tab.reload()
+  expect not tab.is_visible("Download what was saved") and rescued(tab) == [damaged]
+}
+
+test "more damage doesn't hide the earlier text, whichever tab meets it or sets it aside" {
+  set_time_limit(120s)
+  tab = open_with(small(), "/data")
+  expect rescued(tab).is_empty()
+  tab.store(:local, "assortment.unread", "by an earlier version")
+  tab.store(:unsent, "assortment", "first")
+  expect rescued(tab) == ["by an earlier version", "first"]
+
+  other = open_tab("/data")
+  start_empty(other)
+  expect rescued(tab) == ["by an earlier version", "first"]
+  for text in ["passing", "second"] {
+    tab.store(:unsent, "assortment", text)
+    expect download(tab, "Download what was saved") == text
+  }
+
+  start_empty(tab)
+  tab.reload()
+  expect rescued(tab) == ["by an earlier version", "first", "second"]
 }
