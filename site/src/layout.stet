@@ -6,6 +6,7 @@ import widgets/shortcuts
 import widgets/toasts
 import widgets/tooltips
 import ./commands
+import ./parts/download
 import ./planner
 import ./wording { count, money }
 
@@ -42,9 +43,7 @@ pub view Layout(children: view()) {
       </div>
     </header>
     <main class="flow">
-      if planner.is_unreadable {
-        <p class="alert danger">"What was saved here couldn't be read, so this is the sample."</p>
-      }
+      if planner.is_unreadable { <UnreadableWarning/> }
       // The slot's own notice only comes once, however many saves fail.
       if planner.is_unsaved { <UnsavedWarning/> }
       children()
@@ -77,6 +76,17 @@ view Tool(label: Str, runs: commands.Action, children: view(), ...button) {
   <button class="ghost icon" aria-label={label} data-tip={label} on.click={commands.run(runs)} ...>
     children()
   </button>
+}
+
+view UnreadableWarning() {
+  <div class="alert danger">
+    <div class="row">
+      <span>"What was saved here couldn't be read, so this is the sample."</span>
+      if planner.unreadable_texts.last() is some(text) {
+        <download.RescueButton text={text}>"Download what was saved"</download.RescueButton>
+      }
+    </div>
+  </div>
 }
 
 view UnsavedWarning() {

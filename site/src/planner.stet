@@ -36,6 +36,37 @@ fn move_earlier_save() -> StorageArea {
 }
 
 pub live is_unreadable = @saved.is_unreadable
+
+// Each saved text that couldn't be read, oldest first. While `is_unreadable`, the last is the
+// slot's.
+pub var unreadable_texts = find_unreadable_texts()
+
+live other_tabs =
+  storage.watch(slot_name, on.outside_change: @unreadable_texts = find_unreadable_texts())
+
+task follow_unreadable_texts {
+  restart on @is_unreadable
+
+  @unreadable_texts = find_unreadable_texts()
+}
+
+// Before the slot saves over such a text, it copies it to NAME.unread, or else to NAME.unread.2,
+// and so on.
+fn find_unreadable_texts() -> List<Text> {
+  var texts = List<Text>()
+  for place in [StorageArea.local, :unsent] {
+    keys = Storage.keys(place).filter(key => key.starts_with("{slot_name}.unread"))
+    texts += keys.sorted_by(key => key.size).filter_map(key => Storage.get(place, key))
+  }
+
+  if @is_unreadable and Storage.get(@area, slot_name) is some(text) {
+    texts.retain(it => it != text)
+    texts.push(text)
+  }
+
+  texts
+}
+
 pub live is_unsaved = @saved.has_failed
 pub live work = @saved.value
 pub live current = @work.current

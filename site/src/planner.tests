@@ -157,7 +157,8 @@ test "saved text that was cut short can be downloaded, even after a change and a
 // Downloads each text that Data offers.
 fn rescued(tab: BrowserTab) -> List<Text> {
   tab.click("Data")
-  tab.texts(css("button", text: "Download unreadable work")).map(label => download(tab, label))
+  offers = tab.texts(css("button")).filter(label => label.starts_with("Download unreadable work"))
+  offers.map(label => download(tab, label))
 }
 
 fn start_empty(tab: BrowserTab) {

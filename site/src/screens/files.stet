@@ -96,6 +96,23 @@ pub view DataFiles() at "/data" in Layout {
       </button>
     </div>
   </section>
+  if not planner.unreadable_texts.is_empty() { <UnreadableWork/> }
+}
+
+view UnreadableWork() {
+  <section class="stack">
+    <h2>"Unreadable work"</h2>
+    <p class="muted">
+      "This is just as it was saved, and isn't part of a backup. If it can be mended, restore it as one."
+    </p>
+    <div class="row">
+      for index, text in planner.unreadable_texts key index {
+        <download.RescueButton text={text}>
+          "Download unreadable work" if index > 0 { " {index + 1}" }
+        </download.RescueButton>
+      }
+    </div>
+  </section>
 }
 
 view SheetCard(sheet: Sheet, on.file: File) {
