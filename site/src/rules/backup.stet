@@ -40,9 +40,8 @@ const most_serial = 1_000_000_000_000_000
 
 // Covers the numbers that have no upper limit in their types.
 fn is_within_limits(work: Workspace) -> Bool {
-  [work.current.last_id, work.draft.last_id, work.stock.last_number].all(
-    it => 0 <= it <= most_serial
-  )
+  serials = [work.current.last_id, work.draft.last_id, work.stock.last_number]
+  serials.all(it => 0 <= it <= most_serial)
     and has_modest_stock(work.stock)
     and has_modest_costs(work.current)
     and has_modest_costs(work.draft)
