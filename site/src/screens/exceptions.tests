@@ -1,6 +1,6 @@
 import test_tabs { css }
 import ../rules/small_chain { after_swap, bay, cove, dale, small }
-import ../testing { draft_bar, figures, open_with, rows }
+import ../testing { draft_bar, figures, open_with, rows, warning }
 
 with test_tabs
 
@@ -47,7 +47,10 @@ test "a count below what was promised cancels a transfer, and nonsense isn't sav
   expect tab.has_text(css("dialog"), "Open transfers will take 24 units.")
   tab.type("Units in stock", "23")
   tab.click("Save count")
-  expect tab.is_visible("That's less than was promised, which cancels 1 transfer.")
+  expect warning(tab) == [
+    "The count canceled 1 transfer, since less was counted than was promised. Tell these stores:",
+    "Gelato, Bay to Dale, 1 case",
+  ]
   tab.visit("/stock")
   expect figures(tab) == ["£254.00", "2 transfers", "£54.00", "3 cases", "£315.00", "8 units"]
 }
