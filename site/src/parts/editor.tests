@@ -1,7 +1,7 @@
 import test_tabs { css, open_tab }
 import ../rules/records { Group, Product }
 import ../rules/small_chain { bay, cove, gelato, small, tea }
-import ../testing { draft_bar, figures, open_with, pick }
+import ../testing { draft_bar, figures, open_with, pick, saved_work }
 
 with test_tabs
 
@@ -119,4 +119,26 @@ test "a product can be picked though many others have its name in theirs" {
   pick(tab, "Its products", "Tea")
   tab.click("Add to draft")
   expect tab.texts(css("tbody small")) == ["2 products", "4 products"]
+}
+
+test "extra cases start at two, and a change to them goes into the draft" {
+  tab = open_with(small(), "/products")
+  tab.click("New product")
+  expect tab.value("Extra cases") == "2"
+
+  tab.visit("/products/{Int(gelato)}")
+  expect tab.has_text(css("hgroup"), "Takes 2 extra cases")
+  tab.click("Edit product")
+  for refused in ["-1", "1.5", "1001"] {
+    tab.type("Extra cases", refused)
+    tab.click("Add to draft")
+    expect tab.count(css(".field-error")) == 1 and draft_bar(tab).is_empty()
+  }
+
+  tab.type("Extra cases", "0")
+  tab.click("Add to draft")
+  expect tab.has_text(css("hgroup"), "Takes 0 extra cases")
+  expect saved_work(tab).current.products[gelato].extra_cases == 2
+  tab.click("Review")
+  expect tab.texts(css(".changes li")) == ["Edit the details of Gelato"]
 }

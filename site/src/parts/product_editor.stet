@@ -49,6 +49,9 @@ view ProductForm(id: ProductId?, on.close) {
         "Cases to open with"
         <input inputmode="numeric" value={edit @entry.product.opening_cases}/>
       </label>
+      <label>
+        "Extra cases" <input inputmode="numeric" value={edit @entry.product.extra_cases}/>
+      </label>
     </div>
     <div class="fields">
       <label>

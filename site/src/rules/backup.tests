@@ -36,6 +36,14 @@ test "a backup is restored just if no two things of a kind share a name, in eith
   expect (restore_file(json.encode(work)) is none) == (kind == kind_with_it)
 }
 
+// The page wrote this of `after_swap()` before it had extra cases, top-ups or write-offs.
+const before_top_ups: Str = embed "before_top_ups.json"
+
+test "an older save or backup opens with two extra cases of every product" {
+  expect restore(before_top_ups) == after_swap() and restore_file(before_top_ups) == after_swap()
+  expect after_swap().current.products.values().map(it => it.extra_cases) == [2, 2, 2, 2]
+}
+
 fn is_restored(work: Workspace) -> Bool { restore_file(json.encode(work)) is not none }
 
 const extremes = [

@@ -15,6 +15,7 @@ pub type Money = Decimal(2)
 pub type UnitCost = Money where 0 <= it <= 10_000, "must be from 0 to 10,000"
 pub type CaseSize = Int where 1 <= it <= 1000, "must be from 1 to 1,000"
 pub type OpeningCases = Int where 1 <= it <= 1000, "must be from 1 to 1,000"
+pub type ExtraCases = Int where 0 <= it <= 1000, "must be from 0 to 1,000"
 pub type Meters = Int where 0 <= it <= 10_000, "must be from 0 to 10,000"
 pub type MetersNeeded = Int where 1 <= it <= 10_000, "must be from 1 to 10,000"
 pub type Latitude = F64 where -90.0 <= it <= 90.0, "must be from -90 to 90"
@@ -74,6 +75,8 @@ pub data Product {
   case_size: CaseSize,
   // A store needs this many cases to start selling the product.
   opening_cases: OpeningCases = 1,
+  // A store can be topped up to this many cases above its opening stock, which is its ceiling.
+  extra_cases: ExtraCases = 2,
   fixture: Fixture = :shelf,
   // This is the least that a store must have of the fixture. Products don't use the length up.
   meters_needed: MetersNeeded = 1,

@@ -3,8 +3,8 @@
 import csv { Csv }
 import unicode { name_key }
 import ./records {
-  CaseSize, Collection, Fixture, Fixtures, Group, GroupId, CollectionId, Latitude, Listing,
-  Longitude, Meters, MetersNeeded, Name, OpeningCases, Product, ProductId, Store, UnitCost,
+  CaseSize, Collection, ExtraCases, Fixture, Fixtures, Group, GroupId, CollectionId, Latitude,
+  Listing, Longitude, Meters, MetersNeeded, Name, OpeningCases, Product, ProductId, Store, UnitCost,
 }
 import ./register { Register }
 import ./stock { Count, Transfer }
@@ -34,6 +34,7 @@ data ProductRow {
   fixture: Fixture,
   meters_needed: MetersNeeded,
   collections: Text,
+  extra_cases: ExtraCases?,
 }
 
 data CountRow { store: Name, product: Name, units: Int }
@@ -104,6 +105,7 @@ pub fn load_products(edit register: Register, text: Str) {
     id = known.get(name_key(name)) else register.add_product(product)
     register.products[id] = Product {
       ..product,
+      extra_cases: row.extra_cases else register.products[id].extra_cases,
       is_discontinued: register.products[id].is_discontinued,
     }
 
@@ -136,7 +138,12 @@ fn unknown(name: Str) -> BadSheet {
 }
 
 fn decode<Row: Csv + Owned>(text: Str) -> List<Row> {
-  options = csv.RecordOptions { trim_cells: true, unescape_formulas: true }
+  options = csv.RecordOptions {
+    allow_missing: ["extra_cases"],
+    trim_cells: true,
+    unescape_formulas: true,
+  }
+
   csv.decode<Row>(text, ',', records: options) catch error { fail BadSheet { reason: "{error}" } }
 }
 
@@ -185,6 +192,7 @@ fn product_row(register: Register, id: ProductId) -> ProductRow {
     fixture,
     meters_needed,
     collections,
+    extra_cases: register.products[id].extra_cases,
   }
 }
 

@@ -8,6 +8,7 @@ test "importing an exported sheet changes nothing" {
   chain.stores[bay].longitude = -5.25
   chain.stores[cove].is_closed = true
   chain.products[tea].is_discontinued = true
+  chain.products[tea].extra_cases = 7
   work = Workspace(chain, small_stock().counts)
   for sheet in Sheet.all { expect load(work, sheet, write(work, sheet)).work == work }
 }
@@ -37,4 +38,26 @@ test "a sheet with a bad row is refused" {
 
   expect load(small(), :stores, header) fails BadSheet { .. }
   expect load(small(), :stores, store_header + " ,West,50,0,9,0,0,\n") fails BadSheet { .. }
+}
+
+const product_header =
+  "product,department,unit_cost,case_size,opening_cases,fixture,meters_needed,collections"
+
+// Imports Tea, which has five extra cases, and a new product. Returns the extra cases of both.
+fn extra_cases_after(column: Str, cell: Str) -> List<Int> {
+  var work = small()
+  work.draft.products[tea].extra_cases = 5
+  rows = ["Tea", "Jam"].map(name => "{name},Food,2,10,1,shelf,1,Basics{cell}\n")
+  products = load(work, :products, "{product_header}{column}\n{rows.join("")}").work.draft.products
+  [products[tea].extra_cases, products.value_at(4).extra_cases]
+}
+
+test "a sheet sets extra cases from 0 to 1,000, and leaves them alone if it doesn't give them" {
+  expect extra_cases_after(",extra_cases", ",0") == [0, 0]
+  expect extra_cases_after(",extra_cases", ",1000") == [1000, 1000]
+  expect extra_cases_after(",extra_cases", ",") == [5, 2]
+  expect extra_cases_after("", "") == [5, 2]
+  for cell in [",-1", ",1.5", ",1001", ",many"] {
+    expect extra_cases_after(",extra_cases", cell) fails BadSheet { .. }
+  }
 }

@@ -36,6 +36,7 @@ view Details(id: ProductId, product: Product) {
       <p>
         "{money(product.unit_cost)} each, {product.case_size} to a case"
         " · Opens with {count(product.opening_cases, "case")}"
+        " · Takes {count(product.extra_cases, "extra case")}"
         " · Needs {product.meters_needed} m of {product.fixture.name}"
       </p>
     </hgroup>
