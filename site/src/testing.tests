@@ -28,7 +28,7 @@ pub fn names_taken_back(tab: BrowserTab, before: Workspace) -> List<Text> {
   (stores, products) = (before.current.stores, before.current.products)
   taken_back(tab, before).map(it => {
     trip = "{stores[it.from].name} to {stores[it.to].name}"
-    "{products[it.product].name}, {trip}, {it.cases.with_noun("case", "cases")}"
+    "No. {it.number}, {products[it.product].name}, {trip}, {it.cases.with_noun("case", "cases")}"
   })
 }
 

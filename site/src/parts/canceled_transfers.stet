@@ -7,7 +7,7 @@ import ../wording { count }
 pub fn describe(register: Register, transfers: [Transfer]) -> List<Text> {
   transfers.map(it => {
     trip = "{register.stores[it.from].name} to {register.stores[it.to].name}"
-    "{register.products[it.product].name}, {trip}, {count(it.cases, "case")}"
+    "No. {it.number}, {register.products[it.product].name}, {trip}, {count(it.cases, "case")}"
   })
 }
 

@@ -67,7 +67,7 @@ pub view TransferTable(
   actions: view(List<Transfer>),
 ) {
   live columns = [
-    column("product", "Product", also_shows: ["marks"]),
+    column("product", "Product", also_shows: ["number", "marks"]),
     column("from", "From"),
     column("to", "To"),
     column("cases", "Cases"),
@@ -108,6 +108,7 @@ pub view TransferTable(
         match field {
           "product" => <span class="two-lines">
             "{row.product} "
+            <small>"No. {row.number} "</small>
             for mark in row.marks.split_text(" / ") if not mark.is_empty() {
               <span class="badge warning">"{mark} "</span>
             }

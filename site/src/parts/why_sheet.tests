@@ -54,7 +54,7 @@ test "a typed count names the transfer that it cancels, and still does a minute 
   wait(1m)
   expect warning(tab) == [
     "The count canceled 1 transfer, since less was counted than was promised. Tell these stores:",
-    "Paddleboard, Torquay to Bognor Regis, 2 cases",
+    "No. 7, Paddleboard, Torquay to Bognor Regis, 2 cases",
   ]
   tab.visit("/stock")
   expect figures(tab)[1] == "76 transfers"
@@ -85,12 +85,12 @@ test "what a count canceled stays in sight until the panel closes or another cou
   tab.type("Exception", "Never carry")
   tab.click("Add to draft")
   tab.type("Units in stock", "20")
-  expect warning(tab)[1..] == ["Gelato, Bay to Dale, 1 case"]
+  expect warning(tab)[1..] == ["No. 2, Gelato, Bay to Dale, 1 case"]
   tab.click("Save count")
   expect warning(tab).is_empty()
 
   save_count(tab, 0)
-  expect warning(tab)[1..] == ["Gelato, Bay to Fell, 3 cases"]
+  expect warning(tab)[1..] == ["No. 1, Gelato, Bay to Fell, 3 cases"]
   tab.click("Close")
   tab.click("Gelato at Bay")
   expect warning(tab).is_empty()

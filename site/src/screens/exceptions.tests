@@ -49,7 +49,7 @@ test "a count below what was promised cancels a transfer, and nonsense isn't sav
   tab.click("Save count")
   expect warning(tab) == [
     "The count canceled 1 transfer, since less was counted than was promised. Tell these stores:",
-    "Gelato, Bay to Dale, 1 case",
+    "No. 2, Gelato, Bay to Dale, 1 case",
   ]
   tab.visit("/stock")
   expect figures(tab) == ["£254.00", "2 transfers", "£54.00", "3 cases", "£315.00", "8 units"]

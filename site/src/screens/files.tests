@@ -69,7 +69,7 @@ test "an import names the transfer that it cancels, until the screen is left" {
   wait(1m)
   expect warning(tab) == [
     "The import canceled 1 transfer, since less was counted than was promised. Tell these stores:",
-    "Paddleboard, Torquay to Bognor Regis, 2 cases",
+    "No. 7, Paddleboard, Torquay to Bognor Regis, 2 cases",
   ]
   tab.click("Stock")
   expect figures(tab)[1] == "76 transfers"
@@ -87,7 +87,7 @@ test "any import of counts names just the transfers that have gone" (tubs: u8, k
 test "canceled transfers stay in sight until the next import" {
   tab = open_with(after_swap(), "/data")
   import_counts(tab, "Bay,Kayak,1")
-  expect warning(tab)[1..] == ["Kayak, Bay to Dale, 1 case"]
+  expect warning(tab)[1..] == ["No. 3, Kayak, Bay to Dale, 1 case"]
   import_counts(tab, "Bay,Tea,1")
   expect warning(tab).is_empty()
 
@@ -98,7 +98,8 @@ test "canceled transfers stay in sight until the next import" {
   tab.click("Start empty")
   tab.click("Replace")
   expect warning(tab)[0].starts_with("The import canceled 2 transfers,")
-  expect warning(tab)[1..] == ["Gelato, Bay to Fell, 3 cases", "Gelato, Bay to Dale, 1 case"]
+  expect warning(tab)[1..]
+    == ["No. 1, Gelato, Bay to Fell, 3 cases", "No. 2, Gelato, Bay to Dale, 1 case"]
   import_counts(tab, "Tor,Tea,1")
   expect warning(tab).is_empty()
 }

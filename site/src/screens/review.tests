@@ -26,9 +26,9 @@ test "the review adds up a swap of groups" {
   }
 
   expect rows(tab) == [
-    "Kayak | Bay | Dale | 1 × 2 | 445 km | £200.00",
-    "Gelato | Bay | Fell | 3 × 6 | 111 km | £54.00",
-    "Gelato | Bay | Dale | 1 × 6 | 445 km | £18.00",
+    "Kayak No. 3 | Bay | Dale | 1 × 2 | 445 km | £200.00",
+    "Gelato No. 1 | Bay | Fell | 3 × 6 | 111 km | £54.00",
+    "Gelato No. 2 | Bay | Dale | 1 × 6 | 445 km | £18.00",
   ]
   tab.click("Opening stock (3)")
   expect rows(tab) == [
@@ -225,7 +225,7 @@ test "the review names the transfers that moving Cromer back withdraws" {
   tab.click("Review")
   tab.click("Withdrawn (10)")
   expect rows(tab).size == 10 and rows(tab).all(row => row.contains(" | Skegness | Cromer | "))
-  expect rows(tab).has("Bodyboard | Skegness | Cromer | 3 × 4 | 68 km | £132.00")
+  expect rows(tab).has("Bodyboard No. 1 | Skegness | Cromer | 3 × 4 | 68 km | £132.00")
   lines = exported(tab)
   expect lines.size == 10 and lines.all(line => line.contains(",Skegness,Cromer,"))
   expect column_total(lines, 4) == 28 and column_total(lines, 7) == 931.40
@@ -245,7 +245,7 @@ test "a withdrawn transfer keeps the case size that the stores were told" {
   tab.click("Add to draft")
   tab.click("Review")
   tab.click("Withdrawn (1)")
-  expect rows(tab) == ["Paddleboard | Torquay | Bognor Regis | 2 × 2 | 204 km | £472.00"]
+  expect rows(tab) == ["Paddleboard No. 7 | Torquay | Bognor Regis | 2 × 2 | 204 km | £472.00"]
 }
 
 // Each way to make a transfer pointless, two of them together, and a draft that withdraws nothing.
@@ -292,7 +292,7 @@ test "Withdrawn is valued as the draft is, and goes once the draft withdraws not
   tab.click("Beach in Coastal")
   tab.click("Review")
   tab.click("Withdrawn (3)")
-  expect rows(tab)[0] == "Kayak | Bay | Dale | 1 × 2 | 445 km | £300.00"
+  expect rows(tab)[0] == "Kayak No. 3 | Bay | Dale | 1 × 2 | 445 km | £300.00"
   tab.click("Export")
   expect tab.downloads()[0].text().contains("number,product,from,to,cases,case_size,km,value\r\n")
 

@@ -130,7 +130,7 @@ test "a transfer is marked as its receiver fills up, and no figure changes" {
     (0, ""),
   ] {
     count_in_sample(tab, "Paddleboard", "Bognor Regis", units)
-    expect rows(tab).has("Paddleboard{mark} | {paddleboard_trip}")
+    expect rows(tab).has("Paddleboard No. 7{mark} | {paddleboard_trip}")
     expect marks_notice(tab) == if mark.is_empty() { [] } else { ["1 transfer is marked"] }
     expect figures(tab)[..3] == ["£5,669.80", "77 transfers", "£1,563.80"]
   }
@@ -144,11 +144,11 @@ test "a lower opening stock marks a transfer only once it's applied" {
   tab.type("Cases to open with", "1")
   tab.click("Add to draft")
   tab.click("Stock")
-  expect rows(tab).has("Paddleboard | {paddleboard_trip}") and marks_notice(tab).is_empty()
+  expect rows(tab).has("Paddleboard No. 7 | {paddleboard_trip}") and marks_notice(tab).is_empty()
   tab.click("Review")
   expect tab.texts(role(:tab)) == ["Transfers (0)", "Opening stock (0)", "Stranded (0)"]
   tab.click("Apply the draft")
-  expect rows(tab).has("Paddleboard 1 case not needed | {paddleboard_trip}")
+  expect rows(tab).has("Paddleboard No. 7 1 case not needed | {paddleboard_trip}")
 }
 
 test "marks follow the need in order of number, and the longest transfer" {
@@ -171,8 +171,8 @@ test "marks follow the need in order of number, and the longest transfer" {
   tab.click("Cancel transfers")
   expect marks_notice(tab) == ["5 transfers are marked"]
   expect rows(tab) == [
-    "Stonebaked pizza Too far | Greenock | Hastings | 1 × 8 | 668 km | £15.20",
-    "Stonebaked pizza 1 case not needed Too far | Peterhead | Hastings | 1 × 8 | 756 km | £15.20",
+    "Stonebaked pizza No. 60 Too far | Greenock | Hastings | 1 × 8 | 668 km | £15.20",
+    "Stonebaked pizza No. 61 1 case not needed Too far | Peterhead | Hastings | 1 × 8 | 756 km | £15.20",
   ]
   expect exported_marks(tab) == ["60: Too far", "61: 1 case not needed / Too far"]
 
@@ -194,4 +194,12 @@ test "a marked transfer is exported with its marks, and can still be shipped in 
   tab.click("Tick all")
   tab.click("Mark as shipped")
   expect marks_notice(tab).is_empty() and saved_work(tab).stock.on_hand(at(dale, kayak)) == 4
+}
+
+test "a transfer is found by its number" {
+  set_time_limit(120s)
+  tab = open_after_example()
+  tab.type(css(".table-tools input"), "pizza 61")
+  wait(1s)
+  expect rows(tab) == ["Stonebaked pizza No. 61 | Peterhead | Hastings | 1 × 8 | 756 km | £15.20"]
 }
