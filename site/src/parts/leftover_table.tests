@@ -1,4 +1,4 @@
-import ../rules/plain_model { Step, after_steps, cases_to_order, stranded_units }
+import ../rules/plain_model { Step, after_steps, cases_of_room, cases_to_order, stranded_units }
 import ../rules/records { Listing }
 import ../rules/workspace { Workspace }
 
@@ -8,10 +8,13 @@ fn plain_reason(work: Workspace, listing: Listing) -> Str {
     return "Part case"
   }
 
-  takers = chain.listings_of(listing.product).filter(it => cases_to_order(work, it) > 0)
-  trips = takers.map(it => chain.stores[listing.store].km_to(chain.stores[it.store]))
-  shortest = trips.min() else return "No taker"
-  if work.reach.km is some(longest) and shortest > longest { "Too far" } else { "Can be sent" }
+  takers = chain.listings_of(listing.product)
+    .filter(it => cases_to_order(work, it) > 0 or cases_of_room(work, it) > 0)
+  if takers.is_empty() { return "No taker" }
+  longest = work.reach.km else 1000
+  near = takers.filter(it => chain.stores[listing.store].km_to(chain.stores[it.store]) <= longest)
+  if near.is_empty() { return "Too far" }
+  if near.any(it => cases_to_order(work, it) > 0) { "Can be sent" } else { "Can top up" }
 }
 
 test "each row gives the first reason that fits" (steps: List<Step>) {

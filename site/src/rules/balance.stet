@@ -1,6 +1,6 @@
 // Compares a store's stock with what it should have.
 import ./carrying { carries }
-import ./records { Listing, Product }
+import ./records { Listing, Product, ProductId }
 import ./register { Register }
 import ./stock { Stock, cases_bound_for }
 
@@ -57,6 +57,16 @@ pub fn cases_needed(product: Product, on_hand: Int) -> Int {
   max(0, product.opening_cases - on_hand / product.case_size)
 }
 
+// Returns the most whole cases that keep `on_hand` at or below the ceiling.
+pub fn cases_that_fit(product: Product, on_hand: Int) -> Int {
+  require on_hand >= 0
+  spec ceiling = (product.opening_cases + product.extra_cases) * product.case_size
+  claim result == 0 or (result > 0 and on_hand + result * product.case_size <= ceiling)
+  claim on_hand + (result + 1) * product.case_size > ceiling
+
+  max(0, product.opening_cases + product.extra_cases - on_hand.ceil_div(product.case_size))
+}
+
 // These two are what the Stock screen shows for one listing.
 pub spec fn stranded_at(register: Register, stock: Stock, listing: Listing) -> Int {
   if carries(register, listing) { 0 } else { stock.unpromised(listing) }
@@ -68,11 +78,34 @@ pub spec fn to_order_at(register: Register, stock: Stock, listing: Listing) -> I
   max(0, cases - stock.cases_coming(listing))
 }
 
+pub spec fn room_at(register: Register, stock: Stock, listing: Listing) -> Int {
+  if not carries(register, listing) { return 0 }
+  cases = cases_that_fit(register.products[listing.product], stock.on_hand(listing))
+  max(0, cases - stock.cases_coming(listing))
+}
+
+// How far a store is to be filled. Only the opening stock is ever ordered.
+pub type Level = opening | ceiling
+
+pub spec fn wanted_at(level: Level, register: Register, stock: Stock, listing: Listing) -> Int {
+  match level {
+    :opening => to_order_at(register, stock, listing)
+    :ceiling => room_at(register, stock, listing)
+  }
+}
+
 // With one case fewer on its way, the store would fall short of its opening stock.
 pub spec fn needs_all_coming(register: Register, stock: Stock, listing: Listing) -> Bool {
   product = register.products.get(listing.product) else return false
   stock.on_hand(listing) + (stock.cases_coming(listing) - 1) * product.case_size
     < product.opening_cases * product.case_size
+}
+
+// With all that's on its way, the store is still at or below its ceiling.
+pub spec fn fits_all_coming(register: Register, stock: Stock, listing: Listing) -> Bool {
+  product = register.products.get(listing.product) else return false
+  stock.on_hand(listing) + stock.cases_coming(listing) * product.case_size
+    <= (product.opening_cases + product.extra_cases) * product.case_size
 }
 
 pub fn needs(register: Register, stock: Stock, listings: [Listing]) -> List<Need> {
@@ -81,6 +114,7 @@ pub fn needs(register: Register, stock: Stock, listings: [Listing]) -> List<Need
     need.listing == listings[index]
       and need.already_listed == 0
       and need.cases_coming >= 0
+      and need.cases_coming == stock.cases_coming(need.listing)
       and if carries(register, need.listing) {
         need.cases_to_order() == to_order_at(register, stock, need.listing)
       }
@@ -100,6 +134,28 @@ pub fn needs(register: Register, stock: Stock, listings: [Listing]) -> List<Need
     on_hand = stock.on_hand(listing)
     cases = cases_needed(register.products[listing.product], on_hand)
     Need { listing, on_hand, cases, cases_coming: coming.get(listing) else 0 }
+  })
+}
+
+// Returns the cases that each listing can still take, counting those that are on their way.
+pub fn cases_wanted(
+  level: Level,
+  register: Register,
+  stock: Stock,
+  listings: [Listing],
+) -> Map<Listing, Int> {
+  proved require every listing in listings { carries(register, listing) }
+  claim every listing in listings { result.has(listing) }
+  claim every listing, cases in result { cases == wanted_at(level, register, stock, listing) }
+
+  Map.of(needs(register, stock, listings), need => {
+    cases = match level {
+      :opening => need.cases
+      :ceiling =>
+        cases_that_fit(register.products[need.listing.product], stock.on_hand(need.listing))
+    }
+
+    (need.listing, max(0, cases - need.cases_coming))
   })
 }
 
@@ -144,6 +200,17 @@ pub fn understocked(register: Register, stock: Stock) -> List<Listing> {
     carries(register, listing)
       and cases_needed(register.products[listing.product], stock.on_hand(listing)) > 0
   })
+}
+
+// Finds the stores that have room for a case of any of `products`, in the register's order.
+pub fn with_room(register: Register, stock: Stock, products: Set<ProductId>) -> List<Listing> {
+  claim every listing: Listing {
+    result.has(listing) == (products.has(listing.product) and room_at(register, stock, listing) > 0)
+  }
+
+  carried = register.listings().filter(it => products.has(it.product) and carries(register, it))
+  room = cases_wanted(:ceiling, register, stock, carried)
+  carried.filter(listing => room[listing] > 0)
 }
 
 // Returns the leftovers that the open transfers won't clear.

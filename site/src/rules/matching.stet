@@ -1,5 +1,5 @@
-// Drafts transfers from the stores that have leftovers to the stores that need them.
-import ./balance { needs_all_coming, to_order_at }
+// Drafts transfers from the stores that have leftovers to the stores that need them, or have room.
+import ./balance { Level, fits_all_coming, needs_all_coming, wanted_at }
 import ./carrying { carries }
 import ./records { CaseSize, Listing, ProductId, StoreId }
 import ./register { Register }
@@ -24,14 +24,21 @@ spec fn has_spare_case(register: Register, stock: Stock, sender: Listing) -> Boo
   stock.unpromised(sender) >= product.case_size
 }
 
-pub spec fn can_send(register: Register, stock: Stock, sender: Listing, receiver: Listing) -> Bool {
-  has_spare_case(register, stock, sender) and to_order_at(register, stock, receiver) > 0
+pub spec fn can_send(
+  level: Level,
+  register: Register,
+  stock: Stock,
+  sender: Listing,
+  receiver: Listing,
+) -> Bool {
+  has_spare_case(register, stock, sender) and wanted_at(level, register, stock, receiver) > 0
 }
 
 // Nothing more could go from this sender to this receiver, and no longer trip is to blame. Either
 // the sender's whole cases have all gone no farther, or the receiver's have all come from no
 // farther.
 pub spec fn had_its_turn(
+  level: Level,
   register: Register,
   stock: Stock,
   drafted: [Transfer],
@@ -47,23 +54,29 @@ pub spec fn had_its_turn(
     it.sender() != sender or trip_km(register, it.from, it.to) <= km
   }
 
-  is_served = to_order_at(register, stock, receiver) == 0 and every it in drafted {
+  is_served = wanted_at(level, register, stock, receiver) == 0 and every it in drafted {
     it.receiver() != receiver or trip_km(register, it.from, it.to) <= km
   }
 
   is_used_up or is_served
 }
 
-// The stock has gained just these transfers. Each of their cases is one fewer to order, so nobody
-// gets more than they need.
-spec fn opens_just(drafted: [Transfer], register: Register, before: Stock, after: Stock) -> Bool {
+// The stock has gained just these transfers. Each of their cases is one fewer that's wanted, so
+// nobody is filled beyond the level.
+spec fn opens_just(
+  level: Level,
+  drafted: [Transfer],
+  register: Register,
+  before: Stock,
+  after: Stock,
+) -> Bool {
   are_open = every transfer: Transfer {
     after.is_open(transfer) == (before.is_open(transfer) or drafted.has(transfer))
   }
 
   are_needed = every listing: Listing {
-    to_order_at(register, after, listing)
-      == to_order_at(register, before, listing) - cases_bound_for(listing, drafted)
+    wanted_at(level, register, after, listing)
+      == wanted_at(level, register, before, listing) - cases_bound_for(listing, drafted)
   }
 
   are_coming = every listing: Listing {
@@ -78,126 +91,147 @@ spec fn opens_just(drafted: [Transfer], register: Register, before: Stock, after
     and frees_nothing
 }
 
+spec fn takes_all_coming(level: Level, register: Register, stock: Stock, listing: Listing) -> Bool {
+  match level {
+    :opening => needs_all_coming(register, stock, listing)
+    :ceiling => fits_all_coming(register, stock, listing)
+  }
+}
+
 // Takes the shortest routes first, and sends as many whole cases along each as the sender can spare
-// and the receiver still needs. That's easy to explain, though it may not give the least mileage,
+// and the receiver still wants. That's easy to explain, though it may not give the least mileage,
 // or move the most cases under a limit. Ties go by the order of `senders`, and then of `receivers`.
+// Filling to the ceiling makes top-ups.
 pub fn draft_transfers(
   edit stock: Stock,
+  level: Level,
   register: Register,
   senders: [Listing],
   receivers: [Listing],
   reach: Reach,
 ) -> List<Transfer> {
   proved require every receiver in receivers { carries(register, receiver) }
-  claim opens_just(result, register, old stock, stock)
+  claim opens_just(level, result, register, old stock, stock)
   claim every transfer in result {
     senders.has(transfer.sender())
       and receivers.has(transfer.receiver())
       and has_current_case(register, transfer)
+      and transfer.is_top_up == (level == :ceiling)
       and is_within(reach, register, transfer.from, transfer.to)
   }
 
-  claim every transfer in result { needs_all_coming(register, stock, transfer.receiver()) }
+  claim every transfer in result {
+    takes_all_coming(level, register, stock, transfer.receiver())
+  }
+
   claim every sender in senders {
     every receiver in receivers {
       if could_trade(reach, register, sender, receiver) {
-        had_its_turn(register, stock, result, sender.product, sender.store, receiver.store)
-          and not can_send(register, stock, sender, receiver)
+        had_its_turn(level, register, stock, result, sender.product, sender.store, receiver.store)
+          and not can_send(level, register, stock, sender, receiver)
       }
     }
   }
 
-  needs = balance.needs(register, stock, receivers)
-  var wanted = Map.of(needs, need => (need.listing, need.cases_to_order()))
+  var wanted = balance.cases_wanted(level, register, stock, receivers)
   var drafted = List<Transfer>()
   for product, _ in register.products {
-    invariant opens_just(drafted, register, old stock, stock)
-    invariant is_in_step(wanted, register, stock)
+    invariant opens_just(level, drafted, register, old stock, stock)
+    invariant is_in_step(level, wanted, register, stock)
     invariant every transfer in drafted {
       not _rest.has(transfer.product)
         and senders.has(transfer.sender())
         and receivers.has(transfer.receiver())
         and has_current_case(register, transfer)
+        and transfer.is_top_up == (level == :ceiling)
         and is_within(reach, register, transfer.from, transfer.to)
     }
 
     invariant every sender in senders {
       every receiver in receivers {
         if not _rest.has(sender.product) and could_trade(reach, register, sender, receiver) {
-          had_its_turn(register, stock, drafted, sender.product, sender.store, receiver.store)
+          had_its_turn(
+            level, register, stock, drafted, sender.product, sender.store, receiver.store,
+          )
         }
       }
     }
 
     found = routes.for_product(register, product, senders, receivers, reach)
     spec earlier = stock
-    more = send_along(edit stock, edit wanted, register, product, found)
+    more = send_along(edit stock, edit wanted, level, register, product, found)
     prove every sender in senders {
       every receiver in receivers {
         if sender.product == product and could_trade(reach, register, sender, receiver) {
           has_route(found, sender.store, receiver.store)
-            and had_its_turn(register, stock, more, sender.product, sender.store, receiver.store)
+            and had_its_turn(
+              level, register, stock, more, sender.product, sender.store, receiver.store,
+            )
         }
       }
     }
 
-    proof turns_are_kept(register, earlier, stock, drafted, more, product)
+    proof turns_are_kept(level, register, earlier, stock, drafted, more, product)
     drafted += more
   }
 
-  prove every it in drafted { needs_all_coming(register, stock, it.receiver()) } by {
+  prove every it in drafted { takes_all_coming(level, register, stock, it.receiver()) } by {
     prove cases_bound_for(it.receiver(), drafted) > 0
-    is_not_overfilled(register, old stock, stock, drafted, it.receiver())
+    is_not_overfilled(level, register, old stock, stock, drafted, it.receiver())
   }
 
   drafted
 }
 
-// `wanted` has the cases that each receiver still has to order.
+// `wanted` has the cases that each receiver can still take.
 fn send_along(
   edit stock: Stock,
   edit wanted: Map<Listing, Int>,
+  level: Level,
   register: Register,
   product: ProductId,
   found: [Route],
 ) -> List<Transfer> {
   proved require are_shortest_first(register, found)
-  proved require is_in_step(wanted, register, stock)
-  claim is_in_step(wanted, register, stock)
-  claim opens_just(result, register, old stock, stock)
+  proved require is_in_step(level, wanted, register, stock)
+  claim is_in_step(level, wanted, register, stock)
+  claim opens_just(level, result, register, old stock, stock)
   claim every transfer in result {
     transfer.product == product
       and has_current_case(register, transfer)
+      and transfer.is_top_up == (level == :ceiling)
       and has_route(found, transfer.from, transfer.to)
   }
 
   claim every route in found {
-    had_its_turn(register, stock, result, product, route.from, route.to)
+    had_its_turn(level, register, stock, result, product, route.from, route.to)
   }
 
   case_size = register.products[product].case_size
   var drafted = List<Transfer>()
   for done, route in found {
-    invariant is_in_step(wanted, register, stock)
-    invariant opens_just(drafted, register, old stock, stock)
+    invariant is_in_step(level, wanted, register, stock)
+    invariant opens_just(level, drafted, register, old stock, stock)
     invariant every transfer in drafted {
       transfer.product == product
         and has_current_case(register, transfer)
+        and transfer.is_top_up == (level == :ceiling)
         and has_route(found[..done], transfer.from, transfer.to)
     }
 
     invariant every taken in found[..done] {
-      had_its_turn(register, stock, drafted, product, taken.from, taken.to)
+      had_its_turn(level, register, stock, drafted, product, taken.from, taken.to)
     }
 
     prove every it in drafted { trip_km(register, it.from, it.to) <= route.km }
     spec earlier = stock
-    if send_most(edit stock, edit wanted, register, product, case_size, route) is some(transfer) {
-      proof turns_outlast_a_transfer(register, earlier, stock, drafted, transfer)
+    if send_most(edit stock, edit wanted, level, register, product, case_size, route)
+        is some(transfer) {
+      proof turns_outlast_a_transfer(level, register, earlier, stock, drafted, transfer)
       drafted.push(transfer)
     }
 
-    prove had_its_turn(register, stock, drafted, product, route.from, route.to)
+    prove had_its_turn(level, register, stock, drafted, product, route.from, route.to)
   }
 
   drafted
@@ -207,15 +241,17 @@ fn send_along(
 fn send_most(
   edit stock: Stock,
   edit wanted: Map<Listing, Int>,
+  level: Level,
   register: Register,
   product: ProductId,
   case_size: CaseSize,
   route: Route,
 ) -> Transfer? {
   proved require register.products.get(product)?.case_size == case_size
-  proved require is_in_step(wanted, register, stock)
-  claim is_in_step(wanted, register, stock)
+  proved require is_in_step(level, wanted, register, stock)
+  claim is_in_step(level, wanted, register, stock)
   claim not can_send(
+    level,
     register,
     stock,
     Listing { store: route.from, product },
@@ -224,8 +260,9 @@ fn send_most(
   claim if result is some(sent) {
     (sent.product, sent.from, sent.to) == (product, route.from, route.to)
       and has_current_case(register, sent)
-      and can_send(register, old stock, sent.sender(), sent.receiver())
-      and opens_just([sent], register, old stock, stock)
+      and sent.is_top_up == (level == :ceiling)
+      and can_send(level, register, old stock, sent.sender(), sent.receiver())
+      and opens_just(level, [sent], register, old stock, stock)
   } else {
     identical(stock, old stock)
   }
@@ -237,19 +274,26 @@ fn send_most(
 
   prove cases == wanted[receiver] or stock.spare(sender) - cases * case_size < case_size
   number = stock.last_number + 1
-  transfer = Transfer { number, product, from: route.from, to: route.to, cases, case_size }
+  Route { from, to, .. } = route
+  transfer = Transfer { number, product, from, to, cases, case_size, is_top_up: level == :ceiling }
   if not stock.reserve(transfer) { panic("the cases were spare") }
   prove every listing: Listing {
-    to_order_at(register, stock, listing)
-      == to_order_at(register, old stock, listing) - if listing == receiver { cases } else { 0 }
+    wanted_at(level, register, stock, listing)
+      == wanted_at(level, register, old stock, listing)
+        - if listing == receiver { cases } else { 0 }
   }
 
   wanted[receiver] -= cases
   transfer
 }
 
-spec fn is_in_step(wanted: Map<Listing, Int>, register: Register, stock: Stock) -> Bool {
-  every listing, cases in wanted { cases == to_order_at(register, stock, listing) }
+spec fn is_in_step(
+  level: Level,
+  wanted: Map<Listing, Int>,
+  register: Register,
+  stock: Stock,
+) -> Bool {
+  every listing, cases in wanted { cases == wanted_at(level, register, stock, listing) }
 }
 
 pub fn has_current_case(register: Register, transfer: Transfer) -> Bool {

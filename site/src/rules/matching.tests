@@ -1,5 +1,5 @@
 import ./preview { Preview }
-import ./records { Exception, Latitude, Store }
+import ./records { Exception, ExtraCases, Latitude, Store }
 import ./small_chain { at, bay, small_register, tea }
 import ./stock { Units }
 import ./workspace { Workspace }
@@ -69,7 +69,7 @@ test "each limit allows a trip of just that length, and none longer" {
 }
 
 // Moves one case at a time, along the shortest trip that's still of use.
-fn plain_trips(shops: [Shop], longest: Int) -> List<Trip> {
+fn plain_trips(shops: [Shop], longest: Int, takes_up_to: Int = 39) -> List<Trip> {
   var held = shops.map(shop => Int(shop.units)), found = List<Trip>()
   loop {
     var useful = List<(Int, Int, Int)>()
@@ -77,7 +77,8 @@ fn plain_trips(shops: [Shop], longest: Int) -> List<Trip> {
       for to, taker in shops {
         km = ((giver.latitude - taker.latitude).abs() * 111.195).round().to_int()
           else panic("it's finite")
-        is_wanted = giver.is_sender and held[from] >= 10 and not taker.is_sender and held[to] < 40
+        is_wanted =
+          giver.is_sender and held[from] >= 10 and not taker.is_sender and held[to] <= takes_up_to
         if is_wanted and km <= longest { useful.push((km, from, to)) }
       }
     }
@@ -100,5 +101,71 @@ test "at every limit, the transfers are those of a plain model" (drawn: [(u8, Bo
 
   for reach in Reach.all {
     expect trips(shops, reach) == plain_trips(shops, reach.km else 1000)
+  }
+}
+
+// Sends on from the ticked senders. Returns the trips that meet orders, and then the top-ups.
+fn sent_on(shops: [Shop], ticks: [Bool], extra: ExtraCases, reach: Reach) -> List<(Trip, Bool)> {
+  var chain = Register { ..small_register(), stores: Map() }, counts = Map<Listing, Units>()
+  chain.products[tea].opening_cases = 4
+  chain.products[tea].extra_cases = extra
+  like_bay = small_register().stores[bay]
+  ids = shops.map(shop => chain.add_store(Store { ..like_bay, latitude: shop.latitude }))
+
+  // The order of the ticks mustn't decide a tie.
+  var ticked = Set<Listing>()
+  for index, shop in reverse shops {
+    listing = at(ids[index], tea)
+    counts[listing] = shop.units
+    if shop.is_sender { chain.set_exception(listing, Exception { ruling: :exclude }) }
+    if ticks[index] { ticked.add(listing) }
+  }
+
+  var work = Workspace(chain, counts)
+  work.reach = reach
+  drafted = work.send_on(ticked)
+  expect work.stock.transfers() == drafted and work.send_on(ticked).is_empty()
+  first = Int(ids[0])
+  drafted.map(it => {
+    (Trip { from: Int(it.from) - first, to: Int(it.to) - first, cases: it.cases }, it.is_top_up)
+  })
+}
+
+test "a far order comes before a near top-up, which counts what that order is bringing" {
+  shops = [sender(50.0, 9), receiver(50.1, 0), receiver(53.0, 1)]
+  expect sent_on(shops, [true, false, false], 2, :anywhere) == [
+    (Trip { from: 0, to: 2, cases: 1 }, false),
+    (Trip { from: 0, to: 1, cases: 2 }, true),
+    (Trip { from: 0, to: 2, cases: 2 }, true),
+  ]
+}
+
+type FewExtra = Int where 0 <= it <= 3
+
+test "at every limit, sending on is as a plain model has it" (
+  drawn: [(u8, Bool, u8); 7],
+  ticks: [Bool; 7],
+  extra: FewExtra,
+) {
+  shops = drawn.map(((step, is_sender, units)) => {
+    Shop { latitude: 50.0 + F64(step % 20) * 0.2248, is_sender, units: units % 80 }
+  })
+
+  for reach in Reach.all {
+    var left = shops.map(shop => shop)
+    for index, edit shop in left {
+      if shop.is_sender and not ticks[index] { shop.units = 0 }
+    }
+
+    needed = plain_trips(left, reach.km else 1000)
+    for trip in needed {
+      left[trip.from].units -= trip.cases * 10
+      left[trip.to].units += trip.cases * 10
+    }
+
+    // A store takes another case if it holds no more than a case below its ceiling.
+    top_ups = plain_trips(left, reach.km else 1000, takes_up_to: 40 + extra * 10 - 10)
+    expect sent_on(shops, ticks, extra, reach)
+      == needed.map(trip => (trip, false)) + top_ups.map(trip => (trip, true))
   }
 }

@@ -2,7 +2,7 @@
 // show. It shares no code with balance.stet.
 import ./carrying { carries }
 import ./matching { Reach }
-import ./records { Exception, Listing, Money, Store }
+import ./records { Exception, Listing, Money, Product, Store }
 import ./small_chain {
   after_swap, at, bay, beach, coastal, cove, dale, fell, gelato, inland, kayak, tea,
 }
@@ -24,6 +24,7 @@ pub type Step =
   | discontinue_or_bring_back(Item)
   | set_case_size(Item, Few)
   | set_opening_cases(Item, Few)
+  | set_extra_cases(Item, Place)
   | set_cost(Item, u8)
   | set_reach(Reach)
   | count(Place, Item, u8)
@@ -67,6 +68,7 @@ pub fn take_step(edit work: Workspace, step: Step) {
     }
     :set_case_size(item, size) => work.draft.products[products[item]].case_size = size
     :set_opening_cases(item, cases) => work.draft.products[products[item]].opening_cases = cases
+    :set_extra_cases(item, cases) => work.draft.products[products[item]].extra_cases = cases
     :set_cost(item, pence) => work.draft.products[products[item]].unit_cost = Money.units(pence)
     :set_reach(reach) => work.reach = reach
     :count(place, item, units) => _ = work.recount(at(stores[place], products[item]), units % 40)
@@ -99,6 +101,21 @@ pub fn cases_to_order(work: Workspace, listing: Listing) -> Int {
   coming = work.stock.transfers().filter(it => at(it.to, it.product) == listing)
   expected = work.stock.on_hand(listing) + coming.sum(it => it.cases * it.case_size)
   max(0, product.opening_cases * product.case_size - expected).ceil_div(product.case_size)
+}
+
+// Adds a case at a time, for as long as the store would stay at or below its ceiling.
+pub fn cases_of_room(work: Workspace, listing: Listing) -> Int {
+  if not carries(work.current, listing) { return 0 }
+  product = work.current.products[listing.product]
+  coming = work.stock.transfers().filter(it => at(it.to, it.product) == listing)
+  expected = work.stock.on_hand(listing) + coming.sum(it => it.cases * it.case_size)
+  var cases = 0
+  while expected + (cases + 1) * product.case_size <= ceiling(product) { cases += 1 }
+  cases
+}
+
+fn ceiling(product: Product) -> Int {
+  product.opening_cases * product.case_size + product.extra_cases * product.case_size
 }
 
 // The receiver unpacks its transfers in order, and turns away any case that finds it full.

@@ -72,6 +72,7 @@ pub fn Preview.new(before: Register, after: Register, take stock: Stock, reach: 
     carries(before, transfer.sender())
       and not carries(before, transfer.receiver())
       and result.stock.is_open(transfer)
+      and not transfer.is_top_up
   }
 
   claim every transfer: Transfer {
@@ -106,7 +107,8 @@ pub fn Preview.new(before: Register, after: Register, take stock: Stock, reach: 
     every receiver in result.gained {
       if could_trade(reach, after, sender, receiver) {
         had_its_turn(
-          after, result.stock, result.drafted, sender.product, sender.store, receiver.store,
+          :opening, after, result.stock, result.drafted, sender.product, sender.store,
+          receiver.store,
         )
       }
     }
@@ -117,7 +119,7 @@ pub fn Preview.new(before: Register, after: Register, take stock: Stock, reach: 
   claim every sender in result.dropped {
     every receiver in result.gained {
       if could_trade(reach, after, sender, receiver) {
-        not can_send(after, result.stock, sender, receiver)
+        not can_send(:opening, after, result.stock, sender, receiver)
       }
     }
   }
@@ -143,7 +145,7 @@ pub fn Preview.new(before: Register, after: Register, take stock: Stock, reach: 
 
   gained = carried_only_by(after, before)
   dropped = carried_only_by(before, after)
-  drafted = matching.draft_transfers(edit stock, after, dropped, gained, reach)
+  drafted = matching.draft_transfers(edit stock, :opening, after, dropped, gained, reach)
 
   needs = balance.needs(after, stock, gained)
   to_open = needs.filter(need => need.cases > 0)

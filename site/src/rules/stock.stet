@@ -1,4 +1,5 @@
 // What each store holds, and the transfers that are drafted against it.
+import json { Json }
 import ./records { CaseSize, Listing, ProductId, StoreId }
 
 pub type Units = Int where it >= 0
@@ -13,7 +14,12 @@ pub data Transfer {
   to: StoreId,
   cases: Cases,
   case_size: CaseSize,
+  // A top-up takes its receiver beyond the opening stock.
+  is_top_up: Bool = false,
 } where from != to
+
+// Transfers can fill most of the browser's storage, so only a top-up says which kind it is.
+pub Transfer is Json { omits_defaults = true }
 
 pub fn Transfer.units(self) -> Int { @cases * @case_size }
 pub fn Transfer.sender(self) -> Listing { Listing { store: @from, product: @product } }

@@ -1,5 +1,5 @@
 // Says why stock is stranded, going by the stores that would take it.
-import ./balance { Leftover, to_order_at }
+import ./balance { Leftover, room_at, to_order_at }
 import ./matching { Reach }
 import ./records { Listing, ProductId, StoreId }
 import ./register { Register }
@@ -9,18 +9,21 @@ import ./stock { Stock }
 pub table Why | label: Str {
   part_case   | "Part case"
   can_be_sent | "Can be sent"
+  can_top_up  | "Can top up"
   too_far     | "Too far"
   no_taker    | "No taker"
 }
 
 // Gives a reason for each leftover. Each is judged alone, so several may count on the same taker.
 pub fn judge(register: Register, stock: Stock, reach: Reach, leftovers: [Leftover]) -> List<Why> {
-  // Stock is never called "No taker" while a store still has cases of it to order.
+  // Stock is never called "No taker" while a store still has cases of it to order, or room.
   claim result.size == leftovers.size
   claim every index, leftover in leftovers {
     every store: StoreId {
       listing = Listing { store, product: leftover.listing.product }
-      if to_order_at(register, stock, listing) > 0 { result[index] != :no_taker }
+      if to_order_at(register, stock, listing) > 0 or room_at(register, stock, listing) > 0 {
+        result[index] != :no_taker
+      }
     }
   }
 
@@ -33,49 +36,71 @@ pub fn judge(register: Register, stock: Stock, reach: Reach, leftovers: [Leftove
         and is_within(reach, register, from, store)
     }
 
+    has_room = any store: StoreId { room_at(register, stock, Listing { store, product }) > 0 }
+    has_room_nearby = any store: StoreId {
+      room_at(register, stock, Listing { store, product }) > 0
+        and is_within(reach, register, from, store)
+    }
+
     result[index]
       == if leftover.on_hand - leftover.leaving < register.products[product].case_size {
         Why.part_case
       } else if is_wanted_nearby {
         Why.can_be_sent
-      } else if is_wanted {
+      } else if has_room_nearby {
+        Why.can_top_up
+      } else if is_wanted or has_room {
         Why.too_far
       } else {
         Why.no_taker
       }
   }
 
-  takers = takers_by_product(register, stock)
+  products = Set.of(leftovers.map(leftover => leftover.listing.product))
+  ordering = stores_by_product(balance.orders(register, stock).map(need => need.listing))
+  with_room = stores_by_product(balance.with_room(register, stock, products))
   leftovers.map(leftover => {
     product = leftover.listing.product
     if leftover.stranded() < register.products[product].case_size { return Why.part_case }
-
-    stores = takers.get(product) else return Why.no_taker
-    sender = register.stores[leftover.listing.store]
-    is_near = stores.any(store => reach.allows(sender.km_to(register.stores[store])))
-    if is_near { Why.can_be_sent } else { Why.too_far }
+    if is_any_near(register, reach, leftover.listing, ordering) { return Why.can_be_sent }
+    if is_any_near(register, reach, leftover.listing, with_room) { return Why.can_top_up }
+    if ordering.has(product) or with_room.has(product) { Why.too_far } else { Why.no_taker }
   })
 }
 
-// Finds the stores that still have cases to order. A product that has none is left out.
-fn takers_by_product(register: Register, stock: Stock) -> Map<ProductId, List<StoreId>> {
+fn is_any_near(
+  register: Register,
+  reach: Reach,
+  sender: Listing,
+  takers: Map<ProductId, List<StoreId>>,
+) -> Bool {
+  claim result
+    == (takers.get(sender.product) is some(stores)
+      and any store in stores { is_within(reach, register, sender.store, store) })
+
+  stores = takers.get(sender.product) else return false
+  from = register.stores[sender.store]
+  stores.any(store => reach.allows(from.km_to(register.stores[store])))
+}
+
+// A product that has no listing is left out.
+fn stores_by_product(listings: [Listing]) -> Map<ProductId, List<StoreId>> {
   claim every listing: Listing {
-    (to_order_at(register, stock, listing) > 0)
+    listings.has(listing)
       == (result.get(listing.product) is some(stores) and stores.has(listing.store))
   }
 
   claim every _, stores in result { not stores.is_empty() }
 
-  var takers = Map<ProductId, List<StoreId>>()
-  orders = balance.orders(register, stock)
-  for done, need in orders {
+  var found = Map<ProductId, List<StoreId>>()
+  for done, next in listings {
     invariant every listing: Listing {
-      orders[..done].any(it => it.listing == listing)
-        == (takers.get(listing.product) is some(stores) and stores.has(listing.store))
+      listings[..done].has(listing)
+        == (found.get(listing.product) is some(stores) and stores.has(listing.store))
     }
 
-    takers.get_or_insert(need.listing.product, []).push(need.listing.store)
+    found.get_or_insert(next.product, []).push(next.store)
   }
 
-  takers
+  found
 }

@@ -162,6 +162,7 @@ pub fn Workspace.rehome_leftovers(edit self) -> List<Transfer> {
   claim every transfer in result {
     is_within(@reach, @current, transfer.from, transfer.to)
       and needs_all_coming(@current, @stock, transfer.receiver())
+      and not transfer.is_top_up
   }
 
   // No whole case stays stranded while a store within reach has one to order.
@@ -169,23 +170,33 @@ pub fn Workspace.rehome_leftovers(edit self) -> List<Transfer> {
     every receiver: Listing {
       is_unlisted = @current.has_listing(sender) and not carries(@current, sender)
       if is_unlisted and could_trade(@reach, @current, sender, receiver) {
-        not can_send(@current, @stock, sender, receiver)
+        not can_send(:opening, @current, @stock, sender, receiver)
       }
     }
   }
 
   senders = balance.unlisted(@current, @stock)
   receivers = balance.understocked(@current, @stock)
-  drafted = matching.draft_transfers(edit @stock, @current, senders, receivers, @reach)
+  drafted = matching.draft_transfers(edit @stock, :opening, @current, senders, receivers, @reach)
   prove every sender: Listing {
     every receiver: Listing {
-      if can_send(@current, @stock, sender, receiver) {
+      if can_send(:opening, @current, @stock, sender, receiver) {
         @stock.on_hand(sender) > 0 and receivers.has(receiver)
       }
     }
   }
 
   drafted
+}
+
+// Drafts transfers from the ticked stranded stock, first to any shortage, and then as top-ups.
+pub fn Workspace.send_on(edit self, ticked: Set<Listing>) -> List<Transfer> {
+  senders = balance.unlisted(@current, @stock).filter(listing => ticked.has(listing))
+  understocked = balance.understocked(@current, @stock)
+  needed = matching.draft_transfers(edit @stock, :opening, @current, senders, understocked, @reach)
+
+  with_room = balance.with_room(@current, @stock, Set.of(senders.map(listing => listing.product)))
+  needed + matching.draft_transfers(edit @stock, :ceiling, @current, senders, with_room, @reach)
 }
 
 spec fn units_to_order(register: Register, stock: Stock, listing: Listing) -> Int {

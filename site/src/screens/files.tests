@@ -1,6 +1,8 @@
-import test_tabs { BrowserTab, css, wait }
+import test_tabs { BrowserTab, css, role, wait }
 import ../rules/small_chain { after_swap, bay, small }
-import ../testing { draft_bar, figures, names_taken_back, open_after_example, open_with, warning }
+import ../testing {
+  draft_bar, exported, figures, names_taken_back, open_after_example, open_with, warning,
+}
 
 with test_tabs
 
@@ -212,4 +214,37 @@ test "a backup's link to a group that it doesn't have isn't passed to the next n
   expect tab.texts(css("a[href='/stores?group=277']")) == ["0 stores"]
   tab.visit("/stores/270")
   expect tab.texts(css(".tags a")) == ["Small coastal"]
+}
+
+// Imports and applies a sheet, and returns the Why of each stranded row of paddleboards.
+fn paddleboards_after(tab: BrowserTab, sheet: Str) -> List<Text> {
+  tab.click("Data")
+  upload(tab, "[data-sheet=products] input", "products.csv", sheet)
+  tab.click("Draft")
+  tab.click("Apply the draft")
+  tab.click(role(:tab, "Stranded"))
+  lines = exported(tab).filter(line => line.starts_with("Paddleboard,"))
+  lines.map(line => "{line.cut_last(',').1 else ""}")
+}
+
+test "with no extra cases in the sheet there's no taker, and a sheet without them keeps that" {
+  set_time_limit(120s)
+  tab = open_after_example()
+  tab.click("Data")
+  tab.click("Export products")
+  lines = tab.downloads()[0].text().lines().map(line => line.trim().replace(`"`, ""))
+  expect lines[0].ends_with(",extra_cases") and lines[1..].all(line => line.ends_with(",2"))
+  header = lines[0].cut_last(',').0
+  row = lines.first_where(it => it.starts_with("Paddleboard,"))?.cut_last(',').0
+    else panic("no row")
+
+  no_taker: List<Text> = ["No taker", "No taker", "No taker"]
+  expect paddleboards_after(tab, "{header},extra_cases\n{row},0\n") == no_taker
+  expect paddleboards_after(tab, "{header}\n{row.replace("118.00", "119.00")}\n") == no_taker
+
+  tab.click("Data")
+  for refused in ["-1", "1.5", "1001"] {
+    upload(tab, "[data-sheet=products] input", "bad.csv", "{header},extra_cases\n{row},{refused}\n")
+    expect tab.has_text(css(".alert"), "Nothing was imported.") and draft_bar(tab).is_empty()
+  }
 }

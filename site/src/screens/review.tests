@@ -37,8 +37,10 @@ test "the review adds up a swap of groups" {
     "Gelato | Fell | 3 | 3 | 0 | £0.00",
   ]
   tab.click("Stranded (2)")
-  expect rows(tab)
-    == ["Kayak | Bay | 3 of 5 | No taker | £300.00", "Gelato | Bay | 5 of 29 | Part case | £15.00"]
+  expect rows(tab) == [
+    "Kayak | Bay | 3 of 5 | Can top up | £300.00",
+    "Gelato | Bay | 5 of 29 | Part case | £15.00",
+  ]
 }
 
 test "a shorter reach strands more, and the export has just what's shown" {
@@ -97,7 +99,7 @@ test "withdrawing a transfer strands its sender's stock" {
 
   // Two of the bodyboards were stranded already, and four are going to another store.
   tab.click("Stranded (10)")
-  expect rows(tab).has("Bodyboard | Skegness | 12 of 18 | No taker | £132.00")
+  expect rows(tab).has("Bodyboard | Skegness | 12 of 18 | Can top up | £132.00")
   lines = exported(tab)
   expect lines.size == 10 and lines.all(line => line.contains(",Skegness,"))
   expect column_total(lines, 4) == 234 and column_total(lines, 5) == 931.40

@@ -53,7 +53,7 @@ test "the map follows the tab, and exactly one case isn't a part case" {
   var work = after_swap()
   _ = work.recount(at(bay, kayak), 4)
   tab = open_with(work, "/stock?show=stranded")
-  expect rows(tab)[0] == "Kayak | Bay | 2 of 4 | No taker | £200.00"
+  expect rows(tab)[0] == "Kayak | Bay | 2 of 4 | Can top up | £200.00"
   expect map_marks(tab) == ["drop", "", "", ""]
   tab.click(role(:tab, "To order"))
   expect map_marks(tab) == ["", "", "gain", ""]
@@ -82,7 +82,7 @@ test "stranded stock says whether a store would take it" {
   tab.click(role(:tab, "Stranded"))
   tab.type(css(".table-tools input"), "Paddleboard")
   wait(1s)
-  expect_paddleboards(tab, "No taker")
+  expect_paddleboards(tab, "Can top up")
 
   tab.click(role(:tab, "Transfers"))
   tab.click("Tick all")
@@ -92,11 +92,33 @@ test "stranded stock says whether a store would take it" {
   wait(1s)
   expect_paddleboards(tab, "Can be sent")
 
-  // The nearest of them is 204 km from Bognor Regis.
+  // The nearest of them is 204 km from Bognor Regis, but other stores have room.
   tab.type("Longest transfer", "200 km")
-  expect_paddleboards(tab, "Too far")
+  expect_paddleboards(tab, "Can top up")
   tab.type("Longest transfer", "400 km")
   expect_paddleboards(tab, "Can be sent")
+}
+
+fn count_reasons(tab: BrowserTab) -> List<Int> {
+  lines = exported(tab)
+  ["Part case", "Can be sent", "Can top up", "Too far", "No taker"].map(reason => {
+    lines.count(line => line.ends_with(",{reason}"))
+  })
+}
+
+test "whole cases can top up a store within the longest transfer, but Find homes sends none" {
+  set_time_limit(120s)
+  tab = open_tab("/")
+  tab.click("Try that move")
+  tab.click("Stranded (69)")
+  expect count_reasons(tab) == [39, 0, 30, 0, 0]
+  tab.click("Apply the draft")
+  tab.click(role(:tab, "Stranded"))
+  expect count_reasons(tab) == [39, 0, 30, 0, 0]
+  tab.click("Find homes for stranded stock")
+  expect figures(tab)[1] == "77 transfers"
+  tab.type("Longest transfer", "50 km")
+  expect count_reasons(tab) == [39, 0, 9, 21, 0]
 }
 
 fn marks_notice(tab: BrowserTab) -> List<Text> {
