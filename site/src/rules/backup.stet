@@ -26,14 +26,20 @@ pub fn restore_file(text: Str) -> Workspace? {
   if is_sound { work } else { none }
 }
 
-// The page can reach these two and no more: the largest opening stock may be on its way to a store
-// that's then given the largest count.
-const most_coming = 1_000_000
-const most_units = 2_000_000
+// The page can reach these two and no more: the highest ceiling may be on its way to a store that's
+// then given the largest count.
+const most_coming = 2_000_000
+const most_units = 3_000_000
 
-// The pence that one of every product costs, in every store. With `most_units` of each, the chain's
-// stock still has a value that fits in an Int.
-const most_basket_pence = 4_000_000_000_000
+// The pence that one of every product costs, in every store. With the largest count of each, the
+// chain's stock still has a value that fits in an Int.
+fn most_basket_pence(stock: Stock) -> Int {
+  if stock.counts.any((_, units) => units > 2_000_000) {
+    3_000_000_000_000
+  } else {
+    4_000_000_000_000
+  }
+}
 
 // No planner could use up the ids or the transfer numbers that lie beyond this.
 const most_serial = 1_000_000_000_000_000
@@ -43,8 +49,8 @@ fn is_within_limits(work: Workspace) -> Bool {
   serials = [work.current.last_id, work.draft.last_id, work.stock.last_number]
   serials.all(it => 0 <= it <= most_serial)
     and has_modest_stock(work.stock)
-    and has_modest_costs(work.current)
-    and has_modest_costs(work.draft)
+    and has_modest_costs(work.current, work.stock)
+    and has_modest_costs(work.draft, work.stock)
     and work.applied.all(entry => has_no_negative_money(entry.totals))
 }
 
@@ -56,9 +62,9 @@ fn has_modest_stock(stock: Stock) -> Bool {
   coming.all((to, units) => units <= most_coming and stock.on_hand(to) + units <= most_units)
 }
 
-fn has_modest_costs(register: Register) -> Bool {
+fn has_modest_costs(register: Register, stock: Stock) -> Bool {
   basket = register.products.values().sum(product => product.unit_cost.units)
-  basket <= most_basket_pence / max(1, register.stores.size)
+  basket <= most_basket_pence(stock) / max(1, register.stores.size)
 }
 
 // History only takes one of these from another, which can't overflow unless one is negative.

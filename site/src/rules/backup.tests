@@ -1,7 +1,8 @@
 import ./balance
 import ./marks
 import ./plain_model { Place, Step, after_steps, take_step }
-import ./records { CollectionId, Group, GroupId, Product, ProductId, Store }
+import ./records { CollectionId, Group, GroupId, Product, ProductId, Store, StoreId }
+import ./stock { Units }
 import ./takers
 import ./small_chain {
   after_swap, at, basics, bay, coastal, cove, dale, drafting_swap, fell, gelato, small_register,
@@ -48,7 +49,7 @@ fn is_restored(work: Workspace) -> Bool { restore_file(json.encode(work)) is not
 
 const extremes = [
   "9223372036854775807", "-9223372036854775808", "92233720368547758.07", "-92233720368547758.07",
-  "5000000000000000", "10000000000000", "2000000", "1000000", "0", "-2",
+  "5000000000000000", "10000000000000", "3000000", "2000000", "1000000", "0", "-2",
 ]
 
 // Returns where each number starts and ends. It goes by the text, so it finds a new field's too.
@@ -83,7 +84,10 @@ fn expect_usable(take work: Workspace) {
       0 => for _, edit product in work.draft.products { product.unit_cost = 10_000 }
       1 => work.draft.add_group(Group { name: "Flagship" })
       2 => work.apply_draft(Moment.epoch())
-      3 => _ = work.rehome_leftovers()
+      3 => {
+        _ = work.rehome_leftovers()
+        _ = work.send_on(Set.of(listings))
+      }
       4 => for it in work.stock.transfers() {
         if work.stock.on_hand(it.receiver()) < 1_000_000 {
           _ = work.recount(it.receiver(), 1_000_000)
@@ -121,26 +125,33 @@ fn sending_most() -> Workspace {
   var work = drafting_swap()
   edit product = work.draft.products[gelato]
   (product.case_size, product.opening_cases, product.unit_cost) = (1000, 1000, 10_000)
+  product.extra_cases = 1000
   _ = work.recount(at(bay, gelato), 1_000_000)
   work.apply_draft(Moment.epoch())
   work
 }
 
 test "the largest count that the page can reach is restored, and no larger" {
+  // Cove tops Fell up with another million, to the highest ceiling that there can be.
   var work = sending_most()
+  _ = work.recount(at(cove, gelato), 1_000_000)
+  _ = work.recount(at(dale, gelato), 1_000_000)
+  expect work.send_on(Set.of([at(cove, gelato)])).map(it => (it.to, it.cases)) == [(fell, 1000)]
+
+  // Fell could be counted as a million after this was restored, and then be sent it all.
+  overfull = json.encode(work).replace("[10,2,1000000]", "[10,2,3000000]")
+  expect restore_file(overfull) is not none
+  top_up = `"cases":1000,"case_size":1000,"is_top_up"`
+  expect restore_file(overfull.replace(top_up, top_up.replace(`s":1000`, `s":1001`))) is none
+
   _ = work.recount(at(fell, gelato), 1_000_000)
   saved = json.encode(work)
   expect is_restored(work)
     and restore_file(saved.replace("[12,2,1000000]", "[12,2,1000001]")) is none
 
-  // Fell could be counted as a million after this was restored, and then be sent it all.
-  overfull = json.encode(sending_most()).replace("[9,2,1000000]", "[9,2,2000000]")
-  expect restore_file(overfull) is not none
-  expect restore_file(overfull.replace(`"cases":1000`, `"cases":1001`)) is none
-
   work.ship(work.stock.transfers())
-  expect work.stock.on_hand(at(fell, gelato)) == 2_000_000 and is_restored(work)
-  expect restore_file(json.encode(work).replace("2000000", "2000001")) is none
+  expect work.stock.on_hand(at(fell, gelato)) == 3_000_000 and is_restored(work)
+  expect restore_file(json.encode(work).replace("3000000", "3000001")) is none
 }
 
 type LargeStep = usual(Step) | fill(Place)
@@ -166,13 +177,18 @@ test "ids and transfer numbers are restored up to their limit" {
 
 test "a chain is refused if the value of its stock could pass the largest number" {
   (store, product) = (small_register().stores[bay], small_register().products[tea])
+  (largest_count, stores) = each((0, 2000), (2_000_000, 2000), (2_000_001, 1500))
   var chain = Register {}
   for index in 0..2000 {
-    chain.add_store(Store { ..store, name: "{index}", groups: Set() })
     chain.add_product(Product { ..product, name: "{index}", unit_cost: 10_000 })
+    if index < stores {
+      chain.add_store(Store { ..store, name: "{index}", groups: Set() })
+    }
   }
 
-  var work = Workspace(chain)
+  var counts = Map<Listing, Units>()
+  counts[at(StoreId(2), ProductId(1))] = largest_count
+  var work = Workspace(chain, counts)
   expect is_restored(work)
   work.draft.add_store(Store { ..store, groups: Set() })
   expect not is_restored(work)

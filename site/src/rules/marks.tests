@@ -1,5 +1,5 @@
 import ./plain_model { Step, after_steps, cases_not_needed }
-import ./small_chain { after_swap, at, dale, fell, gelato }
+import ./small_chain { after_swap, at, bay, dale, fell, gelato, kayak }
 import ./workspace { Workspace }
 
 fn marks_of(work: Workspace) -> List<(Int, Int, Bool)> {
@@ -34,4 +34,27 @@ test "the marks agree with unpacking the transfers a case at a time" (steps: Lis
   work = after_steps(steps)
   expect judge(work.current, work.stock, work.reach).map(it => it.cases_not_needed)
     == work.stock.transfers().map(transfer => cases_not_needed(work, transfer))
+}
+
+test "a top-up is marked only beyond both the need and the ceiling, after the lower numbers" {
+  // Dale opens with two kayaks, which number 3 brings. Number 4 tops it up with two more.
+  var work = after_swap()
+  expect work.send_on(Set.of([at(bay, kayak)])).map(it => (it.number, it.cases)) == [(4, 1)]
+
+  (extra, kayaks, needed, top_up) =
+    each((2, 0, 0, 0), (2, 2, 1, 0), (2, 3, 1, 1), (1, 0, 0, 0), (1, 1, 0, 1), (0, 0, 0, 1))
+  work.draft.products[kayak].extra_cases = extra
+  work.apply_draft(Moment.epoch())
+  _ = work.recount(at(dale, kayak), kayaks)
+  expect marks_of(work)[2..] == [(3, needed, false), (4, top_up, false)]
+}
+
+test "a top-up that the store now needs isn't marked, though it passes the ceiling" {
+  var work = after_swap()
+  _ = work.send_on(Set.of([at(bay, kayak)]))
+  work.cancel(work.stock.transfers()[2..3])
+  work.draft.products[kayak].extra_cases = 0
+  work.apply_draft(Moment.epoch())
+  _ = work.recount(at(dale, kayak), 1)
+  expect marks_of(work)[2..] == [(4, 0, false)]
 }

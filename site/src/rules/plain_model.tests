@@ -33,6 +33,7 @@ pub type Step =
   | flip_beach(is_coastal: Bool)
   | set_freezer(Place, Bool)
   | find_homes
+  | send_on(Place)
   | receive(Place, Item)
   | apply
 
@@ -84,6 +85,7 @@ pub fn take_step(edit work: Workspace, step: Step) {
     }
     :set_freezer(place, has_one) => work.draft.stores[stores[place]].fixtures.freezer = Int(has_one)
     :find_homes => _ = work.rehome_leftovers()
+    :send_on(place) => _ = work.send_on(Set.of(work.current.listings_in(stores[place])))
     :receive(place, item) => work.receive_orders(Set.of([at(stores[place], products[item])]))
     :apply => work.apply_draft(Moment.epoch())
   }
@@ -118,14 +120,16 @@ fn ceiling(product: Product) -> Int {
   product.opening_cases * product.case_size + product.extra_cases * product.case_size
 }
 
-// The receiver unpacks its transfers in order, and turns away any case that finds it full.
+// The receiver unpacks its transfers in order, and turns away any case that finds it full. It
+// also takes a top-up's case if that fits under the ceiling.
 pub fn cases_not_needed(work: Workspace, transfer: Transfer) -> Int {
   product = work.current.products[transfer.product]
   var held = work.stock.on_hand(at(transfer.to, transfer.product)), turned_away = 0
   for it in work.stock.transfers().sorted_by(it => it.number) {
     if (it.to, it.product) != (transfer.to, transfer.product) { continue }
     for _ in 0..it.cases {
-      if held < product.opening_cases * product.case_size {
+      fits = it.is_top_up and held + it.case_size <= ceiling(product)
+      if fits or held < product.opening_cases * product.case_size {
         held += it.case_size
       } else if it == transfer {
         turned_away += 1

@@ -170,7 +170,7 @@ test "a backup with an absurd count is refused, and one with a million is restor
 test "every screen opens on a backup that's at all the limits" {
   set_time_limit(240s)
   edited = json.encode(after_swap())
-    .replace("[9,3,5]", "[9,3,2000000]")
+    .replace("[9,3,5]", "[9,3,3000000]")
     .replace(`"unit_cost":100.00`, `"unit_cost":10000.00`)
     .replace(`"last_id":12`, `"last_id":1000000000000000`)
     .replace(`"last_number":3`, `"last_number":1000000000000000`)
