@@ -66,6 +66,8 @@ a.badge { text-decoration: none }
 
 /* Dialogs and their forms. */
 dialog.roomy { width: min(46rem, 100vw - 1.5rem); white-space: normal }
+/* The rows scroll by themselves, so that Confirm stays in view. */
+.clearing :has(> table) { max-height: max(12rem, 100vh - 31rem) }
 .fields { display: grid; grid-template-columns: repeat(auto-fit, minmax(8rem, 1fr)); gap: 1rem; align-items: start }
 .picker { display: grid; gap: 0.4rem }
 .picker > span { font-weight: 500 }

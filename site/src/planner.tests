@@ -21,6 +21,7 @@ const errands = [
   Errand { address: "/review", presses: ["Apply the draft"] },
   Errand { address: "/stock", presses: ["Tick all", "Mark as shipped"] },
   Errand { address: "/stock?show=orders", presses: ["Tick all", "Mark as received"] },
+  Errand { address: "/stock?show=stranded", presses: ["Tick all", "Send on", "Confirm"] },
   Errand { address: "/data", presses: ["Start empty", "Replace"] },
 ]
 

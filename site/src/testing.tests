@@ -1,6 +1,6 @@
 // Helpers for page tests, which mostly run on the small chain so that each figure can be checked.
 import json
-import test_tabs { BrowserTab, css, open_tab, wait }
+import test_tabs { BrowserTab, css, open_tab, role, wait }
 import ./rules/backup
 import ./rules/stock { Transfer }
 import ./rules/workspace { Workspace }
@@ -42,9 +42,9 @@ pub fn map_marks(tab: BrowserTab) -> List<Text> {
 }
 
 // Returns each row of the table as its cells that aren't empty, with bars between them.
-pub fn rows(tab: BrowserTab) -> List<Text> {
-  List.filled_by(tab.count(css("tbody tr")), index => {
-    cells = tab.texts(css("tbody tr:nth-child({index + 1}) > *"))
+pub fn rows(tab: BrowserTab, within: Str = "body") -> List<Text> {
+  List.filled_by(tab.count(css("{within} tbody tr")), index => {
+    cells = tab.texts(css("{within} tbody tr:nth-child({index + 1}) > *"))
     cells.filter(cell => not cell.is_empty()).join(" | ")
   })
 }
@@ -93,6 +93,21 @@ pub fn open_sample_panel(tab: BrowserTab, product: Str, store: Str) {
 pub fn save_count(tab: BrowserTab, units: Int) {
   tab.type("Units in stock", "{units}")
   tab.click("Save count")
+}
+
+pub fn count_in_sample(tab: BrowserTab, product: Str, store: Str, units: Int) {
+  open_sample_panel(tab, product, store)
+  save_count(tab, units)
+  tab.click("Close")
+  tab.click("Stock")
+}
+
+// Opens Stock's Stranded list, and ticks all that the search finds.
+pub fn tick_stranded(tab: BrowserTab, search: Str = "") {
+  tab.click(role(:tab, "Stranded"))
+  tab.type(css(".table-tools input"), search)
+  wait(1s)
+  tab.click("Tick all")
 }
 
 pub fn warning(tab: BrowserTab) -> List<Text> { tab.texts(css(".alert.warning :is(p, li)")) }

@@ -7,7 +7,8 @@ import ../wording { count }
 pub fn describe(register: Register, transfers: [Transfer]) -> List<Text> {
   transfers.map(it => {
     trip = "{register.stores[it.from].name} to {register.stores[it.to].name}"
-    "No. {it.number}, {register.products[it.product].name}, {trip}, {count(it.cases, "case")}"
+    cases = "{count(it.cases, "case")}{if it.is_top_up { ", Top-up" } else { "" }}"
+    "No. {it.number}, {register.products[it.product].name}, {trip}, {cases}"
   })
 }
 

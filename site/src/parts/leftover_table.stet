@@ -10,6 +10,8 @@ import ../rules/stock { Stock }
 import ../rules/takers { Why }
 import ../wording { money }
 import ./download { ExportButton }
+import ./send_on { SendOnButton }
+import ./tick_all { TickAll }
 
 data Row {
   id: Text = "",
@@ -44,12 +46,14 @@ fn rows_for(register: Register, stock: Stock, reach: Reach, leftovers: [Leftover
   List.filled_by(leftovers.size, index => row_for(register, leftovers[index], reasons[index]))
 }
 
+// If it's `selectable`, the rows that are ticked can be cleared.
 pub view LeftoverTable(
   register: Register,
   stock: Stock,
   reach: Reach,
   leftovers: List<Leftover>,
   empty: Str,
+  selectable: Bool = false,
 ) {
   live columns = [
     column("product", "Product"),
@@ -59,7 +63,9 @@ pub view LeftoverTable(
     column("value", "Value"),
   ]
   live rows = rows_for(register, stock, reach, leftovers)
-  live table = data_table.table(@rows, row => row.id, @columns, default_sort: "-value")
+  live table =
+    data_table.table(@rows, row => row.id, @columns, default_sort: "-value", selectable: selectable)
+  live ticked = leftovers.map(it => it.listing).filter(it => @table.selected.has(it.code()))
 
   <div class="stack">
     <div class="row table-tools">
@@ -67,7 +73,13 @@ pub view LeftoverTable(
       <ExportButton
         on.click={download.offer("stranded.csv", sheets.encode(@table.matching_rows()))}
       />
+      if selectable {
+        <SendOnButton ticked={@ticked} on.done={@table.clear_selection()}/>
+      }
     </div>
+    if selectable {
+      <TickAll ticked={@ticked.size} total={@table.total else 0} on.click={@table.select_all()}/>
+    }
     <data_table.Table table={@table} label="Stranded stock" empty={empty}>
       view cell(row, field) {
         match field {

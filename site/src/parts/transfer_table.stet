@@ -20,6 +20,7 @@ data Row {
   case_size: Int,
   km: Int,
   value: Money,
+  kind: Text,
   marks: Text = "",
 }
 
@@ -51,6 +52,7 @@ fn row_for(register: Register, transfer: Transfer, marks: Str) -> Row {
     case_size: transfer.case_size,
     km: from.km_to(to),
     value: product.cost_of(transfer.units()),
+    kind: if transfer.is_top_up { "Top-up" } else { "" },
     marks,
   }
 }
@@ -67,7 +69,7 @@ pub view TransferTable(
   actions: view(List<Transfer>),
 ) {
   live columns = [
-    column("product", "Product", also_shows: ["number", "marks"]),
+    column("product", "Product", also_shows: ["number", "kind", "marks"]),
     column("from", "From"),
     column("to", "To"),
     column("cases", "Cases"),
@@ -108,7 +110,9 @@ pub view TransferTable(
         match field {
           "product" => <span class="two-lines">
             "{row.product} "
-            <small>"No. {row.number} "</small>
+            <small>
+              "No. {row.number} " if not row.kind.is_empty() { "· {row.kind} " }
+            </small>
             for mark in row.marks.split_text(" / ") if not mark.is_empty() {
               <span class="badge warning">"{mark} "</span>
             }

@@ -48,7 +48,7 @@ test "a shorter reach strands more, and the export has just what's shown" {
   tab.type("Longest transfer", "200 km")
   expect tab.texts(css(".flow-chart dd")) == ["£533.00", "£54.00", "£254.00"]
   tab.click("Export")
-  expect tab.downloads()[0].text().ends_with("value\r\n1,Gelato,Bay,Fell,3,6,111,54.00\r\n")
+  expect tab.downloads()[0].text().ends_with("value,kind\r\n1,Gelato,Bay,Fell,3,6,111,54.00,\r\n")
 }
 
 test "a discarded draft comes back with Undo, and an applied one is gone" {
@@ -231,7 +231,7 @@ test "the review names the transfers that moving Cromer back withdraws" {
   lines = exported(tab)
   expect lines.size == 10 and lines.all(line => line.contains(",Skegness,Cromer,"))
   expect column_total(lines, 4) == 28 and column_total(lines, 7) == 931.40
-  expect lines.has("1,Bodyboard,Skegness,Cromer,3,4,68,132.00")
+  expect lines.has("1,Bodyboard,Skegness,Cromer,3,4,68,132.00,")
 
   tab.click("Apply the draft")
   left = exported(tab).map(line => "{line.cut(',').0}")
@@ -296,7 +296,9 @@ test "Withdrawn is valued as the draft is, and goes once the draft withdraws not
   tab.click("Withdrawn (3)")
   expect rows(tab)[0] == "Kayak No. 3 | Bay | Dale | 1 × 2 | 445 km | £300.00"
   tab.click("Export")
-  expect tab.downloads()[0].text().contains("number,product,from,to,cases,case_size,km,value\r\n")
+  expect tab.downloads()[0]
+    .text()
+    .contains("number,product,from,to,cases,case_size,km,value,kind\r\n")
 
   tab.click("Undo")
   expect tab.texts(role(:tab)) == ["Transfers (0)", "Opening stock (0)", "Stranded (0)"]

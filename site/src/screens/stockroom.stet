@@ -68,6 +68,7 @@ pub view Stockroom(edit show: Pile = :transfers) at "/stock" in Layout {
             reach={planner.reach}
             leftovers={@stranded}
             empty="No stock is stranded."
+            selectable={true}
           />
         }
       </tabs.Panel>

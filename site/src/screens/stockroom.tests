@@ -1,8 +1,8 @@
 import test_tabs { BrowserTab, css, in_row, open_tab, role, wait }
 import ../rules/small_chain { after_swap, at, bay, dale, drafting_swap, kayak }
 import ../testing {
-  exported, figures, map_marks, open_after_example, open_sample_panel, open_with, rows, save_count,
-  saved_work, visit_sample_product,
+  count_in_sample, exported, figures, map_marks, open_after_example, open_with, rows, saved_work,
+  visit_sample_product,
 }
 
 with test_tabs
@@ -131,13 +131,6 @@ fn exported_marks(tab: BrowserTab) -> List<Text> {
   lines.map(line => "{line.cut(',').0}: {line.cut_last(',').1 else ""}").sorted()
 }
 
-fn count_in_sample(tab: BrowserTab, product: Str, store: Str, units: Int) {
-  open_sample_panel(tab, product, store)
-  save_count(tab, units)
-  tab.click("Close")
-  tab.click("Stock")
-}
-
 const paddleboard_trip = "Torquay | Bognor Regis | 2 × 2 | 204 km | £472.00"
 
 test "a transfer is marked as its receiver fills up, and no figure changes" {
@@ -208,10 +201,10 @@ test "a marked transfer is exported with its marks, and can still be shipped in 
   _ = work.recount(at(dale, kayak), 2)
   work.reach = :km_400
   tab = open_with(work, "/stock")
-  expect exported(tab)[0] == "3,Kayak,Bay,Dale,1,2,445,200.00,1 case not needed / Too far"
+  expect exported(tab)[0] == "3,Kayak,Bay,Dale,1,2,445,200.00,,1 case not needed / Too far"
   expect tab.downloads()[0]
     .text()
-    .contains("number,product,from,to,cases,case_size,km,value,marks\r\n")
+    .contains("number,product,from,to,cases,case_size,km,value,kind,marks\r\n")
 
   tab.click("Tick all")
   tab.click("Mark as shipped")
