@@ -6,6 +6,7 @@ import ./records { Listing }
 import ./register { Register }
 import ./stock { Stock, Transfer }
 import ./workspace { Workspace }
+import ./write_offs { WriteOff }
 
 pub fn restore(text: Str) -> Workspace? {
   work = try json.try_decode<Workspace>(text)
@@ -52,6 +53,7 @@ fn is_within_limits(work: Workspace) -> Bool {
     and has_modest_costs(work.current, work.stock)
     and has_modest_costs(work.draft, work.stock)
     and work.applied.all(entry => has_no_negative_money(entry.totals))
+    and work.write_offs.all(has_sound_sums)
 }
 
 // What's coming is included, so that shipping it can't make a backup that would be refused.
@@ -70,6 +72,13 @@ fn has_modest_costs(register: Register, stock: Stock) -> Bool {
 // History only takes one of these from another, which can't overflow unless one is negative.
 fn has_no_negative_money(totals: Totals) -> Bool {
   totals.opening >= 0 and totals.leftover >= 0 and totals.transferred >= 0
+}
+
+// History adds up each write-off's units and values.
+fn has_sound_sums(entry: WriteOff) -> Bool {
+  entry.lines.all(line => line.value >= 0)
+    and entry.lines.sum(line => i128(line.units)) <= Int.max_value()
+    and entry.lines.sum(line => i128(line.value.units)) <= Int.max_value()
 }
 
 // Sheets and pickers find things by name.

@@ -73,12 +73,15 @@ fn work_out_figures(work: Workspace) {
   _ = marks.judge(register, stock, work.reach)
   _ = takers.judge(register, stock, work.reach, balance.stranded(register, stock))
   _ = work.applied.map(entry => (entry.totals.stranded(), entry.totals.to_order()))
+  _ = work.write_offs.map(
+    entry => (entry.lines.sum(it => it.units), entry.lines.sum(it => it.value))
+  )
 }
 
 // Makes the edits that raise a number, and expects that the page can back up what each leaves.
 fn expect_usable(take work: Workspace) {
   listings = work.current.listings()
-  for step in 0..7 {
+  for step in 0..8 {
     work_out_figures(work)
     match step {
       0 => for _, edit product in work.draft.products { product.unit_cost = 10_000 }
@@ -94,6 +97,7 @@ fn expect_usable(take work: Workspace) {
         }
       }
       5 => work.ship(work.stock.transfers())
+      6 => work.write_off(Set.of(listings), :everything, :destroyed, Moment.epoch())
       else => work.receive_orders(Set.of(listings))
     }
 
@@ -101,9 +105,10 @@ fn expect_usable(take work: Workspace) {
   }
 }
 
-// It has open transfers, and a home to be found for another.
+// It has a write-off, open transfers, and a home to be found for another.
 fn backup_to_edit() -> Text {
   var work = after_swap()
+  work.write_off(Set.of(work.current.listings()), :part_cases, :returned, Moment.epoch())
   work.cancel(work.stock.transfers()[..1])
   json.encode(work)
 }

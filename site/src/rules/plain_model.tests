@@ -8,6 +8,7 @@ import ./small_chain {
 }
 import ./stock { Transfer }
 import ./workspace { Workspace }
+import ./write_offs { Amount }
 
 const stores = [bay, cove, dale, fell]
 const products = [gelato, kayak, tea]
@@ -34,6 +35,7 @@ pub type Step =
   | set_freezer(Place, Bool)
   | find_homes
   | send_on(Place)
+  | write_off(Place, Amount)
   | receive(Place, Item)
   | apply
 
@@ -86,6 +88,10 @@ pub fn take_step(edit work: Workspace, step: Step) {
     :set_freezer(place, has_one) => work.draft.stores[stores[place]].fixtures.freezer = Int(has_one)
     :find_homes => _ = work.rehome_leftovers()
     :send_on(place) => _ = work.send_on(Set.of(work.current.listings_in(stores[place])))
+    :write_off(place, amount) => {
+      ticked = Set.of(work.current.listings_in(stores[place]))
+      work.write_off(ticked, amount, :destroyed, Moment.epoch())
+    }
     :receive(place, item) => work.receive_orders(Set.of([at(stores[place], products[item])]))
     :apply => work.apply_draft(Moment.epoch())
   }

@@ -231,6 +231,12 @@ pub fn Stock.receive(edit self, listing: Listing, units: Units) {
   @counts[listing] = @on_hand(listing) + units
 }
 
+pub fn Stock.write_off(edit self, listing: Listing, units: Units) {
+  proved require units <= @unpromised(listing)
+
+  @counts[listing] = @on_hand(listing) - units
+}
+
 // Records a stock count. If the store has less than it promised, its newest transfers are canceled
 // until the rest fit. Returns those that were canceled.
 pub fn Stock.recount(edit self, listing: Listing, units: Count) -> ignorable List<Transfer> {

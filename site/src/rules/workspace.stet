@@ -10,6 +10,7 @@ import ./records { Listing }
 import ./register { Register }
 import ./routes { could_trade, is_within }
 import ./stock { Count, Stock, Transfer, Units }
+import ./write_offs { Amount, Reason, WriteOff, units_to_take }
 
 pub data AppliedDraft { at: Moment, changes: List<Text>, totals: Totals }
 
@@ -19,6 +20,7 @@ pub type Workspace {
   pub readonly stock: Stock,
   pub reach: Reach = :anywhere,
   pub readonly applied: List<AppliedDraft> = [],
+  pub readonly write_offs: List<WriteOff> = [],
 }
   // However the register changes, no transfer stays open that it has made pointless.
   claim every _, transfers in @stock.outgoing {
@@ -197,6 +199,23 @@ pub fn Workspace.send_on(edit self, ticked: Set<Listing>) -> List<Transfer> {
 
   with_room = balance.with_room(@current, @stock, Set.of(senders.map(listing => listing.product)))
   needed + matching.draft_transfers(edit @stock, :ceiling, @current, senders, with_room, @reach)
+}
+
+// Takes the ticked stranded stock off the counts, and records it.
+pub fn Workspace.write_off(
+  edit self,
+  ticked: Set<Listing>,
+  amount: Amount,
+  reason: Reason,
+  now: Moment,
+) {
+  lines = write_offs.lines_for(amount, @current, @stock, ticked)
+  if lines.is_empty() { return }
+  @write_offs.push(WriteOff { at: now, drafts_before: @applied.size, reason, lines })
+  for listing in ticked {
+    units = units_to_take(amount, @current, @stock, listing)
+    if units > 0 { @stock.write_off(listing, units) }
+  }
 }
 
 spec fn units_to_order(register: Register, stock: Stock, listing: Listing) -> Int {
