@@ -2,6 +2,7 @@
 import json
 import test_tabs { BrowserTab, css, open_tab, role, wait }
 import ./rules/backup
+import ./rules/small_chain { at }
 import ./rules/stock { Transfer }
 import ./rules/workspace { Workspace }
 import ./sample/sample
@@ -108,6 +109,12 @@ pub fn tick_stranded(tab: BrowserTab, search: Str = "") {
   tab.type(css(".table-tools input"), search)
   wait(1s)
   tab.click("Tick all")
+}
+
+pub fn paddleboards_at(tab: BrowserTab, name: Str) -> Int {
+  work = saved_work(tab)
+  store = work.current.find_store(name) else panic("no such store")
+  work.stock.on_hand(at(store, work.current.find_product("Paddleboard") else panic("no product")))
 }
 
 pub fn warning(tab: BrowserTab) -> List<Text> { tab.texts(css(".alert.warning :is(p, li)")) }

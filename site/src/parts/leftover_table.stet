@@ -12,6 +12,7 @@ import ../wording { money }
 import ./download { ExportButton }
 import ./send_on { SendOnButton }
 import ./tick_all { TickAll }
+import ./write_off { WriteOffButton }
 
 data Row {
   id: Text = "",
@@ -74,6 +75,7 @@ pub view LeftoverTable(
         on.click={download.offer("stranded.csv", sheets.encode(@table.matching_rows()))}
       />
       if selectable {
+        <WriteOffButton ticked={@ticked} on.done={@table.clear_selection()}/>
         <SendOnButton ticked={@ticked} on.done={@table.clear_selection()}/>
       }
     </div>

@@ -1,17 +1,11 @@
 import test_tabs { BrowserTab, css, open_tab, role, wait }
 import ../rules/small_chain { after_swap, at, bay, coastal, dale, inland, kayak }
 import ../testing {
-  count_in_sample, exported, figures, open_after_example, open_sample_panel, open_with, rows,
-  save_count, saved_work, tick_stranded, visit_sample_product, warning,
+  count_in_sample, exported, figures, open_after_example, open_sample_panel, open_with,
+  paddleboards_at, rows, save_count, saved_work, tick_stranded, visit_sample_product, warning,
 }
 
 with test_tabs
-
-fn held(tab: BrowserTab, name: Str) -> Int {
-  work = saved_work(tab)
-  store = work.current.find_store(name) else panic("no such store")
-  work.stock.on_hand(at(store, work.current.find_product("Paddleboard") else panic("no product")))
-}
 
 fn open_with_paddleboards_sent_on() -> BrowserTab {
   tab = open_after_example()
@@ -69,11 +63,11 @@ test "top-ups are shown first, and never fill a store past its ceiling" {
   expect rows(tab).size == 3
   expect rows(tab).all(row => row.contains(" | 1 of ") and row.contains("Part case"))
 
-  expect held(tab, "Barrow") == 5
+  expect paddleboards_at(tab, "Barrow") == 5
   tab.click(role(:tab, "Transfers"))
   tab.click("Tick all")
   tab.click("Mark as shipped")
-  expect (held(tab, "Blackpool"), held(tab, "Barrow")) == (8, 7)
+  expect (paddleboards_at(tab, "Blackpool"), paddleboards_at(tab, "Barrow")) == (8, 7)
 }
 
 test "cases to order are met before any top-up, from the ticked row alone" {

@@ -17,7 +17,7 @@ import ../sample/sample
 
 table about(sheet: Sheet) -> (Str, Str) {
   :stores   => ("Stores", "Each store's place, fixtures and groups. They go into the draft.")
-  :products => ("Products", "Each product's case, cost, fixture and collections. They go into the draft.")
+  :products => ("Products", "Each product's case, cost, fixture, collections and extra cases. They go into the draft.")
   :counts   => ("Stock counts", "The units of each product in each store. They're saved at once.")
 }
 
