@@ -50,13 +50,20 @@ task follow_unreadable_texts {
   @unreadable_texts = find_unreadable_texts()
 }
 
+const places = [StorageArea.local, :unsent]
+
 // Before the slot saves over such a text, it copies it to NAME.unread, or else to NAME.unread.2,
 // and so on.
+fn set_aside_keys(place: StorageArea) -> List<Text> {
+  Storage.keys(place)
+    .filter(key => key.starts_with("{slot_name}.unread"))
+    .sorted_by(key => key.size)
+}
+
 fn find_unreadable_texts() -> List<Text> {
   var texts = List<Text>()
-  for place in [StorageArea.local, :unsent] {
-    keys = Storage.keys(place).filter(key => key.starts_with("{slot_name}.unread"))
-    texts += keys.sorted_by(key => key.size).filter_map(key => Storage.get(place, key))
+  for place in places {
+    texts += set_aside_keys(place).filter_map(key => Storage.get(place, key))
   }
 
   if @is_unreadable and Storage.get(@area, slot_name) is some(text) {
@@ -64,7 +71,37 @@ fn find_unreadable_texts() -> List<Text> {
     texts.push(text)
   }
 
-  texts
+  Set.of(texts).keys()
+}
+
+// This goes by the text, since another tab may have moved it. Changes that couldn't be saved may
+// have been waiting for the room, so they're saved now.
+pub fn delete_unreadable(text: Str) {
+  shown = shown_and_latest()
+  for place in places { delete_set_aside(place, text) }
+  is_in_slot = @is_unreadable and Storage.get(@area, slot_name) == text
+  if is_in_slot { _ = Storage.set(@area, slot_name, none) }
+  if is_in_slot or @is_unsaved { @saved.set(shown) }
+  @unreadable_texts = find_unreadable_texts()
+}
+
+// The slot uses the first key that's free, so the later texts move up to stay oldest first. One
+// that there's no room to copy stays where it is.
+fn delete_set_aside(place: StorageArea, text: Str) {
+  var free = Deque<Text>()
+  for key in set_aside_keys(place) {
+    found = Storage.get(place, key) else continue
+    if found != text {
+      earlier = free.pop_front() else continue
+      if not Storage.set(place, earlier, found) {
+        free.clear()
+        continue
+      }
+    }
+
+    _ = Storage.set(place, key, none)
+    free.push_back(key)
+  }
 }
 
 pub live is_unsaved = @saved.has_failed

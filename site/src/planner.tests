@@ -1,5 +1,6 @@
 import json
 import test_tabs { BrowserTab, css, open_blank_tab, open_tab }
+import ./rules/register { Register }
 import ./rules/small_chain { after_swap, at, bay, cove, drafting_swap, small, tea }
 import ./testing { draft_bar, open_after_example, open_with }
 
@@ -211,4 +212,79 @@ test "more damage doesn't hide the earlier text, whichever tab meets it or sets 
   start_empty(tab)
   tab.reload()
   expect rescued(tab) == ["by an earlier version", "first", "second"]
+}
+
+fn delete(tab: BrowserTab, button: Str) {
+  tab.click(button)
+  tab.click("Delete")
+}
+
+test "an unreadable text is deleted only once that's confirmed, wherever it's kept" {
+  set_time_limit(120s)
+  (place, key) = each(
+    (test_tabs.TabStorageArea.unsent, "assortment"),
+    (:local, "assortment"),
+    (:unsent, "assortment.unread"),
+    (:local, "assortment.unread"),
+  )
+
+  // With no room, an earlier version's text stays in :local.
+  tab = open_tab("/nowhere")
+  tab.store(place, key, "damaged")
+  tab.set_storage_full(true)
+  tab.visit("/data")
+  tab.set_storage_full(false)
+  tab.click("Delete unreadable work")
+  tab.click("Cancel")
+  expect rescued(tab) == ["damaged"]
+
+  delete(tab, "Delete unreadable work")
+  expect rescued(tab).is_empty() and not tab.is_visible("Download what was saved")
+  start_empty(tab)
+  tab.reload()
+  expect rescued(tab).is_empty()
+}
+
+test "deleting one text keeps the work and the other texts, oldest first, in every tab" {
+  set_time_limit(120s)
+  tab = open_with(busy(), "/data")
+  for (ending, text) in [("", "first"), (".2", "second"), (".3", "third"), (".4", "first")] {
+    tab.store(:unsent, "assortment.unread{ending}", text)
+  }
+
+  other = open_tab("/data")
+  expect rescued(other) == ["first", "second", "third"]
+  tab.click("Delete unreadable work 2")
+  delete(other, "Delete unreadable work")
+  tab.click("Delete")
+  expect rescued(other) == ["third"] and stored(tab) == json.encode(busy())
+
+  tab.store(:unsent, "assortment", "fourth")
+  start_empty(tab)
+  expect rescued(tab) == ["third", "fourth"]
+}
+
+test "a text that there's no room to move up isn't lost" {
+  tab = open_with(busy(), "/data")
+  tab.store(:unsent, "assortment.unread", "first")
+  tab.store(:unsent, "assortment.unread.2", "second")
+  tab.set_storage_full(true)
+  delete(tab, "Delete unreadable work")
+  expect rescued(tab) == ["second"]
+}
+
+test "deleting a text that kept changes from being saved saves them" {
+  set_time_limit(120s)
+  key = each("assortment", "assortment.unread")
+  tab = open_with(busy(), "/data")
+  tab.store(:unsent, key, "damaged")
+  tab.set_storage_full(true)
+  start_empty(tab)
+  tab.click(css("[role=alert] button", text: "Dismiss"))
+  expect warns_of_unsaved_work(tab)
+
+  tab.set_storage_full(false)
+  delete(tab, "Delete unreadable work")
+  expect not warns_of_unsaved_work(tab) and rescued(tab).is_empty()
+  expect stored(tab) == json.encode(Workspace(Register {}))
 }

@@ -105,14 +105,28 @@ view UnreadableWork() {
     <p class="muted">
       "This is just as it was saved, and isn't part of a backup. If it can be mended, restore it as one."
     </p>
-    <div class="row">
-      for index, text in planner.unreadable_texts key index {
-        <download.RescueButton text={text}>
-          "Download unreadable work" if index > 0 { " {index + 1}" }
-        </download.RescueButton>
-      }
-    </div>
+    for index, text in planner.unreadable_texts key index {
+      name = if index > 0 { "unreadable work {index + 1}" } else { "unreadable work" }
+      <div class="row">
+        <download.RescueButton text={text}>"Download {name}"</download.RescueButton>
+        <button class="ghost danger" on.click={await delete_unreadable(text, name)}>
+          "Delete {name}"
+        </button>
+      </div>
+    }
   </section>
+}
+
+fn delete_unreadable(take text: Text, name: Str) {
+  detail = "Undo can't bring it back, so download it first if you may want it."
+  if await dialog.confirm(
+    "Delete {name}?",
+    detail: detail,
+    accept: "Delete",
+    is_destructive: true,
+  ) {
+    planner.delete_unreadable(text)
+  }
 }
 
 view SheetCard(sheet: Sheet, on.file: File) {
