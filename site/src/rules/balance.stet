@@ -209,7 +209,12 @@ pub fn with_room(register: Register, stock: Stock, products: Set<ProductId>) -> 
   }
 
   carried = register.listings().filter(it => products.has(it.product) and carries(register, it))
+  prove every listing: Listing {
+    carried.has(listing) == (products.has(listing.product) and carries(register, listing))
+  }
+
   room = cases_wanted(:ceiling, register, stock, carried)
+  prove every listing in carried { room.get(listing) == room_at(register, stock, listing) }
   carried.filter(listing => room[listing] > 0)
 }
 

@@ -19,7 +19,7 @@ pub table Reach | km: Int? | label: Str {
 
 pub fn Reach.allows(self, km: Int) -> Bool { km <= (@km else km) }
 
-spec fn has_spare_case(register: Register, stock: Stock, sender: Listing) -> Bool {
+pub spec fn has_spare_case(register: Register, stock: Stock, sender: Listing) -> Bool {
   product = register.products.get(sender.product) else return false
   stock.unpromised(sender) >= product.case_size
 }
@@ -117,6 +117,7 @@ pub fn draft_transfers(
       and receivers.has(transfer.receiver())
       and has_current_case(register, transfer)
       and transfer.is_top_up == (level == :ceiling)
+      and has_spare_case(register, old stock, transfer.sender())
       and is_within(reach, register, transfer.from, transfer.to)
   }
 
@@ -144,6 +145,7 @@ pub fn draft_transfers(
         and receivers.has(transfer.receiver())
         and has_current_case(register, transfer)
         and transfer.is_top_up == (level == :ceiling)
+        and has_spare_case(register, old stock, transfer.sender())
         and is_within(reach, register, transfer.from, transfer.to)
     }
 
@@ -200,6 +202,7 @@ fn send_along(
     transfer.product == product
       and has_current_case(register, transfer)
       and transfer.is_top_up == (level == :ceiling)
+      and has_spare_case(register, old stock, transfer.sender())
       and has_route(found, transfer.from, transfer.to)
   }
 
@@ -216,6 +219,7 @@ fn send_along(
       transfer.product == product
         and has_current_case(register, transfer)
         and transfer.is_top_up == (level == :ceiling)
+        and has_spare_case(register, old stock, transfer.sender())
         and has_route(found[..done], transfer.from, transfer.to)
     }
 

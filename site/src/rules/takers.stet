@@ -59,6 +59,25 @@ pub fn judge(register: Register, stock: Stock, reach: Reach, leftovers: [Leftove
   products = Set.of(leftovers.map(leftover => leftover.listing.product))
   ordering = stores_by_product(balance.orders(register, stock).map(need => need.listing))
   with_room = stores_by_product(balance.with_room(register, stock, products))
+  prove every listing: Listing {
+    is_among(ordering, listing) == (to_order_at(register, stock, listing) > 0)
+  }
+
+  prove every leftover in leftovers {
+    every store: StoreId {
+      listing = Listing { store, product: leftover.listing.product }
+      is_among(with_room, listing) == (room_at(register, stock, listing) > 0)
+    }
+  }
+
+  prove every product, _ in ordering {
+    any store: StoreId { to_order_at(register, stock, Listing { store, product }) > 0 }
+  }
+
+  prove every product, _ in with_room {
+    any store: StoreId { room_at(register, stock, Listing { store, product }) > 0 }
+  }
+
   leftovers.map(leftover => {
     product = leftover.listing.product
     if leftover.stranded() < register.products[product].case_size { return Why.part_case }
@@ -68,15 +87,20 @@ pub fn judge(register: Register, stock: Stock, reach: Reach, leftovers: [Leftove
   })
 }
 
+spec fn is_among(takers: Map<ProductId, List<StoreId>>, listing: Listing) -> Bool {
+  takers.get(listing.product) is some(stores) and stores.has(listing.store)
+}
+
 fn is_any_near(
   register: Register,
   reach: Reach,
   sender: Listing,
   takers: Map<ProductId, List<StoreId>>,
 ) -> Bool {
-  claim result
-    == (takers.get(sender.product) is some(stores)
-      and any store in stores { is_within(reach, register, sender.store, store) })
+  claim result == any store: StoreId {
+    is_among(takers, Listing { store, product: sender.product })
+      and is_within(reach, register, sender.store, store)
+  }
 
   stores = takers.get(sender.product) else return false
   from = register.stores[sender.store]
@@ -85,19 +109,15 @@ fn is_any_near(
 
 // A product that has no listing is left out.
 fn stores_by_product(listings: [Listing]) -> Map<ProductId, List<StoreId>> {
-  claim every listing: Listing {
-    listings.has(listing)
-      == (result.get(listing.product) is some(stores) and stores.has(listing.store))
+  claim every listing: Listing { listings.has(listing) == is_among(result, listing) }
+  claim every product, stores in result {
+    stores.first() is some(store) and listings.has(Listing { store, product })
   }
-
-  claim every _, stores in result { not stores.is_empty() }
 
   var found = Map<ProductId, List<StoreId>>()
   for done, next in listings {
-    invariant every listing: Listing {
-      listings[..done].has(listing)
-        == (found.get(listing.product) is some(stores) and stores.has(listing.store))
-    }
+    invariant every listing: Listing { listings[..done].has(listing) == is_among(found, listing) }
+    invariant every _, stores in found { not stores.is_empty() }
 
     found.get_or_insert(next.product, []).push(next.store)
   }

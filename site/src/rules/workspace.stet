@@ -1,7 +1,7 @@
 // All that the page saves. A planner edits `draft`, and the stores follow `current` until the draft
 // is applied. Stock is a matter of fact, so it has no draft.
 import json { Json }
-import ./balance { needs_all_coming, to_order_at }
+import ./balance { fits_all_coming, needs_all_coming, room_at, stranded_at, to_order_at }
 import ./carrying { carries, has_fixture }
 import ./changes
 import ./matching { Reach, can_send }
@@ -9,8 +9,8 @@ import ./preview { Preview, Totals, is_useful }
 import ./records { Listing }
 import ./register { Register }
 import ./routes { could_trade, is_within }
-import ./stock { Count, Stock, Transfer, Units }
-import ./write_offs { Amount, Reason, WriteOff, units_to_take }
+import ./stock { Count, Stock, Transfer, Units, cases_bound_for }
+import ./write_offs { Amount, Reason, WriteOff, are_lines_of, to_write_off_at, units_to_take }
 
 pub data AppliedDraft { at: Moment, changes: List<Text>, totals: Totals }
 
@@ -67,6 +67,7 @@ pub fn Workspace.apply_draft(edit self, now: Moment) {
 
   // History gains at most one entry, which has the review's figures, and the others never change.
   claim (old @applied).is_prefix_of(@applied) and @applied.size <= old @applied.size + 1
+  claim identical(@write_offs, old @write_offs)
   claim if @applied.get(old @applied.size) is some(entry) {
     entry.totals == Preview(old @current, old @draft, old @stock, old @reach).totals(old @draft)
   }
@@ -193,12 +194,87 @@ pub fn Workspace.rehome_leftovers(edit self) -> List<Transfer> {
 
 // Drafts transfers from the ticked stranded stock, first to any shortage, and then as top-ups.
 pub fn Workspace.send_on(edit self, ticked: Set<Listing>) -> List<Transfer> {
+  claim identical(self, Workspace { ..old self, stock: @stock })
+  claim identical(@stock.counts, old @stock.counts)
+  claim every transfer: Transfer {
+    @stock.is_open(transfer) == ((old @stock).is_open(transfer) or result.has(transfer))
+  }
+
+  claim every transfer in result {
+    ticked.has(transfer.sender()) and is_within(@reach, @current, transfer.from, transfer.to)
+  }
+
+  // No store is topped up past its ceiling, counting all that's on its way.
+  claim every transfer in result {
+    if transfer.is_top_up { fits_all_coming(@current, @stock, transfer.receiver()) }
+  }
+
+  // Each of the other transfers' cases is one fewer to order, and a top-up changes no order.
+  claim every listing: Listing {
+    to_order_at(@current, @stock, listing)
+      == to_order_at(@current, old @stock, listing)
+        - cases_bound_for(listing, result.filter(it => not it.is_top_up))
+  }
+
+  // No ticked whole case stays stranded while a store within reach has one to order, or has room.
+  claim every sender in ticked {
+    every receiver: Listing {
+      is_unlisted = @current.has_listing(sender) and not carries(@current, sender)
+      if is_unlisted and could_trade(@reach, @current, sender, receiver) {
+        not can_send(:opening, @current, @stock, sender, receiver)
+          and not can_send(:ceiling, @current, @stock, sender, receiver)
+      }
+    }
+  }
+
   senders = balance.unlisted(@current, @stock).filter(listing => ticked.has(listing))
+  prove every sender in ticked {
+    is_unlisted = @current.has_listing(sender) and not carries(@current, sender)
+    if is_unlisted and @stock.unpromised(sender) > 0 { senders.has(sender) }
+  }
+
   understocked = balance.understocked(@current, @stock)
   needed = matching.draft_transfers(edit @stock, :opening, @current, senders, understocked, @reach)
+  spec between = @stock
+  prove every sender in senders {
+    every receiver: Listing {
+      if could_trade(@reach, @current, sender, receiver) {
+        not can_send(:opening, @current, between, sender, receiver)
+      }
+    }
+  }
 
   with_room = balance.with_room(@current, @stock, Set.of(senders.map(listing => listing.product)))
-  needed + matching.draft_transfers(edit @stock, :ceiling, @current, senders, with_room, @reach)
+  prove every sender in senders {
+    every receiver: Listing {
+      if sender.product == receiver.product and room_at(@current, between, receiver) > 0 {
+        with_room.has(receiver)
+      }
+    }
+  }
+
+  top_ups = matching.draft_transfers(edit @stock, :ceiling, @current, senders, with_room, @reach)
+
+  prove every it in needed { is_useful(@current, it) }
+  prove every it in top_ups { is_useful(@current, it) }
+  prove every it: Transfer {
+    if @stock.is_open(it) { is_useful(@current, it) }
+  }
+
+  // Whoever can reach a store that still has cases to order had no whole case left for a top-up.
+  prove every it in top_ups { could_trade(@reach, @current, it.sender(), it.receiver()) }
+  prove every it in top_ups { to_order_at(@current, between, it.receiver()) == 0 }
+  prove every listing: Listing {
+    to_order_at(@current, @stock, listing) == to_order_at(@current, between, listing)
+  } by {
+    prove cases_bound_for(listing, top_ups) >= 0
+    prove cases_bound_for(listing, top_ups) == 0 or to_order_at(@current, between, listing) == 0
+    prove @stock.cases_coming(listing)
+      == between.cases_coming(listing) + cases_bound_for(listing, top_ups)
+  }
+
+  prove (needed + top_ups).filter(it => not it.is_top_up) == needed
+  needed + top_ups
 }
 
 // Takes the ticked stranded stock off the counts, and records it.
@@ -209,13 +285,61 @@ pub fn Workspace.write_off(
   reason: Reason,
   now: Moment,
 ) {
+  claim identical(self, Workspace { ..old self, stock: @stock, write_offs: @write_offs })
+  claim every listing: Listing {
+    (old @stock).on_hand(listing) - @stock.on_hand(listing)
+      == if ticked.has(listing) {
+        to_write_off_at(amount, @current, old @stock, listing)
+      } else {
+        0
+      }
+  }
+
+  // It takes only stranded units, so no store loses what it sells, and no transfer what it was
+  // promised.
+  claim identical(@stock.outgoing, old @stock.outgoing)
+  claim every listing: Listing {
+    0
+      <= (old @stock).on_hand(listing) - @stock.on_hand(listing)
+      <= stranded_at(@current, old @stock, listing)
+  }
+
+  // History gains an entry just if a count fell, with a line for each fall. Others never change.
+  claim (old @write_offs).is_prefix_of(@write_offs) and @write_offs.size <= old @write_offs.size + 1
+  claim if @write_offs.get(old @write_offs.size) is some(entry) {
+    fallen = ticked.keys().filter(it => @stock.on_hand(it) < (old @stock).on_hand(it))
+    (entry.at, entry.drafts_before, entry.reason) == (now, @applied.size, reason)
+      and not fallen.is_empty()
+      and are_lines_of(
+        entry.lines,
+        @current,
+        fallen,
+        it => (old @stock).on_hand(it) - @stock.on_hand(it),
+      )
+  } else {
+    identical(@stock, old @stock)
+  }
+
   lines = write_offs.lines_for(amount, @current, @stock, ticked)
   if lines.is_empty() { return }
   @write_offs.push(WriteOff { at: now, drafts_before: @applied.size, reason, lines })
   for listing in ticked {
+    invariant identical(@stock.outgoing, old @stock.outgoing)
+    invariant every it: Listing {
+      is_done = ticked.has(it) and not _rest.has(it)
+      (old @stock).on_hand(it) - @stock.on_hand(it)
+        == if is_done { to_write_off_at(amount, @current, old @stock, it) } else { 0 }
+    }
+
     units = units_to_take(amount, @current, @stock, listing)
     if units > 0 { @stock.write_off(listing, units) }
   }
+
+  proof filter_same(
+    ticked.keys(),
+    it => @stock.on_hand(it) < (old @stock).on_hand(it),
+    it => to_write_off_at(amount, @current, old @stock, it) > 0,
+  )
 }
 
 spec fn units_to_order(register: Register, stock: Stock, listing: Listing) -> Int {

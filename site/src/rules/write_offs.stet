@@ -48,6 +48,23 @@ pub fn units_to_take(amount: Amount, register: Register, stock: Stock, listing: 
   }
 }
 
+// Each listing has a line with its names, its units, and their value to the penny.
+pub spec fn are_lines_of(
+  lines: [Line],
+  register: Register,
+  listings: [Listing],
+  units_at: fn(Listing) -> Int,
+) -> Bool {
+  lines.size == listings.size and every index, listing in listings {
+    register.stores.get(listing.store) is some(store)
+      and register.products.get(listing.product) is some(product)
+      and lines[index].store == store.name
+      and lines[index].product == product.name
+      and lines[index].units == units_at(listing)
+      and lines[index].value.units == product.unit_cost.units * units_at(listing)
+  }
+}
+
 // Returns a line for each of the ticked listings that has anything to take.
 pub fn lines_for(
   amount: Amount,
@@ -55,6 +72,13 @@ pub fn lines_for(
   stock: Stock,
   ticked: Set<Listing>,
 ) -> List<Line> {
+  claim are_lines_of(
+    result,
+    register,
+    ticked.keys().filter(it => to_write_off_at(amount, register, stock, it) > 0),
+    it => to_write_off_at(amount, register, stock, it),
+  )
+
   ticked.keys().filter(it => units_to_take(amount, register, stock, it) > 0).map(listing => {
     units = units_to_take(amount, register, stock, listing)
     product = register.products[listing.product]
