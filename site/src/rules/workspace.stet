@@ -267,10 +267,7 @@ pub fn Workspace.send_on(edit self, ticked: Set<Listing>) -> List<Transfer> {
   prove every listing: Listing {
     to_order_at(@current, @stock, listing) == to_order_at(@current, between, listing)
   } by {
-    prove cases_bound_for(listing, top_ups) >= 0
     prove cases_bound_for(listing, top_ups) == 0 or to_order_at(@current, between, listing) == 0
-    prove @stock.cases_coming(listing)
-      == between.cases_coming(listing) + cases_bound_for(listing, top_ups)
   }
 
   prove (needed + top_ups).filter(it => not it.is_top_up) == needed
