@@ -58,3 +58,10 @@ test "a top-up that the store now needs isn't marked, though it passes the ceili
   _ = work.recount(at(dale, kayak), 1)
   expect marks_of(work)[2..] == [(4, 0, false)]
 }
+
+test "a lower-numbered transfer counts in full toward the ceiling, even if it's marked" {
+  // Number 1 brings Fell three cases of gelato, which is then all that its ceiling allows.
+  work =
+    after_steps([:set_freezer(2, false), :apply, :send_on(0), :set_opening_cases(0, 1), :apply])
+  expect marks_of(work) == [(1, 2, false), (3, 0, false), (4, 1, false), (5, 0, false)]
+}

@@ -126,22 +126,20 @@ fn ceiling(product: Product) -> Int {
   product.opening_cases * product.case_size + product.extra_cases * product.case_size
 }
 
-// The receiver unpacks its transfers in order, and turns away any case that finds it full. It
-// also takes a top-up's case if that fits under the ceiling.
+// The receiver unpacks all of its transfers in order, and didn't need any case that finds it full,
+// unless it's a top-up's and fits under the ceiling.
 pub fn cases_not_needed(work: Workspace, transfer: Transfer) -> Int {
   product = work.current.products[transfer.product]
-  var held = work.stock.on_hand(at(transfer.to, transfer.product)), turned_away = 0
+  var held = work.stock.on_hand(at(transfer.to, transfer.product)), not_needed = 0
   for it in work.stock.transfers().sorted_by(it => it.number) {
     if (it.to, it.product) != (transfer.to, transfer.product) { continue }
     for _ in 0..it.cases {
       fits = it.is_top_up and held + it.case_size <= ceiling(product)
-      if fits or held < product.opening_cases * product.case_size {
-        held += it.case_size
-      } else if it == transfer {
-        turned_away += 1
-      }
+      is_full = held >= product.opening_cases * product.case_size
+      if it == transfer and is_full and not fits { not_needed += 1 }
+      held += it.case_size
     }
   }
 
-  turned_away
+  not_needed
 }
