@@ -19,7 +19,7 @@ pub table Reach | km: Int? | label: Str {
 
 pub fn Reach.allows(self, km: Int) -> Bool { km <= (@km else km) }
 
-pub spec fn has_spare_case(register: Register, stock: Stock, sender: Listing) -> Bool {
+spec fn has_spare_case(register: Register, stock: Stock, sender: Listing) -> Bool {
   product = register.products.get(sender.product) else return false
   stock.unpromised(sender) >= product.case_size
 }

@@ -256,6 +256,12 @@ fn grown_orders(
       and max(0, row.cases - row.cases_coming) == to_order_at(after, stock, row.listing)
   }
 
+  // This step keeps the proof quick.
+  prove every listing in listings {
+    rise = to_order_at(after, stock, listing) - to_order_at(before, stock_before, listing)
+    if rise > 0 { shows_cases(rows, listing, rise) }
+  }
+
   rows.filter(it => it.new_cases_to_order() > 0)
 }
 
