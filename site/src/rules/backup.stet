@@ -4,7 +4,7 @@ import unicode { name_key }
 import ./preview { Totals }
 import ./records { Listing }
 import ./register { Register }
-import ./stock { Stock, Transfer }
+import ./stock { Stock, Transfer, most_coming, most_units }
 import ./workspace { Workspace }
 import ./write_offs { WriteOff }
 
@@ -26,11 +26,6 @@ pub fn restore_file(text: Str) -> Workspace? {
   is_sound = has_sound_names and has_sound_numbers(work.stock) and is_within_limits(work)
   if is_sound { work } else { none }
 }
-
-// The page can reach these two and no more: the highest ceiling may be on its way to a store that's
-// then given the largest count.
-const most_coming = 2_000_000
-const most_units = 3_000_000
 
 // The pence that one of every product costs, in every store. With the largest count of each, the
 // chain's stock still has a value that fits in an Int.

@@ -1,8 +1,8 @@
 import ./balance
 import ./marks
-import ./plain_model { Place, Step, after_steps, take_step }
+import ./plain_model { Place, Step, after_steps, take_step, try_cases }
 import ./records { CollectionId, Group, GroupId, Product, ProductId, Store, StoreId }
-import ./stock { Units }
+import ./stock { Cases, Refusal, Units }
 import ./takers
 import ./small_chain {
   after_swap, at, basics, bay, coastal, cove, dale, drafting_swap, fell, gelato, small_register,
@@ -78,6 +78,14 @@ fn work_out_figures(work: Workspace) {
   )
 }
 
+// Gives each transfer all that its sender can spare, unless that's refused.
+fn raise_transfers(edit work: Workspace) {
+  for it in work.stock.transfers() {
+    cases = Cases.of(it.cases + work.stock.spare(it.sender()) / it.case_size) else panic("too few")
+    try_cases(edit work, it, cases)
+  }
+}
+
 // Makes the edits that raise a number, and expects that the page can back up what each leaves.
 fn expect_usable(take work: Workspace) {
   listings = work.current.listings()
@@ -90,6 +98,7 @@ fn expect_usable(take work: Workspace) {
       3 => {
         _ = work.rehome_leftovers()
         _ = work.send_on(Set.of(listings))
+        raise_transfers(edit work)
       }
       4 => for it in work.stock.transfers() {
         if work.stock.on_hand(it.receiver()) < 1_000_000 {
@@ -159,14 +168,50 @@ test "the largest count that the page can reach is restored, and no larger" {
   expect restore_file(json.encode(work).replace("3000000", "3000001")) is none
 }
 
-type LargeStep = usual(Step) | fill(Place)
+// Bay, Cove and Dale each hold a million tubs, and are sending Fell one case of a thousand.
+fn sending_from_three() -> Workspace {
+  var work = sending_most()
+  work.draft.stores[dale].is_closed = true
+  work.apply_draft(Moment.epoch())
+  work.change_cases(work.stock.transfers()[0], 1)
+  for store in [cove, dale] {
+    _ = work.recount(at(store, gelato), 1000)
+    _ = work.send_on(Set.of([at(store, gelato)]))
+    _ = work.recount(at(store, gelato), 1_000_000)
+  }
+
+  work
+}
+
+test "a transfer can be raised until a backup's limit on what's coming, and no further" {
+  var work = sending_from_three()
+  work.change_cases(work.stock.transfers()[0], 1000)
+  expect work.change_cases(work.stock.transfers()[1], 1000) fails Refusal.beyond_limits(999)
+  work.change_cases(work.stock.transfers()[1], 999)
+  _ = work.recount(at(fell, gelato), 1_000_000)
+  expect is_restored(work)
+}
+
+test "a transfer can be raised until a backup's limit on a count, and no further" {
+  var work = sending_from_three()
+  _ = work.recount(at(fell, gelato), 1_000_000)
+  work.change_cases(work.stock.transfers()[0], 1000)
+  work.ship(work.stock.transfers()[..1])
+  expect work.change_cases(work.stock.transfers()[0], 1000) fails Refusal.beyond_limits(999)
+  work.change_cases(work.stock.transfers()[0], 999)
+  work.ship(work.stock.transfers())
+  expect work.stock.on_hand(at(fell, gelato)) == 3_000_000 and is_restored(work)
+}
+
+type LargeStep = usual(Step) | fill(Place) | raise
 
 test "a backup is restored, however the page piles up stock" (steps: List<LargeStep>) {
-  var work = sending_most()
+  var work = each(sending_most(), sending_from_three())
   for step in steps {
     match step {
       :usual(it) => take_step(edit work, it)
       :fill(place) => _ = work.recount(at([bay, cove, dale, fell][place], gelato), 1_000_000)
+      :raise => raise_transfers(edit work)
     }
   }
 

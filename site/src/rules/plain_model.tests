@@ -6,7 +6,7 @@ import ./records { Exception, Listing, Money, Product, Store }
 import ./small_chain {
   after_swap, at, bay, beach, coastal, cove, dale, fell, gelato, inland, kayak, tea,
 }
-import ./stock { Transfer }
+import ./stock { Cases, Transfer }
 import ./workspace { Workspace }
 import ./write_offs { Amount }
 
@@ -31,6 +31,7 @@ pub type Step =
   | count(Place, Item, u8)
   | ship_to(Place)
   | cancel_to(Place)
+  | change_cases(Place, Few)
   | flip_beach(is_coastal: Bool)
   | set_freezer(Place, Bool)
   | find_homes
@@ -77,6 +78,9 @@ pub fn take_step(edit work: Workspace, step: Step) {
     :count(place, item, units) => _ = work.recount(at(stores[place], products[item]), units % 40)
     :ship_to(place) => work.ship(work.stock.transfers().filter(it => it.to == stores[place]))
     :cancel_to(place) => work.cancel(work.stock.transfers().filter(it => it.to == stores[place]))
+    :change_cases(place, cases) => for it in work.stock.transfers() {
+      if it.to == stores[place] { try_cases(edit work, it, cases) }
+    }
     :flip_beach(is_coastal) => {
       group = if is_coastal { coastal } else { inland }
       if work.draft.is_attached(group, beach) {
@@ -95,6 +99,12 @@ pub fn take_step(edit work: Workspace, step: Step) {
     :receive(place, item) => work.receive_orders(Set.of([at(stores[place], products[item])]))
     :apply => work.apply_draft(Moment.epoch())
   }
+}
+
+// A number that's refused has to leave the work as it was.
+pub fn try_cases(edit work: Workspace, transfer: Transfer, cases: Cases) {
+  before = copy work
+  work.change_cases(transfer, cases) catch _ { expect work == before }
 }
 
 pub fn stranded_units(work: Workspace, listing: Listing) -> Int {

@@ -6,6 +6,12 @@ pub type Units = Int where it >= 0
 pub type Cases = Int where it >= 1
 pub type Count = Int where 0 <= it <= 1_000_000, "must be from 0 to 1,000,000"
 
+// A backup may have this many units on their way to a store, and this many with the store's count.
+// The page can reach both: the highest ceiling may be on its way to a store that's then given the
+// largest count.
+pub const most_coming = 2_000_000
+pub const most_units = 3_000_000
+
 // A transfer is counted in cases, so there's no way to write down a part of one.
 pub data Transfer {
   key number: Int,
@@ -166,6 +172,31 @@ pub fn Stock.cancel(edit self, transfer: Transfer) -> ignorable Bool {
   edit transfers = @outgoing.get(transfer.sender()) else return false
   _ = transfers.remove(transfers.find(transfer) else return false)
   true
+}
+
+// Why a transfer can't be given more cases, and the most that it can have.
+pub type Refusal = not_open | beyond_stock(most: Int) | beyond_limits(most: Int)
+
+// The transfer keeps its place among its sender's, since a low count cancels the newest.
+pub fn Stock.change_cases(edit self, transfer: Transfer, cases: Cases) {
+  if not @is_open(transfer) { fail Refusal.not_open }
+
+  // These are in cases, since any number can be typed, and its units might not fit in an Int.
+  most_spared = transfer.cases + @spare(transfer.sender()) / transfer.case_size
+  most_allowed = transfer.cases + @units_below_limits(transfer.receiver()) / transfer.case_size
+  if cases > min(most_spared, most_allowed) {
+    if most_allowed < most_spared { fail Refusal.beyond_limits(most_allowed) }
+    fail Refusal.beyond_stock(most_spared)
+  }
+
+  edit transfers = @outgoing[transfer.sender()]
+  transfers[transfers.find(transfer) else panic("it's open")].cases = cases
+}
+
+// Returns how many more units could be on their way to a store, in a backup that still restores.
+fn Stock.units_below_limits(self, receiver: Listing) -> Int {
+  coming = @transfers().sum(it => if it.receiver() == receiver { it.units() } else { 0 })
+  max(0, min(most_coming, most_units - @on_hand(receiver)) - coming)
 }
 
 pub fn Stock.keep_transfers(edit self, should_keep: pure fn(Transfer) -> Bool) {

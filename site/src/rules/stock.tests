@@ -35,6 +35,22 @@ test "a low count cancels the newest transfers" {
   expect stock.transfers() == [cases_of_six(1, bay, dale, 2)]
 }
 
+test "a transfer can be given the whole cases that no other has been promised" {
+  var stock = bay_holding(29)
+  (first, second) = (cases_of_six(1, bay, dale, 1), cases_of_six(2, bay, fell, 1))
+  expect stock.reserve(first) and stock.reserve(second)
+  for cases in [4, Int.max_value()] {
+    expect stock.change_cases(first, cases) fails Refusal.beyond_stock(3)
+  }
+
+  stock.change_cases(first, 3)
+  expect stock.transfers() == [cases_of_six(1, bay, dale, 3), second]
+  expect stock.change_cases(first, 2) fails Refusal.not_open
+
+  // It's still the older of the two.
+  expect stock.recount(at(bay, gelato), 23) == [second]
+}
+
 test "saved stock that promises too much isn't loaded" {
   saved = SavedStock { ..bay_holding(11).stand_in(), transfers: [cases_of_six(1, bay, dale, 2)] }
   expect Stock.from_stand_in(saved) is none
@@ -48,6 +64,7 @@ type Step =
   | reserve(Place, Place, Few)
   | ship(Place)
   | cancel(Place)
+  | change_cases(Place, Few)
   | withdraw_to(Place)
 
 test "any run of steps matches a plain model" (steps: List<Step>) {
@@ -78,6 +95,16 @@ test "any run of steps matches a plain model" (steps: List<Step>) {
         held[transfer.to] += transfer.cases * 6
       }
       :cancel(index) => if index < open.size { expect stock.cancel(open.remove(index)) }
+      :change_cases(index, cases) => if index < open.size {
+        transfer = copy open[index]
+        open[index].cases = cases
+        if promised_by(open, transfer.from) <= held[transfer.from] {
+          stock.change_cases(transfer, cases)
+        } else {
+          expect stock.change_cases(transfer, cases) fails Refusal.beyond_stock(_)
+          open[index] = transfer
+        }
+      }
       :withdraw_to(place) => {
         stock.keep_transfers(transfer => transfer.to != stores[place])
         open.retain(transfer => transfer.to != stores[place])

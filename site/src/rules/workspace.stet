@@ -9,7 +9,7 @@ import ./preview { Preview, Totals, is_useful }
 import ./records { Listing }
 import ./register { Register }
 import ./routes { could_trade, is_within }
-import ./stock { Count, Stock, Transfer, Units, cases_bound_for }
+import ./stock { Cases, Count, Stock, Transfer, Units, cases_bound_for }
 import ./write_offs { Amount, Reason, WriteOff, are_lines_of, to_write_off_at, units_to_take }
 
 pub data AppliedDraft { at: Moment, changes: List<Text>, totals: Totals }
@@ -126,6 +126,10 @@ pub fn Workspace.cancel(edit self, transfers: [Transfer]) {
 
     @stock.cancel(transfer)
   }
+}
+
+pub fn Workspace.change_cases(edit self, transfer: Transfer, cases: Cases) {
+  @stock.change_cases(transfer, cases)
 }
 
 // Returns the transfers that the count canceled. A store or a product that's only in the draft

@@ -1,4 +1,4 @@
-import ./plain_model { Step, after_steps, cases_to_order, stranded_units }
+import ./plain_model { Few, Step, after_steps, cases_to_order, stranded_units, try_cases }
 import ./records { Money }
 import ./small_chain { after_swap, at, bay, dale, fell, gelato, kayak, small }
 
@@ -91,6 +91,25 @@ test "receiving orders books in just the ticked ones, in full" (steps: List<Step
     cases = if ticked.has(listing) { cases_to_order(before, listing) } else { 0 }
     units = cases * before.current.products[listing.product].case_size
     expect after.stock.on_hand(listing) == before.stock.on_hand(listing) + units
+  }
+}
+
+test "changing a transfer's cases changes only those, if its sender has them" (
+  steps: List<Step>,
+  cases: Few,
+) {
+  before = after_steps(steps)
+  for transfer in before.stock.transfers() {
+    var after = copy before
+    try_cases(edit after, transfer, cases)
+    more = (cases - transfer.cases) * transfer.case_size
+    is_spared = more <= stranded_units(before, transfer.sender())
+    expect after.stock.transfers() == before.stock.transfers().map(it => {
+      if it.number == transfer.number and is_spared { Transfer { ..it, cases } } else { it }
+    })
+
+    expect after.stock.counts == before.stock.counts
+    expect Workspace { ..after, stock: before.stock } == before
   }
 }
 
