@@ -2,14 +2,10 @@
 // them may be replaced while they're shown.
 import ../rules/register { Register }
 import ../rules/stock { Transfer }
-import ../wording { count }
+import ../wording { count, transfer_name }
 
 pub fn describe(register: Register, transfers: [Transfer]) -> List<Text> {
-  transfers.map(it => {
-    trip = "{register.stores[it.from].name} to {register.stores[it.to].name}"
-    cases = "{count(it.cases, "case")}{if it.is_top_up { ", Top-up" } else { "" }}"
-    "No. {it.number}, {register.products[it.product].name}, {trip}, {cases}"
-  })
+  transfers.map(it => transfer_name(register, it))
 }
 
 pub view CanceledTransfers(cause: Str, lines: List<Text>) {

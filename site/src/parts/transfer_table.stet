@@ -8,6 +8,7 @@ import ../rules/register { Register }
 import ../rules/sheets
 import ../rules/stock { Transfer }
 import ../wording { count, money }
+import ./change_cases { ChangeCasesButton }
 import ./download { ExportButton }
 import ./tick_all { TickAll }
 
@@ -58,7 +59,7 @@ fn row_for(register: Register, transfer: Transfer, marks: Str) -> Row {
 }
 
 // Given `marked`, the rows show their marks, and the export has a column for them. `actions` is
-// given the transfers that are ticked.
+// given the transfers that are ticked, and if that's just one, its cases can be changed.
 pub view TransferTable(
   register: Register,
   transfers: List<Transfer>,
@@ -85,6 +86,7 @@ pub view TransferTable(
     default_sort: "-value",
     selectable: selectable,
   )
+  live ticked = transfers.filter(transfer => @table.selected.has("{transfer.number}"))
 
   fn sheet() -> Text {
     found = @table.matching_rows()
@@ -93,10 +95,13 @@ pub view TransferTable(
   }
 
   <div class="stack">
-    <div class="row table-tools">
+    <div class="row table-tools" class.crowded={selectable}>
       <data_table.Search table={@table}/>
       <ExportButton on.click={download.offer("{title.lower_ascii()}.csv", sheet())}/>
-      actions(transfers.filter(transfer => @table.selected.has("{transfer.number}")))
+      if selectable {
+        <ChangeCasesButton ticked={@ticked} on.done={@table.clear_selection()}/>
+      }
+      actions(@ticked)
     </div>
     if selectable {
       <TickAll
