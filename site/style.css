@@ -20,6 +20,12 @@
 .toasts { --toasts-inset: auto 1rem calc(var(--above-nav) + 4.5rem) auto }
 html { scroll-padding-bottom: 9rem }
 
+/* The nav has two rows here, and the look only leaves room for one. */
+@media screen and (max-width: 36rem) {
+  .shell { --phone-nav: 6.25rem; --above-nav: calc(1rem + var(--phone-nav)); padding-bottom: var(--phone-nav) }
+  html { scroll-padding-bottom: 11.75rem }
+}
+
 main.flow { max-width: 92rem }
 h1 { font-size: 1.9rem; letter-spacing: -0.01em }
 

@@ -1,4 +1,4 @@
-import test_tabs { css, open_tab }
+import test_tabs { css, open_tab, wait }
 import ./rules/register { Register }
 import ./rules/small_chain { after_swap, drafting_swap, small }
 import ./rules/workspace { Workspace }
@@ -120,6 +120,26 @@ test "every screen fits a phone" {
     tab.visit(address)
     expect not tab.overflows_horizontally(css("html"))
   }
+}
+
+test "every screen's link is in sight on a phone, and covers neither the draft's bar nor the page" {
+  set_time_limit(120s)
+  width = each(320, 390, 576, 577)
+  tab = open_with(drafting_swap(), "/stock")
+  tab.resize(width, 800)
+  links = tab.bounding_boxes(css(".shell > header a:not(.brand)"))
+  expect links.size == 9
+  expect links.all(
+    it => it.x >= 0.0 and it.x + it.width <= F64(width) and it.y + it.height <= 800.0
+  )
+  expect not tab.overflows_horizontally(css(".shell > header > nav"))
+
+  bar = tab.bounding_box(css(".draft-bar"))
+  expect links.all(it => it.y >= bar.y + bar.height)
+  tab.scroll_by(css("html"), 0.0, 5000.0)
+  wait(1s)
+  content = tab.bounding_box(css("main"))
+  expect links.all(it => it.y >= content.y + content.height)
 }
 
 test "every screen draws with an empty register" {

@@ -2,8 +2,13 @@
 
 nav { overflow-x: auto }
 
-/* On a phone, this leaves a link half in view, to show that the rest scroll. */
 nav a { min-width: 3.7rem }
+
+/* Nine links don't fit across a phone, so they take two rows. */
+@media (max-width: 36rem) {
+  nav { flex-wrap: wrap; gap: 0; height: var(--phone-nav); padding-block: 0.2rem }
+  nav a { flex: 0 0 20%; min-width: 0; height: 50% }
+}
 
 .unsaved { position: sticky; top: 0; z-index: 5; background: var(--background) }
 .unsaved .alert { max-width: none }

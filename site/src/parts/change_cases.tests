@@ -71,6 +71,13 @@ test "one ticked transfer can be given a case fewer, and that can be undone" {
   expect_case_fewer(open_after_example())
 }
 
+test "a transfer's cases can be changed on a phone" {
+  set_time_limit(120s)
+  tab = open_after_example()
+  tab.resize(390, 800)
+  expect_case_fewer(tab)
+}
+
 test "a case more than is needed is marked, exported, backed up and shipped" {
   set_time_limit(240s)
   tab = open_after_example()
