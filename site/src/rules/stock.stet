@@ -177,26 +177,70 @@ pub fn Stock.cancel(edit self, transfer: Transfer) -> ignorable Bool {
 // Why a transfer can't be given more cases, and the most that it can have.
 pub type Refusal = not_open | beyond_stock(most: Int) | beyond_limits(most: Int)
 
+// The transfer is open, its sender has any further cases, and a backup could hold them.
+pub spec fn Stock.can_change(self, transfer: Transfer, cases: Int) -> Bool {
+  more = cases - transfer.cases
+  coming = (@cases_coming(transfer.receiver()) + more) * transfer.case_size
+  is_within_limits = coming <= 2_000_000 and @on_hand(transfer.receiver()) + coming <= 3_000_000
+  @is_open(transfer)
+    and (more <= 0
+      or (more * transfer.case_size <= @unpromised(transfer.sender()) and is_within_limits))
+}
+
+// The transfer has the new cases, in its old place, and all else about the transfers is as it was.
+pub spec fn changes_just(transfer: Transfer, cases: Cases, before: Stock, after: Stock) -> Bool {
+  was = before.sent_by(transfer.sender())
+  at = was.find(transfer) else return false
+  after.sent_by(transfer.sender()) == was[..at] + [Transfer { ..transfer, cases }] + was[at + 1..]
+    and after.last_number == before.last_number
+    and every other: Listing {
+      other == transfer.sender() or after.sent_by(other) == before.sent_by(other)
+    }
+}
+
 // The transfer keeps its place among its sender's, since a low count cancels the newest.
 pub fn Stock.change_cases(edit self, transfer: Transfer, cases: Cases) {
+  claim succeeds == (old self).can_change(transfer, cases)
+  claim if succeeds { changes_just(transfer, cases, old self, self) }
+  claim if fails or cases == transfer.cases { identical(self, old self) }
+  claim identical(@counts, old @counts)
+
+  // Just the difference is promised by the sender, and on its way to the receiver.
+  spec more = if succeeds { cases - transfer.cases } else { 0 }
+  claim every listing: Listing {
+    @unpromised(listing)
+      == (old self).unpromised(listing)
+        - if listing == transfer.sender() { more * transfer.case_size } else { 0 }
+  }
+
+  claim every listing: Listing {
+    @cases_coming(listing)
+      == (old self).cases_coming(listing) + if listing == transfer.receiver() { more } else { 0 }
+  }
+
   if not @is_open(transfer) { fail Refusal.not_open }
 
   // These are in cases, since any number can be typed, and its units might not fit in an Int.
   most_spared = transfer.cases + @spare(transfer.sender()) / transfer.case_size
-  most_allowed = transfer.cases + @units_below_limits(transfer.receiver()) / transfer.case_size
+  most_allowed = transfer.cases + @cases_below_limits(transfer.receiver(), transfer.case_size)
   if cases > min(most_spared, most_allowed) {
     if most_allowed < most_spared { fail Refusal.beyond_limits(most_allowed) }
     fail Refusal.beyond_stock(most_spared)
   }
 
+  prove (cases - transfer.cases) * transfer.case_size <= @unpromised(transfer.sender())
   edit transfers = @outgoing[transfer.sender()]
-  transfers[transfers.find(transfer) else panic("it's open")].cases = cases
+  at = transfers.find(transfer) else panic("it's open")
+  spec promised = transfers.sum(it => it.cases * it.case_size)
+  transfers[at] = Transfer { ..transfer, cases }
+  prove transfers.sum(it => it.cases * it.case_size)
+    == promised + (cases - transfer.cases) * transfer.case_size
 }
 
-// Returns how many more units could be on their way to a store, in a backup that still restores.
-fn Stock.units_below_limits(self, receiver: Listing) -> Int {
-  coming = @transfers().sum(it => if it.receiver() == receiver { it.units() } else { 0 })
-  max(0, min(most_coming, most_units - @on_hand(receiver)) - coming)
+// Returns how many more cases could be on their way to a store, in a backup that still restores.
+fn Stock.cases_below_limits(self, receiver: Listing, case_size: CaseSize) -> Int {
+  coming = @transfers().sum(it => if it.receiver() == receiver { it.cases } else { 0 })
+  max(0, min(most_coming, most_units - @on_hand(receiver)) / case_size - coming)
 }
 
 pub fn Stock.keep_transfers(edit self, should_keep: pure fn(Transfer) -> Bool) {

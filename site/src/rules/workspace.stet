@@ -9,7 +9,7 @@ import ./preview { Preview, Totals, is_useful }
 import ./records { Listing }
 import ./register { Register }
 import ./routes { could_trade, is_within }
-import ./stock { Cases, Count, Stock, Transfer, Units, cases_bound_for }
+import ./stock { Cases, Count, Stock, Transfer, Units, cases_bound_for, changes_just }
 import ./write_offs { Amount, Reason, WriteOff, are_lines_of, to_write_off_at, units_to_take }
 
 pub data AppliedDraft { at: Moment, changes: List<Text>, totals: Totals }
@@ -129,6 +129,25 @@ pub fn Workspace.cancel(edit self, transfers: [Transfer]) {
 }
 
 pub fn Workspace.change_cases(edit self, transfer: Transfer, cases: Cases) {
+  claim succeeds == (old @stock).can_change(transfer, cases)
+  claim if succeeds { changes_just(transfer, cases, old @stock, @stock) }
+  claim if fails or cases == transfer.cases { identical(self, old self) }
+
+  // It changes no count and no other transfer, and leaves the draft and History alone.
+  claim identical(@stock.counts, old @stock.counts)
+  claim every other: Transfer {
+    other.number == transfer.number or @stock.is_open(other) == (old @stock).is_open(other)
+  }
+
+  claim identical(self, Workspace { ..old self, stock: @stock })
+
+  // What's stranded and what's to order go by the new number.
+  spec more = if succeeds { cases - transfer.cases } else { 0 }
+  claim stranded_at(@current, @stock, transfer.sender())
+    == stranded_at(@current, old @stock, transfer.sender()) - more * transfer.case_size
+  claim @stock.cases_coming(transfer.receiver())
+    == (old @stock).cases_coming(transfer.receiver()) + more
+
   @stock.change_cases(transfer, cases)
 }
 
