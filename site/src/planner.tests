@@ -1,8 +1,10 @@
 import json
-import test_tabs { BrowserTab, css, open_blank_tab, open_tab }
+import test_tabs { BrowserTab, css, in_row, open_blank_tab, open_tab, role }
 import ./rules/register { Register }
 import ./rules/small_chain { after_swap, at, bay, cove, drafting_swap, small, tea }
-import ./testing { draft_bar, open_after_example, open_with }
+import ./testing {
+  count_in_sample, draft_bar, figures, open_after_example, open_sample_panel, open_with,
+}
 
 with test_tabs
 
@@ -138,6 +140,61 @@ test "no change is made from a screen that's out of date, and the page says why"
 fn download(tab: BrowserTab, button: Str) -> Text {
   tab.click(button)
   tab.downloads().last()?.text() else panic("nothing was downloaded")
+}
+
+// Returns a tab that has applied the example's draft but couldn't save that, and a second tab.
+fn tabs_with_unsaved_example() -> (BrowserTab, BrowserTab) {
+  first = open_tab("/")
+  first.click("Try that move")
+  second = open_tab("/stock")
+  first.set_storage_full(true)
+  first.click("Apply the draft")
+  first.set_storage_full(false)
+  (first, second)
+}
+
+fn ship_paddleboards(tab: BrowserTab) {
+  tab.click(in_row("No. 7", role(:checkbox)))
+  tab.click("Mark as shipped")
+}
+
+fn asks_for_reload(tab: BrowserTab) -> Bool {
+  tab.texts(css(".unsaved")).any(it => it.contains("Take a backup to keep them, and then reload"))
+}
+
+test "a tab with unsaved work keeps it, and doesn't erase the count that another tab saves" {
+  set_time_limit(240s)
+  (first, second) = tabs_with_unsaved_example()
+  count_in_sample(second, "Baked beans", "Wick", 5)
+  counted = stored(second)
+  first.press("ctrl+z")
+  expect stored(first) == counted and first.is_disabled("Undo")
+  ship_paddleboards(first)
+  expect stored(first) == counted and asks_for_reload(first)
+  expect figures(first)[..2] == ["£5,669.80", "77 transfers"]
+  first.click("Data")
+  expect backup.restore_file(download(first, "Download a backup"))?.stock.transfers().size == 77
+
+  first.visit("/stock")
+  expect figures(first)[1] == "0 transfers" and draft_bar(first)[1] == "2 changes"
+  open_sample_panel(first, "Baked beans", "Wick")
+  expect first.value("Units in stock") == "5"
+  first.visit("/review")
+  first.click("Apply the draft")
+  expect figures(second)[1] == "77 transfers" and not warns_of_unsaved_work(first)
+}
+
+test "unsaved work is saved with the next edit, if no other tab has saved" {
+  set_time_limit(240s)
+  (first, second) = tabs_with_unsaved_example()
+  expect warns_of_unsaved_work(first) and not asks_for_reload(first)
+  ship_paddleboards(first)
+  expect first.count(css(".unsaved")) == 0
+  for tab in [first, second] {
+    expect figures(tab)[..2] == ["£5,197.80", "76 transfers"]
+    tab.reload()
+    expect figures(tab)[..2] == ["£5,197.80", "76 transfers"]
+  }
 }
 
 test "saved text that was cut short can be downloaded, even after a change and a reload" {
