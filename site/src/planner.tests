@@ -1,9 +1,10 @@
 import json
 import test_tabs { BrowserTab, css, in_row, open_blank_tab, open_tab, role }
+import ./rules/matching { Reach }
 import ./rules/register { Register }
 import ./rules/small_chain { after_swap, at, bay, cove, drafting_swap, small, tea }
 import ./testing {
-  count_in_sample, draft_bar, figures, open_after_example, open_sample_panel, open_with,
+  count_in_sample, draft_bar, figures, open_after_example, open_sample_panel, open_with, saved_work,
 }
 
 with test_tabs
@@ -197,6 +198,82 @@ test "unsaved work is saved with the next edit, if no other tab has saved" {
   }
 }
 
+fn backup_of(tab: BrowserTab) -> Text {
+  if tab.count(css("dialog")) > 0 { tab.press("escape") }
+  tab.click("Data")
+  download(tab, "Download a backup")
+}
+
+test "a tab with unsaved work does nothing once another has saved, even if it didn't hear that" {
+  set_time_limit(120s)
+  Errand { address, presses } = errands[each(0..errands.size)]
+  tab = open_with(busy(), address)
+  tab.set_storage_full(true)
+  for link in ["History", "Stock"] { tab.click(link) }
+  tab.type("Longest transfer", "200 km")
+  tab.click(css("[role=alert] button", text: "Dismiss"))
+  for _ in 0..2 { tab.back() }
+  for press in presses[..presses.size - 1] { tab.click(press) }
+  shown = draft_bar(tab)
+
+  var other = busy()
+  _ = other.recount(at(bay, tea), 99)
+  tab.set_storage_full(false)
+  tab.store(:unsent, "assortment", json.encode(other), is_heard: each(false, true))
+  if tab.is_enabled(presses[presses.size - 1]) { tab.click(presses[presses.size - 1]) }
+  expect stored(tab) == json.encode(other) and asks_for_reload(tab) and draft_bar(tab) == shown
+
+  kept = backup.restore_file(backup_of(tab)) else panic("the backup can't be read")
+  expect (kept.reach, kept.current, kept.stock) == (:km_200, busy().current, busy().stock)
+}
+
+type Side = Int where 0 <= it <= 1
+type Move = choose(Reach) | undo | redo | reload
+data Turn { side: Side, move: Move, is_full: Bool }
+type Turns = List<Turn> where it.size <= 10
+
+fn make_move(tab: BrowserTab, move: Move) {
+  match move {
+    :choose(chosen) => tab.type("Longest transfer", chosen.label)
+    :undo => tab.press_in("History", "ctrl+z")
+    :redo => tab.press_in("History", "ctrl+shift+z")
+    :reload => tab.reload()
+  }
+}
+
+test "two tabs take turns, and one saves just if there's room and it has missed no save" (
+  turns: Turns,
+) {
+  set_time_limit(120s)
+  tabs = [open_with(small(), "/stock"), open_tab("/stock")]
+  var has_missed_a_save = [false, false]
+  for Turn { side, move, is_full } in turns {
+    (tab, other) = (tabs[side], tabs[1 - side])
+    (was_saved, was_shown) = (saved_work(tab).reach.name, tab.value("Longest transfer"))
+    tab.set_storage_full(is_full)
+    make_move(tab, move)
+    tab.set_storage_full(false)
+
+    (now_saved, now_shown) = (saved_work(tab).reach.name, tab.value("Longest transfer"))
+    if move == :reload { has_missed_a_save[side] = false }
+    if has_missed_a_save[side] {
+      expect (now_saved, now_shown) == (was_saved, was_shown)
+    } else {
+      if move is :choose(chosen) { expect now_shown == chosen.name }
+      if now_shown != was_shown and not is_full { expect now_saved == now_shown }
+    }
+
+    if now_saved != was_saved and other.count(css(".unsaved")) > 0 {
+      has_missed_a_save[1 - side] = true
+    }
+
+    for index, it in tabs {
+      expect asks_for_reload(it) == has_missed_a_save[index]
+      expect it.value("Longest transfer") == now_saved or it.count(css(".unsaved")) > 0
+    }
+  }
+}
+
 test "saved text that was cut short can be downloaded, even after a change and a reload" {
   set_time_limit(120s)
   tab = open_after_example()
@@ -344,4 +421,27 @@ test "deleting a text that kept changes from being saved saves them" {
   delete(tab, "Delete unreadable work")
   expect not warns_of_unsaved_work(tab) and rescued(tab).is_empty()
   expect stored(tab) == json.encode(Workspace(Register {}))
+}
+
+test "deleting a text doesn't save unsaved work over another tab's" {
+  tab = open_with(busy(), "/data")
+  tab.store(:unsent, "assortment.unread", "damaged")
+  tab.set_storage_full(true)
+  start_empty(tab)
+  tab.set_storage_full(false)
+  tab.store(:unsent, "assortment", json.encode(small()))
+  delete(tab, "Delete unreadable work")
+  expect stored(tab) == json.encode(small()) and asks_for_reload(tab)
+}
+
+test "a tab can still save its unsaved work after another has only deleted a text" {
+  (tab, other) = (open_with(small(), "/"), open_tab("/data"))
+  tab.store(:unsent, "assortment.unread", "damaged")
+  other.reload()
+  tab.set_storage_full(true)
+  tab.click("Beach in Inland")
+  tab.set_storage_full(false)
+  delete(other, "Delete unreadable work")
+  tab.click("Beach in Coastal")
+  expect draft_bar(other)[1] == "2 changes"
 }
