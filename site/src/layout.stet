@@ -93,8 +93,13 @@ view UnsavedWarning() {
   <div class="unsaved">
     <p class="alert danger">
       <span>
-        "Your latest changes couldn't be saved, and will be lost if you reload or close this tab. "
-        <a href="/data">"Take a backup"</a>" to keep them."
+        if planner.is_left_behind {
+          "Your latest changes couldn't be saved, and another tab has saved since, so you can't edit here. "
+          <a href="/data">"Take a backup"</a>" to keep them, and then reload."
+        } else {
+          "Your latest changes couldn't be saved, and will be lost if you reload or close this tab. "
+          <a href="/data">"Take a backup"</a>" to keep them."
+        }
       </span>
     </p>
   </div>

@@ -41,8 +41,12 @@ pub live is_unreadable = @saved.is_unreadable
 // slot's.
 pub var unreadable_texts = find_unreadable_texts()
 
-live other_tabs =
-  storage.watch(slot_name, on.outside_change: @unreadable_texts = find_unreadable_texts())
+live other_tabs = storage.watch(slot_name, on.outside_change: hear_other_tab())
+
+fn hear_other_tab() {
+  look_for_missed_save()
+  @unreadable_texts = find_unreadable_texts()
+}
 
 task follow_unreadable_texts {
   restart on @is_unreadable
@@ -81,7 +85,7 @@ pub fn delete_unreadable(text: Str) {
   for place in places { delete_set_aside(place, text) }
   is_in_slot = @is_unreadable and Storage.get(@area, slot_name) == text
   if is_in_slot { _ = Storage.set(@area, slot_name, none) }
-  if is_in_slot or @is_unsaved { @saved.set(shown) }
+  if is_in_slot or @is_unsaved { save(shown) }
   @unreadable_texts = find_unreadable_texts()
 }
 
@@ -116,12 +120,34 @@ pub live has_draft = not @draft_changes.is_empty()
 pub live outcome = Preview(@current, @draft, @stock, @reach)
 pub live totals = @outcome.totals(@draft)
 
-pub live can_undo = @history.can_undo()
-pub live can_redo = @history.can_redo()
+pub live can_undo = @history.can_undo() and not @is_left_behind
+pub live can_redo = @history.can_redo() and not @is_left_behind
+
+// While the slot has unsaved work, it keeps that and ignores other tabs' saves. So those are found
+// by comparing what's stored with what was there when this tab's save failed.
+var stored_at_failure: Text? = none
+
+// This lasts until a reload, since saving this tab's work would erase the other's.
+pub var is_left_behind = false
+
+fn note_any_failure() {
+  @stored_at_failure = if @is_unsaved { Storage.get(@area, slot_name) } else { none }
+}
+
+fn look_for_missed_save() {
+  if @is_unsaved and Storage.get(@area, slot_name) != @stored_at_failure { @is_left_behind = true }
+}
 
 // Returns the workspace that's on screen, and fails if another tab has saved since that was read. A
 // planner decides by what they see, so their edit may be wrong for a newer one.
 fn shown_and_latest() -> Workspace {
+  look_for_missed_save()
+  if @is_left_behind {
+    fail calls.invalid(
+      "Another tab has saved, so this wasn't done. Take a backup, and then reload."
+    )
+  }
+
   shown = copy @saved.value
   @saved.read_again()
   if @saved.value != shown {
@@ -136,16 +162,22 @@ pub fn change<R: Owned, E>(make_change: pure fn(edit Workspace) -> R fails E) ->
     fails E | CallError {
   before = shown_and_latest()
   answer = @saved.change(make_change)
+  note_any_failure()
   if @saved.value != before { @history.record(before) }
   answer
 }
 
+fn save(whole: Workspace) {
+  @saved.set(whole)
+  note_any_failure()
+}
+
 pub fn step_back() {
   var earlier = shown_and_latest()
-  if @history.undo(edit earlier) { @saved.set(earlier) }
+  if @history.undo(edit earlier) { save(earlier) }
 }
 
 pub fn step_forward() {
   var later = shown_and_latest()
-  if @history.redo(edit later) { @saved.set(later) }
+  if @history.redo(edit later) { save(later) }
 }

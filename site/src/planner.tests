@@ -1,10 +1,11 @@
 import json
-import test_tabs { BrowserTab, css, in_row, open_blank_tab, open_tab, role }
-import ./rules/matching { Reach }
+import random
+import test_tabs { BrowserTab, css, in_row, open_blank_tab, open_tab, role, wait }
 import ./rules/register { Register }
-import ./rules/small_chain { after_swap, at, bay, cove, drafting_swap, small, tea }
+import ./rules/small_chain { after_swap, at, basics, bay, coastal, cove, drafting_swap, small, tea }
 import ./testing {
-  count_in_sample, draft_bar, figures, open_after_example, open_sample_panel, open_with, saved_work,
+  count_in_sample, draft_bar, figures, import_counts, open_after_example, open_sample_panel,
+  open_with, saved_work,
 }
 
 with test_tabs
@@ -209,8 +210,7 @@ test "a tab with unsaved work does nothing once another has saved, even if it di
   Errand { address, presses } = errands[each(0..errands.size)]
   tab = open_with(busy(), address)
   tab.set_storage_full(true)
-  for link in ["History", "Stock"] { tab.click(link) }
-  tab.type("Longest transfer", "200 km")
+  for press in ["History", "Assortment", "Basics in Coastal"] { tab.click(press) }
   tab.click(css("[role=alert] button", text: "Dismiss"))
   for _ in 0..2 { tab.back() }
   for press in presses[..presses.size - 1] { tab.click(press) }
@@ -219,47 +219,54 @@ test "a tab with unsaved work does nothing once another has saved, even if it di
   var other = busy()
   _ = other.recount(at(bay, tea), 99)
   tab.set_storage_full(false)
-  tab.store(:unsent, "assortment", json.encode(other), is_heard: each(false, true))
-  if tab.is_enabled(presses[presses.size - 1]) { tab.click(presses[presses.size - 1]) }
+  (last, is_heard) = (presses[presses.size - 1], each(false, true))
+  tab.store(:unsent, "assortment", json.encode(other), is_heard: is_heard)
+  if is_heard and last is "Undo" | "Redo" { expect tab.is_disabled(last) } else { tab.click(last) }
   expect stored(tab) == json.encode(other) and asks_for_reload(tab) and draft_bar(tab) == shown
 
   kept = backup.restore_file(backup_of(tab)) else panic("the backup can't be read")
-  expect (kept.reach, kept.current, kept.stock) == (:km_200, busy().current, busy().stock)
+  expect not kept.draft.is_attached(coastal, basics) and kept.stock == busy().stock
 }
 
-type Side = Int where 0 <= it <= 1
-type Move = choose(Reach) | undo | redo | reload
-data Turn { side: Side, move: Move, is_full: Bool }
-type Turns = List<Turn> where it.size <= 10
+type Move = count(Int) | undo | redo | reload
 
 fn make_move(tab: BrowserTab, move: Move) {
   match move {
-    :choose(chosen) => tab.type("Longest transfer", chosen.label)
+    :count(units) => import_counts(tab, "Bay,Tea,{units}")
     :undo => tab.press_in("History", "ctrl+z")
     :redo => tab.press_in("History", "ctrl+shift+z")
     :reload => tab.reload()
   }
 }
 
-test "two tabs take turns, and one saves just if there's room and it has missed no save" (
-  turns: Turns,
-) {
+// Returns Bay's tea as it's saved, and as this tab has it.
+fn tea_saved_and_shown(tab: BrowserTab) -> (Int, Int) {
+  // A browser drops the downloads that come too close together.
+  wait(2s)
+  shown = backup.restore(download(tab, "Download a backup")) else panic("it can't be read")
+  (saved_work(tab).stock.on_hand(at(bay, tea)), shown.stock.on_hand(at(bay, tea)))
+}
+
+test "two tabs take turns, and one saves just if there's room and it has missed no save" {
   set_time_limit(120s)
-  tabs = [open_with(small(), "/stock"), open_tab("/stock")]
+  tabs = [open_with(small(), "/data"), open_tab("/data")]
   var has_missed_a_save = [false, false]
-  for Turn { side, move, is_full } in turns {
+  var rng = random.new(each(0..12))
+  for _ in 0..20 {
+    moves: List<Move> = [:count(5), :count(15), :count(100), :undo, :redo, :reload]
+    (side, move, is_full) = (rng.below(2), moves[rng.below(moves.size)], rng.below(2) == 0)
     (tab, other) = (tabs[side], tabs[1 - side])
-    (was_saved, was_shown) = (saved_work(tab).reach.name, tab.value("Longest transfer"))
+    (was_saved, was_shown) = tea_saved_and_shown(tab)
     tab.set_storage_full(is_full)
     make_move(tab, move)
     tab.set_storage_full(false)
 
-    (now_saved, now_shown) = (saved_work(tab).reach.name, tab.value("Longest transfer"))
+    (now_saved, now_shown) = tea_saved_and_shown(tab)
     if move == :reload { has_missed_a_save[side] = false }
     if has_missed_a_save[side] {
       expect (now_saved, now_shown) == (was_saved, was_shown)
     } else {
-      if move is :choose(chosen) { expect now_shown == chosen.name }
+      if move is :count(units) { expect now_shown == units }
       if now_shown != was_shown and not is_full { expect now_saved == now_shown }
     }
 
@@ -269,7 +276,7 @@ test "two tabs take turns, and one saves just if there's room and it has missed 
 
     for index, it in tabs {
       expect asks_for_reload(it) == has_missed_a_save[index]
-      expect it.value("Longest transfer") == now_saved or it.count(css(".unsaved")) > 0
+      expect tea_saved_and_shown(it).1 == now_saved or it.count(css(".unsaved")) > 0
     }
   }
 }

@@ -125,3 +125,12 @@ pub fn exported(tab: BrowserTab) -> List<Text> {
   sheet = tab.downloads().last() else panic("nothing was downloaded")
   sheet.text().lines()[1..].map(line => "{line.trim()}")
 }
+
+pub fn upload(tab: BrowserTab, field: Str, name: Str, text: Str) {
+  tab.add_file(name, "text/plain", text.bytes)
+  tab.type(css(field), name)
+}
+
+pub fn import_counts(tab: BrowserTab, lines: Str) {
+  upload(tab, "[data-sheet=counts] input", "counts.csv", "store,product,units\n{lines}\n")
+}

@@ -1,15 +1,11 @@
 import test_tabs { BrowserTab, css, role, wait }
 import ../rules/small_chain { after_swap, bay, small }
 import ../testing {
-  draft_bar, exported, figures, names_taken_back, open_after_example, open_with, warning,
+  draft_bar, exported, figures, import_counts, names_taken_back, open_after_example, open_with,
+  upload, warning,
 }
 
 with test_tabs
-
-fn upload(tab: BrowserTab, field: Str, name: Str, text: Str) {
-  tab.add_file(name, "text/plain", text.bytes)
-  tab.type(css(field), name)
-}
 
 test "imported stores go into the draft" {
   tab = open_with(small(), "/data")
@@ -51,10 +47,6 @@ test "saved data that can't be read is reported" {
   tab = open_with(small(), "/data")
   tab.store(:unsent, "assortment", "nonsense")
   expect tab.has_text(css(".alert"), "couldn't be read")
-}
-
-fn import_counts(tab: BrowserTab, lines: Str) {
-  upload(tab, "[data-sheet=counts] input", "counts.csv", "store,product,units\n{lines}\n")
 }
 
 test "an import names the transfer that it cancels, until the screen is left" {
