@@ -1,8 +1,8 @@
-import test_tabs { BrowserTab, css, role, wait }
+import test_tabs { BrowserTab, css, open_tab, role, wait }
 import ../rules/small_chain { after_swap, bay, small }
 import ../testing {
-  draft_bar, exported, figures, import_counts, names_taken_back, open_after_example, open_with,
-  upload, warning,
+  draft_bar, exported, figures, import_counts, names_taken_back, open_after_example,
+  open_sample_panel, open_with, upload, warning,
 }
 
 with test_tabs
@@ -41,6 +41,44 @@ test "a backup brings everything back, and a damaged one is refused" {
   upload(tab, "input[accept='.json']", "good.json", saved)
   tab.click("Replace")
   expect backup.restore(tab.stored(:unsent, "assortment") else "") == after_swap()
+}
+
+// Expects that the refusal has these words, and is all inside the window with nothing over it.
+fn expect_in_sight(tab: BrowserTab, words: Str, window_height: Int) {
+  wait(1s)
+  refusal = css("[role=alert]", showing: words)
+  box = tab.bounding_box(refusal)
+  expect box.y >= 0.0 and box.y + box.height <= F64(window_height)
+
+  // Pointing fails if something else is there.
+  for x in [10.0, box.width / 2.0, box.width - 10.0] {
+    for y in [10.0, box.height / 2.0, box.height - 10.0] { tab.point_at(refusal, x, y) }
+  }
+}
+
+fn scroll_down(tab: BrowserTab) {
+  tab.scroll_by(css("html"), 0.0, 5000.0)
+  wait(1s)
+  expect tab.bounding_box(css("h1")).y < 0.0
+}
+
+test "on a phone, a refused sheet or backup comes into sight, each time" {
+  set_time_limit(120s)
+  (width, height) = each((390, 800), (844, 390))
+  tab = open_tab("/data")
+  tab.resize(width, height)
+  for _ in 0..2 {
+    scroll_down(tab)
+    import_counts(tab, "Wick,Baked beans,6\nWik,Haggis,2")
+    expect_in_sight(tab, "Nothing was imported. Wik isn't in the register.", height)
+  }
+
+  cut_short = download_backup(tab).first_bytes(1000)
+  scroll_down(tab)
+  upload_backup(tab, cut_short)
+  expect_in_sight(tab, "That isn't a backup from this page.", height)
+  open_sample_panel(tab, "Baked beans", "Wick")
+  expect tab.value("Units in stock") == "87"
 }
 
 test "saved data that can't be read is reported" {
