@@ -1,5 +1,5 @@
 import test_tabs { BrowserTab, css, open_tab, role, wait }
-import ../rules/small_chain { after_swap, bay, small }
+import ../rules/small_chain { after_swap, bay, drafting_swap, small }
 import ../testing {
   draft_bar, exported, figures, import_counts, names_taken_back, open_after_example,
   open_sample_panel, open_with, upload, warning,
@@ -79,6 +79,34 @@ test "on a phone, a refused sheet or backup comes into sight, each time" {
   expect_in_sight(tab, "That isn't a backup from this page.", height)
   open_sample_panel(tab, "Baked beans", "Wick")
   expect tab.value("Units in stock") == "87"
+}
+
+test "every refusal comes into sight, whatever the window's size and whatever else it shows" {
+  set_time_limit(120s)
+  (width, height) = each((320, 568), (390, 800), (667, 375), (844, 390), (1280, 500))
+  tab = open_with(drafting_swap(), "/data")
+  tab.resize(width, height)
+
+  // A warning sticks to the top, and the draft's bar and a toast to the bottom.
+  if each(false, true) {
+    tab.set_storage_full(true)
+    import_counts(tab, "Bay,Tea,1000")
+    tab.click(css("[role=alert] button", text: "Dismiss"))
+  }
+
+  refusals: List<(Text, List<u8>, Text)> = [
+    ("[data-sheet=stores] input", "store\nTor\n".bytes, "Nothing was imported."),
+    ("[data-sheet=products] input", [0xff, 0xfe], "Save the sheet as CSV in UTF-8."),
+    ("[data-sheet=counts] input", "store,product,units\nTor,Tea,1".bytes, "Tor isn't in"),
+    ("input[accept='.json']", "\{".bytes, "That isn't a backup from this page."),
+  ]
+  for (field, contents, words) in refusals {
+    import_counts(tab, "Bay,Tea,1000")
+    scroll_down(tab)
+    tab.add_file("refused", "text/plain", contents)
+    tab.type(css(field), "refused")
+    expect_in_sight(tab, words, height)
+  }
 }
 
 test "saved data that can't be read is reported" {
