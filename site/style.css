@@ -20,6 +20,9 @@
 .toasts { --toasts-inset: auto 1rem calc(var(--above-nav) + 4.5rem) auto }
 html { scroll-padding-bottom: 9rem }
 
+/* An earlier file's toast would seem to be about the refused one, and could cover its reason. */
+body:has(#refusal) .toast[data-kind="success"] { display: none }
+
 /* The nav has two rows here, and the look only leaves room for one. */
 @media screen and (max-width: 36rem) {
   .shell { --phone-nav: 6.25rem; --above-nav: calc(1rem + var(--phone-nav)); padding-bottom: var(--phone-nav) }

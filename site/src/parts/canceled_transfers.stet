@@ -9,6 +9,15 @@ pub fn describe(register: Register, transfers: [Transfer]) -> List<Text> {
 }
 
 pub view CanceledTransfers(cause: Str, lines: List<Text>) {
+  // This shows as much of the list as fits below its first line. An import's action couldn't, since
+  // a scroll is ignored once the file's field has been replaced.
+  task come_into_sight {
+    restart on lines
+
+    Window.scroll_into_view("canceled-lines")
+    Window.scroll_into_view("canceled")
+  }
+
   <div class="alert warning" role="alert">
     <div>
       <p id="canceled">
@@ -19,10 +28,4 @@ pub view CanceledTransfers(cause: Str, lines: List<Text>) {
       </ul>
     </div>
   </div>
-}
-
-// Shows as much of the list as fits below its first line.
-pub fn bring_into_view() {
-  Window.scroll_into_view("canceled-lines")
-  Window.scroll_into_view("canceled")
 }

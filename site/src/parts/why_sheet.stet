@@ -23,11 +23,7 @@ pub view WhySheet(listing: Listing, on.close) {
       canceled_transfers.describe(work.current, transfers)
     })
 
-    if @canceled.is_empty() {
-      toasts.show("The count was saved.", kind: :success)
-    } else {
-      canceled_transfers.bring_into_view()
-    }
+    if @canceled.is_empty() { toasts.show("The count was saved.", kind: :success) }
   }
 
   store = planner.draft.stores.get(listing.store) else return

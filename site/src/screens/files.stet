@@ -25,15 +25,23 @@ pub view DataFiles() at "/data" in Layout {
   var problem: Text? = none
   var canceled: List<Text> = []
 
+  // Each file gets its own message, which comes into sight even if its words are the same.
+  var files_read = 0
+
+  fn report(refusal: Text?) {
+    @problem = refusal
+    @files_read += 1
+  }
+
   action import_sheet(sheet: Sheet, file: File) {
     queue if running
 
     contents = await Files.read_text(file)
     @canceled = []
-    @problem = match contents {
+    report(match contents {
       some(text) => load(sheet, text)
       none => "Nothing was imported. Save the sheet as CSV in UTF-8."
-    }
+    })
   }
 
   // Returns what was wrong with the sheet, if anything.
@@ -43,7 +51,6 @@ pub view DataFiles() at "/data" in Layout {
     }
 
     toasts.show("The {sheet.name} were imported.", kind: :success)
-    if not @canceled.is_empty() { canceled_transfers.bring_into_view() }
     none
   }
 
@@ -51,16 +58,16 @@ pub view DataFiles() at "/data" in Layout {
     queue if running
 
     found = backup.restore_file((await Files.read_text(file)) else "")
-    @problem = if found is none { "That isn't a backup from this page." } else { none }
+    report(if found is none { "That isn't a backup from this page." } else { none })
     await replace_with(found else return, "this backup")
   }
 
   <title>"Data"</title>
+  if @problem is some(message) { <Refusal message={message} key={@files_read}/> }
   <hgroup>
     <h1>"Data"</h1>
     <p>"Everything is kept in this browser, and nothing is sent anywhere."</p>
   </hgroup>
-  if @problem is some(message) { <p class="alert danger" role="alert">{message}</p> }
   if not @canceled.is_empty() { <CanceledTransfers cause="import" lines={@canceled}/> }
   <section class="stack">
     <h2>"Spreadsheets"</h2>
@@ -97,6 +104,16 @@ pub view DataFiles() at "/data" in Layout {
     </div>
   </section>
   if not planner.unreadable_texts.is_empty() { <UnreadableWork/> }
+}
+
+view Refusal(message: Str) {
+  // The top of the page is clear of the warning that sticks there, and farthest from the toasts.
+  task come_into_sight {
+    Window.scroll("html", 0, 0)
+    Window.scroll_into_view("refusal")
+  }
+
+  <p id="refusal" class="alert danger" role="alert">{message}</p>
 }
 
 view UnreadableWork() {

@@ -43,16 +43,16 @@ test "a backup brings everything back, and a damaged one is refused" {
   expect backup.restore(tab.stored(:unsent, "assortment") else "") == after_swap()
 }
 
-// Expects that the refusal has these words, and is all inside the window with nothing over it.
+// Expects that an alert has these words, and is all inside the window with nothing over it.
 fn expect_in_sight(tab: BrowserTab, words: Str, window_height: Int) {
   wait(1s)
-  refusal = css("[role=alert]", showing: words)
-  box = tab.bounding_box(refusal)
+  alert = css("[role=alert]", showing: words)
+  box = tab.bounding_box(alert)
   expect box.y >= 0.0 and box.y + box.height <= F64(window_height)
 
   // Pointing fails if something else is there.
   for x in [10.0, box.width / 2.0, box.width - 10.0] {
-    for y in [10.0, box.height / 2.0, box.height - 10.0] { tab.point_at(refusal, x, y) }
+    for y in [10.0, box.height / 2.0, box.height - 10.0] { tab.point_at(alert, x, y) }
   }
 }
 
@@ -135,6 +135,15 @@ test "an import names the transfer that it cancels, until the screen is left" {
   expect figures(tab)[1] == "76 transfers"
   tab.click("Data")
   expect warning(tab).is_empty()
+}
+
+test "on a phone, the transfers that an import canceled come into sight" {
+  (width, height) = each((390, 800), (844, 390))
+  tab = open_with(after_swap(), "/data")
+  tab.resize(width, height)
+  scroll_down(tab)
+  import_counts(tab, "Bay,Kayak,1")
+  expect_in_sight(tab, "No. 3, Kayak, Bay to Dale, 1 case", height)
 }
 
 test "any import of counts names just the transfers that have gone" (tubs: u8, kayaks: u8) {
