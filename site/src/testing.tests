@@ -59,6 +59,14 @@ pub fn pick(tab: BrowserTab, field: Str, name: Str) {
   tab.click(css("[role=option]", text: name))
 }
 
+pub fn add_group(tab: BrowserTab, name: Str, collections: [Str] = []) {
+  tab.click("Groups")
+  tab.click("New group")
+  tab.type("Name", name)
+  for collection in collections { pick(tab, "Its collections", collection) }
+  tab.click("Add to draft")
+}
+
 pub fn click_outside_dialog(tab: BrowserTab) {
   tab.point_at(css("dialog"), -30.0, 30.0)
   tab.pointer_down()

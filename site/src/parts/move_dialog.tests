@@ -1,7 +1,9 @@
 import json
 import test_tabs { css, in_row, open_tab, role }
 import ../rules/small_chain { bay, inland, small }
-import ../testing { click_outside_dialog, draft_bar, figures, open_with, pick }
+import ../testing {
+  add_group, click_outside_dialog, draft_bar, figures, open_with, pick, visit_sample_store,
+}
 
 with test_tabs
 
@@ -52,6 +54,23 @@ test "a move to a group that another tab deletes doesn't become a move to no gro
   second.click("Edit Inland")
   second.click("Delete group")
   expect first.is_disabled("Add to draft")
+}
+
+test "a move to a group that's undone doesn't become a move to the next new group" {
+  set_time_limit(120s)
+  (first, second) = (open_tab("/groups"), open_tab("/groups"))
+  add_group(first, "Lakes")
+  visit_sample_store(second, "Wick")
+  second.click("Move")
+  second.type("To", "Lakes")
+  first.click("Undo")
+  add_group(first, "Cities")
+  expect second.is_disabled("Add to draft")
+  expect second.texts(css("main .tags a")) == ["Small coastal", "Scottish stores"]
+
+  second.type("To", "Cities")
+  second.click("Add to draft")
+  expect second.texts(css("main .tags a")) == ["Scottish stores", "Cities"]
 }
 
 test "a move can be added just while each group that it names is there" {
