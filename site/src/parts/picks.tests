@@ -1,0 +1,142 @@
+// What each form and dialog does when the thing that was picked in it goes, and another comes.
+import json
+import test_tabs { BrowserTab, open_tab }
+import ../rules/small_chain { bay, small, tea }
+import ../testing { open_with, pick, saved_work, upload }
+
+with test_tabs
+
+// Imports a store or a product that has this name, and a group or a collection of the same name.
+fn add(tab: BrowserTab, sheet: Str, name: Str) {
+  text = if sheet == "stores" {
+    "store,region,latitude,longitude,shelf,chiller,freezer,groups\n{name},,50,0,9,0,0,{name}"
+  } else {
+    "product,department,unit_cost,case_size,opening_cases,fixture,meters_needed,collections\n"
+      + "{name},,1.00,1,1,shelf,1,{name}"
+  }
+
+  tab.click("Data")
+  upload(tab, "[data-sheet={sheet}] input", "{sheet}.csv", text)
+}
+
+table Pick             | sheet: Str {
+  group_of_store       | "stores"
+  group_to_join        | "stores"
+  group_to_leave       | "stores"
+  store_to_move        | "stores"
+  store_to_edit        | "stores"
+  group_to_edit        | "stores"
+  collection_of_group  | "products"
+  collection_of_tea    | "products"
+  product_to_collect   | "products"
+  product_to_edit      | "products"
+  collection_to_edit   | "products"
+  product_of_exception | "products"
+}
+
+fn open_form(tab: BrowserTab, address: Str, button: Str) {
+  tab.visit(address)
+  tab.click(button)
+}
+
+// Fills in a form so that all it would change is about something called Lakes.
+fn pick_lakes(tab: BrowserTab, way: Pick) {
+  match way {
+    :group_of_store => {
+      open_form(tab, "/stores/{Int(bay)}", "Edit store")
+      pick(tab, "In groups", "Lakes")
+    }
+    :group_to_join => {
+      open_form(tab, "/stores/{Int(bay)}", "Move")
+      tab.type("To", "Lakes")
+    }
+    :group_to_leave => {
+      open_form(tab, "/groups", "Move stores")
+      tab.type("From", "Lakes")
+      pick(tab, "Stores to move", "Lakes")
+      tab.type("To", "No group (only leave)")
+    }
+    :store_to_move => {
+      open_form(tab, "/groups", "Move stores")
+      tab.type("From", "No group (only join)")
+      pick(tab, "Stores to move", "Lakes")
+      tab.type("To", "Inland")
+    }
+    :store_to_edit => {
+      open_form(tab, "/stores", "Lakes")
+      tab.click("Edit store")
+      tab.type("Region", "West")
+    }
+    :group_to_edit => {
+      open_form(tab, "/groups", "Edit Lakes")
+      pick(tab, "Its collections", "Beach")
+    }
+    :collection_of_group => {
+      open_form(tab, "/groups", "Edit Inland")
+      pick(tab, "Its collections", "Lakes")
+    }
+    :collection_of_tea => {
+      open_form(tab, "/products/{Int(tea)}", "Edit product")
+      pick(tab, "In collections", "Lakes")
+    }
+    :product_to_collect => {
+      open_form(tab, "/", "Edit Beach")
+      pick(tab, "Its products", "Lakes")
+    }
+    :product_to_edit => {
+      open_form(tab, "/products", "Lakes")
+      tab.click("Edit product")
+      tab.type("Department", "Maps")
+    }
+    :collection_to_edit => {
+      open_form(tab, "/", "Edit Lakes")
+      pick(tab, "Its products", "Tea")
+    }
+    :product_of_exception => {
+      open_form(tab, "/stores/{Int(bay)}", "Lakes at Bay")
+      tab.type("Exception", "Always carry")
+    }
+  }
+}
+
+type Removal = discard | undo | restore
+
+fn swap_lakes_for_cities(tab: BrowserTab, sheet: Str, removal: Removal) {
+  match removal {
+    :discard => for press in ["Draft", "Discard"] { tab.click(press) }
+    :undo => tab.click("Undo")
+    :restore => {
+      upload(tab, "input[accept='.json']", "backup.json", json.encode(small()))
+      tab.click("Replace")
+    }
+  }
+
+  add(tab, sheet, "Cities")
+}
+
+fn pass_on_work(from: BrowserTab, to: BrowserTab) {
+  to.store(:unsent, "assortment", from.stored(:unsent, "assortment"))
+}
+
+// The other tab has a browser of its own, so that this one hears of its steps all at once, as a
+// tab does that was frozen. It then can't tell from the steps that Cities isn't Lakes renamed.
+test "no form or dialog saves something in place of what was picked, however that went" {
+  set_time_limit(120s)
+  (way, removal) = (Pick.all[each(0..Pick.all.size)], each(Removal.discard, :undo, :restore))
+  (tab, other) = (open_with(small(), "/data"), open_tab("/data", browser: "other"))
+  pass_on_work(tab, other)
+  add(other, way.sheet, "Lakes")
+  pass_on_work(other, tab)
+  pick_lakes(tab, way)
+  expect tab.is_enabled("Add to draft")
+
+  swap_lakes_for_cities(other, way.sheet, removal)
+  pass_on_work(other, tab)
+  for _ in 0..2 {
+    if tab.is_visible("Add to draft") and tab.is_enabled("Add to draft") {
+      tab.click("Add to draft")
+    }
+  }
+
+  expect saved_work(tab) == saved_work(other)
+}
