@@ -2,7 +2,7 @@ import test_tabs { css, open_tab, wait }
 import ./rules/register { Register }
 import ./rules/small_chain { after_swap, drafting_swap, small }
 import ./rules/workspace { Workspace }
-import ./testing { click_outside_dialog, draft_bar, map_marks, open_with }
+import ./testing { add_group, click_outside_dialog, draft_bar, map_marks, open_with }
 
 with test_tabs
 
@@ -77,6 +77,15 @@ test "a first visit offers an example move, once" {
     and tab.count(css("circle[data-mark=drop]")) == 5
   tab.back()
   expect not tab.is_visible("Try that move")
+}
+
+test "the example is offered again once a new group has been undone" {
+  tab = open_tab("/")
+  add_group(tab, "Lakes")
+  tab.click("Assortment")
+  expect not tab.is_visible("Try that move")
+  tab.click("Undo")
+  expect tab.is_visible("Try that move")
 }
 
 test "the nav leads back to the first screen" {

@@ -46,7 +46,8 @@ pub view Layout(children: view()) {
       if planner.is_unreadable { <UnreadableWarning/> }
       // The slot's own notice only comes once, however many saves fail.
       if planner.is_unsaved { <UnsavedWarning/> }
-      children()
+      // Data holds no picks, and is where everything gets replaced.
+      if current_section() == "data" { children() } else { <Screen>children()</Screen> }
       if planner.has_draft and current_section() != "review" { <DraftBar/> }
     </main>
     if commands.is_finding {
@@ -76,6 +77,32 @@ view Tool(label: Str, runs: commands.Action, children: view(), ...button) {
   <button class="ghost icon" aria-label={label} data-tip={label} on.click={commands.run(runs)} ...>
     children()
   </button>
+}
+
+// Forms and ticks hold ids, which may name other things once everything has been replaced. So the
+// screen then starts again.
+view Screen(children: view()) {
+  <ReplacedWarning key={router.segments()}/>
+  <Contents key={planner.edition}>children()</Contents>
+}
+
+view Contents(children: view()) { children() }
+
+view ReplacedWarning() {
+  var opened_on = planner.edition
+  live is_replaced = planner.edition != @opened_on
+
+  task come_into_sight {
+    run while @is_replaced
+
+    Window.scroll("html", 0, 0)
+  }
+
+  if @is_replaced {
+    <p class="alert warning" role="alert">
+      "Everything was replaced, so any form that was open here has been closed without saving."
+    </p>
+  }
 }
 
 view UnreadableWarning() {

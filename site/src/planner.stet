@@ -16,14 +16,24 @@ const slot_name = "assortment"
 
 var area = move_earlier_save()
 
-// Undo would erase what another tab has saved, so that clears the history.
 live saved = storage.slot(
   slot_name,
   sample.workspace(),
   from_text: backup.restore,
   area: @area,
-  on.outside_change: @history.clear(),
+  on.outside_change: take_outside_change(),
 )
+
+// How often saved work has been removed, or saved over once it was damaged. The sample that then
+// takes its place has no new edition to tell it by.
+var fallbacks = 0
+var was_unreadable = false
+
+fn take_outside_change() {
+  // Undo would erase what another tab has saved.
+  @history.clear()
+  if @saved.found is none or @was_unreadable { @fallbacks += 1 }
+}
 
 // Only :unsent outlasts a crash, but earlier versions of the page saved in :local. Returns the area
 // that has the workspace, which is still :local if there's no room for a copy.
@@ -51,6 +61,7 @@ fn hear_other_tab() {
 task follow_unreadable_texts {
   restart on @is_unreadable
 
+  @was_unreadable = @is_unreadable
   @unreadable_texts = find_unreadable_texts()
 }
 
@@ -115,6 +126,9 @@ pub live draft = @work.draft
 pub live stock = @work.stock
 pub live reach = @work.reach
 
+// While this stays the same, no id passes from one thing to another.
+pub live edition = (@work.edition, @fallbacks)
+
 pub live draft_changes = changes.describe(@current, @draft)
 pub live has_draft = not @draft_changes.is_empty()
 pub live outcome = Preview(@current, @draft, @stock, @reach)
@@ -161,13 +175,19 @@ fn shown_and_latest() -> Workspace {
 pub fn change<R: Owned, E>(make_change: pure fn(edit Workspace) -> R fails E) -> R
     fails E | CallError {
   before = shown_and_latest()
-  answer = @saved.change(make_change)
+  answer = @saved.change(work => {
+    made = make_change(edit work)
+    work.keep_ids_used(before)
+    made
+  })
+
   note_any_failure()
   if @saved.value != before { @history.record(before) }
   answer
 }
 
-fn save(whole: Workspace) {
+fn save(take whole: Workspace) {
+  whole.keep_ids_used(@work)
   @saved.set(whole)
   note_any_failure()
 }
@@ -180,4 +200,9 @@ pub fn step_back() {
 pub fn step_forward() {
   var later = shown_and_latest()
   if @history.redo(edit later) { save(later) }
+}
+
+pub fn replace_everything(take replacement: Workspace) {
+  replacement.edition = page.uuid()
+  change(work => work = copy replacement)
 }

@@ -5,7 +5,7 @@ import ./rules/register { Register }
 import ./rules/small_chain { after_swap, at, basics, bay, coastal, cove, drafting_swap, small, tea }
 import ./testing {
   count_in_sample, draft_bar, figures, import_counts, open_after_example, open_sample_panel,
-  open_with, saved_work,
+  open_with, saved_text, saved_work,
 }
 
 with test_tabs
@@ -71,7 +71,7 @@ test "whatever can't be saved, the page says so until a save works" {
   tab.click("Stock")
   tab.type("Longest transfer", "50 km")
   expect not warns_of_unsaved_work(tab)
-  expect stored(tab) == tab.downloads()[0].text().replace("anywhere", "km_50")
+  expect saved_text(tab) == tab.downloads()[0].text().replace("anywhere", "km_50")
 }
 
 // A test can't kill its browser, so this checks the area, which Stet copies to disk at each write.
@@ -427,7 +427,7 @@ test "deleting a text that kept changes from being saved saves them" {
   tab.set_storage_full(false)
   delete(tab, "Delete unreadable work")
   expect not warns_of_unsaved_work(tab) and rescued(tab).is_empty()
-  expect stored(tab) == json.encode(Workspace(Register {}))
+  expect saved_text(tab) == json.encode(Workspace(Register {}))
 }
 
 test "deleting a text doesn't save unsaved work over another tab's" {

@@ -18,6 +18,9 @@ pub fn saved_work(tab: BrowserTab) -> Workspace {
   backup.restore(tab.stored(:unsent, "assortment") else "") else panic("nothing readable is saved")
 }
 
+// Returns all that's saved but its edition, which is random once everything has been replaced.
+pub fn saved_text(tab: BrowserTab) -> Text { backup.write(saved_work(tab)) }
+
 // Returns the transfers that were open in `before`, and aren't in what the page has saved since.
 pub fn taken_back(tab: BrowserTab, before: Workspace) -> List<Transfer> {
   after = saved_work(tab)

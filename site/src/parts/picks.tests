@@ -1,8 +1,9 @@
 // What each form and dialog does when the thing that was picked in it goes, and another comes.
 import json
-import test_tabs { BrowserTab, open_tab }
+import random
+import test_tabs { BrowserTab, css, in_row, open_tab, role }
 import ../rules/small_chain { bay, small, tea }
-import ../testing { open_with, pick, saved_work, upload }
+import ../testing { add_group, open_with, pick, saved_work, upload }
 
 with test_tabs
 
@@ -139,4 +140,48 @@ test "no form or dialog saves something in place of what was picked, however tha
   }
 
   expect saved_work(tab) == saved_work(other)
+}
+
+test "when the sample takes the place of everything, a screen drops its form and ticks, and says so" {
+  set_time_limit(120s)
+  (tab, other) = (open_with(small(), "/stores"), open_tab("/data"))
+  tab.click(in_row("Bay", role(:checkbox)))
+  tab.click("Move 1 store")
+  match each("reset", "damaged", "removed") {
+    "reset" => for press in ["Reset to the sample", "Replace"] { other.click(press) }
+    "damaged" => {
+      tab.store(:unsent, "assortment", "nonsense")
+      other.visit("/")
+      other.click("Try that move")
+    }
+    else => tab.store(:unsent, "assortment", none)
+  }
+
+  expect tab.count(css("dialog")) == 0 and tab.is_visible("Move stores")
+  expect tab.has_text(css("main"), "Everything was replaced")
+  tab.click("History")
+  expect not tab.has_text(css("main"), "Everything was replaced")
+}
+
+test "no id is given to two groups in one edition, whatever is discarded, undone or redone" {
+  set_time_limit(120s)
+  tab = open_with(small(), "/data")
+  var rng = random.new(each(0..4)), names = Map<(Text?, Int), Text>()
+  for step in 0..30 {
+    match rng.below(8) {
+      0 => for press in ["Data", "Start empty", "Replace"] { tab.click(press) }
+      1 => {
+        tab.click(css("nav a", text: "Draft"))
+        if tab.is_visible("Discard") { tab.click("Discard") }
+      }
+      2 | 3 | 4 => tab.press_in("History", "ctrl+z")
+      5 => tab.press_in("History", "ctrl+shift+z")
+      else => add_group(tab, "Group {step}")
+    }
+
+    work = saved_work(tab)
+    for id, group in work.draft.groups {
+      expect names.get_or_insert((work.edition, Int(id)), group.name) == group.name
+    }
+  }
 }

@@ -8,6 +8,12 @@ import ./stock { Stock, Transfer, most_coming, most_units }
 import ./workspace { Workspace }
 import ./write_offs { WriteOff }
 
+// The edition only means something to this browser's open tabs, so a backup leaves it out.
+pub fn write(take work: Workspace) -> Text {
+  work.edition = none
+  json.encode(work)
+}
+
 pub fn restore(text: Str) -> Workspace? {
   work = try json.try_decode<Workspace>(text)
   if is_consistent(work) { work } else { none }

@@ -45,7 +45,7 @@ pub fn Register.add_collection(edit self, take collection: Collection) -> ignora
 }
 
 // These three save a form, and add a record if there's no id. What the form picked may have gone
-// since, and a discarded draft's ids are used again, so a link to it could pass to something else.
+// since, and is then left out.
 pub fn Register.save_store(edit self, id: StoreId?, take store: Store) -> ignorable StoreId {
   claim id is none or id == result
   claim identical(@stores[result], Store { ..old store, groups: @stores[result].groups })

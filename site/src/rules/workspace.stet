@@ -21,6 +21,9 @@ pub type Workspace {
   pub reach: Reach = :anywhere,
   pub readonly applied: List<AppliedDraft> = [],
   pub readonly write_offs: List<WriteOff> = [],
+  // This is new each time that everything is replaced, since the same ids may then name other
+  // things.
+  pub edition: Text? = none,
 }
   // However the register changes, no transfer stays open that it has made pointless.
   claim every _, transfers in @stock.outgoing {
@@ -48,6 +51,19 @@ pub proof fn open_transfers_do_no_harm(work: Workspace, transfer: Transfer) {
 
 pub fn Workspace.new(register: Register, counts: Map<Listing, Units> = Map()) -> Workspace {
   Workspace { current: register, draft: register, stock: Stock(counts) }
+}
+
+// Going back to an earlier draft mustn't free the ids that have been used since. An open form may
+// still hold one, and would take the next new thing for what was picked.
+pub fn Workspace.keep_ids_used(edit self, replaced: Workspace) {
+  claim @draft.last_id >= old @draft.last_id
+  claim @draft.last_id >= replaced.draft.last_id or @edition != replaced.edition
+  claim identical(self, Workspace {
+    ..old self,
+    draft: Register { ..old @draft, last_id: @draft.last_id },
+  })
+
+  if @edition == replaced.edition { @draft.last_id = max(@draft.last_id, replaced.draft.last_id) }
 }
 
 pub fn Workspace.drop_dead_links(edit self) {

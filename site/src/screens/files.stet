@@ -1,7 +1,6 @@
 // Brings a chain's own data in, and takes it out again.
 import browser
 import icons { Icon }
-import json
 import uploads { FileButton }
 import widgets/dialog
 import widgets/toasts
@@ -86,7 +85,7 @@ pub view DataFiles() at "/data" in Layout {
       "A backup also has the exceptions, the draft, the transfers and the history."
     </p>
     <div class="row">
-      <button on.click={download.offer("assortment.json", json.encode(planner.work))}>
+      <button on.click={download.offer("assortment.json", backup.write(planner.work))}>
         "Download a backup"
       </button>
       <FileButton accept=".json" multiple={false} on.files={for file in value { restore(file) }}>
@@ -184,7 +183,7 @@ fn replace_with(replacement: Workspace, name: Str) {
     accept: "Replace",
     is_destructive: true,
   ) {
-    planner.change(work => work = replacement)
+    planner.replace_everything(replacement)
     toasts.show("Everything was replaced with {name}.")
   }
 }

@@ -1,8 +1,9 @@
+import json
 import test_tabs { BrowserTab, css, open_tab, role, wait }
 import ../rules/small_chain { after_swap, bay, drafting_swap, small }
 import ../testing {
   draft_bar, exported, figures, import_counts, names_taken_back, open_after_example,
-  open_sample_panel, open_with, upload, warning,
+  open_sample_panel, open_with, saved_text, upload, warning,
 }
 
 with test_tabs
@@ -34,13 +35,13 @@ test "a backup brings everything back, and a damaged one is refused" {
   saved = tab.downloads()[0].text()
   tab.click("Start empty")
   tab.click("Replace")
-  expect backup.restore(tab.stored(:unsent, "assortment") else "") == Workspace(Register {})
+  expect backup.restore(saved_text(tab)) == Workspace(Register {})
 
   upload(tab, "input[accept='.json']", "bad.json", saved.replace("[9,1,15]", "[99,1,15]"))
   expect tab.is_visible("That isn't a backup from this page.")
   upload(tab, "input[accept='.json']", "good.json", saved)
   tab.click("Replace")
-  expect backup.restore(tab.stored(:unsent, "assortment") else "") == after_swap()
+  expect backup.restore(saved_text(tab)) == after_swap() and download_backup(tab) == saved
 }
 
 // Expects that an alert has these words, and is all inside the window with nothing over it.
@@ -230,7 +231,7 @@ test "a backup with an absurd count is refused, and one with a million is restor
   edited = saved.replace("[270,35,7]", "[270,35,1000000]")
   upload_backup(tab, edited)
   tab.click("Replace")
-  expect tab.stored(:unsent, "assortment") == edited
+  expect saved_text(tab) == edited
   open_every_screen(tab, 270, 35)
 }
 
@@ -248,7 +249,7 @@ test "every screen opens on a backup that's at all the limits" {
   tab.click("Download a backup")
   upload_backup(tab, edited)
   tab.click("Replace")
-  expect tab.stored(:unsent, "assortment") == edited
+  expect saved_text(tab) == edited
 
   tab.click("Assortment")
   tab.click("Beach in Coastal")
