@@ -114,11 +114,15 @@ pub fn count_in_sample(tab: BrowserTab, product: Str, store: Str, units: Int) {
   tab.click("Stock")
 }
 
-// Opens Stock's Stranded list, and ticks all that the search finds.
-pub fn tick_stranded(tab: BrowserTab, search: Str = "") {
-  tab.click(role(:tab, "Stranded"))
-  tab.type(css(".table-tools input"), search)
+pub fn search(tab: BrowserTab, words: Str) {
+  tab.type(css(".table-tools input"), words)
   wait(1s)
+}
+
+// Opens Stock's Stranded list, and ticks all that the search finds.
+pub fn tick_stranded(tab: BrowserTab, words: Str = "") {
+  tab.click(role(:tab, "Stranded"))
+  search(tab, words)
   tab.click("Tick all")
 }
 

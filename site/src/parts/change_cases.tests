@@ -1,18 +1,13 @@
 import json
-import test_tabs { BrowserTab, css, in_row, open_tab, role, wait }
+import test_tabs { BrowserTab, css, in_row, open_tab, role }
 import ../rules/backup
 import ../rules/small_chain { after_swap, at, bay, fell, gelato }
 import ../testing {
   click_outside_dialog, count_in_sample, draft_bar, exported, figures, open_after_example,
-  open_sample_panel, open_with, rows, saved_work, tick_stranded,
+  open_sample_panel, open_with, rows, saved_work, search, tick_stranded,
 }
 
 with test_tabs
-
-fn search(tab: BrowserTab, words: Str) {
-  tab.type(css(".table-tools input"), words)
-  wait(1s)
-}
 
 fn tick(tab: BrowserTab, label: Str) { tab.click(in_row(label, role(:checkbox))) }
 
