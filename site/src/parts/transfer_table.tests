@@ -1,5 +1,6 @@
-import test_tabs { css, open_tab }
-import ../testing { exported, rows, search }
+import test_tabs { BrowserTab, css, open_tab, wait }
+import ../rules/small_chain { drafting_swap, kayak, small_register }
+import ../testing { exported, open_with, rows, search, tick_stranded }
 
 with test_tabs
 
@@ -27,4 +28,50 @@ test "a transfer is found by its number as it's shown, in the review and in Stoc
   expect exported(tab).is_empty() and not tab.has_text(css("main"), "No transfers are waiting")
   search(tab, "Paddleboard")
   expect rows(tab).has(seventh)
+}
+
+// Opens one of the tables, on a chain where a product's name looks like a transfer's number.
+fn open_table(name: Str) -> BrowserTab {
+  var work = drafting_swap()
+  work.draft.products[kayak].name = "No. 1 kayak"
+  if name == "review" { return open_with(work, "/review") }
+
+  work.apply_draft(Moment.epoch())
+  if name == "send on" { work.cancel(work.stock.transfers()) }
+  work.draft.stores = small_register().stores
+  tab = open_with(work, if name == "withdrawn" { "/review" } else { "/stock" })
+  if name == "withdrawn" { tab.click("Withdrawn (3)") }
+  if name == "send on" {
+    tick_stranded(tab)
+    tab.click("Send on")
+  }
+
+  tab
+}
+
+test "in every table of transfers, a number finds its transfer alone, and other searches don't" {
+  set_time_limit(120s)
+  name = each("stock", "review", "withdrawn", "send on")
+  (tab, within) = (open_table(name), if name == "send on" { "dialog" } else { "main" })
+  all = rows(tab, within: within)
+  expect all.size >= 3
+
+  var searches = List<(Text, List<Text>)>()
+  for number in [0, 1, 2, 3, 4, 6, 11] {
+    found = all.filter(row => row.contains("No. {number} |") or row.contains("No. {number} ·"))
+    searches.push((["No. {number}", "nO. {number}", " NO.  {number} "][number % 3], found))
+  }
+
+  kayaks = all.filter(row => row.contains("kayak"))
+  searches += [
+    ("No. 1 kayak", kayaks),
+    ("no.", kayaks),
+    ("No. 99999999999999999999", []),
+    ("", all),
+  ]
+  for (typed, found) in searches {
+    tab.type(css("{within} .table-tools input"), typed)
+    wait(1s)
+    expect rows(tab, within: within) == found
+  }
 }
