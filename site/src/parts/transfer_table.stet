@@ -1,7 +1,7 @@
 import csv { Csv }
 import fields { Fields }
 import format { Flat }
-import extra/data_table { column }
+import extra/data_table { Query, column }
 import ../rules/marks { Marks }
 import ../rules/records { Money }
 import ../rules/register { Register }
@@ -23,10 +23,16 @@ data Row {
   value: Money,
   kind: Text,
   marks: Text = "",
+  // A search for the row's number goes here, so that the table finds its words in the row.
+  found_by: Text = "",
 }
 
 Row is Fields
-Row is Csv { skip marks }
+
+Row is Csv {
+  skip marks
+  skip found_by
+}
 
 data MarkedRow is Csv { row: Flat<Row>, marks: Text }
 
@@ -58,6 +64,17 @@ fn row_for(register: Register, transfer: Transfer, marks: Str) -> Row {
   }
 }
 
+// Returns the digits of a search that's just "No. " and a number.
+fn number_sought(query: Query) -> Text? {
+  ["no.", digits] = query.search_words() else return none
+  if digits.bytes.all(it => it.is_digit()) { digits } else { none }
+}
+
+fn rows_numbered(rows: [Row], digits: Str) -> List<Row> {
+  number = digits.to_int()
+  rows.filter(row => number == row.number).map(row => Row { ..row, found_by: "No. {digits}" })
+}
+
 // Given `marked`, the rows show their marks, and the export has a column for them. `actions` is
 // given the transfers that are ticked, and if that's just one, its cases can be changed.
 pub view TransferTable(
@@ -69,8 +86,9 @@ pub view TransferTable(
   selectable: Bool = false,
   actions: view(List<Transfer>),
 ) {
+  var query = Query {}
   live columns = [
-    column("product", "Product", also_shows: ["number", "kind", "marks"]),
+    column("product", "Product", also_shows: ["number", "kind", "marks", "found_by"]),
     column("from", "From"),
     column("to", "To"),
     column("cases", "Cases"),
@@ -79,12 +97,16 @@ pub view TransferTable(
   ]
   live words = Map.of(marked else [], it => (it.transfer, wording_of(it)))
   live rows = transfers.map(transfer => row_for(register, transfer, @words.get(transfer) else ""))
+  live sought = number_sought(@query)
+  live searched = if @sought is some(digits) { rows_numbered(@rows, digits) } else { @rows }
   live table = data_table.table(
-    @rows,
+    @searched,
     row => "{row.number}",
     @columns,
+    @query,
     default_sort: "-value",
     selectable: selectable,
+    on.query: @query = value,
   )
   live ticked = transfers.filter(transfer => @table.selected.has("{transfer.number}"))
 
