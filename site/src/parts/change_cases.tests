@@ -228,3 +228,37 @@ test "an open form points out another tab's change, and can't bring back what th
   first.click("Close")
   expect saved_work(first).stock.on_hand(at(fell, gelato)) == 12
 }
+
+// Returns a tab that has found No. 1 by its mark and opened its form, and a second tab.
+fn tabs_with_marked_form() -> (BrowserTab, BrowserTab) {
+  first = open_after_example()
+  count_in_sample(first, "Bodyboard", "Cromer", 4)
+  search(first, "not needed")
+  open_form(first, "No. 1")
+  (first, open_tab("/stock"))
+}
+
+test "the form stays when another tab's change of cases clears the mark that it was found by" {
+  set_time_limit(240s)
+  (first, second) = tabs_with_marked_form()
+  first.type("Cases", "1")
+  change(second, "No. 1", 2)
+  expect first.is_visible("No. 1, Bodyboard, Skegness to Cromer, 2 cases")
+  first.click("Save")
+  expect first.has_text(css("dialog"), "changed")
+  expect sums(first) == ["£5,625.80", "£1,563.80", "£5,804.95"] and sums(second) == sums(first)
+
+  tick(second, "No. 1")
+  second.click("Cancel transfers")
+  expect first.is_visible("No. 1 is no longer open.")
+}
+
+test "the form stays, and saves, when another tab's count clears that mark" {
+  set_time_limit(240s)
+  (first, second) = tabs_with_marked_form()
+  first.type("Cases", "2")
+  count_in_sample(second, "Bodyboard", "Cromer", 0)
+  first.click("Save")
+  expect saved_work(first).stock.transfers()[0].cases == 2
+  expect sums(first) == ["£5,625.80", "£1,607.80", "£5,804.95"]
+}
