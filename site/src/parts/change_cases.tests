@@ -1,7 +1,8 @@
 import json
 import test_tabs { BrowserTab, css, in_row, open_tab, role }
 import ../rules/backup
-import ../rules/small_chain { after_swap, at, bay, fell, gelato }
+import ../rules/plain_model { Step, take_step }
+import ../rules/small_chain { after_swap, at, bay, drafting_swap, fell, gelato }
 import ../testing {
   click_outside_dialog, count_in_sample, draft_bar, exported, figures, open_after_example,
   open_sample_panel, open_with, rows, saved_work, search, tick_stranded,
@@ -261,4 +262,41 @@ test "the form stays, and saves, when another tab's count clears that mark" {
   first.click("Save")
   expect saved_work(first).stock.transfers()[0].cases == 2
   expect sums(first) == ["£5,625.80", "£1,607.80", "£5,804.95"]
+}
+
+test "the dialog says that a transfer is no longer open just if it isn't, whatever is searched for" {
+  set_time_limit(120s)
+  var work = after_swap()
+  work.reach = :km_50
+  tab = open_with(work, "/stock")
+  search(tab, each("too far", "No. 1"))
+  open_form(tab, "No. 1")
+
+  // No. 1 takes gelato from Bay to Fell, which are places 0 and 3.
+  steps: List<Step> = each(
+    [:set_reach(:anywhere)],
+    [:set_reach(:anywhere), :change_cases(3, 2), :count(3, 0, 39)],
+    [:ship_to(2)],
+    [:ship_to(3)],
+    [:cancel_to(3), :set_reach(:anywhere), :find_homes],
+    [:count(0, 0, 1)],
+    [:close_or_reopen(3), :apply],
+  )
+  for step in steps { take_step(edit work, step) }
+  tab.store(:unsent, "assortment", json.encode(work))
+  is_open = work.stock.transfers().any(it => it.number == 1)
+  expect tab.is_visible("No. 1 is no longer open.") == not is_open
+  expect tab.is_visible("Save") == is_open
+}
+
+test "the form doesn't pass to another transfer that gets its number after an Undo" {
+  tab = open_with(after_swap(), "/stock")
+  open_form(tab, "No. 1")
+  var other = drafting_swap()
+  other.draft.stores[fell].is_closed = true
+  other.apply_draft(Moment.epoch())
+  tab.store(:unsent, "assortment", json.encode(other))
+  expect not tab.is_visible("Save")
+  expect tab.texts(css("dialog p"))
+    == ["That transfer was undone, and No. 1 is now a different one."]
 }
