@@ -8,28 +8,39 @@ import ../rules/stock { Refusal, Transfer }
 import ../wording { count, transfer_name }
 
 pub view ChangeCasesButton(ticked: List<Transfer>, on.done) {
-  // This is the transfer's number, since another tab may change its cases meanwhile.
-  var changing: Int? = none
+  var changing: Transfer? = none
 
   fn finish() {
     @changing = none
     on.done()
   }
 
-  <button class="ghost" disabled={ticked.size != 1} on.click={@changing = ticked.first()?.number}>
+  <button class="ghost" disabled={ticked.size != 1} on.click={@changing = ticked.first()}>
     "Change cases"
   </button>
-  if @changing is some(number) {
-    <dialog.AlertDialog aria-label="Change cases" on.close={@changing = none}>
-      <h2>"Change cases"</h2>
-      if ticked.first_where(it => it.number == number) is some(transfer) {
-        <CasesForm transfer={transfer} on.cancel={@changing = none} on.done={finish()}/>
-      } else {
-        <p>"No. {number} is no longer open."</p>
-        <footer><button on.click={@changing = none}>"Close"</button></footer>
-      }
-    </dialog.AlertDialog>
+  if @changing is some(picked) {
+    <CasesDialog picked={picked} on.cancel={@changing = none} on.done={finish()}/>
   }
+}
+
+// Another tab may change or close the transfer meanwhile. It's looked up in the stock, since a
+// search can lose a row that's still open.
+view CasesDialog(picked: Transfer, on.cancel, on.done) {
+  live numbered = planner.stock.transfers().first_where(it => it.number == picked.number)
+
+  <dialog.AlertDialog aria-label="Change cases" on.close={on.cancel()}>
+    <h2>"Change cases"</h2>
+    if @numbered is some(transfer) and transfer == (Transfer { ..picked, cases: transfer.cases }) {
+      <CasesForm transfer={transfer} on.cancel={on.cancel()} on.done={on.done()}/>
+    } else {
+      if @numbered is none {
+        <p>"No. {picked.number} is no longer open."</p>
+      } else {
+        <p>"That transfer was undone, and No. {picked.number} is now a different one."</p>
+      }
+      <footer><button on.click={on.cancel()}>"Close"</button></footer>
+    }
+  </dialog.AlertDialog>
 }
 
 view CasesForm(transfer: Transfer, on.cancel, on.done) {
