@@ -5,10 +5,12 @@ import ./rules/register { Register }
 import ./rules/small_chain { after_swap, at, basics, bay, coastal, cove, drafting_swap, small, tea }
 import ./testing {
   count_in_sample, draft_bar, figures, import_counts, open_after_example, open_sample_panel,
-  open_with, saved_text, saved_work,
+  open_with, saved_text, saved_work, store_text, store_work, stored_text, work_key,
 }
 
 with test_tabs
+
+const set_aside_key = "{work_key}.unread"
 
 // Something that a planner does on one screen. Only the last press has to change the workspace.
 data Errand { address: Text, presses: List<Text> }
@@ -37,8 +39,6 @@ fn busy() -> Workspace {
   chain
 }
 
-fn stored(tab: BrowserTab) -> Text? { tab.stored(:unsent, "assortment") }
-
 fn warns_of_unsaved_work(tab: BrowserTab) -> Bool { tab.has_text(css("body"), "couldn't be saved") }
 
 test "a second change that can't be saved is reported, though the first notice was dismissed" {
@@ -65,7 +65,8 @@ test "whatever can't be saved, the page says so until a save works" {
   // The backup is the only way to keep the work, so it has to have what wasn't saved.
   tab.click("Data")
   tab.click("Download a backup")
-  expect tab.downloads()[0].text() != json.encode(busy()) and stored(tab) == json.encode(busy())
+  expect tab.downloads()[0].text() != json.encode(busy())
+    and stored_text(tab) == json.encode(busy())
 
   tab.set_storage_full(false)
   tab.click("Stock")
@@ -78,12 +79,12 @@ test "whatever can't be saved, the page says so until a save works" {
 test "an applied draft is saved where it outlasts a crash" {
   tab = open_with(busy(), "/review")
   tab.click("Apply the draft")
-  expect backup.restore(tab.stored(:unsent, "assortment") else "")?.applied.size == 2
+  expect backup.restore(tab.stored(:unsent, work_key) else "")?.applied.size == 2
 }
 
 fn tab_with_earlier_save() -> BrowserTab {
   tab = open_blank_tab()
-  tab.store(:local, "assortment", json.encode(busy()))
+  tab.store(:local, work_key, json.encode(busy()))
   tab
 }
 
@@ -91,11 +92,11 @@ test "what an earlier version saved is moved, and never replaces later work" {
   tab = tab_with_earlier_save()
   tab.visit("/history")
   expect draft_bar(tab)[1] == "1 change" and tab.count(css("article")) == 1
-  expect stored(tab) == json.encode(busy()) and tab.stored(:local, "assortment") is none
+  expect stored_text(tab) == json.encode(busy()) and tab.stored(:local, work_key) is none
 
-  tab.store(:local, "assortment", json.encode(small()))
+  tab.store(:local, work_key, json.encode(small()))
   tab.reload()
-  expect draft_bar(tab)[1] == "1 change" and stored(tab) == json.encode(busy())
+  expect draft_bar(tab)[1] == "1 change" and stored_text(tab) == json.encode(busy())
 }
 
 test "an earlier save that there's no room to move is used where it is" {
@@ -104,24 +105,24 @@ test "an earlier save that there's no room to move is used where it is" {
   tab.visit("/review")
   tab.set_storage_full(false)
   tab.click("Discard")
-  expect tab.stored(:local, "assortment") == json.encode(after_swap()) and stored(tab) is none
+  expect tab.stored(:local, work_key) == json.encode(after_swap()) and stored_text(tab) is none
 }
 
 test "Undo doesn't erase a save that this tab hasn't heard of yet" {
   tab = open_with(small(), "/")
   tab.click("Beach in Inland")
-  tab.store(:unsent, "assortment", json.encode(after_swap()), is_heard: false)
+  store_work(tab, after_swap(), is_heard: false)
   tab.click("Undo")
-  expect stored(tab) == json.encode(after_swap())
+  expect stored_text(tab) == json.encode(after_swap())
 }
 
 test "a draft isn't applied with a change that its review didn't show" {
   tab = open_with(drafting_swap(), "/review")
   var other = drafting_swap()
   other.draft.stores[cove].is_closed = true
-  tab.store(:unsent, "assortment", json.encode(other), is_heard: false)
+  store_work(tab, other, is_heard: false)
   tab.click("Apply the draft")
-  expect stored(tab) == json.encode(other)
+  expect stored_text(tab) == json.encode(other)
   expect tab.texts(css(".changes li")).has("Close Cove")
 }
 
@@ -133,9 +134,9 @@ test "no change is made from a screen that's out of date, and the page says why"
 
   var other = busy()
   _ = other.recount(at(bay, tea), 99)
-  tab.store(:unsent, "assortment", json.encode(other), is_heard: false)
+  store_work(tab, other, is_heard: false)
   tab.click(presses[presses.size - 1])
-  expect stored(tab) == json.encode(other)
+  expect stored_text(tab) == json.encode(other)
   expect tab.has_text(css("body"), "Another tab has just made a change")
 }
 
@@ -168,11 +169,11 @@ test "a tab with unsaved work keeps it, and doesn't erase the count that another
   set_time_limit(240s)
   (first, second) = tabs_with_unsaved_example()
   count_in_sample(second, "Baked beans", "Wick", 5)
-  counted = stored(second)
+  counted = stored_text(second)
   first.press("ctrl+z")
-  expect stored(first) == counted and first.is_disabled("Undo")
+  expect stored_text(first) == counted and first.is_disabled("Undo")
   ship_paddleboards(first)
-  expect stored(first) == counted and asks_for_reload(first)
+  expect stored_text(first) == counted and asks_for_reload(first)
   expect figures(first)[..2] == ["£5,669.80", "77 transfers"]
   first.click("Data")
   expect backup.restore_file(download(first, "Download a backup"))?.stock.transfers().size == 77
@@ -220,9 +221,9 @@ test "a tab with unsaved work does nothing once another has saved, even if it di
   _ = other.recount(at(bay, tea), 99)
   tab.set_storage_full(false)
   (last, is_heard) = (presses[presses.size - 1], each(false, true))
-  tab.store(:unsent, "assortment", json.encode(other), is_heard: is_heard)
+  store_work(tab, other, is_heard: is_heard)
   if is_heard and last is "Undo" | "Redo" { expect tab.is_disabled(last) } else { tab.click(last) }
-  expect stored(tab) == json.encode(other) and asks_for_reload(tab) and draft_bar(tab) == shown
+  expect stored_text(tab) == json.encode(other) and asks_for_reload(tab) and draft_bar(tab) == shown
 
   kept = backup.restore_file(backup_of(tab)) else panic("the backup can't be read")
   expect not kept.draft.is_attached(coastal, basics) and kept.stock == busy().stock
@@ -284,8 +285,8 @@ test "two tabs take turns, and one saves just if there's room and it has missed 
 test "saved text that was cut short can be downloaded, even after a change and a reload" {
   set_time_limit(120s)
   tab = open_after_example()
-  damaged: Text = stored(tab)?.first_bytes(1000) else panic("nothing was saved")
-  tab.store(:unsent, "assortment", damaged)
+  damaged: Text = stored_text(tab)?.first_bytes(1000) else panic("nothing was saved")
+  store_text(tab, damaged)
   tab.visit("/")
   expect tab.has_text(css(".alert"), "couldn't be read")
   expect download(tab, "Download what was saved") == damaged
@@ -320,7 +321,7 @@ test "unreadable text stays on offer exactly as it was saved, wherever it's kept
   // An earlier version saved in :local, where a text stays if there's no room to move it.
   (is_earlier, is_full) = (each(false, true), each(false, true))
   tab = open_tab("/nowhere")
-  tab.store(if is_earlier { :local } else { :unsent }, "assortment", damaged)
+  tab.store(if is_earlier { :local } else { :unsent }, work_key, damaged)
   tab.set_storage_full(is_full)
   tab.visit("/history")
   expect download(tab, "Download what was saved") == damaged and rescued(tab) == [damaged]
@@ -338,15 +339,15 @@ test "more damage doesn't hide the earlier text, whichever tab meets it or sets 
   set_time_limit(120s)
   tab = open_with(small(), "/data")
   expect rescued(tab).is_empty()
-  tab.store(:local, "assortment.unread", "by an earlier version")
-  tab.store(:unsent, "assortment", "first")
+  tab.store(:local, set_aside_key, "by an earlier version")
+  store_text(tab, "first")
   expect rescued(tab) == ["by an earlier version", "first"]
 
   other = open_tab("/data")
   start_empty(other)
   expect rescued(tab) == ["by an earlier version", "first"]
   for text in ["passing", "second"] {
-    tab.store(:unsent, "assortment", text)
+    store_text(tab, text)
     expect download(tab, "Download what was saved") == text
   }
 
@@ -362,12 +363,8 @@ fn delete(tab: BrowserTab, button: Str) {
 
 test "an unreadable text is deleted only once that's confirmed, wherever it's kept" {
   set_time_limit(120s)
-  (place, key) = each(
-    (test_tabs.TabStorageArea.unsent, "assortment"),
-    (:local, "assortment"),
-    (:unsent, "assortment.unread"),
-    (:local, "assortment.unread"),
-  )
+  place = each(test_tabs.TabStorageArea.unsent, :local)
+  key: Str = each(work_key, set_aside_key)
 
   // With no room, an earlier version's text stays in :local.
   tab = open_tab("/nowhere")
@@ -390,7 +387,7 @@ test "deleting one text keeps the work and the other texts, oldest first, in eve
   set_time_limit(120s)
   tab = open_with(busy(), "/data")
   for (ending, text) in [("", "first"), (".2", "second"), (".3", "third"), (".4", "first")] {
-    tab.store(:unsent, "assortment.unread{ending}", text)
+    tab.store(:unsent, "{set_aside_key}{ending}", text)
   }
 
   other = open_tab("/data")
@@ -398,17 +395,17 @@ test "deleting one text keeps the work and the other texts, oldest first, in eve
   tab.click("Delete unreadable work 2")
   delete(other, "Delete unreadable work")
   tab.click("Delete")
-  expect rescued(other) == ["third"] and stored(tab) == json.encode(busy())
+  expect rescued(other) == ["third"] and stored_text(tab) == json.encode(busy())
 
-  tab.store(:unsent, "assortment", "fourth")
+  store_text(tab, "fourth")
   start_empty(tab)
   expect rescued(tab) == ["third", "fourth"]
 }
 
 test "a text that there's no room to move up isn't lost" {
   tab = open_with(busy(), "/data")
-  tab.store(:unsent, "assortment.unread", "first")
-  tab.store(:unsent, "assortment.unread.2", "second")
+  tab.store(:unsent, set_aside_key, "first")
+  tab.store(:unsent, "{set_aside_key}.2", "second")
   tab.set_storage_full(true)
   delete(tab, "Delete unreadable work")
   expect rescued(tab) == ["second"]
@@ -416,7 +413,7 @@ test "a text that there's no room to move up isn't lost" {
 
 test "deleting a text that kept changes from being saved saves them" {
   set_time_limit(120s)
-  key = each("assortment", "assortment.unread")
+  key = each(work_key, set_aside_key)
   tab = open_with(busy(), "/data")
   tab.store(:unsent, key, "damaged")
   tab.set_storage_full(true)
@@ -432,18 +429,18 @@ test "deleting a text that kept changes from being saved saves them" {
 
 test "deleting a text doesn't save unsaved work over another tab's" {
   tab = open_with(busy(), "/data")
-  tab.store(:unsent, "assortment.unread", "damaged")
+  tab.store(:unsent, set_aside_key, "damaged")
   tab.set_storage_full(true)
   start_empty(tab)
   tab.set_storage_full(false)
-  tab.store(:unsent, "assortment", json.encode(small()))
+  store_work(tab, small())
   delete(tab, "Delete unreadable work")
-  expect stored(tab) == json.encode(small()) and asks_for_reload(tab)
+  expect stored_text(tab) == json.encode(small()) and asks_for_reload(tab)
 }
 
 test "a tab can still save its unsaved work after another has only deleted a text" {
   (tab, other) = (open_with(small(), "/"), open_tab("/data"))
-  tab.store(:unsent, "assortment.unread", "damaged")
+  tab.store(:unsent, set_aside_key, "damaged")
   other.reload()
   tab.set_storage_full(true)
   tab.click("Beach in Inland")

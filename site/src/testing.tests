@@ -7,15 +7,29 @@ import ./rules/stock { Transfer }
 import ./rules/workspace { Workspace }
 import ./sample/sample
 
+// Browsers already have work under this key, so the tests spell it out, and don't ask the page.
+pub const work_key = "assortment"
+
+pub fn stored_text(tab: BrowserTab) -> Text? { tab.stored(:unsent, work_key) }
+
+// The page takes this for another tab's save. With none, the saved work is removed.
+pub fn store_text(tab: BrowserTab, text: Str?, is_heard: Bool = true) {
+  tab.store(:unsent, work_key, text, is_heard: is_heard)
+}
+
+pub fn store_work(tab: BrowserTab, work: Workspace, is_heard: Bool = true) {
+  store_text(tab, json.encode(work), is_heard: is_heard)
+}
+
 pub fn open_with(work: Workspace, address: Str) -> BrowserTab {
   tab = open_tab("/nowhere")
-  tab.store(:unsent, "assortment", json.encode(work))
+  store_work(tab, work)
   tab.visit(address)
   tab
 }
 
 pub fn saved_work(tab: BrowserTab) -> Workspace {
-  backup.restore(tab.stored(:unsent, "assortment") else "") else panic("nothing readable is saved")
+  backup.restore(stored_text(tab) else "") else panic("nothing readable is saved")
 }
 
 // Returns all that's saved but its edition, which is random once everything has been replaced.

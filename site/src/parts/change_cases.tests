@@ -5,7 +5,7 @@ import ../rules/plain_model { Step, take_step }
 import ../rules/small_chain { after_swap, at, bay, drafting_swap, fell, gelato }
 import ../testing {
   click_outside_dialog, count_in_sample, draft_bar, exported, figures, open_after_example,
-  open_sample_panel, open_with, rows, saved_work, search, tick_stranded,
+  open_sample_panel, open_with, rows, saved_work, search, store_work, tick_stranded,
 }
 
 with test_tabs
@@ -283,7 +283,7 @@ test "the dialog says that a transfer is no longer open just if it isn't, whatev
     [:close_or_reopen(3), :apply],
   )
   for step in steps { take_step(edit work, step) }
-  tab.store(:unsent, "assortment", json.encode(work))
+  store_work(tab, work)
   is_open = work.stock.transfers().any(it => it.number == 1)
   expect tab.is_visible("No. 1 is no longer open.") == not is_open
   expect tab.is_visible("Save") == is_open
@@ -295,7 +295,7 @@ test "the form doesn't pass to another transfer that gets its number after an Un
   var other = drafting_swap()
   other.draft.stores[fell].is_closed = true
   other.apply_draft(Moment.epoch())
-  tab.store(:unsent, "assortment", json.encode(other))
+  store_work(tab, other)
   expect not tab.is_visible("Save")
   expect tab.texts(css("dialog p"))
     == ["That transfer was undone, and No. 1 is now a different one."]

@@ -1,8 +1,8 @@
-import json
 import test_tabs { css, in_row, open_tab, role }
 import ../rules/small_chain { bay, inland, small }
 import ../testing {
-  add_group, click_outside_dialog, draft_bar, figures, open_with, pick, visit_sample_store,
+  add_group, click_outside_dialog, draft_bar, figures, open_with, pick, store_work,
+  visit_sample_store,
 }
 
 with test_tabs
@@ -91,7 +91,7 @@ test "a move can be added just while each group that it names is there" {
   tab.type("To", to)
   expect tab.is_enabled("Add to draft")
   work.draft.delete_group(inland)
-  tab.store(:unsent, "assortment", json.encode(work))
+  store_work(tab, work)
   expect tab.is_enabled("Add to draft") == is_still_possible
 }
 

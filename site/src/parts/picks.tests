@@ -3,7 +3,7 @@ import json
 import random
 import test_tabs { BrowserTab, css, in_row, open_tab, role }
 import ../rules/small_chain { bay, small, tea }
-import ../testing { add_group, open_with, pick, saved_work, upload }
+import ../testing { add_group, open_with, pick, saved_work, store_text, stored_text, upload }
 
 with test_tabs
 
@@ -115,9 +115,7 @@ fn swap_lakes_for_cities(tab: BrowserTab, sheet: Str, removal: Removal) {
   add(tab, sheet, "Cities")
 }
 
-fn pass_on_work(from: BrowserTab, to: BrowserTab) {
-  to.store(:unsent, "assortment", from.stored(:unsent, "assortment"))
-}
+fn pass_on_work(from: BrowserTab, to: BrowserTab) { store_text(to, stored_text(from)) }
 
 // The other tab has a browser of its own, so that this one hears of its steps all at once, as a
 // tab does that was frozen. It then can't tell from the steps that Cities isn't Lakes renamed.
@@ -150,11 +148,11 @@ test "when the sample takes the place of everything, a screen drops its form and
   match each("reset", "damaged", "removed") {
     "reset" => for press in ["Reset to the sample", "Replace"] { other.click(press) }
     "damaged" => {
-      tab.store(:unsent, "assortment", "nonsense")
+      store_text(tab, "nonsense")
       other.visit("/")
       other.click("Try that move")
     }
-    else => tab.store(:unsent, "assortment", none)
+    else => store_text(tab, none)
   }
 
   expect tab.count(css("dialog")) == 0 and tab.is_visible("Move stores")

@@ -1,9 +1,8 @@
-import json
 import test_tabs { BrowserTab, css, open_tab, role }
 import ../rules/small_chain { after_swap, at, bay, kayak }
 import ../testing {
   exported, figures, open_after_example, open_sample_panel, open_with, paddleboards_at, rows,
-  saved_work, tick_stranded, visit_sample_product, warning,
+  saved_work, store_work, tick_stranded, visit_sample_product, warning,
 }
 
 with test_tabs
@@ -104,7 +103,7 @@ test "nothing is written off from a dialog that's out of date" {
   start_writing_off(tab, "", "All", "Destroyed")
   var other = after_swap()
   _ = other.recount(at(bay, kayak), 9)
-  tab.store(:unsent, "assortment", json.encode(other), is_heard: false)
+  store_work(tab, other, is_heard: false)
   tab.click("Confirm")
   expect saved_work(tab) == other and figures(tab, within: "dialog") == ["£715.00", "12 units"]
   expect tab.has_text(css("body"), "Another tab has just made a change")

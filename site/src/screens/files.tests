@@ -3,7 +3,7 @@ import test_tabs { BrowserTab, css, open_tab, role, wait }
 import ../rules/small_chain { after_swap, bay, drafting_swap, small }
 import ../testing {
   draft_bar, exported, figures, import_counts, names_taken_back, open_after_example,
-  open_sample_panel, open_with, saved_text, upload, warning,
+  open_sample_panel, open_with, saved_text, store_text, stored_text, upload, warning,
 }
 
 with test_tabs
@@ -112,7 +112,7 @@ test "every refusal comes into sight, whatever the window's size and whatever el
 
 test "saved data that can't be read is reported" {
   tab = open_with(small(), "/data")
-  tab.store(:unsent, "assortment", "nonsense")
+  store_text(tab, "nonsense")
   expect tab.has_text(css(".alert"), "couldn't be read")
 }
 
@@ -223,7 +223,7 @@ test "a backup with an absurd count is refused, and one with a million is restor
   saved = download_backup(tab)
   upload_backup(tab, saved.replace("[270,35,7]", "[270,35,5000000000000000]"))
   expect tab.is_visible("That isn't a backup from this page.") and not tab.is_visible("Replace")
-  expect tab.stored(:unsent, "assortment") == saved
+  expect stored_text(tab) == saved
   tab.click("Stock")
   expect figures(tab)[1] == "77 transfers"
 
@@ -261,7 +261,7 @@ test "a transfer of too many cases to multiply is refused in a backup, and in sa
   tab = open_with(small(), "/data")
   upload_backup(tab, edited)
   expect tab.is_visible("That isn't a backup from this page.")
-  tab.store(:unsent, "assortment", edited)
+  store_text(tab, edited)
   tab.reload()
   expect tab.has_text(css("main"), "couldn't be read")
 }

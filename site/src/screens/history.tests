@@ -1,7 +1,7 @@
 import json
 import test_tabs { css, open_blank_tab }
 import ../rules/small_chain { after_swap, at, bay, gelato, kayak }
-import ../testing { open_with }
+import ../testing { open_with, store_work }
 
 with test_tabs
 
@@ -37,7 +37,7 @@ test "one sheet has every write-off, with the names of its day and the planner's
   tab = open_blank_tab()
   tab.set_time_zone("Asia/Tokyo")
   tab.visit("/nowhere")
-  tab.store(:unsent, "assortment", json.encode(with_three_write_offs()))
+  store_work(tab, with_three_write_offs())
   tab.visit("/history")
   tab.click("Export write-offs")
   expect tab.downloads()[0].text().lines() == [
