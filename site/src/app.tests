@@ -1,8 +1,10 @@
 import test_tabs { css, open_tab, wait }
 import ./rules/register { Register }
-import ./rules/small_chain { after_swap, drafting_swap, small }
+import ./rules/small_chain { after_swap, bay, drafting_swap, gelato, small }
 import ./rules/workspace { Workspace }
-import ./testing { add_group, click_outside_dialog, draft_bar, map_marks, open_with }
+import ./testing {
+  add_group, click_outside_dialog, draft_bar, map_marks, open_with, screen_addresses,
+}
 
 with test_tabs
 
@@ -115,17 +117,12 @@ test "every dialog keeps an entry through a click outside it, and closes at Esca
   expect tab.count(css("dialog")) == 0 and draft_bar(tab).is_empty()
 }
 
-const addresses = [
-  "/", "/groups", "/stores", "/stores/9", "/products", "/products/2", "/exceptions", "/review",
-  "/stock", "/history", "/data",
-]
-
 test "every screen fits a phone" {
   set_time_limit(120s)
   tab = open_with(drafting_swap(), "/")
   tab.resize(390, 800)
   tab.click("Review")
-  for address in addresses {
+  for address in screen_addresses(bay, gelato) {
     tab.visit(address)
     expect not tab.overflows_horizontally(css("html"))
   }
@@ -154,7 +151,7 @@ test "every screen's link is in sight on a phone, and covers neither the draft's
 test "every screen draws with an empty register" {
   set_time_limit(120s)
   tab = open_with(Workspace(Register {}), "/")
-  for address in addresses {
+  for address in screen_addresses(bay, gelato) {
     tab.visit(address)
     expect tab.count(css("h1")) == 1
   }
@@ -163,7 +160,7 @@ test "every screen draws with an empty register" {
 test "clicking at random breaks nothing" {
   set_time_limit(240s)
   tab = open_with(after_swap(), "/")
-  for address in addresses {
+  for address in screen_addresses(bay, gelato) {
     tab.visit(address)
     tab.run_random_steps(10)
   }

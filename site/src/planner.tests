@@ -4,8 +4,9 @@ import test_tabs { BrowserTab, css, in_row, open_blank_tab, open_tab, role, wait
 import ./rules/register { Register }
 import ./rules/small_chain { after_swap, at, basics, bay, coastal, cove, drafting_swap, small, tea }
 import ./testing {
-  count_in_sample, draft_bar, figures, import_counts, open_after_example, open_sample_panel,
-  open_with, saved_text, saved_work, store_text, store_work, stored_text, work_key,
+  count_in_sample, download, download_backup, draft_bar, figures, import_counts, open_after_example,
+  open_sample_panel, open_with, saved_text, saved_work, store_text, store_work, stored_text, tick,
+  work_key,
 }
 
 with test_tabs
@@ -63,16 +64,14 @@ test "whatever can't be saved, the page says so until a save works" {
   expect warns_of_unsaved_work(tab)
 
   // The backup is the only way to keep the work, so it has to have what wasn't saved.
-  tab.click("Data")
-  tab.click("Download a backup")
-  expect tab.downloads()[0].text() != json.encode(busy())
-    and stored_text(tab) == json.encode(busy())
+  kept = download_backup(tab)
+  expect kept != json.encode(busy()) and stored_text(tab) == json.encode(busy())
 
   tab.set_storage_full(false)
   tab.click("Stock")
   tab.type("Longest transfer", "50 km")
   expect not warns_of_unsaved_work(tab)
-  expect saved_text(tab) == tab.downloads()[0].text().replace("anywhere", "km_50")
+  expect saved_text(tab) == kept.replace("anywhere", "km_50")
 }
 
 // A test can't kill its browser, so this checks the area, which Stet copies to disk at each write.
@@ -140,11 +139,6 @@ test "no change is made from a screen that's out of date, and the page says why"
   expect tab.has_text(css("body"), "Another tab has just made a change")
 }
 
-fn download(tab: BrowserTab, button: Str) -> Text {
-  tab.click(button)
-  tab.downloads().last()?.text() else panic("nothing was downloaded")
-}
-
 // Returns a tab that has applied the example's draft but couldn't save that, and a second tab.
 fn tabs_with_unsaved_example() -> (BrowserTab, BrowserTab) {
   first = open_tab("/")
@@ -157,7 +151,7 @@ fn tabs_with_unsaved_example() -> (BrowserTab, BrowserTab) {
 }
 
 fn ship_paddleboards(tab: BrowserTab) {
-  tab.click(in_row("No. 7", role(:checkbox)))
+  tick(tab, "No. 7")
   tab.click("Mark as shipped")
 }
 
@@ -175,8 +169,7 @@ test "a tab with unsaved work keeps it, and doesn't erase the count that another
   ship_paddleboards(first)
   expect stored_text(first) == counted and asks_for_reload(first)
   expect figures(first)[..2] == ["£5,669.80", "77 transfers"]
-  first.click("Data")
-  expect backup.restore_file(download(first, "Download a backup"))?.stock.transfers().size == 77
+  expect backup.restore_file(download_backup(first))?.stock.transfers().size == 77
 
   first.visit("/stock")
   expect figures(first)[1] == "0 transfers" and draft_bar(first)[1] == "2 changes"
@@ -200,12 +193,6 @@ test "unsaved work is saved with the next edit, if no other tab has saved" {
   }
 }
 
-fn backup_of(tab: BrowserTab) -> Text {
-  if tab.count(css("dialog")) > 0 { tab.press("escape") }
-  tab.click("Data")
-  download(tab, "Download a backup")
-}
-
 test "a tab with unsaved work does nothing once another has saved, even if it didn't hear that" {
   set_time_limit(120s)
   Errand { address, presses } = errands[each(0..errands.size)]
@@ -225,7 +212,8 @@ test "a tab with unsaved work does nothing once another has saved, even if it di
   if is_heard and last is "Undo" | "Redo" { expect tab.is_disabled(last) } else { tab.click(last) }
   expect stored_text(tab) == json.encode(other) and asks_for_reload(tab) and draft_bar(tab) == shown
 
-  kept = backup.restore_file(backup_of(tab)) else panic("the backup can't be read")
+  if tab.count(css("dialog")) > 0 { tab.press("escape") }
+  kept = backup.restore_file(download_backup(tab)) else panic("the backup can't be read")
   expect not kept.draft.is_attached(coastal, basics) and kept.stock == busy().stock
 }
 

@@ -1,7 +1,8 @@
 // Helpers for page tests, which mostly run on the small chain so that each figure can be checked.
 import json
-import test_tabs { BrowserTab, css, open_tab, role, wait }
+import test_tabs { BrowserTab, TestFile, css, in_row, open_tab, role, wait }
 import ./rules/backup
+import ./rules/records { ProductId, StoreId }
 import ./rules/small_chain { at }
 import ./rules/stock { Transfer }
 import ./rules/workspace { Workspace }
@@ -26,6 +27,15 @@ pub fn open_with(work: Workspace, address: Str) -> BrowserTab {
   store_work(tab, work)
   tab.visit(address)
   tab
+}
+
+// Has an address for each screen, with the pages of this store and this product.
+pub fn screen_addresses(store: StoreId, product: ProductId) -> List<Text> {
+  [
+    "/", "/groups", "/stores", "/stores/{Int(store)}", "/products", "/products/{Int(product)}",
+    "/exceptions", "/review", "/stock", "/stock?show=orders", "/stock?show=stranded", "/history",
+    "/data",
+  ]
 }
 
 pub fn saved_work(tab: BrowserTab) -> Workspace {
@@ -111,8 +121,7 @@ pub fn visit_sample_store(tab: BrowserTab, name: Str) {
 // Opens a product's panel on a store's page of the sample.
 pub fn open_sample_panel(tab: BrowserTab, product: Str, store: Str) {
   visit_sample_store(tab, store)
-  tab.type(css("main input[type=search]"), product)
-  wait(1s)
+  search(tab, product)
   tab.click("{product} at {store}")
 }
 
@@ -128,10 +137,12 @@ pub fn count_in_sample(tab: BrowserTab, product: Str, store: Str, units: Int) {
   tab.click("Stock")
 }
 
-pub fn search(tab: BrowserTab, words: Str) {
-  tab.type(css(".table-tools input"), words)
+pub fn search(tab: BrowserTab, words: Str, within: Str = "main") {
+  tab.type(css("{within} input[type=search]"), words)
   wait(1s)
 }
+
+pub fn tick(tab: BrowserTab, row: Str) { tab.click(in_row(row, role(:checkbox))) }
 
 // Opens Stock's Stranded list, and ticks all that the search finds.
 pub fn tick_stranded(tab: BrowserTab, words: Str = "") {
@@ -140,25 +151,43 @@ pub fn tick_stranded(tab: BrowserTab, words: Str = "") {
   tab.click("Tick all")
 }
 
-pub fn paddleboards_at(tab: BrowserTab, name: Str) -> Int {
+// Returns a store's count of a product, as it's saved.
+pub fn held(tab: BrowserTab, product: Str, store: Str) -> Int {
   work = saved_work(tab)
-  store = work.current.find_store(name) else panic("no such store")
-  work.stock.on_hand(at(store, work.current.find_product("Paddleboard") else panic("no product")))
+  store_id = work.current.find_store(store) else panic("no such store")
+  work.stock.on_hand(at(store_id, work.current.find_product(product) else panic("no such product")))
 }
 
 pub fn warning(tab: BrowserTab) -> List<Text> { tab.texts(css(".alert.warning :is(p, li)")) }
 
+pub fn last_download(tab: BrowserTab) -> TestFile {
+  tab.downloads().last() else panic("nothing was downloaded")
+}
+
+// Clicks the button, and returns the text of the file that it gives.
+pub fn download(tab: BrowserTab, button: Str) -> Text {
+  tab.click(button)
+  last_download(tab).text()
+}
+
+pub fn download_backup(tab: BrowserTab) -> Text {
+  tab.click("Data")
+  download(tab, "Download a backup")
+}
+
 // Exports the table, and returns its rows without the header. Unlike `rows`, it has every page.
 pub fn exported(tab: BrowserTab) -> List<Text> {
-  tab.click("Export")
-  sheet = tab.downloads().last() else panic("nothing was downloaded")
-  sheet.text().lines()[1..].map(line => "{line.trim()}")
+  download(tab, "Export").lines()[1..].map(line => "{line.trim()}")
 }
 
 pub fn upload(tab: BrowserTab, field: Str, name: Str, text: Str) {
   tab.add_file(name, "text/plain", text.bytes)
   tab.type(css(field), name)
 }
+
+pub const backup_field = "input[accept='.json']"
+
+pub fn upload_backup(tab: BrowserTab, text: Str) { upload(tab, backup_field, "backup.json", text) }
 
 pub fn import_counts(tab: BrowserTab, lines: Str) {
   upload(tab, "[data-sheet=counts] input", "counts.csv", "store,product,units\n{lines}\n")

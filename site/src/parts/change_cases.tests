@@ -4,13 +4,12 @@ import ../rules/backup
 import ../rules/plain_model { Step, take_step }
 import ../rules/small_chain { after_swap, at, bay, drafting_swap, fell, gelato }
 import ../testing {
-  click_outside_dialog, count_in_sample, draft_bar, exported, figures, open_after_example,
-  open_sample_panel, open_with, rows, saved_work, search, store_work, tick_stranded,
+  click_outside_dialog, count_in_sample, download_backup, draft_bar, exported, figures, held,
+  open_after_example, open_sample_panel, open_with, rows, saved_work, search, store_work, tick,
+  tick_stranded, upload_backup,
 }
 
 with test_tabs
-
-fn tick(tab: BrowserTab, label: Str) { tab.click(in_row(label, role(:checkbox))) }
 
 fn open_form(tab: BrowserTab, label: Str) {
   tick(tab, label)
@@ -29,12 +28,6 @@ fn change(tab: BrowserTab, label: Str, cases: Int) {
 
 // Returns what's waiting to ship, to order and stranded.
 fn sums(tab: BrowserTab) -> List<Text> { figures(tab).filter(it => it.starts_with("£")) }
-
-fn held(tab: BrowserTab, product: Str, store: Str) -> Int {
-  work = saved_work(tab)
-  store_id = work.current.find_store(store) else panic("no such store")
-  work.stock.on_hand(at(store_id, work.current.find_product(product) else panic("no such product")))
-}
 
 fn expect_case_fewer(tab: BrowserTab) {
   before = saved_work(tab)
@@ -82,13 +75,11 @@ test "a case more than is needed is marked, exported, backed up and shipped" {
   expect rows(tab).has(row) and sums(tab) == ["£5,713.80", "£1,563.80", "£5,716.95"]
   expect exported(tab).has("2,Bodyboard,Greenock,Stranraer,4,4,118,176.00,,1 case not needed")
 
-  tab.click("Data")
-  tab.click("Download a backup")
-  tab.add_file("backup.json", "text/plain", tab.downloads()[1].text().bytes)
+  saved = download_backup(tab)
   tab.click("Reset to the sample")
   tab.click("Replace")
   expect saved_work(tab).stock.transfers().is_empty()
-  tab.type(css("input[accept='.json']"), "backup.json")
+  upload_backup(tab, saved)
   tab.click("Replace")
   tab.click("Stock")
   expect rows(tab).has(row)

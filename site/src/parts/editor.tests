@@ -100,10 +100,7 @@ test "a store doesn't join a new group because its form had one that was discard
   second = open_tab("/review")
   second.click("Discard")
   first.click("Add to draft")
-  second.click("Groups")
-  second.click("New group")
-  second.type("Name", "Cities")
-  second.click("Add to draft")
+  add_group(second, "Cities")
   second.click("Review")
   expect second.texts(css(".changes li")) == ["Create the group Cities"]
 }

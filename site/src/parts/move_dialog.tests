@@ -1,7 +1,7 @@
 import test_tabs { css, in_row, open_tab, role }
 import ../rules/small_chain { bay, inland, small }
 import ../testing {
-  add_group, click_outside_dialog, draft_bar, figures, open_with, pick, store_work,
+  add_group, click_outside_dialog, draft_bar, figures, open_with, pick, store_work, tick,
   visit_sample_store,
 }
 
@@ -19,7 +19,7 @@ test "one move's leftovers become the next one's opening stock" {
   tab.click("Add to draft")
 
   tab.visit("/stores")
-  for name in ["Dale", "Fell"] { tab.click(in_row(name, role(:checkbox))) }
+  for name in ["Dale", "Fell"] { tick(tab, name) }
   tab.click("Move 2 stores")
   tab.type("To", "Coastal")
   expect figures(tab) == [

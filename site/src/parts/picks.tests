@@ -3,7 +3,9 @@ import json
 import random
 import test_tabs { BrowserTab, css, in_row, open_tab, role }
 import ../rules/small_chain { bay, small, tea }
-import ../testing { add_group, open_with, pick, saved_work, store_text, stored_text, upload }
+import ../testing {
+  add_group, open_with, pick, saved_work, store_text, stored_text, tick, upload, upload_backup,
+}
 
 with test_tabs
 
@@ -107,7 +109,7 @@ fn swap_lakes_for_cities(tab: BrowserTab, sheet: Str, removal: Removal) {
     :discard => for press in ["Draft", "Discard"] { tab.click(press) }
     :undo => tab.click("Undo")
     :restore => {
-      upload(tab, "input[accept='.json']", "backup.json", json.encode(small()))
+      upload_backup(tab, json.encode(small()))
       tab.click("Replace")
     }
   }
@@ -143,7 +145,7 @@ test "no form or dialog saves something in place of what was picked, however tha
 test "when the sample takes the place of everything, a screen drops its form and ticks, and says so" {
   set_time_limit(120s)
   (tab, other) = (open_with(small(), "/stores"), open_tab("/data"))
-  tab.click(in_row("Bay", role(:checkbox)))
+  tick(tab, "Bay")
   tab.click("Move 1 store")
   match each("reset", "damaged", "removed") {
     "reset" => for press in ["Reset to the sample", "Replace"] { other.click(press) }

@@ -1,8 +1,8 @@
 import test_tabs { BrowserTab, css, open_tab, role, wait }
 import ../rules/small_chain { after_swap, at, bay, coastal, dale, inland, kayak }
 import ../testing {
-  count_in_sample, exported, figures, open_after_example, open_sample_panel, open_with,
-  paddleboards_at, rows, save_count, saved_work, tick_stranded, visit_sample_product, warning,
+  count_in_sample, exported, figures, held, open_after_example, open_sample_panel, open_with, rows,
+  save_count, saved_work, search, tick_stranded, visit_sample_product, warning,
 }
 
 with test_tabs
@@ -63,11 +63,11 @@ test "top-ups are shown first, and never fill a store past its ceiling" {
   expect rows(tab).size == 3
   expect rows(tab).all(row => row.contains(" | 1 of ") and row.contains("Part case"))
 
-  expect paddleboards_at(tab, "Barrow") == 5
+  expect held(tab, "Paddleboard", "Barrow") == 5
   tab.click(role(:tab, "Transfers"))
   tab.click("Tick all")
   tab.click("Mark as shipped")
-  expect (paddleboards_at(tab, "Blackpool"), paddleboards_at(tab, "Barrow")) == (8, 7)
+  expect (held(tab, "Paddleboard", "Blackpool"), held(tab, "Paddleboard", "Barrow")) == (8, 7)
 }
 
 test "cases to order are met before any top-up, from the ticked row alone" {
@@ -153,8 +153,7 @@ test "a top-up is found by searching, and named when a count cancels it" {
   var work = after_swap()
   _ = work.send_on(Set.of([at(bay, kayak)]))
   tab = open_with(work, "/stock")
-  tab.type(css(".table-tools input"), "top-up")
-  wait(1s)
+  search(tab, "top-up")
   expect exported(tab) == ["4,Kayak,Bay,Dale,1,2,445,200.00,Top-up,"] and warning(tab).is_empty()
   tab.visit("/stores/{Int(bay)}")
   tab.click("Kayak at Bay")

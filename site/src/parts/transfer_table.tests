@@ -70,8 +70,7 @@ test "in every table of transfers, a number finds its transfer alone, and other 
     ("", all),
   ]
   for (typed, found) in searches {
-    tab.type(css("{within} .table-tools input"), typed)
-    wait(1s)
+    search(tab, typed, within: within)
     expect rows(tab, within: within) == found
   }
 }

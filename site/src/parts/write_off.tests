@@ -1,8 +1,9 @@
 import test_tabs { BrowserTab, css, open_tab, role }
 import ../rules/small_chain { after_swap, at, bay, kayak }
 import ../testing {
-  exported, figures, open_after_example, open_sample_panel, open_with, paddleboards_at, rows,
-  saved_work, store_work, tick_stranded, visit_sample_product, warning,
+  download, download_backup, exported, figures, held, open_after_example, open_sample_panel,
+  open_with, rows, saved_work, store_work, tick_stranded, upload_backup, visit_sample_product,
+  warning,
 }
 
 with test_tabs
@@ -17,8 +18,7 @@ fn start_writing_off(tab: BrowserTab, search: Str, amount: Str, reason: Str) {
 // Returns the text of History's latest entry, and its export.
 fn record(tab: BrowserTab) -> (List<Text>, Text) {
   tab.click("History")
-  tab.click("Export write-offs")
-  sheet = tab.downloads().last()?.text() else panic("nothing was downloaded")
+  sheet = download(tab, "Export write-offs")
   (tab.texts(css("article:first-of-type :is(h2, li, .badge)")), sheet)
 }
 
@@ -34,14 +34,14 @@ test "a write-off warns of the draft, leaves what's promised, and can be undone"
   expect figures(tab, within: "dialog") == ["£354.00", "3 units"]
   expect rows(tab, within: "dialog") == ["Paddleboard | Torquay | 3 | £354.00"]
   tab.click("Confirm")
-  expect paddleboards_at(tab, "Torquay") == 4 and figures(tab)[4] == "£5,406.95"
+  expect held(tab, "Paddleboard", "Torquay") == 4 and figures(tab)[4] == "£5,406.95"
   tab.click(role(:tab, "Transfers"))
   expect rows(tab)[0].starts_with("Paddleboard No. 7 | Torquay | Bognor Regis | 2 × 2")
 
   expect record(tab).0[1..]
     == ["Write off stranded stock: Returned", "3 units", "£354.00 written off"]
   tab.click("Undo")
-  expect paddleboards_at(tab, "Torquay") == 7 and tab.count(css("article")) == 1
+  expect held(tab, "Paddleboard", "Torquay") == 7 and tab.count(css("article")) == 1
   expect tab.is_disabled("Export write-offs")
 }
 
@@ -68,13 +68,11 @@ test "part cases are written off once, and their record outlasts a new cost and 
   tab.click("Add to draft")
   tab.click("Draft")
   tab.click("Apply the draft")
-  tab.click("Data")
-  tab.click("Download a backup")
-  tab.add_file("backup.json", "text/plain", tab.downloads().last()?.text().bytes else [])
+  saved = download_backup(tab)
   tab.click("Reset to the sample")
   tab.click("Replace")
   expect saved_work(tab).write_offs.is_empty()
-  tab.type(css("input[accept='.json']"), "backup.json")
+  upload_backup(tab, saved)
   tab.click("Replace")
   expect record(tab).1 == sheet
   expect tab.texts(css("article:nth-of-type(2) :is(h2, li, .badge)")) == entry

@@ -18,30 +18,47 @@ fn receiver(latitude: Latitude, cases: Int) -> Shop {
   Shop { latitude, is_sender: false, units: 40 - cases * 10 }
 }
 
-// Returns a draft's transfers, and expects the Stock screen to find the same ones.
-fn trips(shops: [Shop], reach: Reach) -> List<Trip> {
-  var before = Register { ..small_register(), stores: Map() }, counts = Map<Listing, Units>()
-  before.products[tea].opening_cases = 4
+// Builds a chain of the shops, where the receivers carry tea and the senders don't. Returns it with
+// each shop's listing of tea.
+fn chain_of(shops: [Shop], reach: Reach, extra: ExtraCases = 2) -> (Workspace, List<Listing>) {
+  var chain = Register { ..small_register(), stores: Map() }, counts = Map<Listing, Units>()
+  chain.products[tea].opening_cases = 4
+  chain.products[tea].extra_cases = extra
   like_bay = small_register().stores[bay]
-  ids = shops.map(shop => before.add_store(Store { ..like_bay, latitude: shop.latitude }))
+  teas = shops.map(shop => at(chain.add_store(Store { ..like_bay, latitude: shop.latitude }), tea))
 
-  var after = copy before
-  for index, shop in shops {
-    listing = at(ids[index], tea)
-    counts[listing] = shop.units
-    edit without = if shop.is_sender { after } else { before }
-    without.set_exception(listing, Exception { ruling: :exclude })
+  // These go in backward, since only the order of the stores may decide a tie.
+  for index, shop in reverse shops {
+    counts[teas[index]] = shop.units
+    if shop.is_sender {
+      chain.set_exception(teas[index], Exception { ruling: :exclude })
+    }
   }
 
-  drafted = Preview(before, after, Stock(counts), reach).drafted
-  var work = Workspace(after, counts)
+  var work = Workspace(chain, counts)
   work.reach = reach
+  (work, teas)
+}
+
+fn trip_of(transfer: Transfer, teas: [Listing]) -> Trip {
+  first = Int(teas[0].store)
+  Trip { from: Int(transfer.from) - first, to: Int(transfer.to) - first, cases: transfer.cases }
+}
+
+// Returns a draft's transfers, and expects the Stock screen to find the same ones.
+fn trips(shops: [Shop], reach: Reach) -> List<Trip> {
+  (after, teas) = chain_of(shops, reach)
+  var before = Register { ..after.current, exceptions: Map() }
+  for index, shop in shops {
+    if not shop.is_sender {
+      before.set_exception(teas[index], Exception { ruling: :exclude })
+    }
+  }
+
+  drafted = Preview(before, after.current, after.stock, reach).drafted
+  var work = copy after
   expect work.rehome_leftovers() == drafted
-  drafted.map(it => Trip {
-    from: Int(it.from) - Int(ids[0]),
-    to: Int(it.to) - Int(ids[0]),
-    cases: it.cases,
-  })
+  drafted.map(it => trip_of(it, teas))
 }
 
 test "under a limit, nearest first can move fewer cases than another plan would" {
@@ -106,29 +123,18 @@ test "at every limit, the transfers are those of a plain model" (drawn: [(u8, Bo
 
 // Sends on from the ticked senders. Returns the trips that meet orders, and then the top-ups.
 fn sent_on(shops: [Shop], ticks: [Bool], extra: ExtraCases, reach: Reach) -> List<(Trip, Bool)> {
-  var chain = Register { ..small_register(), stores: Map() }, counts = Map<Listing, Units>()
-  chain.products[tea].opening_cases = 4
-  chain.products[tea].extra_cases = extra
-  like_bay = small_register().stores[bay]
-  ids = shops.map(shop => chain.add_store(Store { ..like_bay, latitude: shop.latitude }))
+  (before, teas) = chain_of(shops, reach, extra: extra)
 
   // The order of the ticks mustn't decide a tie.
   var ticked = Set<Listing>()
-  for index, shop in reverse shops {
-    listing = at(ids[index], tea)
-    counts[listing] = shop.units
-    if shop.is_sender { chain.set_exception(listing, Exception { ruling: :exclude }) }
+  for index, listing in reverse teas {
     if ticks[index] { ticked.add(listing) }
   }
 
-  var work = Workspace(chain, counts)
-  work.reach = reach
+  var work = copy before
   drafted = work.send_on(ticked)
   expect work.stock.transfers() == drafted and work.send_on(ticked).is_empty()
-  first = Int(ids[0])
-  drafted.map(it => {
-    (Trip { from: Int(it.from) - first, to: Int(it.to) - first, cases: it.cases }, it.is_top_up)
-  })
+  drafted.map(it => (trip_of(it, teas), it.is_top_up))
 }
 
 test "a far order comes before a near top-up, which counts what that order is bringing" {

@@ -1,17 +1,18 @@
 import json
 import test_tabs { BrowserTab, css, open_tab, role, wait }
-import ../rules/small_chain { after_swap, bay, drafting_swap, small }
+import ../rules/records { ProductId, StoreId }
+import ../rules/small_chain { after_swap, bay, drafting_swap, kayak, small }
 import ../testing {
-  draft_bar, exported, figures, import_counts, names_taken_back, open_after_example,
-  open_sample_panel, open_with, saved_text, store_text, stored_text, upload, warning,
+  add_group, backup_field, download, download_backup, draft_bar, exported, figures, import_counts,
+  names_taken_back, open_after_example, open_sample_panel, open_with, saved_text, screen_addresses,
+  store_text, stored_text, upload, upload_backup, warning,
 }
 
 with test_tabs
 
 test "imported stores go into the draft" {
   tab = open_with(small(), "/data")
-  tab.click("Export stores")
-  edited = tab.downloads()[0].text().replace("49,0,0", "50,0,0")
+  edited = download(tab, "Export stores").replace("49,0,0", "50,0,0")
   upload(tab, "[data-sheet=stores] input", "stores.csv", edited)
   expect draft_bar(tab)[1..5] == ["1 change", "+1 −0", "listings in 1 store", "£200.00"]
 }
@@ -31,15 +32,14 @@ test "one bad row keeps the whole sheet out" {
 
 test "a backup brings everything back, and a damaged one is refused" {
   tab = open_with(after_swap(), "/data")
-  tab.click("Download a backup")
-  saved = tab.downloads()[0].text()
+  saved = download_backup(tab)
   tab.click("Start empty")
   tab.click("Replace")
   expect backup.restore(saved_text(tab)) == Workspace(Register {})
 
-  upload(tab, "input[accept='.json']", "bad.json", saved.replace("[9,1,15]", "[99,1,15]"))
+  upload_backup(tab, saved.replace("[9,1,15]", "[99,1,15]"))
   expect tab.is_visible("That isn't a backup from this page.")
-  upload(tab, "input[accept='.json']", "good.json", saved)
+  upload_backup(tab, saved)
   tab.click("Replace")
   expect backup.restore(saved_text(tab)) == after_swap() and download_backup(tab) == saved
 }
@@ -99,7 +99,7 @@ test "every refusal comes into sight, whatever the window's size and whatever el
     ("[data-sheet=stores] input", "store\nTor\n".bytes, "Nothing was imported."),
     ("[data-sheet=products] input", [0xff, 0xfe], "Save the sheet as CSV in UTF-8."),
     ("[data-sheet=counts] input", "store,product,units\nTor,Tea,1".bytes, "Tor isn't in"),
-    ("input[accept='.json']", "\{".bytes, "That isn't a backup from this page."),
+    (backup_field, "\{".bytes, "That isn't a backup from this page."),
   ]
   for (field, contents, words) in refusals {
     import_counts(tab, "Bay,Tea,1000")
@@ -184,7 +184,7 @@ test "a backup is refused if its transfers repeat a number, or a store's are out
     saved.replace(`"number":1`, `"number":4`),
   ] {
     tab = open_with(small(), "/data")
-    upload(tab, "input[accept='.json']", "bad.json", damaged)
+    upload_backup(tab, damaged)
     expect tab.is_visible("That isn't a backup from this page.")
     tab.close()
   }
@@ -192,26 +192,13 @@ test "a backup is refused if its transfers repeat a number, or a store's are out
 
 test "a backup is refused if two of its stores share a name" {
   tab = open_with(small(), "/data")
-  upload(tab, "input[accept='.json']", "bad.json", json.encode(small()).replace("Cove", "Bay"))
+  upload_backup(tab, json.encode(small()).replace("Cove", "Bay"))
   expect tab.is_visible("That isn't a backup from this page.")
 }
 
-fn download_backup(tab: BrowserTab) -> Text {
-  tab.click("Data")
-  tab.click("Download a backup")
-  tab.downloads().last()?.text() else panic("nothing was downloaded")
-}
-
-fn upload_backup(tab: BrowserTab, text: Str) {
-  upload(tab, "input[accept='.json']", "backup.json", text)
-}
-
 // A screen that panics fails the test.
-fn open_every_screen(tab: BrowserTab, store: Int, product: Int) {
-  for address in [
-    "/", "/groups", "/stores", "/stores/{store}", "/products", "/products/{product}", "/exceptions",
-    "/review", "/stock", "/stock?show=orders", "/stock?show=stranded", "/history", "/data",
-  ] {
+fn open_every_screen(tab: BrowserTab, store: StoreId, product: ProductId) {
+  for address in screen_addresses(store, product) {
     tab.visit(address)
     expect tab.count(css("h1")) == 1 and tab.count(css(".alert.danger")) == 0
   }
@@ -232,7 +219,7 @@ test "a backup with an absurd count is refused, and one with a million is restor
   upload_backup(tab, edited)
   tab.click("Replace")
   expect saved_text(tab) == edited
-  open_every_screen(tab, 270, 35)
+  open_every_screen(tab, StoreId(270), ProductId(35))
 }
 
 test "every screen opens on a backup that's at all the limits" {
@@ -253,7 +240,7 @@ test "every screen opens on a backup that's at all the limits" {
 
   tab.click("Assortment")
   tab.click("Beach in Coastal")
-  open_every_screen(tab, 9, 3)
+  open_every_screen(tab, bay, kayak)
 }
 
 test "a transfer of too many cases to multiply is refused in a backup, and in saved data" {
@@ -275,10 +262,7 @@ test "a backup's link to a group that it doesn't have isn't passed to the next n
   upload_backup(tab, saved.replace(torquay, torquay.replace("[2]", "[2,277]")))
   tab.click("Replace")
 
-  tab.click("Groups")
-  tab.click("New group")
-  tab.type("Name", "Flagship")
-  tab.click("Add to draft")
+  add_group(tab, "Flagship")
   expect tab.texts(css("a[href='/stores?group=277']")) == ["0 stores"]
   tab.visit("/stores/270")
   expect tab.texts(css(".tags a")) == ["Small coastal"]
@@ -299,8 +283,7 @@ test "with no extra cases in the sheet there's no taker, and a sheet without the
   set_time_limit(120s)
   tab = open_after_example()
   tab.click("Data")
-  tab.click("Export products")
-  lines = tab.downloads()[0].text().lines().map(line => line.trim().replace(`"`, ""))
+  lines = download(tab, "Export products").lines().map(line => line.trim().replace(`"`, ""))
   expect lines[0].ends_with(",extra_cases") and lines[1..].all(line => line.ends_with(",2"))
   header = lines[0].cut_last(',').0
   row = lines.first_where(it => it.starts_with("Paddleboard,"))?.cut_last(',').0

@@ -1,15 +1,12 @@
 import test_tabs { css }
 import ../rules/small_chain { small }
-import ../testing { draft_bar, open_with, pick }
+import ../testing { add_group, draft_bar, open_with, pick }
 
 with test_tabs
 
 test "groups are added, renamed and deleted" {
   tab = open_with(small(), "/groups")
-  tab.click("New group")
-  tab.type("Name", "Lakes")
-  pick(tab, "Its collections", "Beach")
-  tab.click("Add to draft")
+  add_group(tab, "Lakes", collections: ["Beach"])
   tab.click("Edit Coastal")
   tab.type("Name", "Seaside")
   tab.click("Add to draft")

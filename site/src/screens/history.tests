@@ -1,7 +1,7 @@
 import json
 import test_tabs { css, open_blank_tab }
 import ../rules/small_chain { after_swap, at, bay, gelato, kayak }
-import ../testing { open_with, store_work }
+import ../testing { download, open_with, store_work }
 
 with test_tabs
 
@@ -39,8 +39,7 @@ test "one sheet has every write-off, with the names of its day and the planner's
   tab.visit("/nowhere")
   store_work(tab, with_three_write_offs())
   tab.visit("/history")
-  tab.click("Export write-offs")
-  expect tab.downloads()[0].text().lines() == [
+  expect download(tab, "Export write-offs").lines() == [
     "date,reason,store,product,units,value",
     "1970-01-04,Returned,Bay,Kayak,1,100.00",
     "1970-01-04,Returned,Bay,Gelato,5,15.00",
@@ -55,6 +54,5 @@ test "an edited backup's write-offs are all shown and exported, however far out 
     .replace(`"drafts_before":2`, `"drafts_before":99`)
     .replace("1970-01-01", "+017000-01-01")
   tab = open_with(json.decode<Workspace>(edited), "/history")
-  tab.click("Export write-offs")
-  expect tab.count(css("article")) == 5 and tab.downloads()[0].text().lines().size == 5
+  expect tab.count(css("article")) == 5 and download(tab, "Export write-offs").lines().size == 5
 }

@@ -3,7 +3,7 @@ import ../rules/plain_model { Step, after_steps }
 import ../rules/records { Money }
 import ../rules/small_chain { after_swap, drafting_swap, fell, gelato, kayak, small }
 import ../testing {
-  draft_bar, exported, figures, open_after_example, open_with, rows, taken_back,
+  download, draft_bar, exported, figures, open_after_example, open_with, rows, taken_back,
   visit_sample_product, visit_sample_store,
 }
 
@@ -47,8 +47,7 @@ test "a shorter reach strands more, and the export has just what's shown" {
   tab = open_with(drafting_swap(), "/review")
   tab.type("Longest transfer", "200 km")
   expect tab.texts(css(".flow-chart dd")) == ["£533.00", "£54.00", "£254.00"]
-  tab.click("Export")
-  expect tab.downloads()[0].text().ends_with("value,kind\r\n1,Gelato,Bay,Fell,3,6,111,54.00,\r\n")
+  expect download(tab, "Export").ends_with("value,kind\r\n1,Gelato,Bay,Fell,3,6,111,54.00,\r\n")
 }
 
 test "a discarded draft comes back with Undo, and an applied one is gone" {
@@ -295,9 +294,7 @@ test "Withdrawn is valued as the draft is, and goes once the draft withdraws not
   tab.click("Review")
   tab.click("Withdrawn (3)")
   expect rows(tab)[0] == "Kayak No. 3 | Bay | Dale | 1 × 2 | 445 km | £300.00"
-  tab.click("Export")
-  expect tab.downloads()[0]
-    .text()
+  expect download(tab, "Export")
     .contains("number,product,from,to,cases,case_size,km,value,kind\r\n")
 
   tab.click("Undo")

@@ -1,8 +1,8 @@
 import test_tabs { BrowserTab, css, in_row, open_tab, role, wait }
 import ../rules/small_chain { after_swap, at, bay, dale, drafting_swap, kayak }
 import ../testing {
-  count_in_sample, exported, figures, map_marks, open_after_example, open_with, rows, saved_work,
-  visit_sample_product,
+  count_in_sample, exported, figures, last_download, map_marks, open_after_example, open_with, rows,
+  saved_work, search, tick, visit_sample_product,
 }
 
 with test_tabs
@@ -13,7 +13,7 @@ test "an applied draft is shipped and ordered, until only the stranded stock is 
   expect figures(tab) == ["£272.00", "3 transfers", "£36.00", "2 cases", "£315.00", "8 units"]
   expect map_marks(tab) == ["drop", "", "gain", "gain"]
 
-  tab.click(in_row("Kayak", role(:checkbox)))
+  tick(tab, "Kayak")
   tab.click("Mark as shipped")
   expect figures(tab)[..2] == ["£72.00", "2 transfers"] and tab.is_disabled("Mark as shipped")
   tab.click("Tick all")
@@ -80,16 +80,14 @@ test "stranded stock says whether a store would take it" {
   set_time_limit(120s)
   tab = open_after_example()
   tab.click(role(:tab, "Stranded"))
-  tab.type(css(".table-tools input"), "Paddleboard")
-  wait(1s)
+  search(tab, "Paddleboard")
   expect_paddleboards(tab, "Can top up")
 
   tab.click(role(:tab, "Transfers"))
   tab.click("Tick all")
   tab.click("Cancel transfers")
   tab.click(role(:tab, "Stranded"))
-  tab.type(css(".table-tools input"), "Paddleboard")
-  wait(1s)
+  search(tab, "Paddleboard")
   expect_paddleboards(tab, "Can be sent")
 
   // The nearest of them is 204 km from Bognor Regis, but other stores have room.
@@ -180,9 +178,8 @@ test "marks follow the need in order of number, and the longest transfer" {
     "61: 1 case not needed / Too far", "70: Too far",
   ]
 
-  tab.type(css(".table-tools input"), "pizza Hastings")
-  wait(1s)
-  tab.click(in_row("Torquay", role(:checkbox)))
+  search(tab, "pizza Hastings")
+  tick(tab, "Torquay")
   tab.click("Cancel transfers")
   expect marks_notice(tab) == ["5 transfers are marked"]
   expect rows(tab) == [
@@ -191,8 +188,7 @@ test "marks follow the need in order of number, and the longest transfer" {
   ]
   expect exported_marks(tab) == ["60: Too far", "61: 1 case not needed / Too far"]
 
-  tab.type(css(".table-tools input"), "too far")
-  wait(1s)
+  search(tab, "too far")
   expect rows(tab).size == 5
 }
 
@@ -202,7 +198,7 @@ test "a marked transfer is exported with its marks, and can still be shipped in 
   work.reach = :km_400
   tab = open_with(work, "/stock")
   expect exported(tab)[0] == "3,Kayak,Bay,Dale,1,2,445,200.00,,1 case not needed / Too far"
-  expect tab.downloads()[0]
+  expect last_download(tab)
     .text()
     .contains("number,product,from,to,cases,case_size,km,value,kind,marks\r\n")
 
@@ -214,7 +210,6 @@ test "a marked transfer is exported with its marks, and can still be shipped in 
 test "a transfer is found by its number" {
   set_time_limit(120s)
   tab = open_after_example()
-  tab.type(css(".table-tools input"), "pizza 61")
-  wait(1s)
+  search(tab, "pizza 61")
   expect rows(tab) == ["Stonebaked pizza No. 61 | Peterhead | Hastings | 1 × 8 | 756 km | £15.20"]
 }
