@@ -1,6 +1,6 @@
 import json
 import random
-import test_tabs { BrowserTab, css, in_row, open_blank_tab, open_tab, role, wait }
+import test_tabs { BrowserTab, css, open_blank_tab, open_tab, role, wait }
 import ./rules/register { Register }
 import ./rules/small_chain { after_swap, at, basics, bay, coastal, cove, drafting_swap, small, tea }
 import ./testing {

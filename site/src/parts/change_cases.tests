@@ -1,5 +1,5 @@
 import json
-import test_tabs { BrowserTab, css, in_row, open_tab, role }
+import test_tabs { BrowserTab, css, open_tab, role }
 import ../rules/backup
 import ../rules/plain_model { Step, take_step }
 import ../rules/small_chain { after_swap, at, bay, drafting_swap, fell, gelato }

@@ -1,7 +1,7 @@
-import test_tabs { BrowserTab, css, open_tab }
-import ../rules/records { Group, Product }
+import test_tabs { css, open_tab }
+import ../rules/records { Product }
 import ../rules/small_chain { bay, cove, gelato, small, tea }
-import ../testing { add_group, draft_bar, figures, open_with, pick, saved_work, visit_sample_store }
+import ../testing { draft_bar, figures, open_with, pick, saved_work }
 
 with test_tabs
 
@@ -88,53 +88,6 @@ test "a form that's open doesn't undo a move that's made in another tab" {
   first.click("Review")
   expect first.texts(css(".changes li"))
     == ["Move Cove from Coastal to Inland", "Refit Cove from 0 m to 1 m of freezer"]
-}
-
-test "a store doesn't join a new group because its form had one that was discarded" {
-  var work = small()
-  work.draft.add_group(Group { name: "Lakes" })
-  first = open_with(work, "/stores/{Int(bay)}")
-  first.click("Edit store")
-  pick(first, "In groups", "Lakes")
-
-  second = open_tab("/review")
-  second.click("Discard")
-  first.click("Add to draft")
-  add_group(second, "Cities")
-  second.click("Review")
-  expect second.texts(css(".changes li")) == ["Create the group Cities"]
-}
-
-// Returns a tab that has added Lakes to the sample, and one that has picked it in Wick's form.
-fn tabs_with_lakes_picked() -> (BrowserTab, BrowserTab) {
-  (first, second) = (open_tab("/groups"), open_tab("/groups"))
-  add_group(first, "Lakes")
-  visit_sample_store(second, "Wick")
-  second.click("Edit store")
-  pick(second, "In groups", "Lakes")
-  (first, second)
-}
-
-test "a store doesn't join the group that's added after the picked one was discarded" {
-  set_time_limit(120s)
-  (first, second) = tabs_with_lakes_picked()
-  for press in ["Draft", "Discard"] { first.click(press) }
-  add_group(first, "Cities", collections: ["Garden"])
-  second.click("Add to draft")
-  expect draft_bar(first)[4] == "£0.00"
-  first.click("Review")
-  expect first.texts(css(".changes li")) == ["Create the group Cities", "Attach Garden to Cities"]
-}
-
-test "a store joins the picked group though another tab has renamed it" {
-  set_time_limit(120s)
-  (first, second) = tabs_with_lakes_picked()
-  first.click("Edit Lakes")
-  first.type("Name", "Fells")
-  first.click("Add to draft")
-  second.click("Add to draft")
-  first.click("Review")
-  expect first.texts(css(".changes li")) == ["Add Wick to Fells", "Create the group Fells"]
 }
 
 test "a product can be picked though many others have its name in theirs" {

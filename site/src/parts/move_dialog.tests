@@ -1,9 +1,6 @@
-import test_tabs { css, in_row, open_tab, role }
-import ../rules/small_chain { bay, inland, small }
-import ../testing {
-  add_group, click_outside_dialog, draft_bar, figures, open_with, pick, store_work, tick,
-  visit_sample_store,
-}
+import test_tabs { css }
+import ../rules/small_chain { bay, small }
+import ../testing { click_outside_dialog, draft_bar, figures, open_with, pick, tick }
 
 with test_tabs
 
@@ -44,55 +41,6 @@ test "a move that goes nowhere can't be added, and a canceled one leaves no draf
   expect tab.has_text(css(".alert"), "skips 1 store") and tab.is_disabled("Add to draft")
   tab.click("Cancel")
   expect draft_bar(tab).is_empty()
-}
-
-test "a move to a group that another tab deletes doesn't become a move to no group" {
-  first = open_with(small(), "/stores/{Int(bay)}")
-  first.click("Move")
-  first.type("To", "Inland")
-  second = open_tab("/groups")
-  second.click("Edit Inland")
-  second.click("Delete group")
-  expect first.is_disabled("Add to draft")
-}
-
-test "a move to a group that's undone doesn't become a move to the next new group" {
-  set_time_limit(120s)
-  (first, second) = (open_tab("/groups"), open_tab("/groups"))
-  add_group(first, "Lakes")
-  visit_sample_store(second, "Wick")
-  second.click("Move")
-  second.type("To", "Lakes")
-  first.click("Undo")
-  add_group(first, "Cities")
-  expect second.is_disabled("Add to draft")
-  expect second.texts(css("main .tags a")) == ["Small coastal", "Scottish stores"]
-
-  second.type("To", "Cities")
-  second.click("Add to draft")
-  expect second.texts(css("main .tags a")) == ["Scottish stores", "Cities"]
-}
-
-test "a move can be added just while each group that it names is there" {
-  (from, to, is_still_possible) = each(
-    ("Coastal", "Inland", false),
-    ("Inland", "Coastal", false),
-    ("Inland", "No group (only leave)", false),
-    ("No group (only join)", "Inland", false),
-    ("Coastal", "No group (only leave)", true),
-    ("No group (only join)", "Coastal", true),
-  )
-
-  var work = small()
-  work.draft.move_stores([bay], none, inland)
-  tab = open_with(work, "/stores/{Int(bay)}")
-  tab.click("Move")
-  tab.type("From", from)
-  tab.type("To", to)
-  expect tab.is_enabled("Add to draft")
-  work.draft.delete_group(inland)
-  store_work(tab, work)
-  expect tab.is_enabled("Add to draft") == is_still_possible
 }
 
 test "a click outside the dialog doesn't lose the stores that were picked" {

@@ -1,5 +1,5 @@
-import test_tabs { BrowserTab, css, open_tab, role, wait }
-import ../rules/small_chain { after_swap, at, bay, coastal, dale, inland, kayak }
+import test_tabs { BrowserTab, css, open_tab, role }
+import ../rules/small_chain { after_swap, at, bay, coastal, inland, kayak }
 import ../testing {
   count_in_sample, exported, figures, held, open_after_example, open_sample_panel, open_with, rows,
   save_count, saved_work, search, tick_stranded, visit_sample_product, warning,

@@ -1,6 +1,6 @@
-import test_tabs { BrowserTab, css, open_tab, wait }
+import test_tabs { BrowserTab, css, open_tab }
 import ../rules/small_chain { drafting_swap, kayak, small_register }
-import ../testing { exported, open_with, rows, search, tick_stranded }
+import ../testing { exported, open_after_example, open_with, rows, search, tick_stranded }
 
 with test_tabs
 
@@ -28,6 +28,13 @@ test "a transfer is found by its number as it's shown, in the review and in Stoc
   expect exported(tab).is_empty() and not tab.has_text(css("main"), "No transfers are waiting")
   search(tab, "Paddleboard")
   expect rows(tab).has(seventh)
+}
+
+test "a transfer is found by its number among other words" {
+  set_time_limit(120s)
+  tab = open_after_example()
+  search(tab, "pizza 61")
+  expect rows(tab) == ["Stonebaked pizza No. 61 | Peterhead | Hastings | 1 × 8 | 756 km | £15.20"]
 }
 
 // Opens one of the tables, on a chain where a product's name looks like a transfer's number.

@@ -40,6 +40,22 @@ test "a click outside closes the sheet once its entries are saved" {
   expect tab.count(css("dialog")) == 0
 }
 
+test "a count below what was promised cancels a transfer, and nonsense isn't saved" {
+  tab = open_with(after_swap(), "/stores/{Int(bay)}")
+  tab.click("Gelato at Bay")
+  tab.type("Units in stock", "-3")
+  tab.click("Save count")
+  expect tab.has_text(css("dialog"), "Open transfers will take 24 units.")
+  tab.type("Units in stock", "23")
+  tab.click("Save count")
+  expect warning(tab) == [
+    "The count canceled 1 transfer, since less was counted than was promised. Tell these stores:",
+    "No. 2, Gelato, Bay to Dale, 1 case",
+  ]
+  tab.visit("/stock")
+  expect figures(tab) == ["£254.00", "2 transfers", "£54.00", "3 cases", "£315.00", "8 units"]
+}
+
 test "a typed count names the transfer that it cancels, and still does a minute later" {
   set_time_limit(120s)
   tab = open_after_example()

@@ -1,6 +1,6 @@
 import test_tabs { css }
-import ../rules/small_chain { after_swap, bay, cove, dale, small }
-import ../testing { draft_bar, figures, open_with, rows, warning }
+import ../rules/small_chain { cove, dale, small }
+import ../testing { draft_bar, open_with, rows }
 
 with test_tabs
 
@@ -37,20 +37,4 @@ test "an exception that's left half made doesn't follow you to the next product"
   tab.click("Add to draft")
   tab.visit("/exceptions")
   expect rows(tab) == ["Kayak Dale | By exception Gained in draft | Always carry. | 0"]
-}
-
-test "a count below what was promised cancels a transfer, and nonsense isn't saved" {
-  tab = open_with(after_swap(), "/stores/{Int(bay)}")
-  tab.click("Gelato at Bay")
-  tab.type("Units in stock", "-3")
-  tab.click("Save count")
-  expect tab.has_text(css("dialog"), "Open transfers will take 24 units.")
-  tab.type("Units in stock", "23")
-  tab.click("Save count")
-  expect warning(tab) == [
-    "The count canceled 1 transfer, since less was counted than was promised. Tell these stores:",
-    "No. 2, Gelato, Bay to Dale, 1 case",
-  ]
-  tab.visit("/stock")
-  expect figures(tab) == ["£254.00", "2 transfers", "£54.00", "3 cases", "£315.00", "8 units"]
 }

@@ -5,6 +5,15 @@ import ../testing { download, open_with, store_work }
 
 with test_tabs
 
+test "the history has the latest draft first" {
+  var work = after_swap()
+  work.draft.stores[bay].is_closed = true
+  work.apply_draft(Moment.epoch() + 24h)
+  tab = open_with(work, "/history")
+  expect tab.texts(css(".changes li:first-child"))
+    == ["Close Bay", "Move Bay from Coastal to Inland"]
+}
+
 // The clock goes back, and Bay is renamed along the way.
 fn with_three_write_offs() -> Workspace {
   var work = after_swap()

@@ -1,4 +1,4 @@
-import test_tabs { BrowserTab, css, in_row, open_tab, role, wait }
+import test_tabs { BrowserTab, css, open_tab, role }
 import ../rules/small_chain { after_swap, at, bay, dale, drafting_swap, kayak }
 import ../testing {
   count_in_sample, exported, figures, last_download, map_marks, open_after_example, open_with, rows,
@@ -57,15 +57,6 @@ test "the map follows the tab, and exactly one case isn't a part case" {
   expect map_marks(tab) == ["drop", "", "", ""]
   tab.click(role(:tab, "To order"))
   expect map_marks(tab) == ["", "", "gain", ""]
-}
-
-test "the history has the latest draft first" {
-  var work = after_swap()
-  work.draft.stores[bay].is_closed = true
-  work.apply_draft(Moment.epoch() + 24h)
-  tab = open_with(work, "/history")
-  expect tab.texts(css(".changes li:first-child"))
-    == ["Close Bay", "Move Bay from Coastal to Inland"]
 }
 
 fn expect_paddleboards(tab: BrowserTab, reason: Str) {
@@ -205,11 +196,4 @@ test "a marked transfer is exported with its marks, and can still be shipped in 
   tab.click("Tick all")
   tab.click("Mark as shipped")
   expect marks_notice(tab).is_empty() and saved_work(tab).stock.on_hand(at(dale, kayak)) == 4
-}
-
-test "a transfer is found by its number" {
-  set_time_limit(120s)
-  tab = open_after_example()
-  search(tab, "pizza 61")
-  expect rows(tab) == ["Stonebaked pizza No. 61 | Peterhead | Hastings | 1 × 8 | 756 km | £15.20"]
 }

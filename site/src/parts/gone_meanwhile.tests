@@ -1,13 +1,111 @@
 // What each form and dialog does when the thing that was picked in it goes, and another comes.
 import json
 import random
-import test_tabs { BrowserTab, css, in_row, open_tab, role }
-import ../rules/small_chain { bay, small, tea }
+import test_tabs { BrowserTab, css, open_tab }
+import ../rules/records { Group }
+import ../rules/small_chain { bay, inland, small, tea }
 import ../testing {
-  add_group, open_with, pick, saved_work, store_text, stored_text, tick, upload, upload_backup,
+  add_group, draft_bar, open_with, pick, saved_work, store_text, store_work, stored_text, tick,
+  upload, upload_backup, visit_sample_store,
 }
 
 with test_tabs
+
+test "a store doesn't join a new group because its form had one that was discarded" {
+  var work = small()
+  work.draft.add_group(Group { name: "Lakes" })
+  first = open_with(work, "/stores/{Int(bay)}")
+  first.click("Edit store")
+  pick(first, "In groups", "Lakes")
+
+  second = open_tab("/review")
+  second.click("Discard")
+  first.click("Add to draft")
+  add_group(second, "Cities")
+  second.click("Review")
+  expect second.texts(css(".changes li")) == ["Create the group Cities"]
+}
+
+// Returns a tab that has added Lakes to the sample, and one that has picked it in Wick's form.
+fn tabs_with_lakes_picked() -> (BrowserTab, BrowserTab) {
+  (first, second) = (open_tab("/groups"), open_tab("/groups"))
+  add_group(first, "Lakes")
+  visit_sample_store(second, "Wick")
+  second.click("Edit store")
+  pick(second, "In groups", "Lakes")
+  (first, second)
+}
+
+test "a store doesn't join the group that's added after the picked one was discarded" {
+  set_time_limit(120s)
+  (first, second) = tabs_with_lakes_picked()
+  for press in ["Draft", "Discard"] { first.click(press) }
+  add_group(first, "Cities", collections: ["Garden"])
+  second.click("Add to draft")
+  expect draft_bar(first)[4] == "£0.00"
+  first.click("Review")
+  expect first.texts(css(".changes li")) == ["Create the group Cities", "Attach Garden to Cities"]
+}
+
+test "a store joins the picked group though another tab has renamed it" {
+  set_time_limit(120s)
+  (first, second) = tabs_with_lakes_picked()
+  first.click("Edit Lakes")
+  first.type("Name", "Fells")
+  first.click("Add to draft")
+  second.click("Add to draft")
+  first.click("Review")
+  expect first.texts(css(".changes li")) == ["Add Wick to Fells", "Create the group Fells"]
+}
+
+test "a move to a group that another tab deletes doesn't become a move to no group" {
+  first = open_with(small(), "/stores/{Int(bay)}")
+  first.click("Move")
+  first.type("To", "Inland")
+  second = open_tab("/groups")
+  second.click("Edit Inland")
+  second.click("Delete group")
+  expect first.is_disabled("Add to draft")
+}
+
+test "a move to a group that's undone doesn't become a move to the next new group" {
+  set_time_limit(120s)
+  (first, second) = (open_tab("/groups"), open_tab("/groups"))
+  add_group(first, "Lakes")
+  visit_sample_store(second, "Wick")
+  second.click("Move")
+  second.type("To", "Lakes")
+  first.click("Undo")
+  add_group(first, "Cities")
+  expect second.is_disabled("Add to draft")
+  expect second.texts(css("main .tags a")) == ["Small coastal", "Scottish stores"]
+
+  second.type("To", "Cities")
+  second.click("Add to draft")
+  expect second.texts(css("main .tags a")) == ["Scottish stores", "Cities"]
+}
+
+test "a move can be added just while each group that it names is there" {
+  (from, to, is_still_possible) = each(
+    ("Coastal", "Inland", false),
+    ("Inland", "Coastal", false),
+    ("Inland", "No group (only leave)", false),
+    ("No group (only join)", "Inland", false),
+    ("Coastal", "No group (only leave)", true),
+    ("No group (only join)", "Coastal", true),
+  )
+
+  var work = small()
+  work.draft.move_stores([bay], none, inland)
+  tab = open_with(work, "/stores/{Int(bay)}")
+  tab.click("Move")
+  tab.type("From", from)
+  tab.type("To", to)
+  expect tab.is_enabled("Add to draft")
+  work.draft.delete_group(inland)
+  store_work(tab, work)
+  expect tab.is_enabled("Add to draft") == is_still_possible
+}
 
 // Imports a store or a product that has this name, and a group or a collection of the same name.
 fn add(tab: BrowserTab, sheet: Str, name: Str) {
