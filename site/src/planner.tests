@@ -4,9 +4,9 @@ import test_tabs { BrowserTab, css, open_blank_tab, open_tab, role, wait }
 import ./rules/register { Register }
 import ./rules/small_chain { after_swap, at, basics, bay, coastal, cove, drafting_swap, small, tea }
 import ./testing {
-  count_in_sample, download, download_backup, draft_bar, figures, import_counts, open_after_example,
-  open_sample_panel, open_with, saved_text, saved_work, store_text, store_work, stored_text, tick,
-  work_key,
+  count_in_sample, download, download_backup, draft_bar, figures, import_counts, last_download,
+  open_after_example, open_sample_panel, open_with, saved_text, saved_work, search, store_text,
+  store_work, stored_text, tick, work_key,
 }
 
 with test_tabs
@@ -105,6 +105,20 @@ test "an earlier save that there's no room to move is used where it is" {
   tab.set_storage_full(false)
   tab.click("Discard")
   expect tab.stored(:local, work_key) == json.encode(after_swap()) and stored_text(tab) is none
+}
+
+test "Undo goes back 40 steps, and no further" {
+  set_time_limit(240s)
+  tab = open_tab("/")
+  for _ in 0..41 { tab.click("Garden in Large coastal") }
+  for _ in 0..40 {
+    expect tab.is_enabled("Undo")
+    tab.click("Undo")
+  }
+
+  expect tab.is_disabled("Undo")
+  tab.click("Review")
+  expect tab.texts(css(".changes li")) == ["Attach Garden to Large coastal"]
 }
 
 test "Undo doesn't erase a save that this tab hasn't heard of yet" {
@@ -284,6 +298,23 @@ test "saved text that was cut short can be downloaded, even after a change and a
   expect tab.is_visible("Apply the draft") and not tab.is_visible("Download what was saved")
   tab.click("Data")
   expect download(tab, "Download unreadable work") == damaged
+}
+
+test "a tab keeps its work when the saved text is damaged, and its next edit saves that" {
+  set_time_limit(120s)
+  tab = open_after_example()
+  store_text(tab, "nonsense")
+  expect tab.has_text(css("main"), "couldn't be read") and figures(tab)[1] == "77 transfers"
+  search(tab, "No. 07")
+  tab.click("Tick all")
+  tab.click("Mark as shipped")
+
+  tab.reload()
+  expect not tab.has_text(css("main"), "couldn't be read")
+  expect figures(tab)[..2] == ["£5,197.80", "76 transfers"]
+  tab.click("Data")
+  expect download(tab, "Download unreadable work") == "nonsense"
+  expect last_download(tab).name == "assortment-unreadable.json"
 }
 
 // Downloads each text that Data offers.

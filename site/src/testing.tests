@@ -81,6 +81,9 @@ pub fn figures(tab: BrowserTab, within: Str = "main") -> List<Text> {
   tab.texts(css("{within} .stats dd"))
 }
 
+// Returns Stock's sums: what's waiting to ship, to order and stranded.
+pub fn sums(tab: BrowserTab) -> List<Text> { figures(tab).filter(it => it.starts_with("£")) }
+
 pub fn pick(tab: BrowserTab, field: Str, name: Str) {
   tab.type(field, name)
   tab.click(css("[role=option]", text: name))
@@ -123,6 +126,16 @@ pub fn open_sample_panel(tab: BrowserTab, product: Str, store: Str) {
   visit_sample_store(tab, store)
   search(tab, product)
   tab.click("{product} at {store}")
+}
+
+// Moves one of the sample's stores, and returns what the dialog said that the whole draft strands.
+pub fn move_store(tab: BrowserTab, name: Str, to: Str) -> Text {
+  visit_sample_store(tab, name)
+  tab.click("Move")
+  tab.type("To", to)
+  shown = figures(tab, within: "dialog")
+  tab.click("Add to draft")
+  shown[4]
 }
 
 pub fn save_count(tab: BrowserTab, units: Int) {

@@ -5,8 +5,8 @@ import ../rules/plain_model { Step, take_step }
 import ../rules/small_chain { after_swap, at, bay, drafting_swap, fell, gelato }
 import ../testing {
   click_outside_dialog, count_in_sample, download_backup, draft_bar, exported, figures, held,
-  open_after_example, open_sample_panel, open_with, rows, saved_work, search, store_work, tick,
-  tick_stranded, upload_backup,
+  open_after_example, open_sample_panel, open_with, rows, saved_work, search, store_work, sums,
+  tick, tick_stranded, upload_backup,
 }
 
 with test_tabs
@@ -25,9 +25,6 @@ fn change(tab: BrowserTab, label: Str, cases: Int) {
   open_form(tab, label)
   save_cases(tab, "{cases}")
 }
-
-// Returns what's waiting to ship, to order and stranded.
-fn sums(tab: BrowserTab) -> List<Text> { figures(tab).filter(it => it.starts_with("£")) }
 
 fn expect_case_fewer(tab: BrowserTab) {
   before = saved_work(tab)

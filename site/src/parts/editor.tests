@@ -1,7 +1,7 @@
-import test_tabs { css, open_tab }
+import test_tabs { BrowserTab, css, open_tab }
 import ../rules/records { Product }
 import ../rules/small_chain { bay, cove, gelato, small, tea }
-import ../testing { draft_bar, figures, open_with, pick, saved_work }
+import ../testing { draft_bar, figures, open_with, pick, saved_work, visit_sample_product }
 
 with test_tabs
 
@@ -88,6 +88,48 @@ test "a form that's open doesn't undo a move that's made in another tab" {
   first.click("Review")
   expect first.texts(css(".changes li"))
     == ["Move Cove from Coastal to Inland", "Refit Cove from 0 m to 1 m of freezer"]
+}
+
+fn save_name(tab: BrowserTab, name: Str) {
+  tab.type("Name", name)
+  tab.click("Add to draft")
+}
+
+test "a name is trimmed, and refused if it's taken, blank or has a semicolon" {
+  set_time_limit(120s)
+  tab = open_tab("/groups")
+  tab.click("New group")
+  for (name, reason) in [
+    (" large COASTAL ", "That name is taken."),
+    ("Lakes; Fells", "Leave out the semicolon."),
+    ("  ", "Enter a name."),
+  ] {
+    save_name(tab, name)
+    expect tab.is_visible(reason)
+  }
+
+  save_name(tab, "  Lakes ")
+
+  tab.click("Assortment")
+  tab.click("New collection")
+  save_name(tab, "garden")
+  expect tab.is_visible("That name is taken.")
+  save_name(tab, "Boats")
+
+  visit_sample_product(tab, "Paddleboard")
+  tab.click("Edit product")
+  save_name(tab, "bodyboard")
+  expect tab.is_visible("That name is taken.")
+  save_name(tab, " Paddle board ")
+
+  tab.click("Review")
+  expect tab.texts(css(".changes li"))
+    == ["Create the group Lakes", "Create the collection Boats", "Edit the details of Paddle board"]
+
+  // The screen would hide any spaces that were left around a name.
+  draft = saved_work(tab).draft
+  expect draft.groups.any((_, it) => it.name == "Lakes")
+  expect draft.products.any((_, it) => it.name == "Paddle board")
 }
 
 test "a product can be picked though many others have its name in theirs" {

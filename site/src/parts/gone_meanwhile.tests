@@ -5,8 +5,8 @@ import test_tabs { BrowserTab, css, open_tab }
 import ../rules/records { Group }
 import ../rules/small_chain { bay, inland, small, tea }
 import ../testing {
-  add_group, draft_bar, open_with, pick, saved_work, store_text, store_work, stored_text, tick,
-  upload, upload_backup, visit_sample_store,
+  add_group, draft_bar, figures, open_after_example, open_with, pick, saved_work, store_text,
+  store_work, stored_text, sums, tick, upload, upload_backup, visit_sample_store,
 }
 
 with test_tabs
@@ -259,6 +259,26 @@ test "when the sample takes the place of everything, a screen drops its form and
   expect tab.has_text(css("main"), "Everything was replaced")
   tab.click("History")
   expect not tab.has_text(css("main"), "Everything was replaced")
+}
+
+test "undoing or redoing Start empty restarts another tab's screen, which says so" {
+  set_time_limit(120s)
+  first = open_after_example()
+  for press in ["Data", "Start empty", "Replace"] { first.click(press) }
+  second = open_tab("/groups")
+  second.click("New group")
+  second.type("Name", "Lakes")
+
+  first.click("Undo")
+  expect second.count(css("dialog")) == 0 and second.count(css("article")) == 8
+  expect second.has_text(css("main"), "Everything was replaced")
+  second.click("Stock")
+  expect figures(second)[1] == "77 transfers"
+  expect not second.has_text(css("main"), "Everything was replaced")
+
+  first.click("Redo")
+  expect second.has_text(css("main"), "Everything was replaced")
+  expect sums(second) == ["£0.00", "£0.00", "£0.00"]
 }
 
 test "no id is given to two groups in one edition, whatever is discarded, undone or redone" {

@@ -1,10 +1,10 @@
-import test_tabs { BrowserTab, css, role }
+import test_tabs { css, role }
 import ../rules/plain_model { Step, after_steps }
 import ../rules/records { Money }
 import ../rules/small_chain { after_swap, drafting_swap, fell, gelato, kayak, small }
 import ../testing {
-  download, draft_bar, exported, figures, open_after_example, open_with, rows, taken_back,
-  visit_sample_product, visit_sample_store,
+  download, draft_bar, exported, figures, move_store, open_after_example, open_with, rows,
+  taken_back, visit_sample_product,
 }
 
 with test_tabs
@@ -65,16 +65,6 @@ test "a draft that makes open transfers pointless says so" {
   work.draft = small().current
   tab = open_with(work, "/review")
   expect tab.has_text(css(".alert"), "withdraws 3 open transfers")
-}
-
-// Moves one of the sample's stores, and returns what the dialog said that the whole draft strands.
-fn move_store(tab: BrowserTab, name: Str, to: Str) -> Text {
-  visit_sample_store(tab, name)
-  tab.click("Move")
-  tab.type("To", to)
-  shown = figures(tab, within: "dialog")
-  tab.click("Add to draft")
-  shown[4]
 }
 
 fn column_total(lines: [Text], column: Int) -> Money {

@@ -2,7 +2,7 @@ import test_tabs { BrowserTab, css, open_tab, role }
 import ../rules/small_chain { after_swap, at, bay, dale, drafting_swap, kayak }
 import ../testing {
   count_in_sample, exported, figures, last_download, map_marks, open_after_example, open_with, rows,
-  saved_work, search, tick, visit_sample_product,
+  saved_work, search, sums, tick, visit_sample_product,
 }
 
 with test_tabs
@@ -47,6 +47,35 @@ test "a transfer that's ticked in two tabs ships once" {
   first.click("Mark as shipped")
   expect second.is_disabled("Mark as shipped")
   expect figures(second) == ["£0.00", "0 transfers", "£36.00", "2 cases", "£315.00", "8 units"]
+}
+
+test "Tick all takes just the orders that the search finds, and receiving them can be undone" {
+  set_time_limit(120s)
+  tab = open_after_example()
+  before = figures(tab)
+  tab.click(role(:tab, "To order"))
+  search(tab, "Hastings")
+  tab.click("Tick all")
+  expect tab.is_visible("4 of 4 ticked.")
+  tab.click("Mark as received")
+  expect tab.is_visible("Received 4 orders.")
+  expect figures(tab) == before[..2] + ["£1,344.80", "41 cases"] + before[4..]
+  tab.click("Undo")
+  expect figures(tab) == before and before[2..4] == ["£1,563.80", "48 cases"]
+}
+
+test "a ticked transfer that another tab ships is no longer counted, or canceled" {
+  set_time_limit(120s)
+  first = open_after_example()
+  first.click("Tick all")
+  second = open_tab("/stock")
+  search(second, "No. 7")
+  tick(second, "No. 7")
+  second.click("Mark as shipped")
+  expect first.is_visible("76 of 76 ticked.")
+  first.click("Cancel transfers")
+  expect first.is_visible("Canceled 76 transfers.")
+  expect sums(first) == ["£0.00", "£6,761.60", "£10,958.75"]
 }
 
 test "the map follows the tab, and exactly one case isn't a part case" {
