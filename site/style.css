@@ -21,7 +21,7 @@
 html { scroll-padding-bottom: 9rem }
 
 /* An earlier file's toast would seem to be about the refused one, and could cover its reason. */
-body:has(#refusal) .toast[data-kind="success"] { display: none }
+body:has(#refused-file) .toast[data-kind="success"] { display: none }
 
 /* The nav has two rows here, and the look only leaves room for one. */
 @media screen and (max-width: 36rem) {

@@ -3,7 +3,7 @@ import ./rules/register { Register }
 import ./rules/small_chain { after_swap, bay, drafting_swap, gelato, small }
 import ./rules/workspace { Workspace }
 import ./testing {
-  add_group, click_outside_dialog, draft_bar, map_marks, open_with, screen_addresses,
+  add_group, click_outside_dialog, draft_bar, map_dots, open_with, screen_addresses,
 }
 
 with test_tabs
@@ -51,10 +51,10 @@ test "two tabs add to one draft, and neither can undo the other's work" {
 test "the map shows the group that's pointed at, and then what the draft does" {
   tab = open_with(small(), "/")
   tab.hover("Beach in Coastal")
-  expect map_marks(tab) == ["gain", "gain", "", ""]
+  expect map_dots(tab) == ["gain", "gain", "", ""]
   tab.click("Beach in Coastal")
   tab.click("Beach in Inland")
-  expect map_marks(tab) == ["drop", "", "gain", "gain"]
+  expect map_dots(tab) == ["drop", "", "gain", "gain"]
 
   // The first arc leaves Bay, at the foot of the map, for Fell, a quarter of the way up.
   expect tab.count(css(".trip")) == 2
@@ -75,8 +75,8 @@ test "the keyboard undoes a change and finds a product" {
 test "a first visit offers an example move, once" {
   tab = open_tab("/")
   tab.click("Try that move")
-  expect tab.count(css("circle[data-mark=gain]")) == 12
-    and tab.count(css("circle[data-mark=drop]")) == 5
+  expect tab.count(css("circle[data-dot=gain]")) == 12
+    and tab.count(css("circle[data-dot=drop]")) == 5
   tab.back()
   expect not tab.is_visible("Try that move")
 }

@@ -19,7 +19,7 @@ var area = move_earlier_save()
 live saved = storage.slot(
   slot_name,
   sample.workspace(),
-  from_text: backup.restore,
+  from_text: backup.read_save,
   area: @area,
   on.outside_change: take_outside_change(),
 )

@@ -78,7 +78,7 @@ test "whatever can't be saved, the page says so until a save works" {
 test "an applied draft is saved where it outlasts a crash" {
   tab = open_with(busy(), "/review")
   tab.click("Apply the draft")
-  expect backup.restore(tab.stored(:unsent, work_key) else "")?.applied.size == 2
+  expect backup.read_save(tab.stored(:unsent, work_key) else "")?.applied.size == 2
 }
 
 fn tab_with_earlier_save() -> BrowserTab {
@@ -183,7 +183,7 @@ test "a tab with unsaved work keeps it, and doesn't erase the count that another
   ship_paddleboards(first)
   expect stored_text(first) == counted and asks_for_reload(first)
   expect figures(first)[..2] == ["£5,669.80", "77 transfers"]
-  expect backup.restore_file(download_backup(first))?.stock.transfers().size == 77
+  expect backup.restore(download_backup(first))?.stock.transfers().size == 77
 
   first.visit("/stock")
   expect figures(first)[1] == "0 transfers" and draft_bar(first)[1] == "2 changes"
@@ -227,7 +227,7 @@ test "a tab with unsaved work does nothing once another has saved, even if it di
   expect stored_text(tab) == json.encode(other) and asks_for_reload(tab) and draft_bar(tab) == shown
 
   if tab.count(css("dialog")) > 0 { tab.press("escape") }
-  kept = backup.restore_file(download_backup(tab)) else panic("the backup can't be read")
+  kept = backup.restore(download_backup(tab)) else panic("the backup can't be read")
   expect not kept.draft.is_attached(coastal, basics) and kept.stock == busy().stock
 }
 
@@ -246,7 +246,7 @@ fn make_move(tab: BrowserTab, move: Move) {
 fn tea_saved_and_shown(tab: BrowserTab) -> (Int, Int) {
   // A browser drops the downloads that come too close together.
   wait(2s)
-  shown = backup.restore(download(tab, "Download a backup")) else panic("it can't be read")
+  shown = backup.read_save(download(tab, "Download a backup")) else panic("it can't be read")
   (saved_work(tab).stock.on_hand(at(bay, tea)), shown.stock.on_hand(at(bay, tea)))
 }
 

@@ -39,7 +39,7 @@ pub fn screen_addresses(store: StoreId, product: ProductId) -> List<Text> {
 }
 
 pub fn saved_work(tab: BrowserTab) -> Workspace {
-  backup.restore(stored_text(tab) else "") else panic("nothing readable is saved")
+  backup.read_save(stored_text(tab) else "") else panic("nothing readable is saved")
 }
 
 // Returns all that's saved but its edition, which is random once everything has been replaced.
@@ -62,10 +62,10 @@ pub fn names_taken_back(tab: BrowserTab, before: Workspace) -> List<Text> {
 
 pub fn draft_bar(tab: BrowserTab) -> List<Text> { tab.texts(css(".draft-bar :is(b, small)")) }
 
-// Returns the mark on the map for each store of the small chain: Bay, Cove, Dale and Fell.
-pub fn map_marks(tab: BrowserTab) -> List<Text> {
+// Returns the dot on the map for each store of the small chain: Bay, Cove, Dale and Fell.
+pub fn map_dots(tab: BrowserTab) -> List<Text> {
   ["Bay", "Cove", "Dale", "Fell"].map(name => {
-    tab.attribute(css("circle[data-tip={name}]"), "data-mark") else ""
+    tab.attribute(css("circle[data-tip={name}]"), "data-dot") else ""
   })
 }
 

@@ -4,7 +4,7 @@ import editing { Draft }
 import widgets/dialog
 import widgets/toasts
 import ../planner
-import ../rules/stock { Refusal, Transfer }
+import ../rules/stock { CasesRefused, Transfer }
 import ../wording { count, transfer_name }
 
 pub view ChangeCasesButton(ticked: List<Transfer>, on.done) {
@@ -71,14 +71,14 @@ view CasesForm(transfer: Transfer, on.cancel, on.done) {
 
 fn save(transfer: Transfer, change: Edit<Transfer>) {
   cases = change.over(transfer).cases
-  planner.change(work => work.change_cases(transfer, cases)) catch Refusal(refusal) {
+  planner.change(work => work.change_cases(transfer, cases)) catch CasesRefused(refusal) {
     fail calls.invalid(wording_of(refusal, transfer), field: "cases")
   }
 
   toasts.show("No. {transfer.number} sends {count(cases, "case")}.", kind: :success)
 }
 
-fn wording_of(refusal: Refusal, transfer: Transfer) -> Text {
+fn wording_of(refusal: CasesRefused, transfer: Transfer) -> Text {
   stores = planner.current.stores
   match refusal {
     :not_open => "No. {transfer.number} is no longer open."

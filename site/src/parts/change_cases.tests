@@ -182,7 +182,7 @@ test "the form keeps an entry through a click outside it, and closes at Escape" 
 test "a rise that a backup couldn't hold is refused" {
   // Only an edited backup is this quick a way to such a count.
   edited = json.encode(after_swap()).replace(`"counts":[`, `"counts":[[11,3,2999997],`)
-  tab = open_with(backup.restore_file(edited) else panic("it's within the limits"), "/stock")
+  tab = open_with(backup.restore(edited) else panic("it's within the limits"), "/stock")
   open_form(tab, "No. 3")
   save_cases(tab, "2")
   expect tab.texts(css(".field-error"))

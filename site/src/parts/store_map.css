@@ -12,17 +12,17 @@ svg { display: block; width: 100%; max-height: max(20rem, 100dvh - 17rem) }
 .land { fill: var(--land); stroke: light-dark(#b5cbcb, #3a5250); stroke-linejoin: round }
 
 circle {
-  fill: var(--mark, light-dark(#a7a69c, #6f7874));
+  fill: var(--dot, light-dark(#a7a69c, #6f7874));
   stroke: var(--land);
   stroke-width: 1.2;
   transition: r 0.2s, fill 0.2s;
 }
 
-[data-mark="gain"] { --mark: var(--gain) }
-[data-mark="drop"] { --mark: var(--drop) }
-[data-mark="both"] { --mark: var(--both) }
-circle[data-mark="blocked"] { fill: var(--land); stroke: var(--drop); stroke-width: 2.2 }
-i[data-mark="blocked"] { border: 2px solid var(--drop) }
+[data-dot="gain"] { --dot: var(--gain) }
+[data-dot="drop"] { --dot: var(--drop) }
+[data-dot="both"] { --dot: var(--both) }
+circle[data-dot="blocked"] { fill: var(--land); stroke: var(--drop); stroke-width: 2.2 }
+i[data-dot="blocked"] { border: 2px solid var(--drop) }
 
 .trip {
   fill: none;
@@ -51,5 +51,5 @@ figcaption {
 }
 
 span { display: inline-flex; align-items: center; gap: 0.35rem }
-i { width: 0.7rem; height: 0.7rem; border-radius: 50%; background: var(--mark) }
+i { width: 0.7rem; height: 0.7rem; border-radius: 50%; background: var(--dot) }
 i.line { width: 1.1rem; height: 0; border-top: 2px dashed; border-radius: 0 }

@@ -6,33 +6,33 @@ import ../rules/records { StoreId }
 import ../rules/stock { Transfer }
 import ./projection { Projection, height, width }
 
-// How a store stands out. Each screen's legend says what its marks mean.
-pub type Mark = gain | drop | both | blocked
+// How a store stands out. Each screen's legend says what its dots mean.
+pub type Dot = gain | drop | both | blocked
 
-// Marks the stores that get something, lose something, or do both.
-pub fn marks_for(gaining: [StoreId], dropping: [StoreId]) -> Map<StoreId, Mark> {
-  var marks = Map.of(gaining, store => (store, Mark.gain))
+// Picks out the stores that get something, lose something, or do both.
+pub fn dots_for(gaining: [StoreId], dropping: [StoreId]) -> Map<StoreId, Dot> {
+  var dots = Map.of(gaining, store => (store, Dot.gain))
   for store in Set.of(dropping) {
-    marks[store] = if marks.has(store) { :both } else { :drop }
+    dots[store] = if dots.has(store) { :both } else { :drop }
   }
 
-  marks
+  dots
 }
 
-pub fn preview_marks(outcome: Preview) -> Map<StoreId, Mark> {
-  marks_for(outcome.gained.map(it => it.store), outcome.dropped.map(it => it.store))
+pub fn preview_dots(outcome: Preview) -> Map<StoreId, Dot> {
+  dots_for(outcome.gained.map(it => it.store), outcome.dropped.map(it => it.store))
 }
 
 // The children are the legend.
 pub view StoreMap(
   title: Str,
-  marks: Map<StoreId, Mark>,
+  dots: Map<StoreId, Dot>,
   transfers: List<Transfer> = [],
   children: view(),
 ) {
   <figure class="store-map">
     <h2>{title}</h2>
-    <Zoomable label="Map of the stores"><Chart marks={marks} transfers={transfers}/></Zoomable>
+    <Zoomable label="Map of the stores"><Chart dots={dots} transfers={transfers}/></Zoomable>
     <figcaption>
       children()
       if not transfers.is_empty() { <span><i class="line"></i>"Transfer"</span> }
@@ -40,17 +40,17 @@ pub view StoreMap(
   </figure>
 }
 
-pub view Key(mark: Mark, children: view()) {
-  <span><i data-mark={mark}></i>children()</span>
+pub view Key(dot: Dot, children: view()) {
+  <span><i data-dot={dot}></i>children()</span>
 }
 
 pub view ChangeKeys() {
-  <Key mark={:gain}>"Gains"</Key>
-  <Key mark={:drop}>"Drops"</Key>
-  <Key mark={:both}>"Both"</Key>
+  <Key dot={:gain}>"Gains"</Key>
+  <Key dot={:drop}>"Drops"</Key>
+  <Key dot={:both}>"Both"</Key>
 }
 
-pub view Chart(marks: Map<StoreId, Mark>, transfers: List<Transfer> = []) {
+pub view Chart(dots: Map<StoreId, Dot>, transfers: List<Transfer> = []) {
   live stores = planner.draft.stores
   live projection = Projection(@stores.values())
   live trips = Set.of(transfers.map(transfer => (transfer.from, transfer.to))).keys()
@@ -69,8 +69,8 @@ pub view Chart(marks: Map<StoreId, Mark>, transfers: List<Transfer> = []) {
         <circle
           cx={point.x}
           cy={point.y}
-          r={if marks.has(id) { 5.5 } else { 3.0 }}
-          data-mark={marks.get(id)}
+          r={if dots.has(id) { 5.5 } else { 3.0 }}
+          data-dot={dots.get(id)}
           data-tip={store.name}
         />
       </a>

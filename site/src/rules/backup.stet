@@ -1,4 +1,6 @@
-// Reads a saved workspace. Its types check the rules, and this checks that its ids lead somewhere.
+// Writes and restores backups, and reads the work that's saved in the browser, which has the same
+// form. A workspace's types check its rules as it's read, and the checks here cover the rest: its
+// ids in both, and a backup's names, numbers and links as well.
 import json
 import unicode { name_key }
 import ./preview { Totals }
@@ -14,27 +16,30 @@ pub fn write(take work: Workspace) -> Text {
   json.encode(work)
 }
 
-pub fn restore(text: Str) -> Workspace? {
+// Refusing the browser's save would hide all of a planner's work, so this only checks that its ids
+// lead somewhere.
+pub fn read_save(text: Str) -> Workspace? {
   work = try json.try_decode<Workspace>(text)
   if is_consistent(work) { work } else { none }
 }
 
 // A file may have been edited, so its numbers and its names are checked too, and its links are
 // mended.
-pub fn restore_file(text: Str) -> Workspace? {
+pub fn restore(text: Str) -> Workspace? {
   claim if result is some(it) {
     it.current.has_no_dead_links() and it.draft.has_no_dead_links()
   }
 
-  var work = try restore(text)
+  var work = try read_save(text)
   work.drop_dead_links()
   has_sound_names = has_distinct_names(work.current) and has_distinct_names(work.draft)
   is_sound = has_sound_names and has_sound_numbers(work.stock) and is_within_limits(work)
   if is_sound { work } else { none }
 }
 
-// The pence that one of every product costs, in every store. With the largest count of each, the
-// chain's stock still has a value that fits in an Int.
+// The most pence that one of every product may cost, in every store. Times the largest count, that
+// has to fit in an Int, as the value of the chain's stock. A count of up to 3,000,000 needs the
+// lower limit. Counts once stopped at 2,000,000, and the higher one keeps those backups restoring.
 fn most_basket_pence(stock: Stock) -> Int {
   if stock.counts.any((_, units) => units > 2_000_000) {
     3_000_000_000_000

@@ -2,7 +2,7 @@ import ./balance
 import ./marks
 import ./plain_model { Place, Step, after_steps, take_step, try_cases }
 import ./records { CollectionId, Group, GroupId, Product, ProductId, Store, StoreId }
-import ./stock { Cases, Refusal, Units }
+import ./stock { Cases, CasesRefused, Units }
 import ./takers
 import ./small_chain {
   after_swap, at, basics, bay, coastal, cove, dale, drafting_swap, fell, gelato, small_register,
@@ -11,7 +11,7 @@ import ./small_chain {
 
 test "a backup of any planner's work is restored" (steps: List<Step>) {
   saved = json.encode(after_steps(steps))
-  expect restore_file(saved).map(work => json.encode(work)) == saved
+  expect restore(saved).map(work => json.encode(work)) == saved
 }
 
 test "a backup is restored just if no two things of a kind share a name, in either register" {
@@ -34,18 +34,18 @@ test "a backup is restored just if no two things of a kind share a name, in eith
   (current, draft) = each((renamed, small_register()), (small_register(), renamed))
   var work = Workspace(current)
   work.draft = draft
-  expect (restore_file(json.encode(work)) is none) == (kind == kind_with_it)
+  expect (restore(json.encode(work)) is none) == (kind == kind_with_it)
 }
 
 // The page wrote this of `after_swap()` before it had extra cases, top-ups or write-offs.
 const before_top_ups: Str = embed "before_top_ups.json"
 
 test "an older save or backup opens with two extra cases of every product" {
-  expect restore(before_top_ups) == after_swap() and restore_file(before_top_ups) == after_swap()
+  expect read_save(before_top_ups) == after_swap() and restore(before_top_ups) == after_swap()
   expect after_swap().current.products.values().map(it => it.extra_cases) == [2, 2, 2, 2]
 }
 
-fn is_restored(work: Workspace) -> Bool { restore_file(json.encode(work)) is not none }
+fn is_restored(work: Workspace) -> Bool { restore(json.encode(work)) is not none }
 
 const extremes = [
   "9223372036854775807", "-9223372036854775808", "92233720368547758.07", "-92233720368547758.07",
@@ -96,7 +96,7 @@ fn expect_usable(take work: Workspace) {
       1 => work.draft.add_group(Group { name: "Flagship" })
       2 => work.apply_draft(Moment.epoch())
       3 => {
-        _ = work.rehome_leftovers()
+        _ = work.find_homes()
         _ = work.send_on(Set.of(listings))
         raise_transfers(edit work)
       }
@@ -127,9 +127,7 @@ test "whichever number is made extreme, a backup is refused or can be worked on"
   extreme = extremes[each(0..extremes.size)]
   for saved in [backup_to_edit(), json.encode(Workspace(Register {}))] {
     for (start, end) in number_spans(saved) {
-      if restore_file("{saved[..start]}{extreme}{saved[end..]}") is some(work) {
-        expect_usable(work)
-      }
+      if restore("{saved[..start]}{extreme}{saved[end..]}") is some(work) { expect_usable(work) }
     }
   }
 }
@@ -154,18 +152,17 @@ test "the largest count that the page can reach is restored, and no larger" {
 
   // Fell could be counted as a million after this was restored, and then be sent it all.
   overfull = json.encode(work).replace("[10,2,1000000]", "[10,2,3000000]")
-  expect restore_file(overfull) is not none
+  expect restore(overfull) is not none
   top_up = `"cases":1000,"case_size":1000,"is_top_up"`
-  expect restore_file(overfull.replace(top_up, top_up.replace(`s":1000`, `s":1001`))) is none
+  expect restore(overfull.replace(top_up, top_up.replace(`s":1000`, `s":1001`))) is none
 
   _ = work.recount(at(fell, gelato), 1_000_000)
   saved = json.encode(work)
-  expect is_restored(work)
-    and restore_file(saved.replace("[12,2,1000000]", "[12,2,1000001]")) is none
+  expect is_restored(work) and restore(saved.replace("[12,2,1000000]", "[12,2,1000001]")) is none
 
   work.ship(work.stock.transfers())
   expect work.stock.on_hand(at(fell, gelato)) == 3_000_000 and is_restored(work)
-  expect restore_file(json.encode(work).replace("3000000", "3000001")) is none
+  expect restore(json.encode(work).replace("3000000", "3000001")) is none
 }
 
 // Bay, Cove and Dale each hold a million tubs, and are sending Fell one case of a thousand.
@@ -186,7 +183,7 @@ fn sending_from_three() -> Workspace {
 test "a transfer can be raised until a backup's limit on what's coming, and no further" {
   var work = sending_from_three()
   work.change_cases(work.stock.transfers()[0], 1000)
-  expect work.change_cases(work.stock.transfers()[1], 1000) fails Refusal.beyond_limits(999)
+  expect work.change_cases(work.stock.transfers()[1], 1000) fails CasesRefused.beyond_limits(999)
   work.change_cases(work.stock.transfers()[1], 999)
   _ = work.recount(at(fell, gelato), 1_000_000)
   expect is_restored(work)
@@ -197,7 +194,7 @@ test "a transfer can be raised until a backup's limit on a count, and no further
   _ = work.recount(at(fell, gelato), 1_000_000)
   work.change_cases(work.stock.transfers()[0], 1000)
   work.ship(work.stock.transfers()[..1])
-  expect work.change_cases(work.stock.transfers()[0], 1000) fails Refusal.beyond_limits(999)
+  expect work.change_cases(work.stock.transfers()[0], 1000) fails CasesRefused.beyond_limits(999)
   work.change_cases(work.stock.transfers()[0], 999)
   work.ship(work.stock.transfers())
   expect work.stock.on_hand(at(fell, gelato)) == 3_000_000 and is_restored(work)
@@ -222,7 +219,7 @@ test "ids and transfer numbers are restored up to their limit" {
   field = each(`"last_id":12`, `"last_number":3`)
   (number, is_allowed) = each((1_000_000_000_000_000, true), (1_000_000_000_000_001, false))
   edited = backup_to_edit().replace(field, "{field.cut(':').0}:{number}")
-  expect (restore_file(edited) is not none) == is_allowed
+  expect (restore(edited) is not none) == is_allowed
 }
 
 test "a chain is refused if the value of its stock could pass the largest number" {
@@ -273,5 +270,5 @@ test "a restore keeps just the links that lead somewhere, in both registers" (
   var wanted = Workspace(linked_by(current.filter(leads_somewhere)))
   edited.draft = linked_by(draft)
   wanted.draft = linked_by(draft.filter(leads_somewhere))
-  expect restore_file(json.encode(edited)) == wanted
+  expect restore(json.encode(edited)) == wanted
 }

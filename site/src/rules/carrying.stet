@@ -93,7 +93,7 @@ pub fn verdict(register: Register, listing: Listing) -> Verdict {
   if store.is_closed { return :closed }
   if product.is_discontinued { return :discontinued }
 
-  fits = store.has_room_for(product)
+  fits = store.has_fixture_for(product)
   is_supplied = first_source(register, listing) is not none
   decide(register.exceptions.get(listing)?.ruling, is_supplied, fits)
 }

@@ -12,7 +12,7 @@ test "a store's transfers meet its need lowest number first, even one that's too
   var work = after_swap()
   work.draft.stores[fell].fixtures.freezer = 0
   work.apply_draft(Moment.epoch())
-  _ = work.rehome_leftovers()
+  _ = work.find_homes()
   work.reach = :km_400
 
   (tubs, first, second) = each((5, 0, 0), (6, 0, 1), (17, 0, 2), (18, 1, 2), (99, 1, 2))

@@ -57,7 +57,7 @@ fn trips(shops: [Shop], reach: Reach) -> List<Trip> {
 
   drafted = Preview(before, after.current, after.stock, reach).drafted
   var work = copy after
-  expect work.rehome_leftovers() == drafted
+  expect work.find_homes() == drafted
   drafted.map(it => trip_of(it, teas))
 }
 

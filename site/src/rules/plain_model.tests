@@ -90,7 +90,7 @@ pub fn take_step(edit work: Workspace, step: Step) {
       }
     }
     :set_freezer(place, has_one) => work.draft.stores[stores[place]].fixtures.freezer = Int(has_one)
-    :find_homes => _ = work.rehome_leftovers()
+    :find_homes => _ = work.find_homes()
     :send_on(place) => _ = work.send_on(Set.of(work.current.listings_in(stores[place])))
     :write_off(place, amount) => {
       ticked = Set.of(work.current.listings_in(stores[place]))

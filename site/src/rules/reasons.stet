@@ -71,7 +71,7 @@ pub fn steps(register: Register, listing: Listing) -> List<Step> {
     == register.products[listing.product].is_discontinued
 
   is_supplied = not sources(register, listing).is_empty()
-  fits = register.stores[listing.store].has_room_for(register.products[listing.product])
+  fits = register.stores[listing.store].has_fixture_for(register.products[listing.product])
   excepted: Answer = match register.exceptions.get(listing)?.ruling {
     some(:include) => :yes
     some(:exclude) => :no

@@ -48,7 +48,7 @@ pub data Store {
   is_closed: Bool = false,
 }
 
-pub fn Store.has_room_for(self, product: Product) -> Bool {
+pub fn Store.has_fixture_for(self, product: Product) -> Bool {
   @fixtures.meters_of(product.fixture) >= product.meters_needed
 }
 

@@ -88,7 +88,7 @@ pub fn small_stock() -> Stock {
 
 pub fn small() -> Workspace { Workspace(small_register(), small_stock().counts) }
 
-// Bay drops gelato and kayaks. Dale gains both, and Fell only has room for gelato.
+// Bay drops gelato and kayaks. Dale gains both, and Fell only has the fixture for gelato.
 pub fn drafting_swap() -> Workspace {
   var work = small()
   work.draft.move_stores([bay], coastal, inland)

@@ -175,7 +175,7 @@ pub fn Stock.cancel(edit self, transfer: Transfer) -> ignorable Bool {
 }
 
 // Why a transfer can't be given more cases, and the most that it can have.
-pub type Refusal = not_open | beyond_stock(most: Int) | beyond_limits(most: Int)
+pub type CasesRefused = not_open | beyond_stock(most: Int) | beyond_limits(most: Int)
 
 // The transfer is open, its sender has any further cases, and a backup could hold them.
 pub spec fn Stock.can_change(self, transfer: Transfer, cases: Int) -> Bool {
@@ -218,14 +218,14 @@ pub fn Stock.change_cases(edit self, transfer: Transfer, cases: Cases) {
       == (old self).cases_coming(listing) + if listing == transfer.receiver() { more } else { 0 }
   }
 
-  if not @is_open(transfer) { fail Refusal.not_open }
+  if not @is_open(transfer) { fail CasesRefused.not_open }
 
   // These are in cases, since any number can be typed, and its units might not fit in an Int.
   most_spared = transfer.cases + @spare(transfer.sender()) / transfer.case_size
   most_allowed = transfer.cases + @cases_below_limits(transfer.receiver(), transfer.case_size)
   if cases > min(most_spared, most_allowed) {
-    if most_allowed < most_spared { fail Refusal.beyond_limits(most_allowed) }
-    fail Refusal.beyond_stock(most_spared)
+    if most_allowed < most_spared { fail CasesRefused.beyond_limits(most_allowed) }
+    fail CasesRefused.beyond_stock(most_spared)
   }
 
   prove (cases - transfer.cases) * transfer.case_size <= @unpromised(transfer.sender())

@@ -40,12 +40,12 @@ test "a transfer can be given the whole cases that no other has been promised" {
   (first, second) = (cases_of_six(1, bay, dale, 1), cases_of_six(2, bay, fell, 1))
   expect stock.reserve(first) and stock.reserve(second)
   for cases in [4, Int.max_value()] {
-    expect stock.change_cases(first, cases) fails Refusal.beyond_stock(3)
+    expect stock.change_cases(first, cases) fails CasesRefused.beyond_stock(3)
   }
 
   stock.change_cases(first, 3)
   expect stock.transfers() == [cases_of_six(1, bay, dale, 3), second]
-  expect stock.change_cases(first, 2) fails Refusal.not_open
+  expect stock.change_cases(first, 2) fails CasesRefused.not_open
 
   // It's still the older of the two.
   expect stock.recount(at(bay, gelato), 23) == [second]
@@ -101,7 +101,7 @@ test "any run of steps matches a plain model" (steps: List<Step>) {
         if promised_by(open, transfer.from) <= held[transfer.from] {
           stock.change_cases(transfer, cases)
         } else {
-          expect stock.change_cases(transfer, cases) fails Refusal.beyond_stock(_)
+          expect stock.change_cases(transfer, cases) fails CasesRefused.beyond_stock(_)
           open[index] = transfer
         }
       }

@@ -195,7 +195,7 @@ pub fn Workspace.recount(edit self, listing: Listing, units: Count) -> List<Tran
 }
 
 // Drafts transfers from any stranded stock to any shortage, whichever change left them.
-pub fn Workspace.rehome_leftovers(edit self) -> List<Transfer> {
+pub fn Workspace.find_homes(edit self) -> List<Transfer> {
   claim identical(@stock.counts, old @stock.counts)
   claim every transfer: Transfer {
     @stock.is_open(transfer) == ((old @stock).is_open(transfer) or result.has(transfer))

@@ -16,8 +16,8 @@ test "taking out a freezer withdraws the gelato that was on its way" {
   expect work.stock.transfers().map(transfer => transfer.to) == [dale, dale]
 
   // Dale already has one of its three cases coming.
-  expect work.rehome_leftovers().map(it => (it.number, it.to, it.cases)) == [(4, dale, 2)]
-  expect work.rehome_leftovers().is_empty()
+  expect work.find_homes().map(it => (it.number, it.to, it.cases)) == [(4, dale, 2)]
+  expect work.find_homes().is_empty()
 }
 
 test "a new case size withdraws the transfers that were counted in the old one" {

@@ -6,7 +6,7 @@ import ../layout { Layout }
 import ../parts/collection_editor { CollectionEditor }
 import ../parts/example { ExampleOffer }
 import ../parts/move_dialog { MoveButton }
-import ../parts/store_map { ChangeKeys, Key, Mark, StoreMap }
+import ../parts/store_map { ChangeKeys, Dot, Key, StoreMap }
 import ../planner
 import ../rules/records { CollectionId, GroupId }
 import ../wording { count }
@@ -40,19 +40,19 @@ pub view Assortment() at "/" in Layout {
 view ChainMap(pointed_at: GroupId?) {
   if pointed_at is some(id) and planner.draft.groups.get(id) is some(group) {
     members = planner.draft.members(id)
-    <StoreMap title={group.name} marks={Map.of(members, store => (store, Mark.gain))}>
-      <Key mark={:gain}>"{count(members.size, "store")} in this group"</Key>
+    <StoreMap title={group.name} dots={Map.of(members, store => (store, Dot.gain))}>
+      <Key dot={:gain}>"{count(members.size, "store")} in this group"</Key>
     </StoreMap>
   } else if planner.has_draft {
     <StoreMap
       title="What the draft changes"
-      marks={store_map.preview_marks(planner.outcome)}
+      dots={store_map.preview_dots(planner.outcome)}
       transfers={planner.outcome.drafted}
     >
       <ChangeKeys/>
     </StoreMap>
   } else {
-    <StoreMap title={count(planner.draft.stores.size, "store")} marks={Map()}>
+    <StoreMap title={count(planner.draft.stores.size, "store")} dots={Map()}>
       "Point at the grid to see a group. Click a dot to open its store."
     </StoreMap>
   }

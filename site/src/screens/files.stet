@@ -56,13 +56,13 @@ pub view DataFiles() at "/data" in Layout {
   action restore(file: File) {
     queue if running
 
-    found = backup.restore_file((await Files.read_text(file)) else "")
+    found = backup.restore((await Files.read_text(file)) else "")
     report(if found is none { "That isn't a backup from this page." } else { none })
     await replace_with(found else return, "this backup")
   }
 
   <title>"Data"</title>
-  if @problem is some(message) { <Refusal message={message} key={@files_read}/> }
+  if @problem is some(message) { <RefusedFile message={message} key={@files_read}/> }
   <hgroup>
     <h1>"Data"</h1>
     <p>"Everything is kept in this browser, and nothing is sent anywhere."</p>
@@ -105,14 +105,14 @@ pub view DataFiles() at "/data" in Layout {
   if not planner.unreadable_texts.is_empty() { <UnreadableWork/> }
 }
 
-view Refusal(message: Str) {
+view RefusedFile(message: Str) {
   // The top of the page is clear of the warning that sticks there, and farthest from the toasts.
   task come_into_sight {
     Window.scroll("html", 0, 0)
-    Window.scroll_into_view("refusal")
+    Window.scroll_into_view("refused-file")
   }
 
-  <p id="refusal" class="alert danger" role="alert">{message}</p>
+  <p id="refused-file" class="alert danger" role="alert">{message}</p>
 }
 
 view UnreadableWork() {

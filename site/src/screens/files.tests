@@ -35,13 +35,13 @@ test "a backup brings everything back, and a damaged one is refused" {
   saved = download_backup(tab)
   tab.click("Start empty")
   tab.click("Replace")
-  expect backup.restore(saved_text(tab)) == Workspace(Register {})
+  expect backup.read_save(saved_text(tab)) == Workspace(Register {})
 
   upload_backup(tab, saved.replace("[9,1,15]", "[99,1,15]"))
   expect tab.is_visible("That isn't a backup from this page.")
   upload_backup(tab, saved)
   tab.click("Replace")
-  expect backup.restore(saved_text(tab)) == after_swap() and download_backup(tab) == saved
+  expect backup.read_save(saved_text(tab)) == after_swap() and download_backup(tab) == saved
 }
 
 // Expects that an alert has these words, and is all inside the window with nothing over it.

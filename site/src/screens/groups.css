@@ -14,4 +14,4 @@ article {
 h2 { margin: 0; font-size: 1.1rem; overflow-wrap: anywhere }
 .tags { margin-top: 0.8rem }
 .thumbnail { align-content: center; background: var(--sea) }
-.thumbnail :global(circle[data-mark]) { r: 9px }
+.thumbnail :global(circle[data-dot]) { r: 9px }

@@ -1,7 +1,7 @@
 import ../layout { Layout }
 import ../parts/group_editor { GroupEditor }
 import ../parts/move_dialog { MoveButton }
-import ../parts/store_map { Chart, marks_for }
+import ../parts/store_map { Chart, dots_for }
 import ../planner
 import ../rules/records { Group, GroupId }
 import ../wording { count }
@@ -40,6 +40,6 @@ view GroupCard(id: GroupId, group: Group) {
         for collection, it in @collections key collection { <span class="badge">{it.name}</span> }
       </div>
     </div>
-    <div class="thumbnail"><Chart marks={marks_for(@members, [])}/></div>
+    <div class="thumbnail"><Chart dots={dots_for(@members, [])}/></div>
   </article>
 }

@@ -1,6 +1,6 @@
 import ../layout { Layout, NotFound }
 import ../parts/listing_table { ListingFigures, ListingTable }
-import ../parts/store_map { Key, Mark, StoreMap }
+import ../parts/store_map { Dot, Key, StoreMap }
 import ../parts/product_editor { ProductEditor }
 import ../planner
 import ../rules/carrying { Verdict, verdict }
@@ -14,7 +14,7 @@ pub view ProductPage(id: Int) at "/products/{id}" in Layout {
   }
 }
 
-table mark_for(shown: Verdict) -> Mark? {
+table dot_for(shown: Verdict) -> Dot? {
   :supplied                                 => :gain
   :included                                 => :both
   :blocked                                  => :blocked
@@ -25,8 +25,8 @@ table mark_for(shown: Verdict) -> Mark? {
 view Details(id: ProductId, product: Product) {
   live listings = planner.draft.listings_of(id)
   live collections = planner.draft.collection_names(id)
-  live marks = Map.of_pairs(@listings.filter_map(listing => {
-    mark_for(verdict(planner.draft, listing)).map(mark => (listing.store, mark))
+  live dots = Map.of_pairs(@listings.filter_map(listing => {
+    dot_for(verdict(planner.draft, listing)).map(dot => (listing.store, dot))
   }))
 
   <title>{product.name}</title>
@@ -52,9 +52,9 @@ view Details(id: ProductId, product: Product) {
       <ListingFigures listings={@listings} noun="store"/>
       <ListingTable listings={@listings} subject={:store} empty="There are no stores yet."/>
     </div>
-    <StoreMap title="Where it's carried" marks={@marks}>
+    <StoreMap title="Where it's carried" dots={@dots}>
       for shown in Verdict.all {
-        if mark_for(shown) is some(mark) { <Key mark={mark}>{shown.label}</Key> }
+        if dot_for(shown) is some(dot) { <Key dot={dot}>{shown.label}</Key> }
       }
     </StoreMap>
   </div>

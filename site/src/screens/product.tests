@@ -1,7 +1,7 @@
 import test_tabs
 import ../rules/records { Exception }
 import ../rules/small_chain { at, dale, fell, kayak, small }
-import ../testing { figures, map_marks, open_with, rows }
+import ../testing { figures, map_dots, open_with, rows }
 
 test "a product says why each store does or doesn't carry it" with test_tabs {
   var work = small()
@@ -19,7 +19,7 @@ test "a product says why each store does or doesn't carry it" with test_tabs {
 
   tab.click("Kayak")
   expect figures(tab) == ["2 stores", "1", "2", "£500.00"]
-  expect map_marks(tab) == ["gain", "blocked", "both", "drop"]
+  expect map_dots(tab) == ["gain", "blocked", "both", "drop"]
   expect rows(tab) == [
     "Dale North | By exception | Always carry: Lake | 0",
     "Bay South | Carried | From Beach (Coastal). | 5",

@@ -60,7 +60,7 @@ view Draft() {
     </div>
     <StoreMap
       title="Where stock moves"
-      marks={store_map.preview_marks(@outcome)}
+      dots={store_map.preview_dots(@outcome)}
       transfers={@outcome.drafted}
     >
       <ReachField/>

@@ -6,7 +6,7 @@ import ../layout { Layout }
 import ../parts/leftover_table { LeftoverTable }
 import ../parts/need_table { NeedTable }
 import ../parts/reach_field { ReachField }
-import ../parts/store_map { Key, StoreMap, marks_for }
+import ../parts/store_map { Key, StoreMap, dots_for }
 import ../parts/transfer_table { TransferTable }
 import ../planner
 import ../rules/balance
@@ -35,7 +35,7 @@ pub view Stockroom(edit show: Pile = :transfers) at "/stock" in Layout {
     </hgroup>
     <div class="row">
       <ReachField/>
-      <button disabled={@stranded.is_empty() or @orders.is_empty()} on.click={rehome()}>
+      <button disabled={@stranded.is_empty() or @orders.is_empty()} on.click={find_homes()}>
         <Icon name={icons.route}/>"Find homes for stranded stock"
       </button>
     </div>
@@ -138,25 +138,25 @@ view Orders() {
 }
 
 view PileMap(pile: Pile) {
-  live marks = match pile {
-    :transfers => marks_for(@transfers.map(it => it.to), @transfers.map(it => it.from))
-    :orders => marks_for(@orders.map(it => it.listing.store), [])
-    :stranded => marks_for([], @stranded.map(it => it.listing.store))
+  live dots = match pile {
+    :transfers => dots_for(@transfers.map(it => it.to), @transfers.map(it => it.from))
+    :orders => dots_for(@orders.map(it => it.listing.store), [])
+    :stranded => dots_for([], @stranded.map(it => it.listing.store))
   }
 
   <StoreMap
     title={pile.label}
-    marks={@marks}
+    dots={@dots}
     transfers={if pile == :transfers { @transfers } else { [] }}
   >
     match pile {
       :transfers => {
-        <Key mark={:drop}>"Sends"</Key>
-        <Key mark={:gain}>"Receives"</Key>
-        <Key mark={:both}>"Both"</Key>
+        <Key dot={:drop}>"Sends"</Key>
+        <Key dot={:gain}>"Receives"</Key>
+        <Key dot={:both}>"Both"</Key>
       }
-      :orders => <Key mark={:gain}>"Needs an order"</Key>
-      :stranded => <Key mark={:drop}>"Holds stranded stock"</Key>
+      :orders => <Key dot={:gain}>"Needs an order"</Key>
+      :stranded => <Key dot={:drop}>"Holds stranded stock"</Key>
     }
   </StoreMap>
 }
@@ -176,8 +176,8 @@ fn receive(ticked: [Listing]) {
   toasts.show("Received {count(ticked.size, "order")}.", kind: :success)
 }
 
-fn rehome() {
-  drafted = planner.change(work => work.rehome_leftovers())
+fn find_homes() {
+  drafted = planner.change(work => work.find_homes())
   if drafted.is_empty() {
     toasts.show("No store within reach needs a whole case of what's stranded.")
   } else {

@@ -1,7 +1,7 @@
 import test_tabs { BrowserTab, css, open_tab, role }
 import ../rules/small_chain { after_swap, at, bay, dale, drafting_swap, kayak }
 import ../testing {
-  count_in_sample, exported, figures, last_download, map_marks, open_after_example, open_with, rows,
+  count_in_sample, exported, figures, last_download, map_dots, open_after_example, open_with, rows,
   saved_work, search, sums, tick, visit_sample_product,
 }
 
@@ -11,7 +11,7 @@ test "an applied draft is shipped and ordered, until only the stranded stock is 
   tab = open_with(drafting_swap(), "/review")
   tab.click("Apply the draft")
   expect figures(tab) == ["£272.00", "3 transfers", "£36.00", "2 cases", "£315.00", "8 units"]
-  expect map_marks(tab) == ["drop", "", "gain", "gain"]
+  expect map_dots(tab) == ["drop", "", "gain", "gain"]
 
   tick(tab, "Kayak")
   tab.click("Mark as shipped")
@@ -83,9 +83,9 @@ test "the map follows the tab, and exactly one case isn't a part case" {
   _ = work.recount(at(bay, kayak), 4)
   tab = open_with(work, "/stock?show=stranded")
   expect rows(tab)[0] == "Kayak | Bay | 2 of 4 | Can top up | £200.00"
-  expect map_marks(tab) == ["drop", "", "", ""]
+  expect map_dots(tab) == ["drop", "", "", ""]
   tab.click(role(:tab, "To order"))
-  expect map_marks(tab) == ["", "", "gain", ""]
+  expect map_dots(tab) == ["", "", "gain", ""]
 }
 
 fn expect_paddleboards(tab: BrowserTab, reason: Str) {

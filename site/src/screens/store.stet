@@ -2,7 +2,7 @@ import ../layout { Layout, NotFound }
 import ../parts/listing_table { ListingFigures, ListingTable }
 import ../parts/move_dialog { MoveButton }
 import ../parts/store_editor { StoreEditor }
-import ../parts/store_map { Key, StoreMap, marks_for }
+import ../parts/store_map { Key, StoreMap, dots_for }
 import ../planner
 import ../rules/records { Fixture, Store, StoreId }
 import ./stores { Length }
@@ -46,8 +46,8 @@ view Details(id: StoreId, store: Store) {
       <ListingFigures listings={@listings} noun="product"/>
       <ListingTable listings={@listings} subject={:product} empty="There are no products yet."/>
     </div>
-    <StoreMap title="Where it is" marks={marks_for([id], [])} transfers={@transfers}>
-      <Key mark={:gain}>"This store"</Key>
+    <StoreMap title="Where it is" dots={dots_for([id], [])} transfers={@transfers}>
+      <Key dot={:gain}>"This store"</Key>
     </StoreMap>
   </div>
 }
