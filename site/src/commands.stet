@@ -3,6 +3,7 @@ import router
 import widgets/shortcuts { Command }
 import ./planner
 import ./rules/records { ProductId, StoreId }
+import ./saving/steps
 
 pub type Action = find | undo | redo | open_store(StoreId) | open_product(ProductId)
 
@@ -23,8 +24,8 @@ pub fn destinations() -> List<Command<Action>> {
 pub fn run(chosen: Action) {
   match chosen {
     :find => @is_finding = true
-    :undo => planner.step_back()
-    :redo => planner.step_forward()
+    :undo => steps.go_back()
+    :redo => steps.go_forward()
     :open_store(id) => router.push("/stores/{Int(id)}")
     :open_product(id) => router.push("/products/{Int(id)}")
   }

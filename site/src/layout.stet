@@ -8,6 +8,10 @@ import widgets/tooltips
 import ./commands
 import ./parts/download
 import ./planner
+import ./saving/guard
+import ./saving/slot
+import ./saving/steps
+import ./saving/unreadable
 import ./wording { count, money }
 
 pub view Layout(children: view()) {
@@ -34,20 +38,26 @@ pub view Layout(children: view()) {
       </nav>
       <div class="row tools">
         <Tool label="Find a store or product" runs={:find}><Icon name={icons.search}/></Tool>
-        <Tool label="Undo" runs={:undo} disabled={not planner.can_undo}>
+        <Tool label="Undo" runs={:undo} disabled={not steps.can_undo}>
           <Icon name={icons.undo_2}/>
         </Tool>
-        <Tool label="Redo" runs={:redo} disabled={not planner.can_redo}>
+        <Tool label="Redo" runs={:redo} disabled={not steps.can_redo}>
           <Icon name={icons.redo_2}/>
         </Tool>
       </div>
     </header>
     <main class="flow">
-      if planner.is_unreadable { <UnreadableWarning/> }
+      if slot.is_unreadable { <UnreadableWarning/> }
       // The slot's own notice only comes once, however many saves fail.
-      if planner.is_unsaved { <UnsavedWarning/> }
-      // Data holds no picks, and is where everything gets replaced.
-      if current_section() == "data" { children() } else { <Screen>children()</Screen> }
+      if slot.is_unsaved { <UnsavedWarning/> }
+      // Forms and ticks hold ids, which may name other things once everything has been replaced. So
+      // the screen then starts again. Data holds none, and is where everything gets replaced.
+      if current_section() == "data" {
+        children()
+      } else {
+        <ReplacedWarning key={router.segments()}/>
+        <Restartable key={slot.id_scope}>children()</Restartable>
+      }
       if planner.has_draft and current_section() != "review" { <DraftBar/> }
     </main>
     if commands.is_finding {
@@ -79,18 +89,12 @@ view Tool(label: Str, runs: commands.Action, children: view(), ...button) {
   </button>
 }
 
-// Forms and ticks hold ids, which may name other things once everything has been replaced. So the
-// screen then starts again.
-view Screen(children: view()) {
-  <ReplacedWarning key={router.segments()}/>
-  <Contents key={planner.edition}>children()</Contents>
-}
-
-view Contents(children: view()) { children() }
+// This is only here to take a key, which restarts its children, without adding an element.
+view Restartable(children: view()) { children() }
 
 view ReplacedWarning() {
-  var opened_on = planner.edition
-  live is_replaced = planner.edition != @opened_on
+  var opened_on = slot.id_scope
+  live is_replaced = slot.id_scope != @opened_on
 
   task come_into_sight {
     run while @is_replaced
@@ -109,7 +113,7 @@ view UnreadableWarning() {
   <div class="alert danger">
     <div class="row">
       <span>"What was saved here couldn't be read, so this is the sample."</span>
-      if planner.unreadable_texts.last() is some(text) {
+      if unreadable.texts.last() is some(text) {
         <download.RescueButton text={text}>"Download what was saved"</download.RescueButton>
       }
     </div>
@@ -120,7 +124,7 @@ view UnsavedWarning() {
   <div class="unsaved">
     <p class="alert danger">
       <span>
-        if planner.is_left_behind {
+        if guard.is_left_behind {
           "Your latest changes couldn't be saved, and another tab has saved since, so you can't edit here. "
           <a href="/data">"Take a backup"</a>" to keep them, and then reload."
         } else {

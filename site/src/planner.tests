@@ -8,6 +8,7 @@ import ./testing {
   open_after_example, open_sample_panel, open_with, saved_text, saved_work, search, store_text,
   store_work, stored_text, tick, work_key,
 }
+import ./rules/backup
 
 with test_tabs
 

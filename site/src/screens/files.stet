@@ -13,6 +13,7 @@ import ../rules/register { Register }
 import ../rules/sheets { BadSheet, Sheet }
 import ../rules/workspace { Workspace }
 import ../sample/sample
+import ../saving/unreadable
 
 table about(sheet: Sheet) -> (Str, Str) {
   :stores   => ("Stores", "Each store's place, fixtures and groups. They go into the draft.")
@@ -102,7 +103,7 @@ pub view DataFiles() at "/data" in Layout {
       </button>
     </div>
   </section>
-  if not planner.unreadable_texts.is_empty() { <UnreadableWork/> }
+  if not unreadable.texts.is_empty() { <UnreadableWork/> }
 }
 
 view RefusedFile(message: Str) {
@@ -121,7 +122,7 @@ view UnreadableWork() {
     <p class="muted">
       "This is just as it was saved, and isn't part of a backup. If it can be mended, restore it as one."
     </p>
-    for index, text in planner.unreadable_texts key index {
+    for index, text in unreadable.texts key index {
       name = if index > 0 { "unreadable work {index + 1}" } else { "unreadable work" }
       <div class="row">
         <download.RescueButton text={text}>"Download {name}"</download.RescueButton>
@@ -141,7 +142,7 @@ fn delete_unreadable(take text: Text, name: Str) {
     accept: "Delete",
     is_destructive: true,
   ) {
-    planner.delete_unreadable(text)
+    unreadable.delete(text)
   }
 }
 
