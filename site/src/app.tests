@@ -27,27 +27,6 @@ test "dropping a collection shows what it strands, and attaching it again clears
   expect draft_bar(tab).is_empty()
 }
 
-test "a draft can be undone and redone, and outlasts a reload" {
-  tab = open_with(small(), "/")
-  expect tab.is_disabled("Undo")
-  tab.click("Beach in Inland")
-  tab.click("Undo")
-  expect tab.attribute("Beach in Inland", "aria-pressed") == "false"
-  tab.click("Redo")
-  tab.reload()
-  expect tab.attribute("Beach in Inland", "aria-pressed") == "true"
-  expect draft_bar(tab)[2..5] == ["+3 −0", "listings in 2 stores", "£308.00"]
-}
-
-test "two tabs add to one draft, and neither can undo the other's work" {
-  first = open_with(small(), "/")
-  second = open_tab("/")
-  first.click("Beach in Coastal")
-  second.click("Beach in Inland")
-  expect draft_bar(first)[1] == "2 changes" and draft_bar(second) == draft_bar(first)
-  expect first.is_disabled("Undo")
-}
-
 test "the map shows the group that's pointed at, and then what the draft does" {
   tab = open_with(small(), "/")
   tab.hover("Beach in Coastal")

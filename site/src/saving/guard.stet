@@ -21,7 +21,7 @@ pub fn run<R: Owned, E>(write: fn(Workspace) -> R fails E) -> R fails E | CallEr
   }
 
   answer = write(shown)
-  @stored_at_failure = if slot.is_unsaved { slot.stored_text() } else { none }
+  @stored_at_failure = if slot.is_unsaved { slot.text_in_storage() } else { none }
   answer
 }
 
@@ -36,5 +36,5 @@ pub var is_left_behind = false
 live other_tabs = storage.watch(slot.key, on.outside_change: look_for_missed_save())
 
 fn look_for_missed_save() {
-  if slot.is_unsaved and slot.stored_text() != @stored_at_failure { @is_left_behind = true }
+  if slot.is_unsaved and slot.text_in_storage() != @stored_at_failure { @is_left_behind = true }
 }

@@ -33,7 +33,7 @@ pub live is_unsaved = @saved.has_failed
 pub live is_unreadable = @saved.is_unreadable
 
 // This isn't `work` if a save has failed, the text is damaged, or another tab has only just saved.
-pub fn stored_text() -> Text? { Storage.get(@area, key) }
+pub fn text_in_storage() -> Text? { Storage.get(@area, key) }
 
 pub fn read_again() { @saved.read_again() }
 

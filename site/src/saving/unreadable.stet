@@ -31,7 +31,7 @@ fn find_texts() -> List<Text> {
     found += set_aside_keys(place).filter_map(key => Storage.get(place, key))
   }
 
-  if slot.is_unreadable and slot.stored_text() is some(text) {
+  if slot.is_unreadable and slot.text_in_storage() is some(text) {
     found.retain(it => it != text)
     found.push(text)
   }
@@ -43,7 +43,7 @@ fn find_texts() -> List<Text> {
 pub fn delete(text: Str) {
   guard.run(_ => {
     for place in places { delete_set_aside(place, text) }
-    if slot.is_unreadable and slot.stored_text() == text {
+    if slot.is_unreadable and slot.text_in_storage() == text {
       slot.overwrite_unreadable()
     } else if slot.is_unsaved {
       // The unsaved changes may have been waiting for the room.

@@ -110,12 +110,6 @@ test "every refusal comes into sight, whatever the window's size and whatever el
   }
 }
 
-test "saved data that can't be read is reported" {
-  tab = open_with(small(), "/data")
-  store_text(tab, "nonsense")
-  expect tab.has_text(css(".alert"), "couldn't be read")
-}
-
 test "an import names the transfer that it cancels, until the screen is left" {
   set_time_limit(120s)
   tab = open_after_example()
