@@ -1,46 +1,50 @@
 // Changes how many cases the one ticked transfer sends.
 import calls { Edit }
 import editing { Draft }
-import widgets/dialog
 import widgets/toasts
 import ../planner
 import ../rules/stock { CasesRefused, Transfer }
 import ../wording { count, transfer_name }
+import ./dialog_button { DialogButton }
 
 pub view ChangeCasesButton(ticked: List<Transfer>, on.done) {
-  var changing: Transfer? = none
+  var is_open = false
+
+  // This is kept from the click, since a search can lose the ticked row while its form is open.
+  var picked: Transfer? = none
 
   fn finish() {
-    @changing = none
+    @is_open = false
     on.done()
   }
 
-  <button class="ghost" disabled={ticked.size != 1} on.click={@changing = ticked.first()}>
-    "Change cases"
-  </button>
-  if @changing is some(picked) {
-    <CasesDialog picked={picked} on.cancel={@changing = none} on.done={finish()}/>
-  }
+  <DialogButton
+    title="Change cases"
+    is_open={edit @is_open}
+    class="ghost"
+    disabled={ticked.size != 1}
+    on.click={@picked = ticked.first()}
+  >
+    if @picked is some(transfer) {
+      <FormWhileOpen picked={transfer} on.cancel={@is_open = false} on.done={finish()}/>
+    }
+  </DialogButton>
 }
 
-// Another tab may change or close the transfer meanwhile. It's looked up in the stock, since a
-// search can lose a row that's still open.
-view CasesDialog(picked: Transfer, on.cancel, on.done) {
+// Another tab may change or close the transfer meanwhile.
+view FormWhileOpen(picked: Transfer, on.cancel, on.done) {
   live numbered = planner.stock.transfers().first_where(it => it.number == picked.number)
 
-  <dialog.AlertDialog aria-label="Change cases" on.close={on.cancel()}>
-    <h2>"Change cases"</h2>
-    if @numbered is some(transfer) and transfer == (Transfer { ..picked, cases: transfer.cases }) {
-      <CasesForm transfer={transfer} on.cancel={on.cancel()} on.done={on.done()}/>
+  if @numbered is some(transfer) and transfer == (Transfer { ..picked, cases: transfer.cases }) {
+    <CasesForm transfer={transfer} on.cancel={on.cancel()} on.done={on.done()}/>
+  } else {
+    if @numbered is none {
+      <p>"No. {picked.number} is no longer open."</p>
     } else {
-      if @numbered is none {
-        <p>"No. {picked.number} is no longer open."</p>
-      } else {
-        <p>"That transfer was undone, and No. {picked.number} is now a different one."</p>
-      }
-      <footer><button on.click={on.cancel()}>"Close"</button></footer>
+      <p>"That transfer was undone, and No. {picked.number} is now a different one."</p>
     }
-  </dialog.AlertDialog>
+    <footer><button on.click={on.cancel()}>"Close"</button></footer>
+  }
 }
 
 view CasesForm(transfer: Transfer, on.cancel, on.done) {

@@ -1,9 +1,9 @@
 // What the dialogs for sending stranded stock on and writing it off have in common.
-import widgets/dialog
 import ../planner
 import ../rules/carrying { carries }
 import ../rules/records { Listing }
 import ../wording { count }
+import ./dialog_button { DialogButton }
 
 // A button that opens a dialog about the ticked rows.
 pub view Clearing(
@@ -13,14 +13,16 @@ pub view Clearing(
   children: view(),
   ...button,
 ) {
-  <button disabled={ticked.is_empty()} on.click={@is_open = true} ...>{title}</button>
-  if @is_open {
-    <dialog.AlertDialog class="roomy clearing" aria-label={title} on.close={@is_open = false}>
-      <h2>{title}</h2>
-      <CarriedAgain ticked={ticked}/>
-      children()
-    </dialog.AlertDialog>
-  }
+  <DialogButton
+    title={title}
+    is_open={edit @is_open}
+    dialog_class="roomy clearing"
+    disabled={ticked.is_empty()}
+    ...
+  >
+    <CarriedAgain ticked={ticked}/>
+    children()
+  </DialogButton>
 }
 
 view CarriedAgain(ticked: List<Listing>) {

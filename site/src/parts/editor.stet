@@ -1,16 +1,19 @@
 // What the forms for stores, products, groups and collections have in common.
 import calls
-import widgets/dialog
+import ./dialog_button { DialogButton }
 
-// A button that opens a form. A click outside doesn't close it, since that would lose the typing.
+// A button that opens one of the forms. Its label may be just an icon, so its name is the title.
 pub view Editor(title: Str, edit is_open: Bool, label: view(), children: view(), ...button) {
-  <button aria-label={title} on.click={@is_open = true} ...>label()</button>
-  if @is_open {
-    <dialog.AlertDialog class="roomy" aria-label={title} on.close={@is_open = false}>
-      <h2>{title}</h2>
-      children()
-    </dialog.AlertDialog>
-  }
+  <DialogButton
+    title={title}
+    is_open={edit @is_open}
+    dialog_class="roomy"
+    label={label}
+    aria-label={title}
+    ...
+  >
+    children()
+  </DialogButton>
 }
 
 // The children are any other buttons, such as Delete.

@@ -1,12 +1,12 @@
 // Moves stores between groups, and shows what that would do before it's added to the draft.
 import icons { Icon }
-import widgets/dialog
 import ../planner
 import ../rules/moving { Effect }
 import ../rules/preview { Preview }
 import ../rules/records { GroupId, StoreId }
 import ../rules/register { Register }
 import ../wording { count, money }
+import ./dialog_button { DialogButton }
 import ./picker { Picker }
 
 // This is the option for only joining or only leaving. Real ids start at 1.
@@ -30,15 +30,13 @@ fn shared_group(stores: [StoreId]) -> Int {
 pub view MoveButton(stores: List<StoreId>, children: view(), on.move) {
   var is_open = false
 
-  <button class="primary" on.click={@is_open = true}>
-    <Icon name={icons.arrow_right_left}/>children()
-  </button>
-  if @is_open {
-    <MoveDialog stores={stores} on.move={on.move()} on.close={@is_open = false}/>
-  }
+  <DialogButton title="Move stores" is_open={edit @is_open} dialog_class="roomy" class="primary">
+    view label() { <Icon name={icons.arrow_right_left}/>children() }
+    <MoveForm stores={stores} on.move={on.move()} on.close={@is_open = false}/>
+  </DialogButton>
 }
 
-view MoveDialog(stores: List<StoreId>, on.move, on.close) {
+view MoveForm(stores: List<StoreId>, on.move, on.close) {
   var chosen = Set.of(stores)
   var from_choice = shared_group(stores)
   var to_choice: Int? = none
@@ -64,49 +62,45 @@ view MoveDialog(stores: List<StoreId>, on.move, on.close) {
     on.close()
   }
 
-  // A click outside doesn't close this, since that would lose what was picked.
-  <dialog.AlertDialog class="roomy" aria-label="Move stores" on.close={on.close()}>
-    <form on.submit={submit()}>
-      <h2>"Move stores"</h2>
-      <div class="fields">
-        <label>
-          "From"
-          <select value={edit @from_choice}>
-            <GroupOptions/>
-            <option value="{no_group}">"No group (only join)"</option>
-          </select>
-        </label>
-        <label>
-          "To"
-          <select value={edit @to_choice}>
-            <option value="">"Choose a group"</option>
-            <GroupOptions/>
-            <option value="{no_group}">"No group (only leave)"</option>
-          </select>
-        </label>
-      </div>
-      <Picker
-        label="Stores to move"
-        names={@offered.map((id, store) => (id, "{store.name}"))}
-        chosen={@chosen}
-        on.change={@chosen = value}
-      />
-      if @movers.size < @chosen.size {
-        <p class="alert warning">
-          "This skips {count(@chosen.size - @movers.size, "store")} outside the group that's being left."
-        </p>
-      }
-      if @is_ready {
-        <MovePreview movers={@movers} after={moved(planner.draft, @movers, @from, @to)}/>
-      } else {
-        <p class="muted">"Pick some stores and a different group, and the preview appears here."</p>
-      }
-      <footer>
-        <button type="button" on.click={on.close()}>"Cancel"</button>
-        <button class="primary" disabled={not @is_ready}>"Add to draft"</button>
-      </footer>
-    </form>
-  </dialog.AlertDialog>
+  <form on.submit={submit()}>
+    <div class="fields">
+      <label>
+        "From"
+        <select value={edit @from_choice}>
+          <GroupOptions/>
+          <option value="{no_group}">"No group (only join)"</option>
+        </select>
+      </label>
+      <label>
+        "To"
+        <select value={edit @to_choice}>
+          <option value="">"Choose a group"</option>
+          <GroupOptions/>
+          <option value="{no_group}">"No group (only leave)"</option>
+        </select>
+      </label>
+    </div>
+    <Picker
+      label="Stores to move"
+      names={@offered.map((id, store) => (id, "{store.name}"))}
+      chosen={@chosen}
+      on.change={@chosen = value}
+    />
+    if @movers.size < @chosen.size {
+      <p class="alert warning">
+        "This skips {count(@chosen.size - @movers.size, "store")} outside the group that's being left."
+      </p>
+    }
+    if @is_ready {
+      <MovePreview movers={@movers} after={moved(planner.draft, @movers, @from, @to)}/>
+    } else {
+      <p class="muted">"Pick some stores and a different group, and the preview appears here."</p>
+    }
+    <footer>
+      <button type="button" on.click={on.close()}>"Cancel"</button>
+      <button class="primary" disabled={not @is_ready}>"Add to draft"</button>
+    </footer>
+  </form>
 }
 
 pub view GroupOptions() {
