@@ -16,7 +16,7 @@ pub view CollectionEditor(id: CollectionId?, title: Str, children: view()) {
 }
 
 view CollectionForm(id: CollectionId?, on.close) {
-  var entry = Draft.of(saved(id))
+  var entry = Draft.of(in_draft(id))
 
   <form
     edits={edit @entry}
@@ -43,10 +43,10 @@ view CollectionForm(id: CollectionId?, on.close) {
   </form>
 }
 
-fn saved(id: CollectionId?) -> Collection? { planner.draft.collections.get(try id) }
+fn in_draft(id: CollectionId?) -> Collection? { planner.draft.collections.get(try id) }
 
 fn save(id: CollectionId?, change: Edit<Collection?>) {
-  entered = change.over(saved(id)) else fail editor.left_blank()
+  entered = change.over(in_draft(id)) else fail editor.left_blank()
   refuse_if_taken(planner.draft.find_collection(entered.name), id)
   collection = Collection { ..entered, name: entered.name.trim() }
   _ = planner.change(work => work.draft.save_collection(id, collection))

@@ -19,7 +19,7 @@ pub view GroupEditor(id: GroupId?, title: Str) {
 }
 
 view GroupForm(id: GroupId?, on.close) {
-  var entry = Draft.of(saved(id))
+  var entry = Draft.of(in_draft(id))
 
   <form
     edits={edit @entry}
@@ -44,10 +44,10 @@ view GroupForm(id: GroupId?, on.close) {
   </form>
 }
 
-fn saved(id: GroupId?) -> Group? { planner.draft.groups.get(try id) }
+fn in_draft(id: GroupId?) -> Group? { planner.draft.groups.get(try id) }
 
 fn save(id: GroupId?, change: Edit<Group?>) {
-  entered = change.over(saved(id)) else fail editor.left_blank()
+  entered = change.over(in_draft(id)) else fail editor.left_blank()
   refuse_if_taken(planner.draft.find_group(entered.name), id)
   group = Group { ..entered, name: entered.name.trim() }
   _ = planner.change(work => work.draft.save_group(id, group))

@@ -24,7 +24,7 @@ pub view ProductEditor(id: ProductId?) {
 }
 
 view ProductForm(id: ProductId?, on.close) {
-  var entry = Draft.of(saved(id))
+  var entry = Draft.of(in_draft(id))
 
   <form
     edits={edit @entry}
@@ -81,21 +81,15 @@ view ProductForm(id: ProductId?, on.close) {
 
 data Entry { product: Product, collections: Set<CollectionId> = Set() }
 
-fn saved(id: ProductId?) -> Entry? {
+fn in_draft(id: ProductId?) -> Entry? {
   product = try planner.draft.products.get(try id)
   Entry { product, collections: Set.of(planner.draft.collections_with(try id)) }
 }
 
 fn save(id: ProductId?, change: Edit<Entry?>) {
-  Entry { product: entered, collections } = change.over(saved(id)) else fail editor.left_blank()
+  Entry { product: entered, collections } = change.over(in_draft(id)) else fail editor.left_blank()
   refuse_if_taken(planner.draft.find_product(entered.name), id)
   product = Product { ..entered, name: entered.name.trim(), department: entered.department.trim() }
-  saved = planner.change(work => {
-    known = id else work.draft.add_product(product)
-    work.draft.products[known] = product
-    work.draft.set_collections(known, collections)
-    known
-  })
-
-  if id is none { router.push("/products/{Int(saved)}") }
+  saved_id = planner.change(work => work.draft.save_product(id, product, collections))
+  if id is none { router.push("/products/{Int(saved_id)}") }
 }

@@ -24,7 +24,7 @@ pub view StoreEditor(id: StoreId?) {
 }
 
 view StoreForm(id: StoreId?, on.close) {
-  var entry = Draft.of(saved(id))
+  var entry = Draft.of(in_draft(id))
 
   <form
     edits={edit @entry}
@@ -72,12 +72,12 @@ view StoreForm(id: StoreId?, on.close) {
   </form>
 }
 
-fn saved(id: StoreId?) -> Store? { planner.draft.stores.get(try id) }
+fn in_draft(id: StoreId?) -> Store? { planner.draft.stores.get(try id) }
 
 fn save(id: StoreId?, change: Edit<Store?>) {
-  entered = change.over(saved(id)) else fail editor.left_blank()
+  entered = change.over(in_draft(id)) else fail editor.left_blank()
   refuse_if_taken(planner.draft.find_store(entered.name), id)
   store = Store { ..entered, name: entered.name.trim(), region: entered.region.trim() }
-  saved = planner.change(work => work.draft.save_store(id, store))
-  if id is none { router.push("/stores/{Int(saved)}") }
+  saved_id = planner.change(work => work.draft.save_store(id, store))
+  if id is none { router.push("/stores/{Int(saved_id)}") }
 }

@@ -44,7 +44,7 @@ pub fn Register.add_collection(edit self, take collection: Collection) -> ignora
   id
 }
 
-// These three save a form, and add a record if there's no id. What the form picked may have gone
+// These four save a form, and add a record if there's no id. What the form picked may have gone
 // since, and is then left out.
 pub fn Register.save_store(edit self, id: StoreId?, take store: Store) -> ignorable StoreId {
   claim id is none or id == result
@@ -56,6 +56,24 @@ pub fn Register.save_store(edit self, id: StoreId?, take store: Store) -> ignora
   store.groups.retain(group => @groups.has(group))
   saved = id else StoreId(@new_id())
   @stores[saved] = store
+  saved
+}
+
+// A product doesn't hold its collections, so they're given beside it.
+pub fn Register.save_product(
+  edit self,
+  id: ProductId?,
+  take product: Product,
+  collections: Set<CollectionId>,
+) -> ignorable ProductId {
+  claim (id is none or id == result) and identical(@products[result], old product)
+  claim every it: CollectionId {
+    @is_collected(it, result) == (collections.has(it) and (old @collections).has(it))
+  }
+
+  saved = id else ProductId(@new_id())
+  @products[saved] = product
+  @set_collections(saved, collections)
   saved
 }
 
