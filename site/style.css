@@ -60,8 +60,8 @@ h1 { font-size: 1.9rem; letter-spacing: -0.01em }
 }
 
 .table-tools > :first-child { margin-inline-end: auto }
-/* The search narrows before the buttons wrap. */
-.table-tools.crowded > :first-child { flex: 1 1 8rem; min-width: 0; max-width: 13.5rem }
+/* Beside four buttons, the search narrows before they wrap. */
+.table-tools:has(> button:nth-of-type(4)) > :first-child { flex: 1 1 8rem; min-width: 0; max-width: 13.5rem }
 
 .inline-field { display: flex; align-items: center; justify-content: space-between; gap: 0.75rem }
 figcaption .inline-field { width: 100% }

@@ -3,18 +3,15 @@ import fields { Fields }
 import extra/data_table { column }
 import ../rules/balance { Leftover }
 import ../rules/matching { Reach }
-import ../rules/records { Money }
+import ../rules/records { Listing, Money }
 import ../rules/register { Register }
 import ../rules/sheets
 import ../rules/stock { Stock }
 import ../rules/takers { Why }
 import ../wording { money }
-import ./download { ExportButton }
-import ./send_on { SendOnButton }
-import ./tick_all { TickAll }
-import ./write_off { WriteOffButton }
+import ./stock_table { StockTable }
 
-data Row {
+pub data Row {
   id: Text = "",
   product: Text,
   store: Text,
@@ -47,7 +44,7 @@ fn rows_for(register: Register, stock: Stock, reach: Reach, leftovers: [Leftover
   List.filled_by(leftovers.size, index => row_for(register, leftovers[index], reasons[index]))
 }
 
-// If it's `selectable`, the rows that are ticked can be cleared.
+// `actions` is given the listings that are ticked, and the table, whose ticks it can clear.
 pub view LeftoverTable(
   register: Register,
   stock: Stock,
@@ -55,6 +52,7 @@ pub view LeftoverTable(
   leftovers: List<Leftover>,
   empty: Str,
   selectable: Bool = false,
+  actions: view(List<Listing>, data_table.table<Row>),
 ) {
   live columns = [
     column("product", "Product"),
@@ -68,29 +66,20 @@ pub view LeftoverTable(
     data_table.table(@rows, row => row.id, @columns, default_sort: "-value", selectable: selectable)
   live ticked = leftovers.map(it => it.listing).filter(it => @table.selected.has(it.code()))
 
-  <div class="stack">
-    <div class="row table-tools">
-      <data_table.Search table={@table}/>
-      <ExportButton
-        on.click={download.offer("stranded.csv", sheets.encode(@table.matching_rows()))}
-      />
-      if selectable {
-        <WriteOffButton ticked={@ticked} on.done={@table.clear_selection()}/>
-        <SendOnButton ticked={@ticked} on.done={@table.clear_selection()}/>
+  <StockTable
+    table={@table}
+    label="Stranded stock"
+    empty={empty}
+    file_name="stranded.csv"
+    sheet={() => sheets.encode(@table.matching_rows())}
+  >
+    actions(@ticked, @table)
+    view cell(row, field) {
+      match field {
+        "stranded" => <span>"{row.stranded} "<span class="muted">"of {row.units}"</span></span>
+        "value" => "{money(row.value)}"
+        else => "{@table.cell_text(row, field)}"
       }
-    </div>
-    if selectable {
-      <TickAll ticked={@ticked.size} total={@table.total else 0} on.click={@table.select_all()}/>
     }
-    <data_table.Table table={@table} label="Stranded stock" empty={empty}>
-      view cell(row, field) {
-        match field {
-          "stranded" => <span>"{row.stranded} "<span class="muted">"of {row.units}"</span></span>
-          "value" => "{money(row.value)}"
-          else => "{@table.cell_text(row, field)}"
-        }
-      }
-    </data_table.Table>
-    <data_table.Footer table={@table}/>
-  </div>
+  </StockTable>
 }

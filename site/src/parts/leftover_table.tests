@@ -1,5 +1,4 @@
 import ../rules/plain_model { Step, after_steps, cases_of_room, cases_to_order, stranded_units }
-import ../rules/records { Listing }
 import ../rules/workspace { Workspace }
 
 fn plain_reason(work: Workspace, listing: Listing) -> Str {

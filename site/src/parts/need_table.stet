@@ -6,10 +6,9 @@ import ../rules/records { Listing, Money }
 import ../rules/register { Register }
 import ../rules/sheets
 import ../wording { money }
-import ./download { ExportButton }
-import ./tick_all { TickAll }
+import ./stock_table { StockTable }
 
-data Row {
+pub data Row {
   id: Text = "",
   product: Text,
   store: Text,
@@ -35,13 +34,13 @@ fn row_for(register: Register, need: Need) -> Row {
   }
 }
 
-// `actions` is given the listings that are ticked.
+// `actions` is given the listings that are ticked, and the table, whose ticks it can clear.
 pub view NeedTable(
   register: Register,
   needs: List<Need>,
   empty: Str,
   selectable: Bool = false,
-  actions: view(List<Listing>),
+  actions: view(List<Listing>, data_table.table<Row>),
 ) {
   live columns = [
     column("product", "Product"),
@@ -59,29 +58,18 @@ pub view NeedTable(
     default_sort: "-order_cost",
     selectable: selectable,
   )
+  live ticked = needs.map(it => it.listing).filter(it => @table.selected.has(it.code()))
 
-  <div class="stack">
-    <div class="row table-tools">
-      <data_table.Search table={@table}/>
-      <ExportButton
-        on.click={download.offer("opening-stock.csv", sheets.encode(@table.matching_rows()))}
-      />
-      actions(
-        needs.map(need => need.listing).filter(listing => @table.selected.has(listing.code()))
-      )
-    </div>
-    if selectable {
-      <TickAll
-        ticked={@table.selected.size}
-        total={@table.total else 0}
-        on.click={@table.select_all()}
-      />
+  <StockTable
+    table={@table}
+    label="Opening stock"
+    empty={empty}
+    file_name="opening-stock.csv"
+    sheet={() => sheets.encode(@table.matching_rows())}
+  >
+    actions(@ticked, @table)
+    view cell(row, field) {
+      if field == "order_cost" { {money(row.order_cost)} } else { {@table.cell_text(row, field)} }
     }
-    <data_table.Table table={@table} label="Opening stock" empty={empty}>
-      view cell(row, field) {
-        if field == "order_cost" { {money(row.order_cost)} } else { {@table.cell_text(row, field)} }
-      }
-    </data_table.Table>
-    <data_table.Footer table={@table}/>
-  </div>
+  </StockTable>
 }

@@ -8,11 +8,9 @@ import ../rules/register { Register }
 import ../rules/sheets
 import ../rules/stock { Transfer }
 import ../wording { count, money }
-import ./change_cases { ChangeCasesButton }
-import ./download { ExportButton }
-import ./tick_all { TickAll }
+import ./stock_table { StockTable }
 
-data Row {
+pub data Row {
   number: Int,
   product: Text,
   from: Text,
@@ -76,7 +74,7 @@ fn rows_numbered(rows: [Row], digits: Str) -> List<Row> {
 }
 
 // Given `marked`, the rows show their marks, and the export has a column for them. `actions` is
-// given the transfers that are ticked, and if that's just one, its cases can be changed.
+// given the transfers that are ticked, and the table, whose ticks it can clear.
 pub view TransferTable(
   register: Register,
   transfers: List<Transfer>,
@@ -84,7 +82,7 @@ pub view TransferTable(
   title: Str = "Transfers",
   marked: List<Marks>? = none,
   selectable: Bool = false,
-  actions: view(List<Transfer>),
+  actions: view(List<Transfer>, data_table.table<Row>),
 ) {
   var query = Query {}
   live columns = [
@@ -116,41 +114,30 @@ pub view TransferTable(
     sheets.encode(found.map(row => MarkedRow { row: Flat(row), marks: row.marks }))
   }
 
-  <div class="stack">
-    <div class="row table-tools" class.crowded={selectable}>
-      <data_table.Search table={@table}/>
-      <ExportButton on.click={download.offer("{title.lower_ascii()}.csv", sheet())}/>
-      if selectable {
-        <ChangeCasesButton ticked={@ticked} on.done={@table.clear_selection()}/>
+  <StockTable
+    table={@table}
+    label={title}
+    empty={empty}
+    file_name="{title.lower_ascii()}.csv"
+    sheet={() => sheet()}
+  >
+    actions(@ticked, @table)
+    view cell(row, field) {
+      match field {
+        "product" => <span class="two-lines">
+          "{row.product} "
+          <small>
+            "No. {row.number} " if not row.kind.is_empty() { "· {row.kind} " }
+          </small>
+          for mark in row.marks.split_text(" / ") if not mark.is_empty() {
+            <span class="badge warning">"{mark} "</span>
+          }
+        </span>
+        "cases" => <span>"{row.cases} "<span class="muted">"× {row.case_size}"</span></span>
+        "km" => "{row.km.with_commas()} km"
+        "value" => "{money(row.value)}"
+        else => "{@table.cell_text(row, field)}"
       }
-      actions(@ticked)
-    </div>
-    if selectable {
-      <TickAll
-        ticked={@table.selected.size}
-        total={@table.total else 0}
-        on.click={@table.select_all()}
-      />
     }
-    <data_table.Table table={@table} label={title} empty={empty}>
-      view cell(row, field) {
-        match field {
-          "product" => <span class="two-lines">
-            "{row.product} "
-            <small>
-              "No. {row.number} " if not row.kind.is_empty() { "· {row.kind} " }
-            </small>
-            for mark in row.marks.split_text(" / ") if not mark.is_empty() {
-              <span class="badge warning">"{mark} "</span>
-            }
-          </span>
-          "cases" => <span>"{row.cases} "<span class="muted">"× {row.case_size}"</span></span>
-          "km" => "{row.km.with_commas()} km"
-          "value" => "{money(row.value)}"
-          else => "{@table.cell_text(row, field)}"
-        }
-      }
-    </data_table.Table>
-    <data_table.Footer table={@table}/>
-  </div>
+  </StockTable>
 }

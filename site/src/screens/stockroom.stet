@@ -3,11 +3,14 @@ import icons { Icon }
 import widgets/tabs
 import widgets/toasts
 import ../layout { Layout }
+import ../parts/change_cases { ChangeCasesButton }
 import ../parts/leftover_table { LeftoverTable }
 import ../parts/need_table { NeedTable }
 import ../parts/reach_field { ReachField }
+import ../parts/send_on { SendOnButton }
 import ../parts/store_map { Key, StoreMap, dots_for }
 import ../parts/transfer_table { TransferTable }
+import ../parts/write_off { WriteOffButton }
 import ../planner
 import ../rules/balance
 import ../rules/marks
@@ -62,14 +65,7 @@ pub view Stockroom(edit show: Pile = :transfers) at "/stock" in Layout {
         match @show {
           :transfers => <Transfers/>
           :orders => <Orders/>
-          :stranded => <LeftoverTable
-            register={planner.current}
-            stock={planner.stock}
-            reach={planner.reach}
-            leftovers={@stranded}
-            empty="No stock is stranded."
-            selectable={true}
-          />
+          :stranded => <Stranded/>
         }
       </tabs.Panel>
     </div>
@@ -111,7 +107,8 @@ view Transfers() {
     marked={@marked}
     selectable={true}
   >
-    view actions(ticked) {
+    view actions(ticked, table) {
+      <ChangeCasesButton ticked={ticked} on.done={table.clear_selection()}/>
       <button class="ghost" disabled={ticked.is_empty()} on.click={cancel(ticked)}>
         "Cancel transfers"
       </button>
@@ -129,12 +126,28 @@ view Orders() {
     empty="Every store has its opening stock, or has it on the way."
     selectable={true}
   >
-    view actions(ticked) {
+    view actions(ticked, _) {
       <button class="primary" disabled={ticked.is_empty()} on.click={receive(ticked)}>
         "Mark as received"
       </button>
     }
   </NeedTable>
+}
+
+view Stranded() {
+  <LeftoverTable
+    register={planner.current}
+    stock={planner.stock}
+    reach={planner.reach}
+    leftovers={@stranded}
+    empty="No stock is stranded."
+    selectable={true}
+  >
+    view actions(ticked, table) {
+      <WriteOffButton ticked={ticked} on.done={table.clear_selection()}/>
+      <SendOnButton ticked={ticked} on.done={table.clear_selection()}/>
+    }
+  </LeftoverTable>
 }
 
 view PileMap(pile: Pile) {
