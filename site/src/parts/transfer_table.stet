@@ -20,31 +20,26 @@ pub data Row {
   km: Int,
   value: Money,
   kind: Text,
+  // These are in one line, as they're searched and exported.
   marks: Text = "",
-  // A search for the row's number goes here, so that the table finds its words in the row.
-  found_by: Text = "",
 }
 
 Row is Fields
-
-Row is Csv {
-  skip marks
-  skip found_by
-}
+Row is Csv { skip marks }
 
 data MarkedRow is Csv { row: Flat<Row>, marks: Text }
 
-fn wording_of(marks: Marks) -> Text {
+fn wording_of(marks: Marks) -> List<Text> {
   var words = List<Text>()
   if marks.cases_not_needed > 0 {
     words.push("{count(marks.cases_not_needed, "case")} not needed")
   }
 
   if marks.is_too_far { words.push("Too far") }
-  words.join(" / ")
+  words
 }
 
-fn row_for(register: Register, transfer: Transfer, marks: Str) -> Row {
+fn row_for(register: Register, transfer: Transfer, marks: [Text]) -> Row {
   product = register.products[transfer.product]
   from = register.stores[transfer.from]
   to = register.stores[transfer.to]
@@ -58,7 +53,7 @@ fn row_for(register: Register, transfer: Transfer, marks: Str) -> Row {
     km: from.km_to(to),
     value: product.cost_of(transfer.units()),
     kind: if transfer.is_top_up { "Top-up" } else { "" },
-    marks,
+    marks: marks.join(" / "),
   }
 }
 
@@ -66,11 +61,6 @@ fn row_for(register: Register, transfer: Transfer, marks: Str) -> Row {
 fn number_sought(query: Query) -> Text? {
   ["no.", digits] = query.search_words() else return none
   if digits.bytes.all(it => it.is_digit()) { digits } else { none }
-}
-
-fn rows_numbered(rows: [Row], digits: Str) -> List<Row> {
-  number = digits.to_int()
-  rows.filter(row => number == row.number).map(row => Row { ..row, found_by: "No. {digits}" })
 }
 
 // Given `marked`, the rows show their marks, and the export has a column for them. `actions` is
@@ -86,30 +76,39 @@ pub view TransferTable(
 ) {
   var query = Query {}
   live columns = [
-    column("product", "Product", also_shows: ["number", "kind", "marks", "found_by"]),
+    column("product", "Product", also_shows: ["number", "kind", "marks"]),
     column("from", "From"),
     column("to", "To"),
     column("cases", "Cases"),
     column("km", "Distance"),
     column("value", "Value"),
   ]
-  live words = Map.of(marked else [], it => (it.transfer, wording_of(it)))
-  live rows = transfers.map(transfer => row_for(register, transfer, @words.get(transfer) else ""))
-  live sought = number_sought(@query)
-  live searched = if @sought is some(digits) { rows_numbered(@rows, digits) } else { @rows }
+  live badges = Map.of(marked else [], it => (it.transfer.number, wording_of(it)))
+  live rows = transfers.map(it => row_for(register, it, @badges.get(it.number) else []))
+
+  // The table searches word by word, so "No. 7" would also find No. 17. So that search is answered
+  // here, as a server would. `server_total` has the table take the rows as found, and
+  // `server_sorts` keeps the order that was chosen.
+  live numbered = number_sought(@query).map(digits => {
+    number = digits.to_int()
+    @rows.filter(row => number == row.number)
+  })
+
   live table = data_table.table(
-    @searched,
+    @numbered else @rows,
     row => "{row.number}",
     @columns,
     @query,
     default_sort: "-value",
     selectable: selectable,
+    server_total: @numbered?.size,
+    server_sorts: @columns.size,
     on.query: @query = value,
   )
   live ticked = transfers.filter(transfer => @table.selected.has("{transfer.number}"))
 
   fn sheet() -> Text {
-    found = @table.matching_rows()
+    found = @numbered else @table.matching_rows()
     if marked is none { return sheets.encode(found) }
     sheets.encode(found.map(row => MarkedRow { row: Flat(row), marks: row.marks }))
   }
@@ -129,7 +128,7 @@ pub view TransferTable(
           <small>
             "No. {row.number} " if not row.kind.is_empty() { "· {row.kind} " }
           </small>
-          for mark in row.marks.split_text(" / ") if not mark.is_empty() {
+          for mark in @badges.get(row.number) else [] {
             <span class="badge warning">"{mark} "</span>
           }
         </span>
