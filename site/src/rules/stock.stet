@@ -83,7 +83,6 @@ pub spec fn Stock.cases_coming(self, listing: Listing) -> Int {
 
 pub fn Stock.transfers(self) -> List<Transfer> {
   // It leaves none out, makes none up and repeats none.
-  claim every transfer: Transfer { result.has(transfer) == @is_open(transfer) }
   claim every transfer: Transfer { result.count_of(transfer) == @times_open(transfer) }
   claim every index in 1..result.size { result[index - 1].number <= result[index].number }
   claim every listing: Listing { cases_bound_for(listing, result) == @cases_coming(listing) }
@@ -155,14 +154,6 @@ pub fn Stock.reserve(edit self, transfer: Transfer) -> Bool {
 // Returns false if the transfer isn't open.
 pub fn Stock.cancel(edit self, transfer: Transfer) -> ignorable Bool {
   claim result == old @is_open(transfer)
-  claim every other: Transfer {
-    if @is_open(other) { (old self).is_open(other) }
-  }
-
-  claim every other: Transfer {
-    other == transfer or @is_open(other) == (old self).is_open(other)
-  }
-
   claim every other: Transfer {
     @times_open(other) == (old self).times_open(other) - Int(result and other == transfer)
   }
@@ -274,10 +265,6 @@ pub fn Stock.keep_transfers(edit self, should_keep: pure fn(Transfer) -> Bool) {
 // Moves the cases. Returns false if the transfer isn't open, as when it has been shipped already.
 pub fn Stock.ship(edit self, transfer: Transfer) -> ignorable Bool {
   claim result == old @is_open(transfer)
-  claim every other: Transfer {
-    other == transfer or @is_open(other) == (old self).is_open(other)
-  }
-
   claim every other: Transfer {
     @times_open(other) == (old self).times_open(other) - Int(result and other == transfer)
   }
