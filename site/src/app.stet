@@ -1,4 +1,4 @@
-// Each screen says which address it's at. The rules are in rules/, and the state in planner.stet.
+// Each screen says which address it's at. README.md ends with a guide to the code.
 import ./layout { Layout, NotFound }
 import ./screens/assortment
 import ./screens/exceptions

@@ -3,7 +3,8 @@ import ./rules/register { Register }
 import ./rules/small_chain { after_swap, bay, drafting_swap, gelato, small }
 import ./rules/workspace { Workspace }
 import ./testing {
-  add_group, click_outside_dialog, draft_bar, map_dots, open_with, screen_addresses,
+  add_group, click_outside_dialog, draft_bar, figures, map_dots, open_with, rows, screen_addresses,
+  search, sums, tick, tick_stranded,
 }
 
 with test_tabs
@@ -49,6 +50,29 @@ test "the keyboard undoes a change and finds a product" {
   tab.type(css("dialog input"), "kay")
   tab.press("enter")
   expect tab.texts(css("h1")) == ["Kayak"]
+}
+
+test "README.md's example runs as it's shown" {
+  set_time_limit(120s)
+  tab = open_tab("/")
+  expect tab.is_visible("194 stores") and tab.has_text(css(".example"), "17 seaside stores")
+  tab.click("Try that move")
+  expect tab.is_visible("Transfers (77)")
+  expect tab.texts(css(".flow-chart dd")) == ["£5,760.95", "£5,669.80", "£1,563.80"]
+  tab.click("Apply the draft")
+  expect sums(tab) == ["£5,669.80", "£1,563.80", "£5,760.95"]
+
+  search(tab, "No. 7")
+  expect rows(tab) == ["Paddleboard No. 7 | Torquay | Bognor Regis | 2 × 2 | 204 km | £472.00"]
+  tick(tab, "No. 7")
+  tab.click("Mark as shipped")
+  expect figures(tab)[..2] == ["£5,197.80", "76 transfers"]
+
+  tick_stranded(tab, "Paddleboard")
+  tab.click("Send on")
+  expect figures(tab, within: "dialog") == ["£1,652.00", "7 cases", "5", "including 5 top-ups"]
+  tab.click("Confirm")
+  expect sums(tab)[2] == "£4,108.95"
 }
 
 test "a first visit offers an example move, once" {
